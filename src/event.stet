@@ -1,0 +1,57 @@
+// An event: the fragments that the detector's parts sent for one trigger.
+
+pub type Trigger = Int where it >= 0
+
+// `part` is the sender's position among the expected parts.
+pub data Fragment { part: Size, trigger: Trigger, payload: List<u8> }
+
+// What one part contributed. `disputed` holds the first of several payloads that differed.
+pub type Slot = missing | filled(List<u8>) | disputed(List<u8>)
+
+// What became of a fragment. Only an accepted one is kept.
+pub type Verdict = accepted | repeated | conflicting | late
+
+// It has a slot for each expected part.
+pub type Event { pub readonly slots: List<Slot> }
+
+pub fn Event.new(part_count: Size) -> Event {
+  Event { slots: List.filled(part_count, Slot.missing) }
+}
+
+pub fn Event.is_complete(self) -> Bool { @slots.all(slot => slot is not :missing) }
+
+// A part's first payload stands, and a different one only marks it as disputed.
+pub fn Event.add(edit self, part: Size, take payload: List<u8>) -> Verdict {
+  require part < @slots.size
+
+  match @slots[part] {
+    :missing => {
+      @slots[part] = :filled(payload)
+      :accepted
+    }
+    :filled(first) | :disputed(first) if first == payload => :repeated
+    :filled(first) => {
+      @slots[part] = :disputed(first)
+      :conflicting
+    }
+    :disputed(_) => :conflicting
+  }
+}
+
+test "an event is complete once each part has contributed" {
+  var event = Event.new(2)
+  expect event.add(1, "b".bytes) == :accepted
+  expect event.add(1, "b".bytes) == :repeated
+  expect not event.is_complete()
+  expect event.add(0, []) == :accepted
+  expect event.is_complete()
+}
+
+test "a conflicting duplicate is noted, and the first payload stands" {
+  var event = Event.new(1)
+  _ = event.add(0, "first".bytes)
+  expect event.add(0, "second".bytes) == :conflicting
+  expect event.add(0, "second".bytes) == :conflicting
+  expect event.add(0, "first".bytes) == :repeated
+  expect event.slots[0] == :disputed(copy "first".bytes)
+}

@@ -1,0 +1,60 @@
+// Remembers which triggers are closed, in a fixed amount of memory however long the run is.
+import ./event { Trigger }
+
+// How far trigger numbers have to advance beyond an event for its deadline to pass.
+pub type Distance = Size where it >= 1
+
+const no_trigger = -1
+
+// Only the newest `distance` triggers are short of their deadline. No two of those have the same
+// remainder, so each has its own place in `closed_early`, which never has to be cleared.
+pub type Window {
+  pub readonly distance: Distance,
+  pub readonly newest: Trigger = 0,
+  closed_early: List<Int>,
+} where closed_early.size == distance
+
+pub fn Window.new(distance: Distance) -> Window {
+  Window { distance, closed_early: List.filled(distance, no_trigger) }
+}
+
+pub fn Window.is_overdue(self, trigger: Trigger) -> Bool { @newest - trigger >= @distance }
+
+pub fn Window.is_closed(self, trigger: Trigger) -> Bool {
+  @is_overdue(trigger) or @closed_early[trigger % @distance] == trigger
+}
+
+pub fn Window.advance_to(edit self, trigger: Trigger) { @newest = max(@newest, trigger) }
+
+pub fn Window.close(edit self, trigger: Trigger) {
+  require trigger <= @newest
+
+  // An overdue trigger's place may belong to a newer one by now.
+  if not @is_overdue(trigger) { @closed_early[trigger % @distance] = trigger }
+}
+
+test "a trigger closes when the newest is the distance beyond it" {
+  var window = Window.new(3)
+  window.advance_to(12)
+  expect window.is_closed(9) and not window.is_closed(10)
+  window.advance_to(5)
+  expect window.newest == 12
+}
+
+test "triggers that share a place aren't mixed up" {
+  var window = Window.new(3)
+  window.advance_to(10)
+  window.close(10)
+  expect window.is_closed(10) and not window.is_closed(13)
+
+  window.advance_to(13)
+  window.close(13)
+  window.close(10)
+  expect window.is_closed(10) and window.is_closed(13)
+}
+
+test "the largest trigger number doesn't overflow" {
+  var window = Window.new(2)
+  window.advance_to(Int.max_value())
+  expect window.is_closed(0) and not window.is_closed(Int.max_value() - 1)
+}
