@@ -1,5 +1,7 @@
 import random
-import ./event { Slot }
+import ./event { Slot, empty_cost, payload_cost }
+
+const plenty = 1 << 30
 
 fn fragment(part: Size, trigger: Trigger, payload: Str = "x") -> Fragment {
   Fragment { part, trigger, payload: copy payload.bytes }
@@ -10,7 +12,7 @@ fn closings(closed: [ClosedEvent]) -> List<(Int, Reason)> {
 }
 
 test "a complete event closes at once, even while an older one is open" {
-  var assembler = Assembler.new(2, 10)
+  var assembler = Assembler.new(2, 10, plenty)
   expect assembler.add(fragment(0, 1)).closed.is_empty()
   expect assembler.add(fragment(0, 2)).closed.is_empty()
   expect closings(assembler.add(fragment(1, 2)).closed) == [(2, :complete)]
@@ -18,14 +20,14 @@ test "a complete event closes at once, even while an older one is open" {
 }
 
 test "an incomplete event closes exactly at the distance" {
-  var assembler = Assembler.new(2, 3)
+  var assembler = Assembler.new(2, 3, plenty)
   _ = assembler.add(fragment(0, 10))
   expect assembler.add(fragment(0, 12)).closed.is_empty()
   expect closings(assembler.add(fragment(0, 13)).closed) == [(10, :deadline)]
 }
 
 test "a late fragment reopens nothing" {
-  var assembler = Assembler.new(2, 3)
+  var assembler = Assembler.new(2, 3, plenty)
   for (part, trigger) in [(0, 10), (0, 13), (1, 13)] { _ = assembler.add(fragment(part, trigger)) }
 
   // These are for an overdue event, a complete one, and an overdue one that never opened.
@@ -33,8 +35,25 @@ test "a late fragment reopens nothing" {
   expect assembler.stop().is_empty()
 }
 
+test "with a silent part, the oldest event closes to stay within the budget" {
+  var assembler = Assembler.new(2, 1000, 3 * (empty_cost(2) + payload_cost(1)))
+  for trigger in 0..3 { expect assembler.add(fragment(0, trigger)).closed.is_empty() }
+  for trigger in 3..50 {
+    expect closings(assembler.add(fragment(0, trigger)).closed) == [(trigger - 3, :memory)]
+  }
+
+  expect assembler.add(fragment(1, 46)).verdict == :late
+  expect closings(assembler.add(fragment(1, 47)).closed) == [(47, :complete)]
+}
+
 // The model follows the spec's words. It remembers every fragment and every closed event.
-type Model { distance: Int, kept: List<Fragment> = [], closed: List<Int> = [], newest: Int = 0 }
+type Model {
+  distance: Int,
+  budget: Int,
+  kept: List<Fragment> = [],
+  closed: List<Int> = [],
+  newest: Int = 0,
+}
 
 const model_parts = 3
 
@@ -52,6 +71,14 @@ fn Model.slots(self, trigger: Int) -> List<Slot> {
 fn Model.open(self) -> List<Int> {
   triggers = @kept.map(one => Int(one.trigger)).filter(trigger => not @closed.has(trigger))
   Set.of(triggers).keys().sorted()
+}
+
+fn Model.used(self) -> Int {
+  slots = @open().flat_map(trigger => @slots(trigger))
+  @open().size * empty_cost(model_parts) + slots.sum(slot => match slot {
+    :missing => 0
+    :filled(payload) | :disputed(payload) => payload_cost(payload.size)
+  })
 }
 
 fn Model.close(edit self, trigger: Int, reason: Reason) -> Written {
@@ -78,6 +105,7 @@ fn Model.add(edit self, new: Fragment) -> List<Written> {
   }
 
   if not @slots(new.trigger).has(:missing) { written.push(@close(new.trigger, :complete)) }
+  while @used() > @budget { written.push(@close(@open()[0], :memory)) }
   written
 }
 
@@ -88,13 +116,15 @@ fn as_written(closed: [ClosedEvent]) -> List<Written> {
 test "the assembler agrees with a model that forgets nothing" (seed: u32) {
   var rng = random.new(seed), front = 0
   distance = 1 + rng.below(6)
-  var assembler = Assembler.new(model_parts, distance), model = Model { distance }
+  budget = rng.below(6000)
+  var assembler = Assembler.new(model_parts, distance, budget), model = Model { distance, budget }
   for _ in 0..80 {
     if rng.below(6) == 0 { front += rng.below(3) }
     new = fragment(rng.below(model_parts), front + rng.below(4), "x".repeat(rng.below(2) * 200))
     outcome = assembler.add(new)
     expect outcome.verdict == model.verdict(new)
     expect as_written(outcome.closed) == model.add(new)
+    expect assembler.used == model.used()
   }
 
   expect as_written(assembler.stop()) == model.open().map(trigger => model.close(trigger, :stop))

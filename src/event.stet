@@ -11,11 +11,17 @@ pub type Slot = missing | filled(List<u8>) | disputed(List<u8>)
 // What became of a fragment. Only an accepted one is kept.
 pub type Verdict = accepted | repeated | conflicting | late
 
+// A cost is a generous estimate of the bytes that something takes in memory, including the
+// allocator's rounding and the spare room in the lists that hold it.
+pub fn empty_cost(part_count: Size) -> Int { 384 + 48 * part_count }
+
+pub fn payload_cost(size: Size) -> Int { 32 + size + size / 4 }
+
 // It has a slot for each expected part.
-pub type Event { pub readonly slots: List<Slot> }
+pub type Event { pub readonly slots: List<Slot>, pub readonly cost: Int }
 
 pub fn Event.new(part_count: Size) -> Event {
-  Event { slots: List.filled(part_count, Slot.missing) }
+  Event { slots: List.filled(part_count, Slot.missing), cost: empty_cost(part_count) }
 }
 
 pub fn Event.is_complete(self) -> Bool { @slots.all(slot => slot is not :missing) }
@@ -26,6 +32,7 @@ pub fn Event.add(edit self, part: Size, take payload: List<u8>) -> Verdict {
 
   match @slots[part] {
     :missing => {
+      @cost += payload_cost(payload.size)
       @slots[part] = :filled(payload)
       :accepted
     }
