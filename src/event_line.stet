@@ -1,0 +1,40 @@
+// Formats a closed event as one line of JSON. The line comes in pieces, since an event can be too
+// large to hold a second time.
+import codec
+import ./assembler { ClosedEvent }
+import ./event { Event, Slot }
+
+// A multiple of 3, so that the pieces of base64 join with no padding between them.
+const piece_size = 3 * 16_384
+
+fn names_where(event: Event, part_names: [Text], is_wanted: fn(Slot) -> Bool) -> Text {
+  var names = List<Text>()
+  for part, slot in event.slots {
+    if is_wanted(slot) { names.push("\"{part_names[part]}\"") }
+  }
+
+  names.join(",")
+}
+
+// The names have to pass `wire.is_part_name`, since they aren't escaped.
+pub fn format<E>(closed: ClosedEvent, part_names: [Text], add: fn([u8]) fails E) fails E {
+  require part_names.size == closed.event.slots.size
+
+  event = closed.event
+  missing = names_where(event, part_names, slot => slot is :missing)
+  conflicts = names_where(event, part_names, slot => slot is :disputed(_))
+  add("\{\"trigger\":{closed.trigger},\"complete\":{event.is_complete()},")
+  add("\"closed_by\":\"{closed.reason.name}\",\"missing\":[{missing}],")
+  add("\"conflicts\":[{conflicts}],\"fragments\":\{")
+
+  var separator: Str = ""
+  for part, slot in event.slots {
+    :filled(payload) | :disputed(payload) = slot else continue
+    add("{separator}\"{part_names[part]}\":\"")
+    for piece in payload.chunks(piece_size) { add(codec.base64(piece)) }
+    add("\"")
+    separator = ","
+  }
+
+  add("}}\n")
+}
