@@ -8,6 +8,13 @@ pub data Fragment { part: Size, trigger: Trigger, payload: List<u8> }
 // What one part contributed. `disputed` holds the first of several payloads that differed.
 pub type Slot = missing | filled(List<u8>) | disputed(List<u8>)
 
+fn Slot.into_disputed(take self) -> Slot {
+  match take self {
+    :missing => :missing
+    :filled(payload) | :disputed(payload) => :disputed(payload)
+  }
+}
+
 // What became of a fragment. Only an accepted one is kept.
 pub type Verdict = accepted | repeated | conflicting | late
 
@@ -30,19 +37,15 @@ pub fn Event.is_complete(self) -> Bool { @slots.all(slot => slot is not :missing
 pub fn Event.add(edit self, part: Size, take payload: List<u8>) -> Verdict {
   require part < @slots.size
 
-  match @slots[part] {
-    :missing => {
-      @cost += payload_cost(payload.size)
-      @slots[part] = :filled(payload)
-      :accepted
-    }
-    :filled(first) | :disputed(first) if first == payload => :repeated
-    :filled(first) => {
-      @slots[part] = :disputed(first)
-      :conflicting
-    }
-    :disputed(_) => :conflicting
+  :filled(first) | :disputed(first) = @slots[part] else {
+    @cost += payload_cost(payload.size)
+    @slots[part] = :filled(payload)
+    return :accepted
   }
+
+  if first == payload { return :repeated }
+  @slots[part] = replace(edit @slots[part], :missing).into_disputed()
+  :conflicting
 }
 
 test "an event is complete once each part has contributed" {

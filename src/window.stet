@@ -2,7 +2,7 @@
 import ./event { Trigger }
 
 // How far trigger numbers have to advance beyond an event for its deadline to pass.
-pub type Distance = Size where it >= 1
+pub type Distance = Int where it >= 1
 
 const no_trigger = -1
 

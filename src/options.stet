@@ -1,0 +1,43 @@
+// The command line.
+import cli
+import settings
+import ./window { Distance }
+import ./wire
+
+pub data ByteCount { bytes: Size }
+
+ByteCount is Shown {
+  fn text(self) -> Text { "{@bytes}" }
+}
+
+ByteCount is FromText {
+  misfit = "must be a size such as 4096, 64K or 256M"
+
+  fn read(text: Str) -> ByteCount? {
+    ByteCount { bytes: try Size.of(try settings.SizeBase.binary.parse_size(text)) }
+  }
+}
+
+// Assembles the fragments from a detector's readout streams into events, until it's stopped.
+pub data Options {
+  // an expected part, and where it listens; give one for each
+  streams: List<(Text, settings.Peer)>,
+  out: cli.File,  // the file to create for the events
+  distance: Distance = 1000,  // close an incomplete event once triggers are this far beyond it
+  memory: ByteCount = ByteCount { bytes: 256 << 20 },  // the most memory to use
+  max_fragment: ByteCount = ByteCount { bytes: 1 << 20 },  // drop a payload that's larger than this
+}
+  where not streams.is_empty(), "at least one --stream is needed",
+    streams.all(stream => wire.is_part_name(stream.0)),
+    "a part's name is 1 to 16 letters, digits, _ or -",
+    Set.of(streams.map(stream => stream.0)).size == streams.size, "two streams have the same name",
+    max_fragment.bytes < 1 << 32, "--max-fragment must be less than 4G"
+
+pub Options is cli.Cli {
+  streams as "-s --stream NAME=HOST:PORT",
+  out as "-o --out FILE",
+  memory as "--memory SIZE",
+  max_fragment as "--max-fragment SIZE"
+}
+
+pub fn Options.part_names(self) -> List<Text> { @streams.map(stream => stream.0) }
