@@ -1,17 +1,49 @@
 // event-builder --stream NAME=HOST:PORT ... --out FILE
+//
+// Runs a task for each stream and one for the output file, until a signal stops it.
 import cli
+import io
+import sockets
+import tasks
+import ./assembler { Assembler }
 import ./memory
 import ./options { Options }
+import ./reader
+import ./station { Station }
+import ./writer
 
 const tool = "event-builder"
 
+// Reads every stream until the task is canceled, and then closes the events that are still open.
+fn read_streams(options: Options) {
+  tasks.each_index(options.streams.size, part => {
+    (name, peer) = options.streams[part]
+    reader.run(reader.Stream { part, name, max_payload: options.max_fragment.bytes }, peer)
+  })
+
+  Station.stop()
+}
+
+fn build_events(options: Options, file: io.File) {
+  // There's no limit on the time that a stop takes, since it has to write every open event.
+  _ = sockets.until_signal([:term, :int, :hup], forever, () => {
+    tasks.all(() => writer.run(file, options.part_names()), () => read_streams(options))
+  })
+}
+
 fn main() -> u8 {
   options = cli.read<Options>(tool) catch e { return cli.report(e) }
-  _ = memory.event_budget(
-    options.memory.bytes, options.streams.size, options.max_fragment.bytes, options.distance,
+  part_count = options.streams.size
+  budget = memory.event_budget(
+    options.memory.bytes, part_count, options.max_fragment.bytes, options.distance,
   ) catch e {
     needed = (e.needed - 1) / (1 << 20) + 1
     return cli.report(cli.invalid(tool, "these options need a --memory of at least {needed}M"))
+  }
+
+  file = writer.create(options.out.path()) catch e { return io.report(2, "{tool}: {e}") }
+  with Station = station.State.new(Assembler.new(part_count, options.distance, budget)) {
+    build_events(options, file) catch e { return io.report(1, "{tool}: events were lost: {e}") }
   }
 
   0

@@ -1,5 +1,100 @@
-// These tests run the real main on a simulated machine.
-import server/scenarios { run_command }
+// These tests run the real main on a simulated machine, and play a detector with two parts.
+import json
+import server/scenarios {
+  HostProcess, listen_at, read_file, run_command, start_command, wait, write_bytes,
+}
+import ./detector { frame }
+
+const two_parts = "-s calo=127.0.0.1:7001 -s muon=127.0.0.1:7002 --out run.jsonl"
+
+fn with_builder(arguments: Str, scene: fn(HostProcess)) {
+  scenarios.run(main, autostart: false, () => {
+    listen_at("calo", 7001)
+    listen_at("muon", 7002)
+    builder = start_command("{two_parts} {arguments}")
+    for part in ["calo", "muon"] { send_bytes(part, []) }
+    scene(builder)
+  })
+}
+
+fn send_bytes(part: Str, bytes: [u8]) { _ = write_bytes(part, bytes, 20ms) }
+
+fn send(part: Str, triggers: [Int], payload: Str = "hit") {
+  send_bytes(part, triggers.flat_map(trigger => frame(part, u64(trigger), payload)))
+}
+
+fn stop(builder: HostProcess) {
+  builder.signal(:term)
+  expect builder.wait_for_exit(1m) == 0
+}
+
+data Line is json.Json {
+  trigger: Int,
+  complete: Bool,
+  closed_by: Text,
+  missing: List<Text>,
+  conflicts: List<Text>,
+  fragments: Map<Text, Text>,
+}
+
+fn output() -> Text {
+  read_file("run.jsonl") else panic("the builder made its file")
+}
+
+fn lines() -> List<Line> { output().lines().map(line => json.decode<Line>(line)) }
+
+// Each event in the file, as its trigger, why it closed, and its missing parts.
+fn events() -> List<Text> {
+  lines().map(line => (["{line.trigger}", line.closed_by] + line.missing).join(" "))
+}
+
+test "fragments that share a trigger make one event, which is written at once" with scenarios {
+  with_builder("", builder => {
+    send("calo", [1], "energy")
+    expect output() == ""
+    send("muon", [1], "track")
+    expect output()
+      == `{"trigger":1,"complete":true,"closed_by":"complete","missing":[],"conflicts":[],`
+        + `"fragments":{"calo":"ZW5lcmd5","muon":"dHJhY2s="}}`
+        + "\n"
+    stop(builder)
+  })
+}
+
+test "an event closes on its deadline, and a late fragment changes nothing" with scenarios {
+  with_builder("--distance 3", builder => {
+    send("calo", [1, 2, 3])
+    wait(2s)
+    expect events() == []
+
+    send("calo", [4])
+    wait(1s)
+    expect events() == ["1 deadline muon"]
+
+    before = output()
+    send("muon", [1, 2, 2])
+    stop(builder)
+    expect output().starts_with(before)
+    expect events() == ["1 deadline muon", "2 complete", "3 stop muon", "4 stop muon"]
+  })
+}
+
+test "each stop signal writes every open event" with scenarios {
+  with_builder("", builder => {
+    send("calo", [2, 1])
+    send("muon", [3])
+    builder.signal(each(:term, :int, :hup))
+    expect builder.wait_for_exit(1s) == 0
+    expect events() == ["1 stop muon", "2 stop muon", "3 stop calo"]
+  })
+}
+
+test "an earlier run's file is left alone" with scenarios {
+  scenarios.run(main, autostart: false, files: [("run.jsonl", "earlier")], () => {
+    expect run_command(two_parts).exit_code == 2
+    expect output() == "earlier"
+  })
+}
 
 fn expect_refusal(arguments: Str, message: Str) {
   result = run_command("--out run.jsonl {arguments}")

@@ -1,0 +1,40 @@
+// Reads one part's stream, and hands its fragments to the station.
+import net
+import settings
+import tasks
+import ./event { Fragment }
+import ./memory
+import ./station { Station }
+import ./wire
+
+pub data Stream { part: Size, name: Text, max_payload: Size }
+
+fn deliver(take fragment: Fragment) {
+  _ = station.changed.wait_until(() => Station.obstacle() is none)
+  Station.admit(fragment)
+}
+
+// What has been read is always delivered, even after a cancel.
+fn deliver_chunk(stream: Stream, edit decoder: wire.Decoder, chunk: [u8]) {
+  tasks.uncanceled(forever, () => {
+    var at: Size = 0
+    while take decoder.next(chunk, edit at) is some(frame) {
+      if take frame is :fragment(trigger, payload) {
+        deliver(Fragment { part: stream.part, trigger, payload })
+      }
+    }
+  })
+}
+
+// Runs until the stream ends or the task is canceled.
+pub fn run(stream: Stream, peer: settings.Peer) {
+  connection = net.connect(peer.host, peer.port) catch e { return Log.line("{stream.name}: {e}") }
+  var decoder = wire.Decoder.new(stream.name, stream.max_payload), chunk = List<u8>()
+  while Net.read(connection, edit chunk, memory.chunk_size) is :ok(_) {
+    deliver_chunk(stream, edit decoder, chunk) catch e {
+      return Log.line("{stream.name}: {e.message}")
+    }
+
+    chunk.clear()
+  }
+}
