@@ -9,6 +9,7 @@ import ./assembler { Assembler }
 import ./memory
 import ./options { Options }
 import ./reader
+import ./reporter
 import ./station { Station }
 import ./writer
 
@@ -25,10 +26,18 @@ fn read_streams(options: Options) {
 }
 
 fn build_events(options: Options, file: io.File) {
-  // There's no limit on the time that a stop takes, since it has to write every open event.
-  _ = sockets.until_signal([:term, :int, :hup], forever, () => {
-    tasks.all(() => writer.run(file, options.part_names()), () => read_streams(options))
-  })
+  part_names = options.part_names()
+
+  // There's no limit on the time that a stop takes, since it has to write every open event. The
+  // reports go on until it's over.
+  tasks.cancel_when(
+    () => {
+      _ = sockets.until_signal([:term, :int, :hup], forever, () => {
+        tasks.all(() => writer.run(file, part_names), () => read_streams(options))
+      })
+    },
+    () => reporter.run(part_names),
+  )
 }
 
 fn main() -> u8 {
@@ -42,8 +51,10 @@ fn main() -> u8 {
   }
 
   file = writer.create(options.out.path()) catch e { return io.report(2, "{tool}: {e}") }
-  with Station = station.State.new(Assembler.new(part_count, options.distance, budget)) {
+  assembler = Assembler.new(part_count, options.distance, budget)
+  with Station = station.State.new(assembler, options.part_names()) {
     build_events(options, file) catch e { return io.report(1, "{tool}: events were lost: {e}") }
+    Console.print(Station.tally().summary())
   }
 
   0

@@ -48,6 +48,11 @@ fn events() -> List<Text> {
   lines().map(line => (["{line.trigger}", line.closed_by] + line.missing).join(" "))
 }
 
+// Reads a total from the summary that the builder printed as it stopped.
+fn total(builder: HostProcess, part: Str, name: Str) -> Int {
+  json.parse(builder.stdout()).at("parts").at(part).at(name).decode<Int>()
+}
+
 test "fragments that share a trigger make one event, which is written at once" with scenarios {
   with_builder("", builder => {
     send("calo", [1], "energy")
@@ -76,6 +81,7 @@ test "an event closes on its deadline, and a late fragment changes nothing" with
     stop(builder)
     expect output().starts_with(before)
     expect events() == ["1 deadline muon", "2 complete", "3 stop muon", "4 stop muon"]
+    expect total(builder, "muon", "late") == 2 and total(builder, "muon", "accepted") == 1
   })
 }
 
@@ -86,6 +92,34 @@ test "each stop signal writes every open event" with scenarios {
     builder.signal(each(:term, :int, :hup))
     expect builder.wait_for_exit(1s) == 0
     expect events() == ["1 stop muon", "2 stop muon", "3 stop calo"]
+  })
+}
+
+test "each kind of dropped fragment is logged and counted" with scenarios {
+  with_builder("--max-fragment 5", builder => {
+    var damaged = frame("calo", 2, "hit")
+    damaged[41] ^= 1
+    sent = [
+      frame("calo", 1, "first"),
+      frame("calo", 1, "first"),
+      frame("calo", 1, "other"),
+      damaged,
+      frame("calo", 3, "too long"),
+    ]
+    send_bytes("calo", sent.flat_map(bytes => bytes))
+    wait(1s)
+    expect builder.stderr().contains(
+      "calo: 1 dropped as repeats, 1 dropped as conflicting duplicates, 1 dropped as damaged, 1 dropped as oversized\n"
+    )
+
+    send("muon", [1, 1])
+    stop(builder)
+    expect builder.stderr().contains("muon: 1 dropped as late\n")
+    expect events() == ["1 complete"]
+    expect lines()[0].conflicts == ["calo"] and lines()[0].fragments["calo"] == "Zmlyc3Q="
+    for name in ["accepted", "repeated", "conflicting", "damaged", "oversized"] {
+      expect total(builder, "calo", name) == 1
+    }
   })
 }
 

@@ -7,23 +7,41 @@ import ./memory
 import ./station { Station }
 import ./wire
 
+// A long wait is counted in slices, so that it's reported while it lasts.
+const wait_slice = 50ms
+
 pub data Stream { part: Size, name: Text, max_payload: Size }
 
 fn deliver(take fragment: Fragment) {
-  _ = station.changed.wait_until(() => Station.obstacle() is none)
+  while Station.obstacle() is some(delay) {
+    start = Clock.monotonic()
+    _ = station.changed.wait_until(wait_slice, () => Station.obstacle() != delay)
+    Station.add_delay(fragment.part, delay, Clock.monotonic() - start)
+  }
+
   Station.admit(fragment)
 }
 
 // What has been read is always delivered, even after a cancel.
 fn deliver_chunk(stream: Stream, edit decoder: wire.Decoder, chunk: [u8]) {
+  start = Clock.monotonic()
   tasks.uncanceled(forever, () => {
     var at: Size = 0
     while take decoder.next(chunk, edit at) is some(frame) {
-      if take frame is :fragment(trigger, payload) {
-        deliver(Fragment { part: stream.part, trigger, payload })
+      match take frame {
+        :fragment(trigger, payload) => deliver(Fragment { part: stream.part, trigger, payload })
+        :damaged => Station.count(stream.part, :damaged)
+        :oversized => Station.count(stream.part, :oversized)
       }
     }
+
+    _ = tasks.yield_now()
   })
+
+  // A full chunk means that input had piled up.
+  if chunk.size == memory.chunk_size {
+    Station.add_delay(stream.part, :backlog, Clock.monotonic() - start)
+  }
 }
 
 // Runs until the stream ends or the task is canceled.

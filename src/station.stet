@@ -2,8 +2,9 @@
 // events that close wait in the outbox until the writer has put them in the file.
 import tasks
 import ./assembler { Assembler, ClosedEvent }
-import ./event { Fragment }
+import ./event { Fragment, Verdict }
 import ./memory
+import ./tally { Counter, Delay, Tally }
 
 // Woken by every change that a reader or the writer may be waiting for.
 pub const changed = tasks.Notify.new()
@@ -17,13 +18,14 @@ pub shared port Station = State {
   abandon_output,
   has_outbox,
   is_stopped,
+  count,
+  add_delay,
+  tally,
 }
-
-// Why a fragment has to wait.
-pub type Obstacle = output
 
 pub type State {
   assembler: Assembler,
+  totals: Tally,
   outbox: List<ClosedEvent> = [],
 
   // The cost of the outbox, and of the events that the writer has taken and not yet released.
@@ -32,14 +34,18 @@ pub type State {
   has_output: Bool = true,
 }
 
-pub fn State.new(take assembler: Assembler) -> State { State { assembler } }
+pub fn State.new(take assembler: Assembler, part_names: [Text]) -> State {
+  State { assembler, totals: Tally.new(part_names) }
+}
 
+// Returns why a fragment has to wait, if it does.
 // Admit a fragment only when this is none, with no wait in between. That's what bounds the outbox.
-fn State.obstacle(self) -> Obstacle? {
+fn State.obstacle(self) -> Delay? {
   if @has_output and @unwritten_cost > memory.outbox_limit { :output } else { none }
 }
 
 fn State.post(edit self, take closed: List<ClosedEvent>) {
+  for one in closed { @totals.count_event(one.reason) }
   if @has_output {
     @unwritten_cost += closed.sum(one => one.event.cost)
     @outbox.append(closed)
@@ -48,7 +54,19 @@ fn State.post(edit self, take closed: List<ClosedEvent>) {
   changed.wake_all()
 }
 
-fn State.admit(edit self, take fragment: Fragment) { @post(@assembler.add(fragment).closed) }
+table counter_for(verdict: Verdict) -> Counter {
+  :accepted    => :accepted
+  :repeated    => :repeated
+  :conflicting => :conflicting
+  :late        => :late
+}
+
+fn State.admit(edit self, take fragment: Fragment) {
+  part = fragment.part
+  outcome = @assembler.add(fragment)
+  @totals.count(part, counter_for(outcome.verdict))
+  @post(outcome.closed)
+}
 
 // Closes every open event. Call it once every reader has ended.
 fn State.stop(edit self) {
@@ -73,3 +91,11 @@ fn State.abandon_output(edit self) {
   @has_output = false
   changed.wake_all()
 }
+
+fn State.count(edit self, part: Size, counter: Counter) { @totals.count(part, counter) }
+
+fn State.add_delay(edit self, part: Size, delay: Delay, time: Duration) {
+  @totals.add_delay(part, delay, time)
+}
+
+fn State.tally(self) -> Tally { @totals }

@@ -1,4 +1,5 @@
 // Writes closed events to the output file, in the order that they closed.
+import cores
 import io
 import tasks
 import ./assembler { ClosedEvent }
@@ -15,19 +16,22 @@ pub fn create(path: Path) -> io.File {
   file
 }
 
+// Another thread makes the call, so that a slow disk doesn't hold up the readers or the reports.
+fn append(file: io.File, bytes: [u8]) { cores.without_blocking(() => file.add(bytes)) }
+
 fn write_batch(file: io.File, take batch: List<ClosedEvent>, part_names: [Text]) {
   var pending = List<u8>()
   for closed in take batch {
     event_line.format(closed, part_names, piece => {
       pending.extend(piece)
       if pending.size >= memory.write_size {
-        file.add(pending)
+        append(file, pending)
         pending.clear()
       }
     })
   }
 
-  file.add(pending)
+  append(file, pending)
 }
 
 fn write_until_stopped(file: io.File, part_names: [Text]) {

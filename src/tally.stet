@@ -1,0 +1,120 @@
+// Counts what became of the input, and words the reports of it.
+import json
+import ./assembler { Reason }
+
+// What can happen on a stream. A name is a key in the summary, and the words are for the log.
+pub table Counter | words: Str {
+  accepted        | "accepted"
+  repeated        | "dropped as repeats"
+  conflicting     | "dropped as conflicting duplicates"
+  late            | "dropped as late"
+  damaged         | "dropped as damaged"
+  oversized       | "dropped as oversized"
+}
+
+// Why a stream wasn't being read. A backlog is input that came faster than it was handled, so its
+// time includes the waits that happened meanwhile.
+pub table Delay | words: Str {
+  output        | "slowed by the output for"
+  backlog       | "had a backlog for"
+}
+
+type PartTally { name: Text, counts: List<Int>, delays: List<Duration> }
+
+// `events` has the number that closed for each Reason.
+pub type Tally { parts: List<PartTally>, events: List<Int> }
+
+pub fn Tally.new(part_names: [Text]) -> Tally {
+  parts = part_names.map(name => PartTally {
+    name,
+    counts: List.filled(Counter.all.size, 0),
+    delays: List.filled(Delay.all.size, 0s),
+  })
+
+  Tally { parts, events: List.filled(Reason.all.size, 0) }
+}
+
+pub fn Tally.count(edit self, part: Size, counter: Counter) {
+  @parts[part].counts[Int(counter)] += 1
+}
+
+pub fn Tally.add_delay(edit self, part: Size, delay: Delay, time: Duration) {
+  @parts[part].delays[Int(delay)] += time
+}
+
+pub fn Tally.count_event(edit self, reason: Reason) { @events[Int(reason)] += 1 }
+
+// Everything but accepted fragments, which are no news.
+fn PartTally.news_since(self, earlier: PartTally) -> List<Text> {
+  var news = List<Text>()
+  for counter in Counter.all {
+    count = @counts[Int(counter)] - earlier.counts[Int(counter)]
+    if count > 0 and counter is not :accepted { news.push("{count} {counter.words}") }
+  }
+
+  for delay in Delay.all {
+    ms = @delays[Int(delay)].ms() - earlier.delays[Int(delay)].ms()
+    if ms > 0 { news.push("{delay.words} {ms}ms") }
+  }
+
+  news
+}
+
+table closing_news(reason: Reason) -> Str? {
+  :complete => none
+  :deadline => "on the deadline"
+  :memory   => "to stay within the memory limit"
+  :stop     => "at the stop"
+}
+
+// Returns lines for the log, about what was dropped, slowed or left incomplete since `earlier`.
+pub fn Tally.news_since(self, earlier: Tally) -> List<Text> {
+  var lines = List<Text>()
+  for index, part in @parts {
+    news = part.news_since(earlier.parts[index])
+    if not news.is_empty() { lines.push("{part.name}: {news.join(", ")}") }
+  }
+
+  for reason in Reason.all {
+    count = @events[Int(reason)] - earlier.events[Int(reason)]
+    if count > 0 and closing_news(reason) is some(why) {
+      lines.push("{count.with_noun("incomplete event", "incomplete events")} closed {why}")
+    }
+  }
+
+  lines
+}
+
+data Summary is json.Json { events: Map<Text, Int>, parts: Map<Text, Map<Text, Int>> }
+
+fn PartTally.summary(self) -> Map<Text, Int> {
+  var totals = Map<Text, Int>()
+  for counter in Counter.all { totals[counter.name] = @counts[Int(counter)] }
+  for delay in Delay.all { totals["{delay.name}_ms"] = @delays[Int(delay)].ms() }
+  totals
+}
+
+// Returns the totals as one line of JSON.
+pub fn Tally.summary(self) -> Text {
+  json.encode(Summary {
+    events: Map.of(Reason.all, reason => ("{reason.name}", @events[Int(reason)])),
+    parts: Map.of(@parts, part => (part.name, part.summary())),
+  })
+}
+
+test "the news has what went wrong since the last report, and nothing else" {
+  var tally = Tally.new(["calo", "muon"])
+  tally.count(1, :late)
+  earlier = tally
+  tally.count(0, :accepted)
+  tally.count_event(:complete)
+  expect tally.news_since(earlier).is_empty()
+
+  tally.count(1, :late)
+  tally.add_delay(1, :output, 30ms)
+  tally.count_event(:memory)
+  expect tally.news_since(earlier) == [
+    "muon: 1 dropped as late, slowed by the output for 30ms",
+    "1 incomplete event closed to stay within the memory limit",
+  ]
+}
