@@ -19,7 +19,8 @@ const tool = "event-builder"
 fn read_streams(options: Options) {
   tasks.each_index(options.streams.size, part => {
     (name, peer) = options.streams[part]
-    reader.run(reader.Stream { part, name, max_payload: options.max_fragment.bytes }, peer)
+    max_payload = options.max_fragment.bytes
+    reader.run(reader.Stream { part, name, max_payload, timeout: options.timeout }, peer)
   })
 
   Station.stop()

@@ -1,5 +1,6 @@
 // These tests run the real main on a simulated machine, and play a detector with two parts.
 import json
+import net
 import server/scenarios {
   HostProcess, listen_at, read_file, run_command, start_command, wait, write_bytes,
 }
@@ -18,6 +19,12 @@ fn with_builder(arguments: Str, scene: fn(HostProcess)) {
 }
 
 fn send_bytes(part: Str, bytes: [u8]) { _ = write_bytes(part, bytes, 20ms) }
+
+// Waits for the builder to connect again, in place of the part's last connection.
+fn accept_again(part: Str, at: net.Port) {
+  listen_at(part, at)
+  _ = write_bytes(part, [], 3s)
+}
 
 fn send(part: Str, triggers: [Int], payload: Str = "hit") {
   send_bytes(part, triggers.flat_map(trigger => frame(part, u64(trigger), payload)))
@@ -123,6 +130,68 @@ test "each kind of dropped fragment is logged and counted" with scenarios {
   })
 }
 
+test "a stream that drops inside a frame is reconnected, and may replay" with scenarios {
+  with_builder("", builder => {
+    send("calo", [1, 2])
+    send_bytes("muon", frame("muon", 1, "hit") + frame("muon", 2, "hit")[..41])
+    accept_again("muon", 7002)
+    send("muon", [1, 2])
+    stop(builder)
+    expect events() == ["1 complete", "2 complete"]
+    for name in ["disconnects", "cut_off", "late"] { expect total(builder, "muon", name) == 1 }
+  })
+}
+
+test "a silent stream times out and is reconnected" with scenarios {
+  with_builder("--timeout 5s", builder => {
+    wait(3s)
+    send("calo", [1])
+    expect not builder.stderr().contains("silent")
+    wait(2s)
+    expect builder.stderr().contains("muon: silent for 5s")
+    accept_again("muon", 7002)
+    send("muon", [1])
+    stop(builder)
+    expect events() == ["1 complete"]
+  })
+}
+
+test "a part that starts late is picked up, and its outage is logged once" with scenarios {
+  scenarios.run(main, autostart: false, () => {
+    builder = start_command(two_parts)
+    wait(1m)
+    expect builder.stderr().count("muon: can't connect") == 1
+    accept_again("muon", 7002)
+    send("muon", [1])
+    stop(builder)
+    expect events() == ["1 stop calo"]
+  })
+}
+
+test "a stream that's wired to the wrong part can't complete an event" with scenarios {
+  with_builder("", builder => {
+    send("calo", [1])
+    send_bytes("muon", frame("calo", 1, "hit"))
+    stop(builder)
+    expect events() == ["1 stop muon"]
+    expect builder.stderr().contains("muon: a frame is from another part")
+    expect total(builder, "muon", "bad_headers") == 1
+  })
+}
+
+test "a stop takes in what's on its way, and gives up on a part that keeps sending" with scenarios {
+  with_builder("", builder => {
+    builder.signal(:term)
+    for trigger in 0..200 {
+      _ = write_bytes("calo", frame("calo", u64(trigger), ""), 10ms)
+    }
+
+    expect builder.wait_for_exit(1s) == 0
+    expect events().first() == "0 stop muon"
+    expect builder.stderr().contains("calo: still sending at the stop")
+  })
+}
+
 test "an earlier run's file is left alone" with scenarios {
   scenarios.run(main, autostart: false, files: [("run.jsonl", "earlier")], () => {
     expect run_command(two_parts).exit_code == 2
@@ -145,5 +214,6 @@ test "options that can't work are refused" with scenarios {
     expect_refusal("-s a=host:1 --memory lots", "must be a size")
     expect_refusal("-s a=host:1 --memory 1M", "a --memory of at least 22M")
     expect_refusal("-s a=host:1 --max-fragment 4G", "less than 4G")
+    expect_refusal("-s a=host:1 --timeout 0s", "above 0s")
   })
 }

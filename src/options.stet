@@ -26,12 +26,14 @@ pub data Options {
   distance: Distance = 1000,  // close an incomplete event once triggers are this far beyond it
   memory: ByteCount = ByteCount { bytes: 256 << 20 },  // the most memory to use
   max_fragment: ByteCount = ByteCount { bytes: 1 << 20 },  // drop a payload that's larger than this
+  timeout: Duration = 10s,  // reconnect a stream that has been silent this long
 }
   where not streams.is_empty(), "at least one --stream is needed",
     streams.all(stream => wire.is_part_name(stream.0)),
     "a part's name is 1 to 16 letters, digits, _ or -",
     Set.of(streams.map(stream => stream.0)).size == streams.size, "two streams have the same name",
-    max_fragment.bytes < 1 << 32, "--max-fragment must be less than 4G"
+    max_fragment.bytes < 1 << 32, "--max-fragment must be less than 4G",
+    timeout > 0s, "--timeout must be above 0s"
 
 pub Options is cli.Cli {
   streams as "-s --stream NAME=HOST:PORT",

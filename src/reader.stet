@@ -1,6 +1,8 @@
 // Reads one part's stream, and hands its fragments to the station.
+import backoff
 import net
 import settings
+import system
 import tasks
 import ./event { Fragment }
 import ./memory
@@ -10,7 +12,17 @@ import ./wire
 // A long wait is counted in slices, so that it's reported while it lasts.
 const wait_slice = 50ms
 
-pub data Stream { part: Size, name: Text, max_payload: Size }
+const first_retry_delay = 100ms
+const longest_retry_delay = 2s
+
+// After a stop, a stream is read until it has been quiet this long, or for `remainder_time` at
+// most.
+const quiet_time = 50ms
+const remainder_time = 1s
+
+pub data Stream { part: Size, name: Text, max_payload: Size, timeout: Duration }
+
+fn Stream.log(self, message: LogLine) { Log.line("{system.unquoted_line(@name)}: {message}") }
 
 fn deliver(take fragment: Fragment) {
   while Station.obstacle() is some(delay) {
@@ -44,15 +56,93 @@ fn deliver_chunk(stream: Stream, edit decoder: wire.Decoder, chunk: [u8]) {
   }
 }
 
-// Runs until the stream ends or the task is canceled.
-pub fn run(stream: Stream, peer: settings.Peer) {
-  connection = net.connect(peer.host, peer.port) catch e { return Log.line("{stream.name}: {e}") }
-  var decoder = wire.Decoder.new(stream.name, stream.max_payload), chunk = List<u8>()
-  while Net.read(connection, edit chunk, memory.chunk_size) is :ok(_) {
-    deliver_chunk(stream, edit decoder, chunk) catch e {
-      return Log.line("{stream.name}: {e.message}")
+// Why a connection ended.
+type Ending = stopped | closed | broken | silent | unreadable(wire.BadHeader)
+
+// After a stop, takes in what the part had already sent. It gives up on one that keeps sending.
+fn read_remainder(stream: Stream, connection: net.Conn, edit decoder: wire.Decoder) {
+  deadline = Clock.monotonic() + remainder_time
+  var chunk = List<u8>()
+  while tasks.uncanceled(quiet_time, () => Net.read(connection, edit chunk, memory.chunk_size))
+      is :ok(_) {
+    deliver_chunk(stream, edit decoder, chunk)
+    chunk.clear()
+    if Clock.monotonic() >= deadline {
+      return stream.log("still sending at the stop, so the rest was left unread")
+    }
+  }
+}
+
+fn read_connection(
+  stream: Stream,
+  connection: net.Conn,
+  edit decoder: wire.Decoder,
+  edit retries: backoff.Backoff,
+) -> Ending {
+  var chunk = List<u8>()
+  loop {
+    match tasks.limit_waits(
+      stream.timeout,
+      () => Net.read(connection, edit chunk, memory.chunk_size),
+    ) {
+      :ok(_) => deliver_chunk(stream, edit decoder, chunk)
+      :closed => return :closed
+      :malformed => return :broken
+      :timed_out => return :silent
+      :canceled => {
+        read_remainder(stream, connection, edit decoder)
+        return :stopped
+      }
     }
 
     chunk.clear()
+    retries.reset()
+  }
+}
+
+// Reads one connection to its end, and reports how it ended.
+fn follow(stream: Stream, take connection: net.Conn, edit retries: backoff.Backoff) {
+  var decoder = wire.Decoder.new(stream.name, stream.max_payload)
+  ending = read_connection(stream, connection, edit decoder, edit retries) catch problem {
+    Ending.unreadable(problem)
+  }
+
+  if ending is not :stopped { Station.count(stream.part, :disconnects) }
+  if ending is :unreadable(_) {
+    Station.count(stream.part, :bad_headers)
+  } else if decoder.is_inside_frame() {
+    Station.count(stream.part, :cut_off)
+  }
+
+  match ending {
+    :stopped => {}
+    :closed => stream.log("the part closed the connection")
+    :broken => stream.log("the connection broke")
+    :unreadable(problem) => stream.log("{problem.message}, so the connection was dropped")
+    :silent => {
+      stream.log("silent for {stream.timeout}, so the connection was dropped")
+      retries.reset()  // The detector may only be idle.
+    }
+  }
+}
+
+// Keeps the stream connected until the task is canceled.
+pub fn run(stream: Stream, peer: settings.Peer) {
+  var retries = backoff.Backoff.new(Int.max_value(), first_retry_delay, longest_retry_delay)
+  var is_outage_logged = false
+  loop {
+    {
+      connection = tasks.limit_waits(stream.timeout, () => net.connect(peer.host, peer.port))
+      stream.log("connected")
+      is_outage_logged = false
+      follow(stream, connection, edit retries)
+    } catch e {
+      if tasks.is_canceled() { return }
+      if not is_outage_logged { stream.log("can't connect, and will keep trying: {e}") }
+
+      is_outage_logged = true
+    }
+
+    if not retries.wait() { return }
   }
 }

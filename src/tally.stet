@@ -10,6 +10,9 @@ pub table Counter | words: Str {
   late            | "dropped as late"
   damaged         | "dropped as damaged"
   oversized       | "dropped as oversized"
+  cut_off         | "dropped as unfinished"
+  bad_headers     | "dropped for a bad header"
+  disconnects     | "disconnected"
 }
 
 // Why a stream wasn't being read. A backlog is input that came faster than it was handled, so its
@@ -44,12 +47,14 @@ pub fn Tally.add_delay(edit self, part: Size, delay: Delay, time: Duration) {
 
 pub fn Tally.count_event(edit self, reason: Reason) { @events[Int(reason)] += 1 }
 
-// Everything but accepted fragments, which are no news.
+// Accepted fragments are no news, and a reader logs each disconnect itself.
 fn PartTally.news_since(self, earlier: PartTally) -> List<Text> {
   var news = List<Text>()
   for counter in Counter.all {
     count = @counts[Int(counter)] - earlier.counts[Int(counter)]
-    if count > 0 and counter is not :accepted { news.push("{count} {counter.words}") }
+    if count > 0 and counter is not :accepted | :disconnects {
+      news.push("{count} {counter.words}")
+    }
   }
 
   for delay in Delay.all {
