@@ -20,7 +20,9 @@ fn read_streams(options: Options) {
   tasks.each_index(options.streams.size, part => {
     (name, peer) = options.streams[part]
     max_payload = options.max_fragment.bytes
-    reader.run(reader.Stream { part, name, max_payload, timeout: options.timeout }, peer)
+    stream = reader.Stream { part, name, max_payload, timeout: options.timeout, hold: options.hold }
+    reader.run(stream, peer)
+    Station.leave(part)
   })
 
   Station.stop()
@@ -53,7 +55,7 @@ fn main() -> u8 {
 
   file = writer.create(options.out.path()) catch e { return io.report(2, "{tool}: {e}") }
   assembler = Assembler.new(part_count, options.distance, budget)
-  with Station = station.State.new(assembler, options.part_names()) {
+  with Station = station.State.new(assembler, options.part_names(), options.max_fragment.bytes) {
     build_events(options, file) catch e { return io.report(1, "{tool}: events were lost: {e}") }
     Console.print(Station.tally().summary())
   }

@@ -192,6 +192,73 @@ test "a stop takes in what's on its way, and gives up on a part that keeps sendi
   })
 }
 
+fn numbers(from: Int, to: Int) -> List<Int> { List.filled_by(to - from, i => from + i) }
+
+test "a burst that's read first doesn't make the other part's fragments late" with scenarios {
+  with_builder("--distance {each(1, 5)}", builder => {
+    step = each(1, 1000)
+    triggers = numbers(1, 50).map(n => n * step)
+    send("calo", triggers)
+    send("muon", triggers)
+    stop(builder)
+    expect events() == triggers.map(trigger => "{trigger} complete")
+    expect builder.stderr().contains("calo: held for slower parts")
+  })
+}
+
+test "a silent part is waited for once, and can rejoin" with scenarios {
+  with_builder("--distance 2 --hold 1s", builder => {
+    send("calo", numbers(0, 20))
+    expect events() == []
+    wait(1s)
+    expect events() == numbers(0, 18).map(trigger => "{trigger} deadline muon")
+
+    send("muon", numbers(0, 20))
+    stop(builder)
+    expect events()[18..] == ["18 complete", "19 complete"]
+    expect total(builder, "muon", "fell_behind") == 1 and total(builder, "muon", "late") == 18
+    expect 1000 <= total(builder, "calo", "held_ms") <= 1100
+  })
+}
+
+test "a stop doesn't wait out the hold, and writes what was held" with scenarios {
+  with_builder("--distance 1 --hold 1h", builder => {
+    send("calo", [1, 2])
+    stop(builder)
+    expect events() == ["1 deadline muon", "2 stop muon"]
+  })
+}
+
+test "with no hold, a deadline passes at once" with scenarios {
+  with_builder("--distance 2 --hold 0s", builder => {
+    send("calo", [1, 3])
+    expect events() == ["1 deadline muon"]
+    stop(builder)
+  })
+}
+
+// These options leave room for four events that each have one fragment of the largest size.
+const tight_memory = "--max-fragment 2000 --memory 18378304"
+
+test "with a silent part, events close early to stay within the memory limit" with scenarios {
+  with_builder(tight_memory, builder => {
+    send("calo", numbers(0, 10), "x".repeat(2000))
+    wait(2s)
+    expect events() == numbers(0, 6).map(trigger => "{trigger} memory muon")
+    expect builder.stderr().contains("6 incomplete events closed to stay within the memory limit")
+    stop(builder)
+    expect events().size == 10
+  })
+}
+
+test "a burst that would fill the memory waits for the other part" with scenarios {
+  with_builder(tight_memory, builder => {
+    for part in ["calo", "muon"] { send(part, numbers(0, 10), "x".repeat(2000)) }
+    stop(builder)
+    expect events() == numbers(0, 10).map(trigger => "{trigger} complete")
+  })
+}
+
 test "an earlier run's file is left alone" with scenarios {
   scenarios.run(main, autostart: false, files: [("run.jsonl", "earlier")], () => {
     expect run_command(two_parts).exit_code == 2
@@ -215,5 +282,6 @@ test "options that can't work are refused" with scenarios {
     expect_refusal("-s a=host:1 --memory 1M", "a --memory of at least 22M")
     expect_refusal("-s a=host:1 --max-fragment 4G", "less than 4G")
     expect_refusal("-s a=host:1 --timeout 0s", "above 0s")
+    expect_refusal("-s a=host:1 --hold=-1s", "has to be a length of time")
   })
 }

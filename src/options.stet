@@ -27,6 +27,7 @@ pub data Options {
   memory: ByteCount = ByteCount { bytes: 256 << 20 },  // the most memory to use
   max_fragment: ByteCount = ByteCount { bytes: 1 << 20 },  // drop a payload that's larger than this
   timeout: Duration = 10s,  // reconnect a stream that has been silent this long
+  hold: Duration = 500ms,  // how long a stream that's ahead waits for the others
 }
   where not streams.is_empty(), "at least one --stream is needed",
     streams.all(stream => wire.is_part_name(stream.0)),

@@ -20,15 +20,29 @@ const longest_retry_delay = 2s
 const quiet_time = 50ms
 const remainder_time = 1s
 
-pub data Stream { part: Size, name: Text, max_payload: Size, timeout: Duration }
+pub data Stream { part: Size, name: Text, max_payload: Size, timeout: Duration, hold: Duration }
 
 fn Stream.log(self, message: LogLine) { Log.line("{system.unquoted_line(@name)}: {message}") }
 
-fn deliver(take fragment: Fragment) {
-  while Station.obstacle() is some(delay) {
+fn deliver(stream: Stream, take fragment: Fragment) {
+  trigger = fragment.trigger
+  Station.announce(stream.part, trigger)
+
+  var hold_left = stream.hold
+  while Station.obstacle(trigger) is some(delay) {
+    if delay is :held and hold_left <= 0s {
+      Station.stop_holding(trigger)
+      continue
+    }
+
+    slice = if delay is :held { min(wait_slice, hold_left) } else { wait_slice }
     start = Clock.monotonic()
-    _ = station.changed.wait_until(wait_slice, () => Station.obstacle() != delay)
-    Station.add_delay(fragment.part, delay, Clock.monotonic() - start)
+    _ = station.changed.wait_until(slice, () => Station.obstacle(trigger) != delay)
+    waited = Clock.monotonic() - start
+    Station.add_delay(stream.part, delay, waited)
+
+    // If this process was paused, the slower parts had no chance to catch up in that time.
+    if delay is :held { hold_left -= min(waited, slice) }
   }
 
   Station.admit(fragment)
@@ -41,7 +55,8 @@ fn deliver_chunk(stream: Stream, edit decoder: wire.Decoder, chunk: [u8]) {
     var at: Size = 0
     while take decoder.next(chunk, edit at) is some(frame) {
       match take frame {
-        :fragment(trigger, payload) => deliver(Fragment { part: stream.part, trigger, payload })
+        :fragment(trigger, payload) =>
+          deliver(stream, Fragment { part: stream.part, trigger, payload })
         :damaged => Station.count(stream.part, :damaged)
         :oversized => Station.count(stream.part, :oversized)
       }
@@ -65,9 +80,10 @@ fn read_remainder(stream: Stream, connection: net.Conn, edit decoder: wire.Decod
   var chunk = List<u8>()
   while tasks.uncanceled(quiet_time, () => Net.read(connection, edit chunk, memory.chunk_size))
       is :ok(_) {
+    is_out_of_time = Clock.monotonic() >= deadline
     deliver_chunk(stream, edit decoder, chunk)
     chunk.clear()
-    if Clock.monotonic() >= deadline {
+    if is_out_of_time {
       return stream.log("still sending at the stop, so the rest was left unread")
     }
   }

@@ -2,15 +2,19 @@
 // events that close wait in the outbox until the writer has put them in the file.
 import tasks
 import ./assembler { Assembler, ClosedEvent }
-import ./event { Fragment, Verdict }
+import ./event { Fragment, Trigger, Verdict }
 import ./memory
+import ./pacing { Pacing }
 import ./tally { Counter, Delay, Tally }
 
 // Woken by every change that a reader or the writer may be waiting for.
 pub const changed = tasks.Notify.new()
 
 pub shared port Station = State {
+  announce,
   obstacle,
+  stop_holding,
+  leave,
   admit,
   stop,
   take_outbox,
@@ -25,6 +29,8 @@ pub shared port Station = State {
 
 pub type State {
   assembler: Assembler,
+  pacing: Pacing,
+  largest_event_cost: Int,
   totals: Tally,
   outbox: List<ClosedEvent> = [],
 
@@ -34,14 +40,44 @@ pub type State {
   has_output: Bool = true,
 }
 
-pub fn State.new(take assembler: Assembler, part_names: [Text]) -> State {
-  State { assembler, totals: Tally.new(part_names) }
+pub fn State.new(take assembler: Assembler, part_names: [Text], max_payload: Size) -> State {
+  State {
+    assembler,
+    pacing: Pacing.new(part_names.size),
+    largest_event_cost: memory.largest_event_cost(part_names.size, max_payload),
+    totals: Tally.new(part_names),
+  }
 }
 
-// Returns why a fragment has to wait, if it does.
-// Admit a fragment only when this is none, with no wait in between. That's what bounds the outbox.
-fn State.obstacle(self) -> Delay? {
-  if @has_output and @unwritten_cost > memory.outbox_limit { :output } else { none }
+fn State.announce(edit self, part: Size, trigger: Trigger) {
+  @pacing.announce(part, trigger)
+  changed.wake_all()
+}
+
+// Returns the newest trigger that a fragment for `trigger` could close while it's incomplete.
+fn State.newest_at_risk(self, trigger: Trigger) -> Int {
+  // This leaves room for the fragment's own event, and for the oldest one to be completed.
+  has_room = @assembler.used + 2 * @largest_event_cost <= @assembler.budget
+  trigger - if has_room { @assembler.window.distance } else { 1 }
+}
+
+// Returns why a fragment has to wait, if it does. Admit one only when this is none, with no wait in
+// between, since that's what bounds the outbox.
+fn State.obstacle(self, trigger: Trigger) -> Delay? {
+  if @has_output and @unwritten_cost > memory.outbox_limit { return :output }
+  if @assembler.window.is_closed(trigger) { return none }
+  if @pacing.is_awaited(@newest_at_risk(trigger)) { :held } else { none }
+}
+
+// Gives up on the parts that a fragment for `trigger` is held for.
+fn State.stop_holding(edit self, trigger: Trigger) {
+  for part in @pacing.give_up_on(@newest_at_risk(trigger)) { @totals.count(part, :fell_behind) }
+  changed.wake_all()
+}
+
+fn State.leave(edit self, part: Size) {
+  @pacing.leave(part)
+  changed.wake_all()
 }
 
 fn State.post(edit self, take closed: List<ClosedEvent>) {
@@ -62,8 +98,9 @@ table counter_for(verdict: Verdict) -> Counter {
 }
 
 fn State.admit(edit self, take fragment: Fragment) {
-  part = fragment.part
+  (part, trigger) = (fragment.part, fragment.trigger)
   outcome = @assembler.add(fragment)
+  @pacing.note_admitted(part, trigger, outcome.verdict is :accepted)
   @totals.count(part, counter_for(outcome.verdict))
   @post(outcome.closed)
 }

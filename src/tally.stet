@@ -12,12 +12,14 @@ pub table Counter | words: Str {
   oversized       | "dropped as oversized"
   cut_off         | "dropped as unfinished"
   bad_headers     | "dropped for a bad header"
+  fell_behind     | "time(s) too far behind to wait for"
   disconnects     | "disconnected"
 }
 
 // Why a stream wasn't being read. A backlog is input that came faster than it was handled, so its
 // time includes the waits that happened meanwhile.
 pub table Delay | words: Str {
+  held          | "held for slower parts for"
   output        | "slowed by the output for"
   backlog       | "had a backlog for"
 }
