@@ -4,6 +4,7 @@
 import cli
 import io
 import sockets
+import system
 import tasks
 import ./assembler { Assembler }
 import ./memory
@@ -28,18 +29,36 @@ fn read_streams(options: Options) {
   Station.stop()
 }
 
-fn build_events(options: Options, file: io.File) {
-  part_names = options.part_names()
+// The failure is returned as a value, or one that follows a signal would take the signal's exit
+// code.
+fn read_and_write(options: Options, file: io.File) -> writer.OutputFailed? {
+  tasks.all(
+    () => writer.run(file, options.part_names()),
+    () => read_streams(options),
+  ) catch failure {
+    return failure
+  }
 
+  none
+}
+
+fn build_events(options: Options, file: io.File) -> writer.OutputFailed? {
   // There's no limit on the time that a stop takes, since it has to write every open event. The
   // reports go on until it's over.
-  tasks.cancel_when(
-    () => {
-      _ = sockets.until_signal([:term, :int, :hup], forever, () => {
-        tasks.all(() => writer.run(file, part_names), () => read_streams(options))
-      })
-    },
-    () => reporter.run(part_names),
+  (failure, _) = tasks.cancel_when(
+    () => sockets.until_signal([:term, :int, :hup], forever, () => read_and_write(options, file)),
+    () => reporter.run(options.part_names()),
+  )
+
+  failure
+}
+
+fn report_lost_output(failure: writer.OutputFailed) -> u8 {
+  Log.line("{tool}: can't write the output: {system.unquoted_line(failure.cause)}")
+  count = Station.tally().event_count()
+  io.report(
+    1,
+    "{tool}: {failure.events_written} of {count} events were written, and may not be on the disk",
   )
 }
 
@@ -56,7 +75,7 @@ fn main() -> u8 {
   file = writer.create(options.out.path()) catch e { return io.report(2, "{tool}: {e}") }
   assembler = Assembler.new(part_count, options.distance, budget)
   with Station = station.State.new(assembler, options.part_names(), options.max_fragment.bytes) {
-    build_events(options, file) catch e { return io.report(1, "{tool}: events were lost: {e}") }
+    if build_events(options, file) is some(failure) { return report_lost_output(failure) }
     Console.print(Station.tally().summary())
   }
 

@@ -1,11 +1,14 @@
 // These tests run the real main on a simulated machine, and play a detector with two parts.
+import codec
 import json
 import net
 import server/scenarios {
-  HostProcess, listen_at, read_file, run_command, start_command, wait, write_bytes,
+  HostProcess, listen_at, power_loss, read_file, run_command, set_disk_fault, start_command, wait,
+  write_bytes,
 }
 import ./detector { frame }
 
+const part_names: List<Text> = ["calo", "muon"]
 const two_parts = "-s calo=127.0.0.1:7001 -s muon=127.0.0.1:7002 --out run.jsonl"
 
 fn with_builder(arguments: Str, scene: fn(HostProcess)) {
@@ -13,7 +16,7 @@ fn with_builder(arguments: Str, scene: fn(HostProcess)) {
     listen_at("calo", 7001)
     listen_at("muon", 7002)
     builder = start_command("{two_parts} {arguments}")
-    for part in ["calo", "muon"] { send_bytes(part, []) }
+    for part in part_names { send_bytes(part, []) }
     scene(builder)
   })
 }
@@ -253,9 +256,66 @@ test "with a silent part, events close early to stay within the memory limit" wi
 
 test "a burst that would fill the memory waits for the other part" with scenarios {
   with_builder(tight_memory, builder => {
-    for part in ["calo", "muon"] { send(part, numbers(0, 10), "x".repeat(2000)) }
+    for part in part_names { send(part, numbers(0, 10), "x".repeat(2000)) }
     stop(builder)
     expect events() == numbers(0, 10).map(trigger => "{trigger} complete")
+  })
+}
+
+test "a full disk ends the run, and says how many events were lost" with scenarios {
+  with_builder("", builder => {
+    send("calo", [1, 2, 3])
+    send("muon", [1])
+    set_disk_fault(:full)
+    send("muon", [2])
+    expect builder.wait_for_exit(5s) == 1
+    expect builder.stderr().contains("1 of 3 events were written")
+    expect events() == ["1 complete"]
+  })
+}
+
+test "events outlast a power cut after a second, and at once after a stop" with scenarios {
+  with_builder("", builder => {
+    for part in part_names { send(part, [1]) }
+    if each(true, false) { stop(builder) } else { wait(1100ms) }
+    power_loss()
+    expect events() == ["1 complete"]
+  })
+}
+
+// The parts send at the same time, with repeats, in every order and with every fault.
+test "whatever fails, no event is written twice or wrongly, and a clean stop loses none"
+    with scenarios {
+  with_builder("--distance 2", builder => {
+    exit_code = simulate(() => {
+      tasks.all(() => send("calo", [1, 2, 2, 4, 5], "c"), () => send("muon", [2, 1, 3, 5, 1], "m"))
+      builder.signal(:term)
+      builder.wait_for_exit(1h)
+    })
+
+    expect exit_code is some(0 | 1 | 137)
+
+    // A kill can leave part of a line, and so can a disk that won't let it be cut off, which is
+    // logged. A power cut can turn what wasn't synced into zeros.
+    var text = output()
+    if exit_code == 137 or builder.stderr().contains("may be torn") {
+      text.truncate(text.find_or_end(0))
+      text.truncate((text.find_last('\n') else -1) + 1)
+    }
+
+    written = text.lines().map(line => json.decode<Line>(line))
+    expect Set.of(written.map(line => line.trigger)).size == written.size
+    for line in written {
+      expect line.missing == part_names.filter(part => not line.fragments.has(part))
+      expect line.complete == line.missing.is_empty()
+      expect line.fragments.all((part, payload) => payload == codec.base64(part[..1]))
+    }
+
+    if exit_code == 0 {
+      for part in part_names {
+        expect lines().count(line => line.fragments.has(part)) == total(builder, part, "accepted")
+      }
+    }
   })
 }
 

@@ -49,6 +49,8 @@ pub fn Tally.add_delay(edit self, part: Size, delay: Delay, time: Duration) {
 
 pub fn Tally.count_event(edit self, reason: Reason) { @events[Int(reason)] += 1 }
 
+pub fn Tally.event_count(self) -> Int { @events.sum() }
+
 // Accepted fragments are no news, and a reader logs each disconnect itself.
 fn PartTally.news_since(self, earlier: PartTally) -> List<Text> {
   var news = List<Text>()

@@ -16,31 +16,44 @@ pub fn create(path: Path) -> io.File {
   file
 }
 
+// How much of the output there is up to the end of a line.
+data Mark { size: Size = 0, events: Int = 0 }
+
+// `written` is the last line's end that's in the file, and `formatted` may still be in `pending`.
+type Output {
+  file_size: Size = 0,
+  pending: List<u8> = [],
+  formatted: Mark = Mark {},
+  written: Mark = Mark {},
+}
+
 // Another thread makes the call, so that a slow disk doesn't hold up the readers or the reports.
 fn append(file: io.File, bytes: [u8]) { cores.without_blocking(() => file.add(bytes)) }
 
-fn write_batch(file: io.File, take batch: List<ClosedEvent>, part_names: [Text]) {
-  var pending = List<u8>()
-  for closed in take batch {
-    event_line.format(closed, part_names, piece => {
-      pending.extend(piece)
-      if pending.size >= memory.write_size {
-        append(file, pending)
-        pending.clear()
-      }
-    })
-  }
-
-  append(file, pending)
+fn Output.flush(edit self, file: io.File) {
+  append(file, @pending)
+  @file_size += @pending.size
+  @pending.clear()
+  @written = @formatted
 }
 
-fn write_until_stopped(file: io.File, part_names: [Text]) {
+fn Output.add(edit self, file: io.File, closed: ClosedEvent, part_names: [Text]) {
+  event_line.format(closed, part_names, piece => {
+    if @pending.size >= memory.write_size { @flush(file) }
+    @pending.extend(piece)
+  })
+
+  @formatted = Mark { size: @file_size + @pending.size, events: @formatted.events + 1 }
+}
+
+fn Output.write_until_stopped(edit self, file: io.File, part_names: [Text]) {
   while station.changed.wait_until(() => Station.has_outbox() or Station.is_stopped()) {
     batch = Station.take_outbox()
     if batch.is_empty() { return }
 
     cost = batch.sum(closed => closed.event.cost)
-    write_batch(file, batch, part_names)
+    for closed in take batch { @add(file, closed, part_names) }
+    @flush(file)
     Station.release(cost)
   }
 }
@@ -52,14 +65,19 @@ fn sync_until_stopped(file: io.File) {
   }
 }
 
+pub data OutputFailed { cause: Text, events_written: Int }
+
 // Runs until the station has stopped and its last event is on the disk. A cancel doesn't end it.
 pub fn run(file: io.File, part_names: [Text]) {
+  var output = Output {}
   tasks.uncanceled(forever, () => {
-    // Syncs have a task of their own, so that writing goes on during one.
-    tasks.all(() => write_until_stopped(file, part_names), () => sync_until_stopped(file))
+    tasks.all(() => output.write_until_stopped(file, part_names), () => sync_until_stopped(file))
     file.sync()
-  }) catch e {
+  }) catch cause {
     Station.abandon_output()
-    fail e
+
+    // A write that failed may have left part of a line.
+    file.resize(output.written.size) catch e { Log.line("the file's last line may be torn: {e}") }
+    fail OutputFailed { cause: "{cause}", events_written: output.written.events }
   }
 }
