@@ -1,0 +1,123 @@
+#!/usr/bin/env python3
+"""Plays a detector on real sockets, and checks the built program's file, totals and peak memory."""
+import base64
+import json
+import os
+import signal
+import socket
+import struct
+import subprocess
+import threading
+import time
+import zlib
+
+MIB = 1 << 20
+
+
+def payload(part, trigger, size):
+    stamp = f"{part}:{trigger};".encode()
+    return (stamp * (size // len(stamp) + 1))[:size]
+
+
+def frame(part, trigger, body):
+    header = struct.pack(">4s16sQII", b"FRAG", part.encode(), trigger, len(body), zlib.crc32(body))
+    return header + struct.pack(">I", zlib.crc32(header)) + body
+
+
+def play(listener, part, triggers, size_of):
+    """Sends as fast as the builder reads, and returns once it has read everything."""
+    connection, _ = listener.accept()
+    connection.settimeout(60)
+    with connection:
+        with connection.makefile("wb", 1 << 16) as stream:
+            for trigger in triggers:
+                stream.write(frame(part, trigger, payload(part, trigger, size_of(trigger))))
+        connection.shutdown(socket.SHUT_WR)
+        connection.recv(1)
+
+
+def peak_memory(process):
+    with open(f"/proc/{process.pid}/status") as status:
+        return next(int(line.split()[1]) << 10 for line in status if line.startswith("VmHWM"))
+
+
+def run(title, sent, size_of, limit, options):
+    """`sent` has each part's triggers. Every one of them has to reach the file. Returns the totals."""
+    listeners = {part: socket.create_server(("127.0.0.1", 0)) for part in sent}
+    command = [os.environ["PROGRAM"], "--out", "run.jsonl", "--memory", str(limit), *options]
+    for part, listener in listeners.items():
+        listener.settimeout(60)
+        command += ["--stream", f"{part}=127.0.0.1:{listener.getsockname()[1]}"]
+
+    start = time.monotonic()
+    builder = subprocess.Popen(command, stdout=subprocess.PIPE)
+    try:
+        senders = [
+            threading.Thread(target=play, args=(listeners[part], part, triggers, size_of))
+            for part, triggers in sent.items()
+            if triggers
+        ]
+        for sender in senders:
+            sender.start()
+        for sender in senders:
+            sender.join()
+
+        # The last reading covers the stop, which writes all that was still open.
+        peak = peak_memory(builder)
+        builder.send_signal(signal.SIGTERM)
+        deadline = time.monotonic() + 60
+        while builder.poll() is None and time.monotonic() < deadline:
+            try:
+                peak = peak_memory(builder)
+            except (StopIteration, OSError):
+                pass  # It has just exited.
+            time.sleep(0.002)
+        totals = json.loads(builder.communicate(timeout=1)[0])
+    finally:
+        builder.kill()
+
+    print(f"{title}: {time.monotonic() - start:.1f} s, {peak / MIB:.1f} of {limit / MIB:.0f} MiB")
+    assert builder.returncode == 0
+    assert peak <= limit
+    check_file(sent, size_of)
+    os.remove("run.jsonl")
+    return totals
+
+
+def check_file(sent, size_of):
+    unwritten = set().union(*sent.values())
+    with open("run.jsonl") as lines:
+        for event in map(json.loads, lines):
+            trigger = event["trigger"]
+            unwritten.remove(trigger)
+            assert event["missing"] == [part for part in sent if trigger not in sent[part]]
+            assert event["complete"] == (not event["missing"])
+            assert {part: base64.b64decode(body) for part, body in event["fragments"].items()} == {
+                part: payload(part, trigger, size_of(trigger)) for part in sent if trigger in sent[part]
+            }
+    assert not unwritten
+
+
+# A long hold keeps these exact on a busy machine, where a sender may be paused.
+PATIENT = ["--hold", "30s", "--timeout", "60s"]
+
+parts = {f"part{n}": range(100_000) for n in range(4)}
+totals = run("four flat-out parts", parts, lambda _: 100, 32 * MIB, ["--distance", "50", *PATIENT])
+assert totals["events"]["complete"] == 100_000
+
+parts = {f"part{n}": range(40) for n in range(3)}
+totals = run("the largest fragments", parts, lambda _: MIB, 28 * MIB, PATIENT)
+assert totals["events"]["complete"] == 40
+
+parts = {f"part{n}": range(300) for n in range(100)}
+run("a hundred parts", parts, lambda _: 50, 48 * MIB, ["--max-fragment", "1K", *PATIENT])
+
+# With a silent part and a distant deadline, only the memory limit closes events.
+for title, count, size_of in [
+    ("empty", 300_000, lambda _: 0),
+    ("large", 150, lambda _: MIB),
+    ("growing", 20_000, lambda trigger: 1 << (9 + trigger // 3_300)),
+]:
+    parts = {"calo": range(count), "muon": range(0)}
+    totals = run(f"a silent part, {title}", parts, size_of, 64 * MIB, ["--distance", "1000000"])
+    assert totals["events"]["memory"] > 0 and totals["events"]["deadline"] == 0
