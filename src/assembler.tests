@@ -1,10 +1,11 @@
 import random
 import ./event { Slot, empty_cost, payload_cost }
+import ./payload { Payload }
 
 const plenty = 1 << 30
 
 fn fragment(part: Size, trigger: Trigger, payload: Str = "x") -> Fragment {
-  Fragment { part, trigger, payload: copy payload.bytes }
+  Fragment { part, trigger, payload: Payload.of(payload) }
 }
 
 fn closings(closed: [ClosedEvent]) -> List<(Int, Reason)> {

@@ -1,12 +1,13 @@
 // An event: the fragments that the detector's parts sent for one trigger.
+import ./payload { Payload, block_size }
 
 pub type Trigger = Int where it >= 0
 
 // `part` is the sender's position among the expected parts.
-pub data Fragment { part: Size, trigger: Trigger, payload: List<u8> }
+pub data Fragment { part: Size, trigger: Trigger, payload: Payload }
 
 // What one part contributed. `disputed` holds the first of several payloads that differed.
-pub type Slot = missing | filled(List<u8>) | disputed(List<u8>)
+pub type Slot = missing | filled(Payload) | disputed(Payload)
 
 fn Slot.into_disputed(take self) -> Slot {
   match take self {
@@ -22,7 +23,7 @@ pub type Verdict = accepted | repeated | conflicting | late
 // allocator's rounding and the spare room in the lists that hold it.
 pub fn empty_cost(part_count: Size) -> Int { 384 + 48 * part_count }
 
-pub fn payload_cost(size: Size) -> Int { 32 + size + size / 4 }
+pub fn payload_cost(size: Size) -> Int { 32 + size.ceil_div(block_size) * (block_size + 64) }
 
 // It has a slot for each expected part.
 pub type Event { pub readonly slots: List<Slot>, pub readonly cost: Int }
@@ -34,7 +35,7 @@ pub fn Event.new(part_count: Size) -> Event {
 pub fn Event.is_complete(self) -> Bool { @slots.all(slot => slot is not :missing) }
 
 // A part's first payload stands, and a different one only marks it as disputed.
-pub fn Event.add(edit self, part: Size, take payload: List<u8>) -> Verdict {
+pub fn Event.add(edit self, part: Size, take payload: Payload) -> Verdict {
   require part < @slots.size
 
   :filled(first) | :disputed(first) = @slots[part] else {
@@ -50,18 +51,18 @@ pub fn Event.add(edit self, part: Size, take payload: List<u8>) -> Verdict {
 
 test "an event is complete once each part has contributed" {
   var event = Event.new(2)
-  expect event.add(1, "b".bytes) == :accepted
-  expect event.add(1, "b".bytes) == :repeated
+  expect event.add(1, Payload.of("b")) == :accepted
+  expect event.add(1, Payload.of("b")) == :repeated
   expect not event.is_complete()
-  expect event.add(0, []) == :accepted
+  expect event.add(0, Payload.of([])) == :accepted
   expect event.is_complete()
 }
 
 test "a conflicting duplicate is noted, and the first payload stands" {
   var event = Event.new(1)
-  _ = event.add(0, "first".bytes)
-  expect event.add(0, "second".bytes) == :conflicting
-  expect event.add(0, "second".bytes) == :conflicting
-  expect event.add(0, "first".bytes) == :repeated
-  expect event.slots[0] == :disputed(copy "first".bytes)
+  _ = event.add(0, Payload.of("first"))
+  expect event.add(0, Payload.of("second")) == :conflicting
+  expect event.add(0, Payload.of("second")) == :conflicting
+  expect event.add(0, Payload.of("first")) == :repeated
+  expect event.slots[0] == :disputed(Payload.of("first"))
 }

@@ -4,9 +4,6 @@ import codec
 import ./assembler { ClosedEvent }
 import ./event { Event, Slot }
 
-// A multiple of 3, so that the pieces of base64 join with no padding between them.
-const piece_size = 3 * 16_384
-
 fn names_where(event: Event, part_names: [Text], is_wanted: fn(Slot) -> Bool) -> Text {
   var names = List<Text>()
   for part, slot in event.slots {
@@ -31,7 +28,7 @@ pub fn format<E>(closed: ClosedEvent, part_names: [Text], add: fn([u8]) fails E)
   for part, slot in event.slots {
     :filled(payload) | :disputed(payload) = slot else continue
     add("{separator}\"{part_names[part]}\":\"")
-    for piece in payload.chunks(piece_size) { add(codec.base64(piece)) }
+    for block in payload.blocks { add(codec.base64(block)) }
     add("\"")
     separator = ","
   }

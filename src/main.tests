@@ -241,7 +241,7 @@ test "with no hold, a deadline passes at once" with scenarios {
 }
 
 // These options leave room for four events that each have one fragment of the largest size.
-const tight_memory = "--max-fragment 2000 --memory 18378304"
+const tight_memory = "--max-fragment 2000 --memory 18383886"
 
 test "with a silent part, events close early to stay within the memory limit" with scenarios {
   with_builder(tight_memory, builder => {

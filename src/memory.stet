@@ -36,14 +36,15 @@ pub fn event_budget(limit: Size, part_count: Size, max_payload: Size, distance: 
   outbox = outbox_limit + empty_cost(part_count) + payload_cost(max_payload)
   reserved = i128(distance) * window_entry_cost + process_cost + streams + outbox
 
-  needed = reserved + largest_event_cost(part_count, max_payload)
+  // A quarter of the rest is for holes in the heap, which events leave when their sizes change.
+  needed = reserved + 4 * largest_event_cost(part_count, max_payload).ceil_div(3)
   if limit < needed { fail TooLittleMemory { needed } }
-  Size(limit - reserved)
+  Size((limit - reserved) / 4 * 3)
 }
 
 test "the smallest limit that's accepted has room for one event" {
   needed = event_budget(0, 3, 1000, 50) catch e { Size(e.needed) }
-  expect event_budget(needed, 3, 1000, 50) == largest_event_cost(3, 1000)
+  expect event_budget(needed, 3, 1000, 50) == largest_event_cost(3, 1000).round_up(3)
   expect event_budget(needed - 1, 3, 1000, 50) fails TooLittleMemory { .. }
 }
 

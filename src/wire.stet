@@ -1,6 +1,7 @@
 // Reads one part's fragments from its stream. README.md gives the layout of a frame.
 import crc
 import ./event { Trigger }
+import ./payload { Payload }
 
 const magic = "FRAG"
 const name_size = 16
@@ -21,7 +22,7 @@ pub fn is_part_name(name: Str) -> Bool {
 }
 
 // A frame that has a sound header. Its size is known, so the stream goes on even after a bad one.
-pub type Frame = fragment(Trigger, List<u8>) | damaged | oversized
+pub type Frame = fragment(Trigger, Payload) | damaged | oversized
 
 // After one of these, nothing more on the connection can be trusted.
 pub table BadHeader | message: LogLine {
@@ -58,7 +59,8 @@ pub type Decoder {
   max_payload: Size,
   stage: Stage = :header,
   header: List<u8> = [],
-  payload: List<u8> = [],
+  payload: Payload = Payload.of([]),
+  payload_crc: u32 = 0,
 }
 
 pub fn Decoder.new(part_name: Str, max_payload: Size) -> Decoder {
@@ -68,12 +70,11 @@ pub fn Decoder.new(part_name: Str, max_payload: Size) -> Decoder {
 // Whether a fragment would be lost if the stream ended here. An oversized one is already reported.
 pub fn Decoder.is_inside_frame(self) -> Bool { not @header.is_empty() or @stage is :payload(_) }
 
-// Copies from `chunk[at..]` until `target` has `size` bytes. Returns false if the chunk runs out.
-fn fill(edit target: List<u8>, size: Size, chunk: [u8], edit at: Size) -> Bool {
-  count = min(size - target.size, chunk.size - at)
-  target.extend(chunk[at..at + count])
-  at += count
-  target.size == size
+// Returns up to `wanted` bytes of `chunk[at..]`, and moves `at` past them.
+fn consume(chunk: [u8], edit at: Size, wanted: Size) -> [u8] {
+  start = at
+  at += min(wanted, chunk.size - at)
+  chunk[start..at]
 }
 
 // Returns the next frame in `chunk[at..]`, and moves `at` past what it has used. Returns none once
@@ -84,7 +85,9 @@ pub fn Decoder.next(edit self, chunk: [u8], edit at: Size) -> Frame? {
   loop {
     match @stage {
       :header => {
-        if not fill(edit @header, header_size, chunk, edit at) { return none }
+        @header.extend(consume(chunk, edit at, header_size - @header.size))
+        if @header.size < header_size { return none }
+
         header = parse_header(@header, @part_name)
         @header.clear()
         if header.payload_size > @max_payload {
@@ -92,19 +95,22 @@ pub fn Decoder.next(edit self, chunk: [u8], edit at: Size) -> Frame? {
           return :oversized
         }
 
-        @payload.reserve(header.payload_size)
+        (@payload, @payload_crc) = (Payload.expecting(header.payload_size), 0)
         @stage = :payload(header)
       }
       :payload(header) => {
-        if not fill(edit @payload, header.payload_size, chunk, edit at) { return none }
-        payload = replace(edit @payload, [])
+        piece = consume(chunk, edit at, header.payload_size - @payload.size)
+        @payload.extend(piece)
+        @payload_crc = crc.crc32(@payload_crc, piece)
+        if @payload.size < header.payload_size { return none }
+
+        payload = replace(edit @payload, Payload.of([]))
         @stage = :header
-        if crc.crc32(0, payload) != header.payload_crc { return :damaged }
+        if @payload_crc != header.payload_crc { return :damaged }
         return :fragment(header.trigger, payload)
       }
       :skipping(left) => {
-        count = min(left, chunk.size - at)
-        at += count
+        count = consume(chunk, edit at, left).size
         @stage = if count == left { :header } else { :skipping(left - count) }
         if count < left { return none }
       }

@@ -15,7 +15,11 @@ fn decode(stream: [u8], chunk_size: Size = 1000) -> List<Frame> {
 test "frames read back however the stream is split" (sent: List<(Trigger, List<u8>)>, split: u8) {
   stream = sent.flat_map(((trigger, payload)) => frame("muon", u64(trigger), payload))
   expected = sent.map(((trigger, payload)) => {
-    if payload.size > max_payload { Frame.oversized } else { Frame.fragment(trigger, payload) }
+    if payload.size > max_payload {
+      Frame.oversized
+    } else {
+      Frame.fragment(trigger, Payload.of(payload))
+    }
   })
 
   expect decode(stream, 1 + Int(split)) == expected
@@ -24,7 +28,7 @@ test "frames read back however the stream is split" (sent: List<(Trigger, List<u
 test "the stream goes on after an oversized payload" {
   stream = frame("muon", 1, "123456789") + frame("muon", 2, "12345678") + frame("muon", 3, "")
   expect decode(stream, each(1, 7, 1000))
-    == [:oversized, :fragment(2, copy "12345678".bytes), :fragment(3, [])]
+    == [:oversized, :fragment(2, Payload.of("12345678")), :fragment(3, Payload.of([]))]
 }
 
 test "a flipped bit anywhere in a frame is noticed" {
@@ -34,7 +38,7 @@ test "a flipped bit anywhere in a frame is noticed" {
   if at < header_size {
     expect decode(stream) fails BadHeader.garbled
   } else {
-    expect decode(stream) == [:damaged, :fragment(2, [])]
+    expect decode(stream) == [:damaged, :fragment(2, Payload.of([]))]
   }
 }
 
@@ -43,7 +47,7 @@ test "another part's frame is refused" {
 }
 
 test "a trigger number has 63 bits" {
-  expect decode(frame("muon", (1 << 63) - 1, "")) == [:fragment(Int.max_value(), [])]
+  expect decode(frame("muon", (1 << 63) - 1, "")) == [:fragment(Int.max_value(), Payload.of([]))]
   expect decode(frame("muon", 1 << 63, "")) fails BadHeader.trigger_too_large
 }
 

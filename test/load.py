@@ -121,3 +121,8 @@ for title, count, size_of in [
     parts = {"calo": range(count), "muon": range(0)}
     totals = run(f"a silent part, {title}", parts, size_of, 64 * MIB, ["--distance", "1000000"])
     assert totals["events"]["memory"] > 0 and totals["events"]["deadline"] == 0
+
+# Sizes that change during a run once fragmented the heap, and took the process over its limit.
+sizes = [size for size in (0, 384, 1_000_000, 0, 768, 20_000) for _ in range(100 * MIB // (size + 400))]
+parts = {"calo": range(len(sizes)), "muon": range(0)}
+run("drifting sizes", parts, sizes.__getitem__, 128 * MIB, ["--distance", "2000000"])
