@@ -6,7 +6,6 @@ import io
 import sockets
 import system
 import tasks
-import ./assembler { Assembler }
 import ./memory
 import ./options { Options }
 import ./reader
@@ -73,8 +72,7 @@ fn main() -> u8 {
   }
 
   file = writer.create(options.out.path()) catch e { return io.report(2, "{tool}: {e}") }
-  assembler = Assembler.new(part_count, options.distance, budget)
-  with Station = station.State.new(assembler, options.part_names(), options.max_fragment.bytes) {
+  with Station = station.State.new(options, budget) {
     if build_events(options, file) is some(failure) { return report_lost_output(failure) }
     Console.print(Station.tally().summary())
   }

@@ -262,6 +262,16 @@ test "a burst that would fill the memory waits for the other part" with scenario
   })
 }
 
+test "with --max-jump, one stray trigger number doesn't end the run's events" with scenarios {
+  with_builder("--distance 5 --max-jump 100", builder => {
+    send("calo", [1, 1 << 40, 2])
+    send("muon", [1, 2])
+    stop(builder)
+    expect events() == ["1 complete", "2 complete"]
+    expect builder.stderr().contains("calo: 1 dropped as too far ahead")
+  })
+}
+
 test "a full disk ends the run, and says how many events were lost" with scenarios {
   with_builder("", builder => {
     send("calo", [1, 2, 3])

@@ -1,6 +1,7 @@
 // The command line.
 import cli
 import settings
+import ./jumps { MaxJump }
 import ./window { Distance }
 import ./wire
 
@@ -28,6 +29,7 @@ pub data Options {
   max_fragment: ByteCount = ByteCount { bytes: 1 << 20 },  // drop a payload that's larger than this
   timeout: Duration = 10s,  // reconnect a stream that has been silent this long
   hold: Duration = 500ms,  // how long a stream that's ahead waits for the others
+  max_jump: MaxJump?,  // drop a fragment that alone is more than this far ahead
 }
   where not streams.is_empty(), "at least one --stream is needed",
     streams.all(stream => wire.is_part_name(stream.0)),

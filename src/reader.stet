@@ -26,7 +26,7 @@ fn Stream.log(self, message: LogLine) { Log.line("{system.unquoted_line(@name)}:
 
 fn deliver(stream: Stream, take fragment: Fragment) {
   trigger = fragment.trigger
-  Station.announce(stream.part, trigger)
+  if not Station.announce(stream.part, trigger) { return }
 
   var hold_left = stream.hold
   while Station.obstacle(trigger) is some(delay) {

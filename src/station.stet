@@ -3,7 +3,9 @@
 import tasks
 import ./assembler { Assembler, ClosedEvent }
 import ./event { Fragment, Trigger, Verdict }
+import ./jumps { JumpGuard }
 import ./memory
+import ./options { Options }
 import ./pacing { Pacing }
 import ./tally { Counter, Delay, Tally }
 
@@ -29,6 +31,7 @@ pub shared port Station = State {
 
 pub type State {
   assembler: Assembler,
+  jumps: JumpGuard,
   pacing: Pacing,
   largest_event_cost: Int,
   totals: Tally,
@@ -40,18 +43,28 @@ pub type State {
   has_output: Bool = true,
 }
 
-pub fn State.new(take assembler: Assembler, part_names: [Text], max_payload: Size) -> State {
+// `budget` is the memory for open events.
+pub fn State.new(options: Options, budget: Size) -> State {
+  part_count = options.streams.size
   State {
-    assembler,
-    pacing: Pacing.new(part_names.size),
-    largest_event_cost: memory.largest_event_cost(part_names.size, max_payload),
-    totals: Tally.new(part_names),
+    assembler: Assembler.new(part_count, options.distance, budget),
+    jumps: JumpGuard.new(part_count, options.max_jump),
+    pacing: Pacing.new(part_count),
+    largest_event_cost: memory.largest_event_cost(part_count, options.max_fragment.bytes),
+    totals: Tally.new(options.part_names()),
   }
 }
 
-fn State.announce(edit self, part: Size, trigger: Trigger) {
+// Says that a part has a fragment to admit. Returns false if it has to be dropped as a stray.
+fn State.announce(edit self, part: Size, trigger: Trigger) -> Bool {
+  if not @jumps.trust(part, trigger) {
+    @totals.count(part, :stray)
+    return false
+  }
+
   @pacing.announce(part, trigger)
   changed.wake_all()
+  true
 }
 
 // Returns the newest trigger that a fragment for `trigger` could close while it's incomplete.

@@ -10,6 +10,7 @@ pub table Counter | words: Str {
   late            | "dropped as late"
   damaged         | "dropped as damaged"
   oversized       | "dropped as oversized"
+  stray           | "dropped as too far ahead"
   cut_off         | "dropped as unfinished"
   bad_headers     | "dropped for a bad header"
   fell_behind     | "time(s) too far behind to wait for"
