@@ -25,18 +25,44 @@ pub fn empty_cost(part_count: Size) -> Int { 384 + 48 * part_count }
 
 pub fn payload_cost(size: Size) -> Int { 32 + size.ceil_div(block_size) * (block_size + 64) }
 
+spec fn slot_cost(slot: Slot) -> Int {
+  match slot {
+    :missing => 0
+    :filled(payload) | :disputed(payload) => payload_cost(payload.size)
+  }
+}
+
 // It has a slot for each expected part.
 pub type Event { pub readonly slots: List<Slot>, pub readonly cost: Int }
+  claim @cost == empty_cost(@slots.size) + @slots.sum(slot => slot_cost(slot))
 
 pub fn Event.new(part_count: Size) -> Event {
+  claim result.slots.size == part_count and every slot in result.slots { slot is :missing }
+
   Event { slots: List.filled(part_count, Slot.missing), cost: empty_cost(part_count) }
 }
 
-pub fn Event.is_complete(self) -> Bool { @slots.all(slot => slot is not :missing) }
+pub fn Event.is_complete(self) -> Bool {
+  claim result == every part in 0..@slots.size { @slots[part] is not :missing }
+
+  @slots.all(slot => slot is not :missing)
+}
 
 // A part's first payload stands, and a different one only marks it as disputed.
 pub fn Event.add(edit self, part: Size, take payload: Payload) -> Verdict {
   require part < @slots.size
+
+  // Only the sender's slot changes, and a payload that's there is never replaced.
+  claim @slots.size == old @slots.size
+  claim every other in 0..@slots.size { other == part or @slots[other] == old @slots[other] }
+  claim match old @slots[part] {
+    :missing => result is :accepted and @slots[part] == :filled(old payload)
+    :filled(first) | :disputed(first) => if first == old payload {
+      result is :repeated and @slots[part] == old @slots[part]
+    } else {
+      result is :conflicting and @slots[part] == :disputed(first)
+    }
+  }
 
   :filled(first) | :disputed(first) = @slots[part] else {
     @cost += payload_cost(payload.size)

@@ -13,6 +13,7 @@ pub type Window {
   pub readonly newest: Trigger = 0,
   closed_early: List<Int>,
 } where closed_early.size == distance
+  claim every trigger in @closed_early { trigger <= @newest }
 
 pub fn Window.new(distance: Distance) -> Window {
   Window { distance, closed_early: List.filled(distance, no_trigger) }
@@ -24,10 +25,23 @@ pub fn Window.is_closed(self, trigger: Trigger) -> Bool {
   @is_overdue(trigger) or @closed_early[trigger % @distance] == trigger
 }
 
-pub fn Window.advance_to(edit self, trigger: Trigger) { @newest = max(@newest, trigger) }
+pub fn Window.advance_to(edit self, trigger: Trigger) {
+  claim @newest == max(old @newest, trigger) and @distance == old @distance
+  claim every other: Trigger {
+    @is_closed(other) == ((old self).is_closed(other) or @newest - other >= @distance)
+  }
+
+  @newest = max(@newest, trigger)
+}
 
 pub fn Window.close(edit self, trigger: Trigger) {
   require trigger <= @newest
+  claim @newest == old @newest and @distance == old @distance
+
+  // No other trigger is closed or reopened, though it may share this one's place.
+  claim every other: Trigger {
+    @is_closed(other) == (other == trigger or (old self).is_closed(other))
+  }
 
   // An overdue trigger's place may belong to a newer one by now.
   if not @is_overdue(trigger) { @closed_early[trigger % @distance] = trigger }
