@@ -1,6 +1,6 @@
 // Sorts fragments into events, and decides when each event closes. It uses no ports.
-import sorted
 import ./event { Event, Fragment, Trigger, Verdict }
+import ./open_events { OpenEvents }
 import ./window { Distance, Window }
 
 // Why an event closed.
@@ -11,70 +11,156 @@ pub data ClosedEvent { trigger: Trigger, event: Event, reason: Reason }
 // What became of a fragment, and the events that closed because of it.
 pub data Outcome { verdict: Verdict, closed: List<ClosedEvent> }
 
-// `used` is the total cost of the open events, and `budget` is the most that it may be.
 pub type Assembler {
-  pub readonly part_count: Size,
   pub readonly window: Window,
+  pub readonly open: OpenEvents,
   pub readonly budget: Size,
-  pub readonly used: Int = 0,
-  open: sorted.SortedMap<Int, Event>,
 }
+  claim @open.cost <= @budget
+
+  // No event is open past its deadline, or after it has closed.
+  claim every trigger: Trigger {
+    if @open.has(trigger) { trigger <= @window.newest and not @window.is_closed(trigger) }
+  }
 
 pub fn Assembler.new(part_count: Size, distance: Distance, budget: Size) -> Assembler {
-  Assembler { part_count, window: Window.new(distance), budget, open: sorted.SortedMap.new() }
+  Assembler { window: Window.new(distance), open: OpenEvents.new(part_count), budget }
 }
 
-fn Assembler.oldest_open(self) -> Trigger? { @open.first()?.key }
+spec fn holds(closed: [ClosedEvent], trigger: Int) -> Bool {
+  any one in closed { one.trigger == trigger }
+}
 
-fn Assembler.close(edit self, trigger: Trigger, reason: Reason) -> ClosedEvent {
-  event = @open.remove(trigger) else panic("only an open event is closed")
-  @used -= event.cost
-  @window.close(trigger)
+spec fn are_distinct(closed: [ClosedEvent]) -> Bool {
+  every i in 0..closed.size {
+    every j in 0..i { closed[i].trigger != closed[j].trigger }
+  }
+}
+
+// Whether the events in `closed` have left `was_open` and been closed, and nothing else has
+// changed.
+spec fn only_closed(
+  closed: [ClosedEvent],
+  was_open: OpenEvents,
+  earlier: Window,
+  open: OpenEvents,
+  window: Window,
+) -> Bool {
+  are_distinct(closed)
+    and window.newest == earlier.newest
+    and window.distance == earlier.distance
+    and open.part_count == was_open.part_count
+    and (every one in closed {
+      was_open.has(one.trigger) and one.event.slots.size == open.part_count
+    })
+    and (every trigger: Trigger {
+      open.has(trigger) == (was_open.has(trigger) and not holds(closed, trigger))
+    })
+    and (every trigger: Trigger {
+      window.is_closed(trigger) == (earlier.is_closed(trigger) or holds(closed, trigger))
+    })
+}
+
+spec fn has_true_reason(closed: ClosedEvent, newest: Int, distance: Int) -> Bool {
+  match closed.reason {
+    :complete => every slot in closed.event.slots { slot is not :missing }
+    :deadline => newest - closed.trigger >= distance
+    :memory | :stop => true
+  }
+}
+
+fn close(
+  edit open: OpenEvents,
+  edit window: Window,
+  trigger: Trigger,
+  reason: Reason,
+) -> ClosedEvent {
+  event = open.remove(trigger)
+  window.close(trigger)
   ClosedEvent { trigger, event, reason }
 }
 
-// Puts the fragment in its event, which it opens if need be.
-fn Assembler.store(edit self, take fragment: Fragment) -> Verdict {
-  Fragment { part, trigger, payload } = take fragment
-  if not @open.has(trigger) {
-    opened = Event.new(@part_count)
-    @used += opened.cost
-    _ = @open.put(trigger, opened)
+// Returns the next event that has to close, after a fragment for `latest` was stored. Memory comes
+// last, so that a fragment which completes its event never pushes another one out.
+fn next_due(open: OpenEvents, window: Window, budget: Size, latest: Trigger) -> (Trigger, Reason)? {
+  oldest = try open.oldest()
+  if window.is_overdue(oldest) { return (oldest, :deadline) }
+  if open.is_complete(latest) { return (latest, :complete) }
+  if open.cost > budget { (oldest, :memory) } else { none }
+}
+
+fn close_due(
+  edit open: OpenEvents,
+  edit window: Window,
+  budget: Size,
+  latest: Trigger,
+) -> List<ClosedEvent> {
+  claim only_closed(result, old open, old window, open, window)
+  claim every one in result { has_true_reason(one, window.newest, window.distance) }
+  claim open.cost <= budget
+  claim every trigger: Trigger {
+    if open.has(trigger) { not window.is_overdue(trigger) }
   }
 
-  edit event = @open.get(trigger) else panic("the event is open")
-  cost_before = event.cost
-  verdict = event.add(part, payload)
-  @used += event.cost - cost_before
-  verdict
+  var closed = List<ClosedEvent>()
+  while next_due(open, window, budget, latest) is some((trigger, reason)) {
+    invariant only_closed(closed, old open, old window, open, window)
+    invariant every one in closed { has_true_reason(one, window.newest, window.distance) }
+
+    closed.push(close(edit open, edit window, trigger, reason))
+  }
+
+  closed
 }
 
 pub fn Assembler.add(edit self, take fragment: Fragment) -> Outcome {
-  require fragment.part < @part_count
+  require fragment.part < @open.part_count
+
+  // A fragment is late exactly when its trigger is closed, and then it changes nothing.
+  claim (result.verdict is :late) == (old self).window.is_closed((old fragment).trigger)
+  claim if result.verdict is :late { identical(self, old self) and result.closed.is_empty() }
+  claim @window.newest == max((old self).window.newest, (old fragment).trigger)
+
+  // An event is handed out once: it wasn't closed before, it is now, and it stays closed.
+  claim are_distinct(result.closed)
+  claim every one in result.closed {
+    not (old self).window.is_closed(one.trigger) and @window.is_closed(one.trigger)
+  }
+
+  claim every other: Trigger {
+    if (old self).window.is_closed(other) { @window.is_closed(other) }
+  }
+
+  // No event vanishes, and none is made up.
+  claim every other: Trigger {
+    (@open.has(other) or holds(result.closed, other))
+      == ((old self).open.has(other)
+        or (other == (old fragment).trigger and result.verdict is not :late))
+  }
+
+  // Each event accounts for every part, and none is called complete or overdue when it isn't.
+  claim every one in result.closed { one.event.slots.size == old @open.part_count }
+  claim every one in result.closed { has_true_reason(one, @window.newest, @window.distance) }
 
   trigger = fragment.trigger
   if @window.is_closed(trigger) { return Outcome { verdict: :late, closed: [] } }
 
-  var closed = List<ClosedEvent>()
   @window.advance_to(trigger)
-  while @oldest_open() is some(oldest) and @window.is_overdue(oldest) {
-    closed.push(@close(oldest, :deadline))
-  }
-
-  verdict = @store(fragment)
-  if @open.get(trigger) is some(event) and event.is_complete() {
-    closed.push(@close(trigger, :complete))
-  }
-
-  // This comes last, so that a fragment which completes its event never pushes another one out.
-  while @used > @budget and @oldest_open() is some(oldest) { closed.push(@close(oldest, :memory)) }
-
-  Outcome { verdict, closed }
+  verdict = @open.store(fragment)
+  Outcome { verdict, closed: close_due(edit @open, edit @window, @budget, trigger) }
 }
 
 // Closes every open event, oldest first.
 pub fn Assembler.stop(edit self) -> List<ClosedEvent> {
+  claim only_closed(result, old @open, old @window, @open, @window)
+  claim every trigger: Trigger { not @open.has(trigger) }
+
   var closed = List<ClosedEvent>()
-  while @oldest_open() is some(oldest) { closed.push(@close(oldest, :stop)) }
+  while @open.oldest() is some(oldest) {
+    invariant only_closed(closed, old @open, old @window, @open, @window)
+
+    closed.push(close(edit @open, edit @window, oldest, :stop))
+  }
+
   closed
 }

@@ -125,7 +125,7 @@ test "the assembler agrees with a model that forgets nothing" (seed: u32) {
     outcome = assembler.add(new)
     expect outcome.verdict == model.verdict(new)
     expect as_written(outcome.closed) == model.add(new)
-    expect assembler.used == model.used()
+    expect assembler.open.cost == model.used()
   }
 
   expect as_written(assembler.stop()) == model.open().map(trigger => model.close(trigger, :stop))

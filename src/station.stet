@@ -70,7 +70,7 @@ fn State.announce(edit self, part: Size, trigger: Trigger) -> Bool {
 // Returns the newest trigger that a fragment for `trigger` could close while it's incomplete.
 fn State.newest_at_risk(self, trigger: Trigger) -> Int {
   // This leaves room for the fragment's own event, and for the oldest one to be completed.
-  has_room = @assembler.used + 2 * @largest_event_cost <= @assembler.budget
+  has_room = @assembler.open.cost + 2 * @largest_event_cost <= @assembler.budget
   trigger - if has_room { @assembler.window.distance } else { 1 }
 }
 
