@@ -3,8 +3,8 @@ import codec
 import json
 import net
 import server/scenarios {
-  HostProcess, listen_at, power_loss, read_file, run_command, set_disk_fault, start_command, wait,
-  write_bytes,
+  HostProcess, listen_at, main_host, power_loss, read_file, run_command, set_disk_fault,
+  start_command, wait, write_bytes,
 }
 import ./detector { frame }
 
@@ -269,6 +269,22 @@ test "with --max-jump, one stray trigger number doesn't end the run's events" wi
     stop(builder)
     expect events() == ["1 complete", "2 complete"]
     expect builder.stderr().contains("calo: 1 dropped as too far ahead")
+  })
+}
+
+test "a pause of the builder isn't taken for a silent stream" with scenarios {
+  with_builder("--timeout 5s", builder => {
+    tasks.all(
+      () => main_host().pause(7s),
+      () => {
+        wait(6s)
+        for part in part_names { send(part, [1]) }
+      },
+    )
+
+    wait(2s)
+    stop(builder)
+    expect events() == ["1 complete"] and total(builder, "calo", "disconnects") == 0
   })
 }
 

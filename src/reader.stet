@@ -74,15 +74,23 @@ fn deliver_chunk(stream: Stream, edit decoder: wire.Decoder, chunk: [u8]) {
 // Why a connection ended.
 type Ending = stopped | closed | broken | silent | unreadable(wire.BadHeader)
 
+// Replaces `chunk` with the next bytes. A limit can run out while this process is busy or paused,
+// so it's only a timeout if nothing has arrived.
+fn read_chunk(connection: net.Conn, edit chunk: List<u8>, timeout: Duration) -> Net.read {
+  chunk.clear()
+  loop {
+    result = tasks.limit_waits(timeout, () => Net.read(connection, edit chunk, memory.chunk_size))
+    if not (result is :timed_out and Net.peek(connection) is :has_input) { return result }
+  }
+}
+
 // After a stop, takes in what the part had already sent. It gives up on one that keeps sending.
 fn read_remainder(stream: Stream, connection: net.Conn, edit decoder: wire.Decoder) {
   deadline = Clock.monotonic() + remainder_time
   var chunk = List<u8>()
-  while tasks.uncanceled(quiet_time, () => Net.read(connection, edit chunk, memory.chunk_size))
-      is :ok(_) {
+  while tasks.uncanceled(forever, () => read_chunk(connection, edit chunk, quiet_time)) is :ok(_) {
     is_out_of_time = Clock.monotonic() >= deadline
     deliver_chunk(stream, edit decoder, chunk)
-    chunk.clear()
     if is_out_of_time {
       return stream.log("still sending at the stop, so the rest was left unread")
     }
@@ -97,10 +105,7 @@ fn read_connection(
 ) -> Ending {
   var chunk = List<u8>()
   loop {
-    match tasks.limit_waits(
-      stream.timeout,
-      () => Net.read(connection, edit chunk, memory.chunk_size),
-    ) {
+    match read_chunk(connection, edit chunk, stream.timeout) {
       :ok(_) => deliver_chunk(stream, edit decoder, chunk)
       :closed => return :closed
       :malformed => return :broken
@@ -111,7 +116,6 @@ fn read_connection(
       }
     }
 
-    chunk.clear()
     retries.reset()
   }
 }
