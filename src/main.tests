@@ -288,6 +288,21 @@ test "a pause of the builder isn't taken for a silent stream" with scenarios {
   })
 }
 
+test "a stalled disk slows the input, which is reported meanwhile, and loses nothing"
+    with scenarios {
+  with_builder("--distance 1 --hold 0s", builder => {
+    set_disk_fault(:stalled("run.jsonl"))
+    for round in 0..3 { send("calo", numbers(round * 1000, round * 1000 + 1000), "") }
+    wait(2s)
+    expect builder.stderr().contains("calo: slowed by the output")
+
+    set_disk_fault(:ok)
+    wait(2s)
+    stop(builder)
+    expect output().count("\n") == 3000
+  })
+}
+
 test "a full disk ends the run, and says how many events were lost" with scenarios {
   with_builder("", builder => {
     send("calo", [1, 2, 3])

@@ -122,6 +122,10 @@ for title, count, size_of in [
     totals = run(f"a silent part, {title}", parts, size_of, 64 * MIB, ["--distance", "1000000"])
     assert totals["events"]["memory"] > 0 and totals["events"]["deadline"] == 0
 
+parts = {"calo": range(100_000), "tracker": range(100_000), "muon": range(0)}
+options = ["--distance", "1000000", "--max-fragment", "1K", "--hold", "5s", "--timeout", "60s"]
+run("two parts in step, with the memory full", parts, lambda _: 100, 32 * MIB, options)
+
 # Sizes that change during a run once fragmented the heap, and took the process over its limit.
 sizes = [size for size in (0, 384, 1_000_000, 0, 768, 20_000) for _ in range(100 * MIB // (size + 400))]
 parts = {"calo": range(len(sizes)), "muon": range(0)}
