@@ -224,6 +224,17 @@ test "a silent part is waited for once, and can rejoin" with scenarios {
   })
 }
 
+test "a part that's only held itself isn't given up along with a silent one" with scenarios {
+  with_builder("-s veto=127.0.0.1:7003 --distance 2 --hold 1s", builder => {
+    send("calo", [100])
+    send("muon", [50, 100])
+    wait(3s)
+    stop(builder)
+    expect events() == ["50 deadline calo veto", "100 stop veto"]
+    expect total(builder, "muon", "fell_behind") == 0
+  })
+}
+
 test "a stop doesn't wait out the hold, and writes what was held" with scenarios {
   with_builder("--distance 1 --hold 1h", builder => {
     send("calo", [1, 2])

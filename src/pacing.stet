@@ -4,8 +4,9 @@
 import ./event { Trigger }
 
 // `passed` is the highest trigger that the part has sent or skipped, and is -1 at first. A lagging
-// part has already been waited for in vain.
-data Progress { passed: Int = -1, is_lagging: Bool = false }
+// part has already been waited for in vain. A waiting part has announced a fragment that isn't
+// admitted yet.
+data Progress { passed: Int = -1, is_lagging: Bool = false, is_waiting: Bool = false }
 
 pub type Pacing { parts: List<Progress> }
 
@@ -18,12 +19,14 @@ pub fn Pacing.new(part_count: Size) -> Pacing {
 pub fn Pacing.announce(edit self, part: Size, trigger: Trigger) {
   edit progress = @parts[part]
   progress.passed = max(progress.passed, trigger - 1)
+  progress.is_waiting = true
 }
 
 // A part whose fragment was in time has caught up.
 pub fn Pacing.note_admitted(edit self, part: Size, trigger: Trigger, is_in_time: Bool) {
   edit progress = @parts[part]
   progress.passed = max(progress.passed, trigger)
+  progress.is_waiting = false
   if is_in_time { progress.is_lagging = false }
 }
 
@@ -35,11 +38,12 @@ pub fn Pacing.is_awaited(self, trigger: Int) -> Bool {
   @parts.any(progress => not progress.is_lagging and progress.passed < trigger)
 }
 
-// Stops waiting for the parts that have yet to pass this trigger, and returns them.
+// Stops waiting for the parts that have yet to pass this trigger, and returns them. A part that's
+// waiting itself isn't to blame, and is spared.
 pub fn Pacing.give_up_on(edit self, trigger: Int) -> List<Size> {
   var given_up = List<Size>()
   for part, edit progress in @parts {
-    if not progress.is_lagging and progress.passed < trigger {
+    if not (progress.is_lagging or progress.is_waiting) and progress.passed < trigger {
       progress.is_lagging = true
       given_up.push(part)
     }

@@ -4,7 +4,7 @@ import net
 import settings
 import system
 import tasks
-import ./event { Fragment }
+import ./event { Fragment, Trigger }
 import ./memory
 import ./station { Station }
 import ./wire
@@ -24,14 +24,17 @@ pub data Stream { part: Size, name: Text, max_payload: Size, timeout: Duration, 
 
 fn Stream.log(self, message: LogLine) { Log.line("{system.unquoted_line(@name)}: {message}") }
 
-fn deliver(stream: Stream, take fragment: Fragment) {
-  trigger = fragment.trigger
-  if not Station.announce(stream.part, trigger) { return }
-
-  var hold_left = stream.hold
+// Waits until the station has no obstacle to a fragment for this trigger.
+fn wait_for_turn(stream: Stream, trigger: Trigger) {
+  var hold_left = stream.hold, expired_holds = Station.expired_holds()
   while Station.obstacle(trigger) is some(delay) {
+    // When any hold expires, the parts that it held up get a full hold's time to catch up.
+    if Station.expired_holds() != expired_holds {
+      (hold_left, expired_holds) = (stream.hold, Station.expired_holds())
+    }
+
     if delay is :held and hold_left <= 0s {
-      Station.stop_holding(trigger)
+      Station.expire_hold(trigger)
       continue
     }
 
@@ -44,7 +47,11 @@ fn deliver(stream: Stream, take fragment: Fragment) {
     // If this process was paused, the slower parts had no chance to catch up in that time.
     if delay is :held { hold_left -= min(waited, slice) }
   }
+}
 
+fn deliver(stream: Stream, take fragment: Fragment) {
+  if not Station.announce(stream.part, fragment.trigger) { return }
+  wait_for_turn(stream, fragment.trigger)
   Station.admit(fragment)
 }
 

@@ -15,7 +15,8 @@ pub const changed = tasks.Notify.new()
 pub shared port Station = State {
   announce,
   obstacle,
-  stop_holding,
+  expire_hold,
+  expired_holds,
   leave,
   admit,
   stop,
@@ -33,6 +34,8 @@ pub type State {
   assembler: Assembler,
   jumps: JumpGuard,
   pacing: Pacing,
+  may_hold: Bool,
+  expired_hold_count: Int = 0,
   largest_event_cost: Int,
   totals: Tally,
   outbox: List<ClosedEvent> = [],
@@ -50,6 +53,7 @@ pub fn State.new(options: Options, budget: Size) -> State {
     assembler: Assembler.new(part_count, options.distance, budget),
     jumps: JumpGuard.new(part_count, options.max_jump),
     pacing: Pacing.new(part_count),
+    may_hold: options.hold > 0s,
     largest_event_cost: memory.largest_event_cost(part_count, options.max_fragment.bytes),
     totals: Tally.new(options.part_names()),
   }
@@ -78,15 +82,18 @@ fn State.newest_at_risk(self, trigger: Trigger) -> Int {
 // between, since that's what bounds the outbox.
 fn State.obstacle(self, trigger: Trigger) -> Delay? {
   if @has_output and @unwritten_cost > memory.outbox_limit { return :output }
-  if @assembler.window.is_closed(trigger) { return none }
+  if not @may_hold or @assembler.window.is_closed(trigger) { return none }
   if @pacing.is_awaited(@newest_at_risk(trigger)) { :held } else { none }
 }
 
 // Gives up on the parts that a fragment for `trigger` is held for.
-fn State.stop_holding(edit self, trigger: Trigger) {
+fn State.expire_hold(edit self, trigger: Trigger) {
+  @expired_hold_count += 1
   for part in @pacing.give_up_on(@newest_at_risk(trigger)) { @totals.count(part, :fell_behind) }
   changed.wake_all()
 }
+
+fn State.expired_holds(self) -> Int { @expired_hold_count }
 
 fn State.leave(edit self, part: Size) {
   @pacing.leave(part)
