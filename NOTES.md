@@ -2,7 +2,12 @@
 
 ## Open questions
 - **Whose trigger numbers move the deadline?** SPEC.md doesn't say. Here it's the highest number from
-  any stream, so that one live stream is enough to close events.
+  any stream, so that one live stream is enough to close events. The price is that one wildly high
+  number ends the run's events. `--max-jump` guards against that, and is off unless it's given, since
+  only the operator knows how far real numbers can jump.
+- **Should a slow part slow the others?** Here it does, as long as it catches up within `--hold` for
+  each fragment. Otherwise a burst on one stream would make a healthy part's fragments late. An operator
+  who'd rather lose those than slow the detector passes `--hold 0s`.
 
 ## Rules that must always hold
 1. Each event is written once, and never changes afterward.
@@ -13,3 +18,27 @@
 5. Memory stays within the operator's limit, even when a stream goes silent.
 6. Input is never slowed or dropped without a report.
 7. A clean stop writes every open event.
+
+## Other rules that a user would notice
+- A trigger for which no fragment was accepted makes no event.
+- A fragment that's past its deadline is late, even if its event never opened. So is a repeat or a
+  conflicting duplicate that arrives after its event has closed.
+- Trigger numbers never wrap or start again. A new numbering needs a new run.
+- A part that outlasts the hold isn't waited for again until one of its fragments is accepted. The same
+  goes for a part that has disconnected.
+- A frame with a damaged or oversized payload is skipped. A damaged header, another part's name or a
+  trigger of 2^63 or more drops the connection, with whatever else was on it.
+- The builder keeps trying to connect, at most 2 s apart, and logs each outage once.
+- A part's name is 1 to 16 ASCII letters, digits, `_` or `-`.
+- Options whose memory limit has no room for one event of the largest size are refused, with the size
+  that they need.
+- `--max-jump` trusts a run's first fragment. In a real jump, it drops the leading part's fragments
+  until a second part gets there.
+- At a stop, each stream is read until it has been quiet for 50 ms. One that's still sending after 1 s is
+  left unread, which is logged.
+- A slow disk slows the input, and loses nothing. If a write or a sync fails, the run ends, the file is
+  cut back to a whole line, and the log says how many events were written.
+- The file is synced each second and at a stop. A kill or a power cut loses the open events, and may
+  damage what was written since the last sync.
+- The totals count each part's fragments by what became of them. `held_ms` and `output_ms` are the time
+  that it waited for other parts and for the file, and `backlog_ms` is the time that its input had piled up.
