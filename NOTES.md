@@ -41,5 +41,9 @@
   cut back to a whole line, and the log says how many events were written.
 - The file is synced each second and at a stop. A kill or a power cut loses the open events, and may
   damage what was written since the last sync.
+- A standard error that isn't read holds up nothing. Once it's read again, one report covers the whole
+  gap, with the newest 1,000 other lines and a count of those left out. At the end, the log and the
+  totals each get 1 s to be taken. A lost log doesn't change the exit code, since the totals count the same
+  drops.
 - The totals count each part's fragments by what became of them. `held_ms` and `output_ms` are the time
   that it waited for other parts and for the file, and `backlog_ms` is the time that its input had piled up.

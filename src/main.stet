@@ -1,12 +1,14 @@
 // event-builder --stream NAME=HOST:PORT ... --out FILE
 //
-// Runs a task for each stream and one for the output file, until a signal stops it.
+// Runs a task for each stream, one for the output file and one for the log, until a signal stops
+// it.
 import cli
 import io
 import sockets
 import system
 import tasks
 import ./memory
+import ./notes { Notes }
 import ./options { Options }
 import ./reader
 import ./reporter
@@ -42,23 +44,35 @@ fn read_and_write(options: Options, file: io.File) -> writer.OutputFailed? {
 }
 
 fn build_events(options: Options, file: io.File) -> writer.OutputFailed? {
-  // There's no limit on the time that a stop takes, since it has to write every open event. The
-  // reports go on until it's over.
-  (failure, _) = tasks.cancel_when(
-    () => sockets.until_signal([:term, :int, :hup], forever, () => read_and_write(options, file)),
-    () => reporter.run(options.part_names()),
-  )
+  // A print that nobody reads would block every task.
+  claim never uses Log
+  claim never uses Stdout
+
+  // There's no limit on the time that a stop takes, since it has to write every open event.
+  (failure, _) =
+    sockets.until_signal([:term, :int, :hup], forever, () => { read_and_write(options, file) })
 
   failure
 }
 
 fn report_lost_output(failure: writer.OutputFailed) -> u8 {
-  Log.line("{tool}: can't write the output: {system.unquoted_line(failure.cause)}")
   count = Station.tally().event_count()
-  io.report(
-    1,
+  reporter.log_at_exit([
+    "{tool}: can't write the output: {system.unquoted_line(failure.cause)}",
     "{tool}: {failure.events_written} of {count} events were written, and may not be on the disk",
-  )
+  ])
+
+  1
+}
+
+fn print_totals() -> u8 {
+  line = "{Station.tally().summary()}\n"
+  tasks.limit_waits(reporter.closing_time, () => io.write_stdout(line)) catch e {
+    reporter.log_at_exit(["{tool}: every event was written, but the totals weren't: {e}"])
+    return 1
+  }
+
+  0
 }
 
 fn main() -> u8 {
@@ -72,10 +86,8 @@ fn main() -> u8 {
   }
 
   file = writer.create(options.out.path()) catch e { return io.report(2, "{tool}: {e}") }
-  with Station = station.State.new(options, budget) {
-    if build_events(options, file) is some(failure) { return report_lost_output(failure) }
-    Console.print(Station.tally().summary())
+  with Station = station.State.new(options, budget), Notes = notes.Backlog.new() {
+    failure = reporter.log_during(options.part_names(), () => build_events(options, file))
+    if failure is some(lost) { report_lost_output(lost) } else { print_totals() }
   }
-
-  0
 }

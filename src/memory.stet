@@ -11,7 +11,8 @@ pub const outbox_limit = 1 << 20
 // Output is gathered until there's this much, and then written.
 pub const write_size = 128 << 10
 
-// The program's code, its runtime, the write buffer, and what the allocator keeps in hand.
+// The program's code, its runtime, the write buffer, the lines that wait for the log, and what the
+// allocator keeps in hand.
 const process_cost = 16 << 20
 
 // A stream's task and its chunk.

@@ -6,6 +6,7 @@ import system
 import tasks
 import ./event { Fragment, Trigger }
 import ./memory
+import ./notes { Notes }
 import ./station { Station }
 import ./wire
 
@@ -22,7 +23,7 @@ const remainder_time = 1s
 
 pub data Stream { part: Size, name: Text, max_payload: Size, timeout: Duration, hold: Duration }
 
-fn Stream.log(self, message: LogLine) { Log.line("{system.unquoted_line(@name)}: {message}") }
+fn Stream.log(self, message: LogLine) { Notes.add("{system.unquoted_line(@name)}: {message}") }
 
 // Waits until the station has no obstacle to a fragment for this trigger.
 fn wait_for_turn(stream: Stream, trigger: Trigger) {

@@ -1,20 +1,67 @@
-// Logs what was dropped or slowed. It goes by the clock, so that a flood of input can't flood the
-// log.
+// Writes the log: the other tasks' notes, and reports of what was dropped or slowed. Reports go by
+// the clock, so that a flood of input can't flood the log.
+import exec
+import net
 import system
 import tasks
+import ./notes { Notes }
 import ./station { Station }
 import ./tally { Tally }
 
-pub const interval = 1s
+const interval = 1s
 
-// Reports until the task is canceled, and then once more.
-pub fn run(part_names: [Text]) {
-  var reported = Tally.new(part_names)
-  loop {
-    is_last = tasks.sleep(interval) is not :woke
-    tally = Station.tally()
-    for line in tally.news_since(reported) { Log.line(system.unquoted_line(line)) }
-    if is_last { return }
-    reported = tally
+// How long a standard stream gets to take its last lines.
+pub const closing_time = 1s
+
+fn open_stream() -> net.ConnId? {
+  if Exec.standard_stream(:error) is :ok(stream) { stream } else { none }
+}
+
+// `Log.line` would block every task while standard error is full, but a write to `stream` blocks
+// only this one. If it fails, there's nowhere left to say so.
+fn write(stream: net.ConnId?, lines: [Text]) {
+  for line in lines {
+    match stream {
+      some(connection) => _ = Net.write(connection, "{line}\n")
+      none => Log.line(system.unquoted_line(line))
+    }
   }
+}
+
+// A report covers all the time since the last one, so a stalled log makes it late but not short.
+fn write_until_closed(part_names: [Text]) {
+  stream = open_stream()
+  var reported = Tally.new(part_names), due = Clock.monotonic() + interval
+  while not tasks.is_canceled() {
+    _ = notes.changed.wait_until(due - Clock.monotonic(), () => {
+      Notes.has_lines() or Notes.is_closed()
+    })
+
+    is_last = Notes.is_closed()
+    if is_last or Clock.monotonic() >= due {
+      tally = Station.tally()
+      write(stream, tally.news_since(reported))
+      (reported, due) = (tally, Clock.monotonic() + interval)
+    }
+
+    write(stream, Notes.take_lines())
+    if is_last { return }
+  }
+}
+
+// Writes the log while `work` runs, and ends it with a last report.
+pub fn log_during<R: Owned>(part_names: [Text], work: fn() -> R) -> R {
+  tasks.cancel_when(
+    () => {
+      result = work()
+      Notes.close()
+      _ = tasks.sleep(closing_time)  // This ends as soon as the log is written.
+      result
+    },
+    () => write_until_closed(part_names),
+  )
+}
+
+pub fn log_at_exit(lines: [Text]) {
+  tasks.limit_waits(closing_time, () => write(open_stream(), lines))
 }

@@ -5,6 +5,7 @@ import tasks
 import ./assembler { ClosedEvent }
 import ./event_line
 import ./memory
+import ./notes { Notes }
 import ./station { Station }
 
 const sync_interval = 1s
@@ -77,7 +78,7 @@ pub fn run(file: io.File, part_names: [Text]) {
     Station.abandon_output()
 
     // A write that failed may have left part of a line.
-    file.resize(output.written.size) catch e { Log.line("the file's last line may be torn: {e}") }
+    file.resize(output.written.size) catch e { Notes.add("the file's last line may be torn: {e}") }
     fail OutputFailed { cause: "{cause}", events_written: output.written.events }
   }
 }
