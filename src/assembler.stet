@@ -1,5 +1,5 @@
 // Sorts fragments into events, and decides when each event closes. It uses no ports.
-import ./event { Event, Fragment, Trigger, Verdict }
+import ./event { Event, Fragment, Trigger, Verdict, verdict_on }
 import ./open_events { OpenEvents }
 import ./window { Distance, Window }
 
@@ -15,12 +15,21 @@ pub type Assembler {
   pub readonly window: Window,
   pub readonly open: OpenEvents,
   pub readonly budget: Size,
+  pub readonly accepted: ProofOnly<List<Fragment>> = proof_only([]),
 }
   claim @open.cost <= @budget
 
   // No event is open past its deadline, or after it has closed.
   claim every trigger: Trigger {
     if @open.has(trigger) { trigger <= @window.newest and not @window.is_closed(trigger) }
+  }
+
+  // Until a trigger closes, its event has the fragments that were ever accepted for it, and no
+  // others.
+  claim every fragment: Fragment {
+    if not @window.is_closed(fragment.trigger) {
+      @open.slot(fragment.trigger, fragment.part).holds(fragment.payload) == @accepted.has(fragment)
+    }
   }
 
 pub fn Assembler.new(part_count: Size, distance: Distance, budget: Size) -> Assembler {
@@ -37,8 +46,8 @@ spec fn are_distinct(closed: [ClosedEvent]) -> Bool {
   }
 }
 
-// Whether the events in `closed` have left `was_open` and been closed, and nothing else has
-// changed.
+// Whether the events in `closed` have left `was_open` as they were and been closed, and nothing
+// else has changed.
 spec fn only_closed(
   closed: [ClosedEvent],
   was_open: OpenEvents,
@@ -53,6 +62,12 @@ spec fn only_closed(
     and (every one in closed {
       was_open.has(one.trigger) and one.event.slots.size == open.part_count
     })
+    and (every one in closed { was_open.by_trigger.get(one.trigger) == one.event })
+    and (every trigger: Trigger {
+      if open.has(trigger) {
+        open.by_trigger.get(trigger) == was_open.by_trigger.get(trigger)
+      }
+    })
     and (every trigger: Trigger {
       open.has(trigger) == (was_open.has(trigger) and not holds(closed, trigger))
     })
@@ -66,6 +81,17 @@ spec fn has_true_reason(closed: ClosedEvent, newest: Int, distance: Int) -> Bool
     :complete => every slot in closed.event.slots { slot is not :missing }
     :deadline => newest - closed.trigger >= distance
     :memory | :stop => true
+  }
+}
+
+// Whether an event has every fragment that was accepted for its trigger, each under its own part,
+// and nothing else.
+pub spec fn is_faithful(closed: ClosedEvent, accepted: [Fragment]) -> Bool {
+  every fragment: Fragment {
+    if fragment.trigger == closed.trigger {
+      (closed.event.slots.get(fragment.part) else :missing).holds(fragment.payload)
+        == accepted.has(fragment)
+    }
   }
 }
 
@@ -138,6 +164,30 @@ pub fn Assembler.add(edit self, take fragment: Fragment) -> Outcome {
         or (other == (old fragment).trigger and result.verdict is not :late))
   }
 
+  // The payload goes to its own part's slot in its own trigger's event. Every other slot is as it
+  // was, whether its event stays open or closes.
+  claim result.verdict is :late
+    or result.verdict == verdict_on(
+      (old @open).slot((old fragment).trigger, (old fragment).part),
+      (old fragment).payload,
+    )
+  claim every other: Trigger, part: Int {
+    if @open.has(other) {
+      @open.slot(other, part) == (old @open).slot_with(old fragment, other, part)
+    }
+  }
+
+  claim every one in result.closed {
+    every part, slot in one.event.slots {
+      slot == (old @open).slot_with(old fragment, one.trigger, part)
+    }
+  }
+
+  // However long ago a fragment was accepted, it's in its event when that closes.
+  claim @accepted
+    == if result.verdict is :accepted { old @accepted + [old fragment] } else { old @accepted }
+  claim every one in result.closed { is_faithful(one, @accepted) }
+
   // Each event accounts for every part, and none is called complete or overdue when it isn't.
   claim every one in result.closed { one.event.slots.size == old @open.part_count }
   claim every one in result.closed { has_true_reason(one, @window.newest, @window.distance) }
@@ -146,7 +196,9 @@ pub fn Assembler.add(edit self, take fragment: Fragment) -> Outcome {
   if @window.is_closed(trigger) { return Outcome { verdict: :late, closed: [] } }
 
   @window.advance_to(trigger)
+  spec offered = fragment
   verdict = @open.store(fragment)
+  @accepted = proof_only(if verdict is :accepted { @accepted + [offered] } else { @accepted })
   Outcome { verdict, closed: close_due(edit @open, edit @window, @budget, trigger) }
 }
 
@@ -154,6 +206,7 @@ pub fn Assembler.add(edit self, take fragment: Fragment) -> Outcome {
 pub fn Assembler.stop(edit self) -> List<ClosedEvent> {
   claim only_closed(result, old @open, old @window, @open, @window)
   claim every trigger: Trigger { not @open.has(trigger) }
+  claim @accepted == old @accepted and every one in result { is_faithful(one, @accepted) }
 
   var closed = List<ClosedEvent>()
   while @open.oldest() is some(oldest) {

@@ -19,6 +19,28 @@ fn Slot.into_disputed(take self) -> Slot {
 // What became of a fragment. Only an accepted one is kept.
 pub type Verdict = accepted | repeated | conflicting | late
 
+pub spec fn Slot.holds(self, payload: Payload) -> Bool {
+  match self {
+    :missing => false
+    :filled(first) | :disputed(first) => first == payload
+  }
+}
+
+// What a slot holds once its part has sent `payload`. The first payload stands.
+pub spec fn slot_after(slot: Slot, payload: Payload) -> Slot {
+  match slot {
+    :missing => :filled(payload)
+    :filled(first) | :disputed(first) => if first == payload { slot } else { :disputed(first) }
+  }
+}
+
+pub spec fn verdict_on(slot: Slot, payload: Payload) -> Verdict {
+  match slot {
+    :missing => :accepted
+    :filled(first) | :disputed(first) => if first == payload { :repeated } else { :conflicting }
+  }
+}
+
 // A cost is a generous estimate of the bytes that something takes in memory, including the
 // allocator's rounding and the spare room in the lists that hold it.
 pub fn empty_cost(part_count: Size) -> Int { 384 + 48 * part_count }
@@ -55,14 +77,8 @@ pub fn Event.add(edit self, part: Size, take payload: Payload) -> Verdict {
   // Only the sender's slot changes, and a payload that's there is never replaced.
   claim @slots.size == old @slots.size
   claim every other in 0..@slots.size { other == part or @slots[other] == old @slots[other] }
-  claim match old @slots[part] {
-    :missing => result is :accepted and @slots[part] == :filled(old payload)
-    :filled(first) | :disputed(first) => if first == old payload {
-      result is :repeated and @slots[part] == old @slots[part]
-    } else {
-      result is :conflicting and @slots[part] == :disputed(first)
-    }
-  }
+  claim @slots[part] == slot_after(old @slots[part], old payload)
+  claim result == verdict_on(old @slots[part], old payload)
 
   :filled(first) | :disputed(first) = @slots[part] else {
     @cost += payload_cost(payload.size)

@@ -1,6 +1,6 @@
 // The events that are still open, in order of trigger, and what they cost in all.
 import sorted
-import ./event { Event, Fragment, Trigger, Verdict }
+import ./event { Event, Fragment, Slot, Trigger, Verdict, slot_after, verdict_on }
 
 pub type OpenEvents {
   pub readonly part_count: Size,
@@ -19,6 +19,21 @@ pub fn OpenEvents.new(part_count: Size) -> OpenEvents {
 
 pub fn OpenEvents.has(self, trigger: Int) -> Bool { @by_trigger.has(trigger) }
 
+// What a part has contributed to a trigger's event, which is nothing unless that's open.
+pub spec fn OpenEvents.slot(self, trigger: Int, part: Int) -> Slot {
+  event = @by_trigger.get(trigger) else return :missing
+  event.slots.get(part) else :missing
+}
+
+// The same, once `fragment` has been stored.
+pub spec fn OpenEvents.slot_with(self, fragment: Fragment, trigger: Int, part: Int) -> Slot {
+  if trigger == fragment.trigger and part == fragment.part {
+    slot_after(@slot(trigger, part), fragment.payload)
+  } else {
+    @slot(trigger, part)
+  }
+}
+
 pub fn OpenEvents.is_complete(self, trigger: Trigger) -> Bool {
   @by_trigger.get(trigger) is some(event) and event.is_complete()
 }
@@ -36,7 +51,15 @@ pub fn OpenEvents.oldest(self) -> Trigger? {
 
 // Puts the fragment in its event, which it opens if need be.
 pub fn OpenEvents.store(edit self, take fragment: Fragment) -> Verdict {
-  claim result is not :late
+  claim @part_count == old @part_count
+  claim result == verdict_on(
+    (old self).slot((old fragment).trigger, (old fragment).part),
+    (old fragment).payload,
+  )
+  claim every other: Int, part: Int {
+    @slot(other, part) == (old self).slot_with(old fragment, other, part)
+  }
+
   claim every other: Int {
     @has(other) == (other == (old fragment).trigger or (old self).has(other))
   }
@@ -58,6 +81,9 @@ pub fn OpenEvents.store(edit self, take fragment: Fragment) -> Verdict {
 pub fn OpenEvents.remove(edit self, trigger: Trigger) -> Event {
   claim (old self).by_trigger.get(trigger) == result
   claim every other: Int { @has(other) == (other != trigger and (old self).has(other)) }
+  claim every other: Int {
+    other == trigger or @by_trigger.get(other) == (old self).by_trigger.get(other)
+  }
 
   event = @by_trigger.remove(trigger) else panic("only an open event is removed")
   @cost -= event.cost
