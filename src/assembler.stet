@@ -24,6 +24,9 @@ pub type Assembler {
     if @open.has(trigger) { trigger <= @window.newest and not @window.is_closed(trigger) }
   }
 
+  // An event never waits once it's complete.
+  claim every trigger: Trigger { not is_ready(@open, trigger) }
+
   // Until a trigger closes, its event has the fragments that were ever accepted for it, and no
   // others.
   claim every fragment: Fragment {
@@ -33,12 +36,26 @@ pub type Assembler {
   }
 
 pub fn Assembler.new(part_count: Size, distance: Distance, budget: Size) -> Assembler {
+  claim result.open.part_count == part_count and result.budget == budget
+  claim result.window.distance == distance and result.window.newest == 0
+  claim every trigger: Trigger {
+    not result.open.has(trigger) and not result.window.is_closed(trigger)
+  }
+
+  claim result.accepted.is_empty()
+
   Assembler { window: Window.new(distance), open: OpenEvents.new(part_count), budget }
 }
 
 spec fn holds(closed: [ClosedEvent], trigger: Int) -> Bool {
   any one in closed { one.trigger == trigger }
 }
+
+spec fn is_ready(open: OpenEvents, trigger: Int) -> Bool {
+  open.by_trigger.get(trigger) is some(event) and event.has_every_part()
+}
+
+pub spec fn total_cost(closed: [ClosedEvent]) -> Int { closed.sum(one => one.event.cost) }
 
 spec fn are_distinct(closed: [ClosedEvent]) -> Bool {
   every i in 0..closed.size {
@@ -59,6 +76,7 @@ spec fn only_closed(
     and window.newest == earlier.newest
     and window.distance == earlier.distance
     and open.part_count == was_open.part_count
+    and open.cost + total_cost(closed) == was_open.cost
     and (every one in closed {
       was_open.has(one.trigger) and one.event.slots.size == open.part_count
     })
@@ -76,11 +94,26 @@ spec fn only_closed(
     })
 }
 
-spec fn has_true_reason(closed: ClosedEvent, newest: Int, distance: Int) -> Bool {
+// Whether a fragment was right to close this event. `open` is what stayed open.
+spec fn has_true_reason(closed: ClosedEvent, open: OpenEvents, newest: Int, distance: Int) -> Bool {
+  is_overdue = newest - closed.trigger >= distance
   match closed.reason {
-    :complete => every slot in closed.event.slots { slot is not :missing }
-    :deadline => newest - closed.trigger >= distance
-    :memory | :stop => true
+    :complete => closed.event.has_every_part()
+    :deadline => is_overdue and not closed.event.has_every_part()
+    :memory => not is_overdue and not closed.event.has_every_part() and every other: Trigger {
+      if open.has(other) { closed.trigger < other }
+    }
+    :stop => false
+  }
+}
+
+// Whether the open events were over the budget each time that one closed for memory. `cost_left`
+// is what they cost afterward.
+spec fn was_memory_short(closed: [ClosedEvent], cost_left: Int, budget: Int) -> Bool {
+  every at, one in closed {
+    if one.reason is :memory {
+      cost_left + total_cost(closed) - total_cost(closed[..at]) > budget
+    }
   }
 }
 
@@ -121,8 +154,12 @@ fn close_due(
   budget: Size,
   latest: Trigger,
 ) -> List<ClosedEvent> {
+  proved require not window.is_overdue(latest)
+  proved require every trigger: Trigger { trigger == latest or not is_ready(open, trigger) }
   claim only_closed(result, old open, old window, open, window)
-  claim every one in result { has_true_reason(one, window.newest, window.distance) }
+  claim every one in result { has_true_reason(one, open, window.newest, window.distance) }
+  claim was_memory_short(result, open.cost, budget)
+  claim every trigger: Trigger { not is_ready(open, trigger) }
   claim open.cost <= budget
   claim every trigger: Trigger {
     if open.has(trigger) { not window.is_overdue(trigger) }
@@ -131,7 +168,8 @@ fn close_due(
   var closed = List<ClosedEvent>()
   while next_due(open, window, budget, latest) is some((trigger, reason)) {
     invariant only_closed(closed, old open, old window, open, window)
-    invariant every one in closed { has_true_reason(one, window.newest, window.distance) }
+    invariant every one in closed { has_true_reason(one, open, window.newest, window.distance) }
+    invariant was_memory_short(closed, open.cost, budget)
 
     closed.push(close(edit open, edit window, trigger, reason))
   }
@@ -188,9 +226,24 @@ pub fn Assembler.add(edit self, take fragment: Fragment) -> Outcome {
     == if result.verdict is :accepted { old @accepted + [old fragment] } else { old @accepted }
   claim every one in result.closed { is_faithful(one, @accepted) }
 
-  // Each event accounts for every part, and none is called complete or overdue when it isn't.
+  // Each event accounts for every part, and closes only for a reason that's true.
   claim every one in result.closed { one.event.slots.size == old @open.part_count }
-  claim every one in result.closed { has_true_reason(one, @window.newest, @window.distance) }
+  claim every one in result.closed {
+    has_true_reason(one, @open, @window.newest, @window.distance)
+  }
+
+  claim was_memory_short(result.closed, @open.cost, @budget)
+  claim @budget == old @budget and @window.distance == old @window.distance
+  claim @open.part_count == old @open.part_count
+
+  // Nothing closes but the events that are handed out, and the triggers that are past their
+  // deadline.
+  claim every other: Trigger {
+    @window.is_closed(other)
+      == ((old @window).is_closed(other)
+        or holds(result.closed, other)
+        or @window.newest - other >= @window.distance)
+  }
 
   trigger = fragment.trigger
   if @window.is_closed(trigger) { return Outcome { verdict: :late, closed: [] } }
@@ -206,11 +259,13 @@ pub fn Assembler.add(edit self, take fragment: Fragment) -> Outcome {
 pub fn Assembler.stop(edit self) -> List<ClosedEvent> {
   claim only_closed(result, old @open, old @window, @open, @window)
   claim every trigger: Trigger { not @open.has(trigger) }
+  claim every one in result { one.reason is :stop and not one.event.has_every_part() }
   claim @accepted == old @accepted and every one in result { is_faithful(one, @accepted) }
 
   var closed = List<ClosedEvent>()
   while @open.oldest() is some(oldest) {
     invariant only_closed(closed, old @open, old @window, @open, @window)
+    invariant every one in closed { one.reason is :stop }
 
     closed.push(close(edit @open, edit @window, oldest, :stop))
   }

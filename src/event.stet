@@ -64,6 +64,10 @@ pub fn Event.new(part_count: Size) -> Event {
   Event { slots: List.filled(part_count, Slot.missing), cost: empty_cost(part_count) }
 }
 
+pub spec fn Event.has_every_part(self) -> Bool {
+  every slot in @slots { slot is not :missing }
+}
+
 pub fn Event.is_complete(self) -> Bool {
   claim result == every part in 0..@slots.size { @slots[part] is not :missing }
 

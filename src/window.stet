@@ -16,6 +16,9 @@ pub type Window {
   claim every trigger in @closed_early { trigger <= @newest }
 
 pub fn Window.new(distance: Distance) -> Window {
+  claim result.distance == distance and result.newest == 0
+  claim every trigger: Trigger { not result.is_closed(trigger) }
+
   Window { distance, closed_early: List.filled(distance, no_trigger) }
 }
 
