@@ -1,5 +1,5 @@
 // Sorts fragments into events, and decides when each event closes. It uses no ports.
-import ./event { Event, Fragment, Trigger, Verdict, verdict_on }
+import ./event { Event, Fragment, Trigger, Verdict, empty_cost, payload_cost, verdict_on }
 import ./open_events { OpenEvents }
 import ./window { Distance, Window }
 
@@ -235,6 +235,10 @@ pub fn Assembler.add(edit self, take fragment: Fragment) -> Outcome {
   claim was_memory_short(result.closed, @open.cost, @budget)
   claim @budget == old @budget and @window.distance == old @window.distance
   claim @open.part_count == old @open.part_count
+
+  // A fragment adds no more to the memory than itself and a new event.
+  claim @open.cost + total_cost(result.closed)
+    <= old @open.cost + empty_cost(@open.part_count) + payload_cost((old fragment).payload.size)
 
   // Nothing closes but the events that are handed out, and the triggers that are past their
   // deadline.

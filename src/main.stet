@@ -7,7 +7,6 @@ import io
 import sockets
 import system
 import tasks
-import ./memory
 import ./notes { Notes }
 import ./options { Options }
 import ./reader
@@ -77,16 +76,13 @@ fn print_totals() -> u8 {
 
 fn main() -> u8 {
   options = cli.read<Options>(tool) catch e { return cli.report(e) }
-  part_count = options.streams.size
-  budget = memory.event_budget(
-    options.memory.bytes, part_count, options.max_fragment.bytes, options.distance,
-  ) catch e {
+  state = station.State.new(options) catch e {
     needed = (e.needed - 1) / (1 << 20) + 1
     return cli.report(cli.invalid(tool, "these options need a --memory of at least {needed}M"))
   }
 
   file = writer.create(options.out.path()) catch e { return io.report(2, "{tool}: {e}") }
-  with Station = station.State.new(options, budget), Notes = notes.Backlog.new() {
+  with Station = take state, Notes = notes.Backlog.new() {
     failure = reporter.log_during(options.part_names(), () => build_events(options, file))
     if failure is some(lost) { report_lost_output(lost) } else { print_totals() }
   }

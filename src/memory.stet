@@ -27,9 +27,32 @@ pub fn largest_event_cost(part_count: Size, max_payload: Size) -> Int {
   empty_cost(part_count) + part_count * payload_cost(max_payload)
 }
 
+// What the process holds besides its events: each stream may have one fragment on its way in.
+pub spec fn overhead(part_count: Size, max_payload: Size, distance: Distance) -> Int {
+  process_cost
+    + distance * window_entry_cost
+    + part_count * (stream_cost + payload_cost(max_payload))
+}
+
+// The most that all events, open or waiting for the file, can cost beyond the open ones' budget.
+pub spec fn outbox_share(part_count: Size, max_payload: Size) -> Int {
+  outbox_limit + empty_cost(part_count) + payload_cost(max_payload)
+}
+
 // Returns what's left for open events. Fails unless the largest event fits, or it could never be
 // completed.
 pub fn event_budget(limit: Size, part_count: Size, max_payload: Size, distance: Distance) -> Size {
+  spec rest =
+    limit - overhead(part_count, max_payload, distance) - outbox_share(part_count, max_payload)
+
+  // The shares fit in the limit, with a third of the budget to spare, and use all but 3 bytes of
+  // it.
+  claim if succeeds { 0 <= rest - result - result.ceil_div(3) <= 3 }
+
+  // It's refused only if the largest event wouldn't fit.
+  claim if succeeds { result >= largest_event_cost(part_count, max_payload) }
+  claim if fails { rest / 4 * 3 < largest_event_cost(part_count, max_payload) }
+
   // Each stream may have one fragment on its way in.
   streams = part_count * (stream_cost + payload_cost(max_payload))
 

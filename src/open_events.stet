@@ -1,6 +1,8 @@
 // The events that are still open, in order of trigger, and what they cost in all.
 import sorted
-import ./event { Event, Fragment, Slot, Trigger, Verdict, slot_after, verdict_on }
+import ./event {
+  Event, Fragment, Slot, Trigger, Verdict, empty_cost, payload_cost, slot_after, verdict_on,
+}
 
 pub type OpenEvents {
   pub readonly part_count: Size,
@@ -52,6 +54,7 @@ pub fn OpenEvents.oldest(self) -> Trigger? {
 // Puts the fragment in its event, which it opens if need be.
 pub fn OpenEvents.store(edit self, take fragment: Fragment) -> Verdict {
   claim @part_count == old @part_count
+  claim @cost <= old @cost + empty_cost(@part_count) + payload_cost((old fragment).payload.size)
   claim result == verdict_on(
     (old self).slot((old fragment).trigger, (old fragment).part),
     (old fragment).payload,

@@ -7,6 +7,8 @@ pub const block_size = 384
 
 // Every block but the last is full, so payloads with the same bytes are equal.
 pub type Payload { pub readonly size: Size = 0, pub readonly blocks: List<List<u8>> = [] }
+  claim @blocks.size == @size.ceil_div(block_size)
+  claim every at, block in @blocks { block.size == min(block_size, @size - at * block_size) }
 
 // Returns an empty payload that will grow to `size` bytes.
 pub fn Payload.expecting(size: Size) -> Payload {
@@ -22,6 +24,8 @@ pub fn Payload.of(bytes: [u8]) -> Payload {
 }
 
 pub fn Payload.extend(edit self, bytes: [u8]) {
+  claim @size == old @size + bytes.size
+
   var at: Size = 0
   while at < bytes.size {
     if @size % block_size == 0 {

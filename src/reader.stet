@@ -52,8 +52,12 @@ fn wait_for_turn(stream: Stream, trigger: Trigger) {
 
 fn deliver(stream: Stream, take fragment: Fragment) {
   if not Station.announce(stream.part, fragment.trigger) { return }
-  wait_for_turn(stream, fragment.trigger)
-  Station.admit(fragment)
+
+  var pending = fragment
+  while take Station.admit(pending) is some(returned) {
+    wait_for_turn(stream, returned.trigger)
+    pending = returned
+  }
 }
 
 // What has been read is always delivered, even after a cancel.

@@ -6,6 +6,7 @@ import ./event { Fragment, Trigger, Verdict }
 import ./jumps { JumpGuard }
 import ./memory
 import ./options { Options }
+import ./outbox { Outbox }
 import ./pacing { Pacing }
 import ./tally { Counter, Delay, Tally }
 
@@ -36,26 +37,45 @@ pub type State {
   pacing: Pacing,
   may_hold: Bool,
   expired_hold_count: Int = 0,
+  memory_limit: Size,
+  max_payload: Size,
   largest_event_cost: Int,
   totals: Tally,
-  outbox: List<ClosedEvent> = [],
-
-  // The cost of the outbox, and of the events that the writer has taken and not yet released.
-  unwritten_cost: Int = 0,
+  outbox: Outbox,
   has_stopped: Bool = false,
-  has_output: Bool = true,
+}
+  // A stop or a jump can close every open event at once, so the two shares are bounded together.
+  claim @assembler.open.cost + @outbox.waiting_cost + @outbox.taken_cost
+    <= event_share(@assembler, @max_payload)
+  claim event_share(@assembler, @max_payload)
+      + memory.overhead(@assembler.open.part_count, @max_payload, @assembler.window.distance)
+    <= @memory_limit
+
+spec fn event_share(assembler: Assembler, max_payload: Size) -> Int {
+  assembler.budget + memory.outbox_share(assembler.open.part_count, max_payload)
 }
 
-// `budget` is the memory for open events.
-pub fn State.new(options: Options, budget: Size) -> State {
+pub fn State.new(options: Options) -> State {
+  claim if succeeds {
+    result.memory_limit == options.memory.bytes
+      and result.max_payload == options.max_fragment.bytes
+      and result.assembler.open.part_count == options.streams.size
+      and result.assembler.window.distance == options.distance
+  }
+
   part_count = options.streams.size
+  (memory_limit, max_payload) = (options.memory.bytes, options.max_fragment.bytes)
+  budget = memory.event_budget(memory_limit, part_count, max_payload, options.distance)
   State {
     assembler: Assembler.new(part_count, options.distance, budget),
     jumps: JumpGuard.new(part_count, options.max_jump),
     pacing: Pacing.new(part_count),
     may_hold: options.hold > 0s,
-    largest_event_cost: memory.largest_event_cost(part_count, options.max_fragment.bytes),
+    memory_limit,
+    max_payload,
+    largest_event_cost: memory.largest_event_cost(part_count, max_payload),
     totals: Tally.new(options.part_names()),
+    outbox: Outbox.new(),
   }
 }
 
@@ -78,10 +98,9 @@ fn State.newest_at_risk(self, trigger: Trigger) -> Int {
   trigger - if has_room { @assembler.window.distance } else { 1 }
 }
 
-// Returns why a fragment has to wait, if it does. Admit one only when this is none, with no wait in
-// between, since that's what bounds the outbox.
+// Returns why a fragment has to wait, if it does.
 fn State.obstacle(self, trigger: Trigger) -> Delay? {
-  if @has_output and @unwritten_cost > memory.outbox_limit { return :output }
+  if @outbox.cost() > memory.outbox_limit { return :output }
   if not @may_hold or @assembler.window.is_closed(trigger) { return none }
   if @pacing.is_awaited(@newest_at_risk(trigger)) { :held } else { none }
 }
@@ -100,13 +119,9 @@ fn State.leave(edit self, part: Size) {
   changed.wake_all()
 }
 
-fn State.post(edit self, take closed: List<ClosedEvent>) {
-  for one in closed { @totals.count_event(one.reason) }
-  if @has_output {
-    @unwritten_cost += closed.sum(one => one.event.cost)
-    @outbox.append(closed)
-  }
-
+fn post(edit outbox: Outbox, edit totals: Tally, take closed: List<ClosedEvent>) {
+  for one in closed { totals.count_event(one.reason) }
+  outbox.post(closed)
   changed.wake_all()
 }
 
@@ -117,35 +132,44 @@ table counter_for(verdict: Verdict) -> Counter {
   :late        => :late
 }
 
-fn State.admit(edit self, take fragment: Fragment) {
+// Returns the fragment if it has to wait. That test is here, and not left to the caller, since it's
+// what bounds the outbox.
+fn State.admit(edit self, take fragment: Fragment) -> Fragment? {
+  require fragment.payload.size <= @max_payload
+  claim (result is none) == ((old self).obstacle((old fragment).trigger) is none)
+  claim if result is some(returned) { returned == old fragment and identical(self, old self) }
+
   (part, trigger) = (fragment.part, fragment.trigger)
+  if @obstacle(trigger) is not none { return fragment }
+
   outcome = @assembler.add(fragment)
   @pacing.note_admitted(part, trigger, outcome.verdict is :accepted)
   @totals.count(part, counter_for(outcome.verdict))
-  @post(outcome.closed)
+  post(edit @outbox, edit @totals, outcome.closed)
+  none
 }
 
 // Closes every open event. Call it once every reader has ended.
 fn State.stop(edit self) {
   @has_stopped = true
-  @post(@assembler.stop())
+  post(edit @outbox, edit @totals, @assembler.stop())
 }
 
 fn State.is_stopped(self) -> Bool { @has_stopped }
 
-fn State.has_outbox(self) -> Bool { not @outbox.is_empty() }
+fn State.has_outbox(self) -> Bool { not @outbox.waiting.is_empty() }
 
-fn State.take_outbox(edit self) -> List<ClosedEvent> { replace(edit @outbox, []) }
+fn State.take_outbox(edit self) -> List<ClosedEvent> { @outbox.take_all() }
 
-// Says that the writer has finished with events of this total cost.
-fn State.release(edit self, cost: Int) {
-  @unwritten_cost -= cost
+// Says that the writer has finished with the events that it took.
+fn State.release(edit self) {
+  @outbox.release()
   changed.wake_all()
 }
 
 // Says that the writer has failed, so that no reader waits for it.
 fn State.abandon_output(edit self) {
-  @has_output = false
+  @outbox.abandon()
   changed.wake_all()
 }
 

@@ -62,6 +62,8 @@ pub type Decoder {
   payload: Payload = Payload.of([]),
   payload_crc: u32 = 0,
 }
+  claim @payload.size <= @max_payload
+  claim if @stage is :payload(header) { @payload.size <= header.payload_size <= @max_payload }
 
 pub fn Decoder.new(part_name: Str, max_payload: Size) -> Decoder {
   Decoder { part_name, max_payload }
@@ -81,6 +83,8 @@ fn consume(chunk: [u8], edit at: Size, wanted: Size) -> [u8] {
 // it needs the stream's next chunk.
 pub fn Decoder.next(edit self, chunk: [u8], edit at: Size) -> Frame? {
   require at <= chunk.size
+  claim @max_payload == old @max_payload
+  claim if succeeds and result is some(:fragment(_, payload)) { payload.size <= @max_payload }
 
   loop {
     match @stage {

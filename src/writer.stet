@@ -52,10 +52,9 @@ fn Output.write_until_stopped(edit self, file: io.File, part_names: [Text]) {
     batch = Station.take_outbox()
     if batch.is_empty() { return }
 
-    cost = batch.sum(closed => closed.event.cost)
     for closed in take batch { @add(file, closed, part_names) }
     @flush(file)
-    Station.release(cost)
+    Station.release()
   }
 }
 
