@@ -177,6 +177,11 @@ fn close_due(
   closed
 }
 
+pub spec fn Assembler.verdict_on(self, fragment: Fragment) -> Verdict {
+  if @window.is_closed(fragment.trigger) { return :late }
+  verdict_on(@open.slot(fragment.trigger, fragment.part), fragment.payload)
+}
+
 pub fn Assembler.add(edit self, take fragment: Fragment) -> Outcome {
   require fragment.part < @open.part_count
 
@@ -204,11 +209,7 @@ pub fn Assembler.add(edit self, take fragment: Fragment) -> Outcome {
 
   // The payload goes to its own part's slot in its own trigger's event. Every other slot is as it
   // was, whether its event stays open or closes.
-  claim result.verdict is :late
-    or result.verdict == verdict_on(
-      (old @open).slot((old fragment).trigger, (old fragment).part),
-      (old fragment).payload,
-    )
+  claim result.verdict == (old self).verdict_on(old fragment)
   claim every other: Trigger, part: Int {
     if @open.has(other) {
       @open.slot(other, part) == (old @open).slot_with(old fragment, other, part)

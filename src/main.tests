@@ -397,3 +397,75 @@ test "options that can't work are refused" with scenarios {
     expect_refusal("-s a=host:1 --hold=-1s", "has to be a length of time")
   })
 }
+
+// What a part does next. With four triggers and two payloads, repeats and conflicts are common.
+type Mishap = sound | differing | damaged | oversized | stray | cut_off | garbled | pause
+data Deed { is_muon: Bool, mishap: Mishap, trigger: FewTriggers }
+type FewTriggers = Int where 0 <= it < 4
+type Deeds = List<Deed> where it.size <= 20
+
+fn act(deed: Deed) {
+  (part, at) = if deed.is_muon { ("muon", net.Port(7002)) } else { ("calo", net.Port(7001)) }
+  var bytes = match deed.mishap {
+    :differing => frame(part, u64(deed.trigger), "miss")
+    :oversized => frame(part, u64(deed.trigger), "too long")
+    :stray => frame(part, if deed.is_muon { 1000 } else { 2000 }, "hit")
+    else => frame(part, u64(deed.trigger), "hit")
+  }
+
+  match deed.mishap {
+    :damaged => bytes[41] ^= 1
+    :garbled => bytes[5] ^= 1
+    :cut_off => bytes.truncate(39 + deed.trigger)
+    :pause => return wait(700ms)
+    else => {}
+  }
+
+  send_bytes(part, bytes)
+  if deed.mishap is :cut_off | :garbled { accept_again(part, at) }
+}
+
+// Adds up the numbers that the log's reports give for a part, before these words.
+fn logged(builder: HostProcess, part: Str, words: Str) -> Int {
+  builder.stderr().lines().sum(line => {
+    news = line.strip_prefix("{part}: ") else return 0
+    news.split(',').list().sum(item => item.trim().strip_suffix(" {words}")?.to_int() else 0)
+  })
+}
+
+test "each frame is counted once, and each one that's dropped is logged once" (deeds: Deeds)
+    with scenarios {
+  with_builder("--distance 2 --hold 0s --max-fragment 5 --max-jump 10 --timeout 1h", builder => {
+    // The first fragment is trusted whatever its number.
+    all_deeds = [Deed { is_muon: false, mishap: :sound, trigger: 0 }] + deeds
+    for deed in all_deeds { act(deed) }
+    stop(builder)
+
+    for part in part_names {
+      sent = all_deeds.filter(deed => deed.is_muon == (part == "muon")).map(deed => deed.mishap)
+      for (mishap, name, words) in [
+        (Mishap.damaged, "damaged", "dropped as damaged"),
+        (:oversized, "oversized", "dropped as oversized"),
+        (:stray, "stray", "dropped as too far ahead"),
+        (:cut_off, "cut_off", "dropped as unfinished"),
+        (:garbled, "bad_headers", "dropped for a bad header"),
+      ] {
+        count = sent.count(one => one == mishap)
+        expect total(builder, part, name) == count and logged(builder, part, words) == count
+      }
+
+      var whole = lines().count(line => line.fragments.has(part))
+      expect total(builder, part, "accepted") == whole
+      for (name, words) in [
+        ("repeated", "dropped as repeats"),
+        ("conflicting", "dropped as conflicting duplicates"),
+        ("late", "dropped as late"),
+      ] {
+        expect logged(builder, part, words) == total(builder, part, name)
+        whole += total(builder, part, name)
+      }
+
+      expect whole == sent.count(one => one is :sound | :differing)
+    }
+  })
+}

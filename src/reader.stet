@@ -51,7 +51,20 @@ fn wait_for_turn(stream: Stream, trigger: Trigger) {
 }
 
 fn deliver(stream: Stream, take fragment: Fragment) {
-  if not Station.announce(stream.part, fragment.trigger) { return }
+  // The station counts a fragment when it calls it a stray, or when it lets it in.
+  claim Station.announce.calls.size == 1
+  claim before Station.announce(part, trigger) {
+    part == (old fragment).part and trigger == (old fragment).trigger
+  }
+
+  claim before Station.admit(_) {
+    Station.announce returned true and not Station.admit returned none
+  }
+
+  claim Station.announce returned false or Station.admit returned none
+  claim Station.count never called
+
+  if not Station.announce(fragment.part, fragment.trigger) { return }
 
   var pending = fragment
   while take Station.admit(pending) is some(returned) {
@@ -60,20 +73,41 @@ fn deliver(stream: Stream, take fragment: Fragment) {
   }
 }
 
+fn deliver_frame(stream: Stream, take frame: wire.Frame) {
+  // Each frame is counted once, for its own part.
+  claim deliver.calls.size + Station.count.calls.size == 1
+  claim before deliver(_, fragment) {
+    fragment.part == stream.part and old frame == :fragment(fragment.trigger, fragment.payload)
+  }
+
+  claim before Station.count(part, counter) {
+    part == stream.part and (old frame, counter) is (:damaged, :damaged) | (:oversized, :oversized)
+  }
+
+  match take frame {
+    :fragment(trigger, payload) => deliver(stream, Fragment { part: stream.part, trigger, payload })
+    :damaged => Station.count(stream.part, :damaged)
+    :oversized => Station.count(stream.part, :oversized)
+  }
+}
+
 // What has been read is always delivered, even after a cancel.
 fn deliver_chunk(stream: Stream, edit decoder: wire.Decoder, chunk: [u8]) {
+  // Each frame is delivered before the next is decoded, until the chunk is used up.
+  claim before wire.Decoder.next(_, _, _) {
+    deliver_frame.calls.size == wire.Decoder.next.calls.size
+  }
+
+  claim before deliver_frame(_, frame) {
+    last wire.Decoder.next returned some(decoded) and decoded == frame
+  }
+
+  claim if succeeds { last wire.Decoder.next returned none }
+
   start = Clock.monotonic()
   tasks.uncanceled(forever, () => {
     var at: Size = 0
-    while take decoder.next(chunk, edit at) is some(frame) {
-      match take frame {
-        :fragment(trigger, payload) =>
-          deliver(stream, Fragment { part: stream.part, trigger, payload })
-        :damaged => Station.count(stream.part, :damaged)
-        :oversized => Station.count(stream.part, :oversized)
-      }
-    }
-
+    while take decoder.next(chunk, edit at) is some(frame) { deliver_frame(stream, frame) }
     _ = tasks.yield_now()
   })
 

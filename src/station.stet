@@ -81,6 +81,8 @@ pub fn State.new(options: Options) -> State {
 
 // Says that a part has a fragment to admit. Returns false if it has to be dropped as a stray.
 fn State.announce(edit self, part: Size, trigger: Trigger) -> Bool {
+  claim @totals.has_risen(old @totals, part, :stray, if result { 0 } else { 1 })
+
   if not @jumps.trust(part, trigger) {
     @totals.count(part, :stray)
     return false
@@ -139,6 +141,12 @@ fn State.admit(edit self, take fragment: Fragment) -> Fragment? {
   claim (result is none) == ((old self).obstacle((old fragment).trigger) is none)
   claim if result is some(returned) { returned == old fragment and identical(self, old self) }
 
+  // A fragment that's let in is counted once, by what became of it.
+  claim if result is none {
+    counter = counter_for((old @assembler).verdict_on(old fragment))
+    @totals.has_risen(old @totals, (old fragment).part, counter, 1)
+  }
+
   (part, trigger) = (fragment.part, fragment.trigger)
   if @obstacle(trigger) is not none { return fragment }
 
@@ -173,7 +181,11 @@ fn State.abandon_output(edit self) {
   changed.wake_all()
 }
 
-fn State.count(edit self, part: Size, counter: Counter) { @totals.count(part, counter) }
+fn State.count(edit self, part: Size, counter: Counter) {
+  claim @totals.has_risen(old @totals, part, counter, 1)
+
+  @totals.count(part, counter)
+}
 
 fn State.add_delay(edit self, part: Size, delay: Delay, time: Duration) {
   @totals.add_delay(part, delay, time)

@@ -30,7 +30,29 @@ type PartTally { name: Text, counts: List<Int>, delays: List<Duration> }
 // `events` has the number that closed for each Reason.
 pub type Tally { parts: List<PartTally>, events: List<Int> }
 
+pub spec fn Tally.count_of(self, part: Int, counter: Counter) -> Int {
+  counted = @parts.get(part) else return 0
+  counted.counts.get(Int(counter)) else 0
+}
+
+// Whether one part's counter is `amount` higher than it was, and every other is the same.
+pub spec fn Tally.has_risen(
+  self,
+  earlier: Tally,
+  part: Int,
+  counter: Counter,
+  amount: Int,
+) -> Bool {
+  every other_part: Int, other: Counter {
+    @count_of(other_part, other)
+      == earlier.count_of(other_part, other)
+        + if other_part == part and other == counter { amount } else { 0 }
+  }
+}
+
 pub fn Tally.new(part_names: [Text]) -> Tally {
+  claim every part: Int, counter: Counter { result.count_of(part, counter) == 0 }
+
   parts = part_names.map(name => PartTally {
     name,
     counts: List.filled(Counter.all.size, 0),
@@ -41,10 +63,16 @@ pub fn Tally.new(part_names: [Text]) -> Tally {
 }
 
 pub fn Tally.count(edit self, part: Size, counter: Counter) {
+  claim @has_risen(old self, part, counter, 1)
+
   @parts[part].counts[Int(counter)] += 1
 }
 
 pub fn Tally.add_delay(edit self, part: Size, delay: Delay, time: Duration) {
+  claim every other: Int, counter: Counter {
+    @count_of(other, counter) == (old self).count_of(other, counter)
+  }
+
   @parts[part].delays[Int(delay)] += time
 }
 
@@ -52,13 +80,20 @@ pub fn Tally.count_event(edit self, reason: Reason) { @events[Int(reason)] += 1 
 
 pub fn Tally.event_count(self) -> Int { @events.sum() }
 
+fn count_news(count: Int, counter: Counter) -> Text { "{count} {counter.words}" }
+
 // Accepted fragments are no news, and a reader logs each disconnect itself.
 fn PartTally.news_since(self, earlier: PartTally) -> List<Text> {
+  claim every counter: Counter {
+    count = @counts[Int(counter)] - earlier.counts[Int(counter)]
+    count <= 0 or counter is :accepted | :disconnects or result.has(count_news(count, counter))
+  }
+
   var news = List<Text>()
   for counter in Counter.all {
     count = @counts[Int(counter)] - earlier.counts[Int(counter)]
     if count > 0 and counter is not :accepted | :disconnects {
-      news.push("{count} {counter.words}")
+      news.push(count_news(count, counter))
     }
   }
 
@@ -77,12 +112,21 @@ table closing_news(reason: Reason) -> Str? {
   :stop     => "at the stop"
 }
 
+fn PartTally.line_since(self, earlier: PartTally) -> Text? {
+  news = @news_since(earlier)
+  if news.is_empty() { none } else { "{@name}: {news.join(", ")}" }
+}
+
 // Returns lines for the log, about what was dropped, slowed or left incomplete since `earlier`.
 pub fn Tally.news_since(self, earlier: Tally) -> List<Text> {
+  require earlier.parts.size == @parts.size
+  claim every index, part in @parts {
+    if part.line_since(earlier.parts[index]) is some(line) { result.has(line) }
+  }
+
   var lines = List<Text>()
   for index, part in @parts {
-    news = part.news_since(earlier.parts[index])
-    if not news.is_empty() { lines.push("{part.name}: {news.join(", ")}") }
+    if part.line_since(earlier.parts[index]) is some(line) { lines.push(line) }
   }
 
   for reason in Reason.all {

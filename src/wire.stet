@@ -84,6 +84,7 @@ fn consume(chunk: [u8], edit at: Size, wanted: Size) -> [u8] {
 pub fn Decoder.next(edit self, chunk: [u8], edit at: Size) -> Frame? {
   require at <= chunk.size
   claim @max_payload == old @max_payload
+  claim if succeeds and result is none { at == chunk.size }
   claim if succeeds and result is some(:fragment(_, payload)) { payload.size <= @max_payload }
 
   loop {
