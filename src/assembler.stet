@@ -47,7 +47,7 @@ pub fn Assembler.new(part_count: Size, distance: Distance, budget: Size) -> Asse
   Assembler { window: Window.new(distance), open: OpenEvents.new(part_count), budget }
 }
 
-spec fn holds(closed: [ClosedEvent], trigger: Int) -> Bool {
+pub spec fn holds(closed: [ClosedEvent], trigger: Int) -> Bool {
   any one in closed { one.trigger == trigger }
 }
 
@@ -57,7 +57,7 @@ spec fn is_ready(open: OpenEvents, trigger: Int) -> Bool {
 
 pub spec fn total_cost(closed: [ClosedEvent]) -> Int { closed.sum(one => one.event.cost) }
 
-spec fn are_distinct(closed: [ClosedEvent]) -> Bool {
+pub spec fn are_distinct(closed: [ClosedEvent]) -> Bool {
   every i in 0..closed.size {
     every j in 0..i { closed[i].trigger != closed[j].trigger }
   }

@@ -1,7 +1,7 @@
 // The state that the streams' readers and the writer share. A reader offers fragments, and the
 // events that close wait in the outbox until the writer has put them in the file.
 import tasks
-import ./assembler { Assembler, ClosedEvent }
+import ./assembler { Assembler, ClosedEvent, are_distinct, holds, is_faithful }
 import ./event { Fragment, Trigger, Verdict }
 import ./jumps { JumpGuard }
 import ./memory
@@ -121,6 +121,27 @@ fn State.leave(edit self, part: Size) {
   changed.wake_all()
 }
 
+// Whether the outbox has kept what it had, and gained each event that has just closed, once.
+spec fn has_posted(earlier: State, state: State) -> Bool {
+  kept = earlier.outbox.waiting
+  if state.outbox.is_abandoned { return earlier.outbox.is_abandoned }
+  if state.outbox.waiting.size < kept.size { return false }
+
+  posted = state.outbox.waiting[kept.size..]
+  state.outbox.waiting[..kept.size] == kept
+    and are_distinct(posted)
+    and (every one in posted {
+      not earlier.assembler.window.is_closed(one.trigger)
+        and state.assembler.window.is_closed(one.trigger)
+        and is_faithful(one, state.assembler.accepted)
+    })
+    and (every fragment in state.assembler.accepted {
+      earlier.assembler.window.is_closed(fragment.trigger)
+        or state.assembler.open.has(fragment.trigger)
+        or holds(posted, fragment.trigger)
+    })
+}
+
 fn post(edit outbox: Outbox, edit totals: Tally, take closed: List<ClosedEvent>) {
   for one in closed { totals.count_event(one.reason) }
   outbox.post(closed)
@@ -140,6 +161,7 @@ fn State.admit(edit self, take fragment: Fragment) -> Fragment? {
   require fragment.payload.size <= @max_payload
   claim (result is none) == ((old self).obstacle((old fragment).trigger) is none)
   claim if result is some(returned) { returned == old fragment and identical(self, old self) }
+  claim if result is none { has_posted(old self, self) }
 
   // A fragment that's let in is counted once, by what became of it.
   claim if result is none {
@@ -159,6 +181,8 @@ fn State.admit(edit self, take fragment: Fragment) -> Fragment? {
 
 // Closes every open event. Call it once every reader has ended.
 fn State.stop(edit self) {
+  claim has_posted(old self, self) and every trigger: Trigger { not @assembler.open.has(trigger) }
+
   @has_stopped = true
   post(edit @outbox, edit @totals, @assembler.stop())
 }
@@ -167,7 +191,11 @@ fn State.is_stopped(self) -> Bool { @has_stopped }
 
 fn State.has_outbox(self) -> Bool { not @outbox.waiting.is_empty() }
 
-fn State.take_outbox(edit self) -> List<ClosedEvent> { @outbox.take_all() }
+fn State.take_outbox(edit self) -> List<ClosedEvent> {
+  claim result == old @outbox.waiting and @outbox.waiting.is_empty()
+
+  @outbox.take_all()
+}
 
 // Says that the writer has finished with the events that it took.
 fn State.release(edit self) {

@@ -47,13 +47,32 @@ fn Output.add(edit self, file: io.File, closed: ClosedEvent, part_names: [Text])
   @formatted = Mark { size: @file_size + @pending.size, events: @formatted.events + 1 }
 }
 
+fn Output.write_batch(edit self, file: io.File, take batch: List<ClosedEvent>, part_names: [Text]) {
+  // Each event is formatted once, in order, and nothing is left in the buffer.
+  claim before Output.add(_, _, closed, _) { (old batch).get(Output.add.calls.size) == closed }
+  claim if succeeds {
+    Output.add.calls.size == (old batch).size and @pending.is_empty()
+  }
+
+  for closed in take batch { @add(file, closed, part_names) }
+  @flush(file)
+}
+
 fn Output.write_until_stopped(edit self, file: io.File, part_names: [Text]) {
+  // Events count toward the memory until they've been written.
+  claim before Station.release() {
+    Output.write_batch.calls.size == Station.take_outbox.calls.size
+  }
+
+  claim before Output.write_batch(_, _, batch, _) {
+    last Station.take_outbox returned taken and taken == batch
+  }
+
   while station.changed.wait_until(() => Station.has_outbox() or Station.is_stopped()) {
     batch = Station.take_outbox()
     if batch.is_empty() { return }
 
-    for closed in take batch { @add(file, closed, part_names) }
-    @flush(file)
+    @write_batch(file, batch, part_names)
     Station.release()
   }
 }
