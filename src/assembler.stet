@@ -159,6 +159,7 @@ fn close_due(
   claim only_closed(result, old open, old window, open, window)
   claim every one in result { has_true_reason(one, open, window.newest, window.distance) }
   claim was_memory_short(result, open.cost, budget)
+  claim every one in result { one.reason is not :memory or old open.cost > budget }
   claim every trigger: Trigger { not is_ready(open, trigger) }
   claim open.cost <= budget
   claim every trigger: Trigger {
@@ -240,6 +241,14 @@ pub fn Assembler.add(edit self, take fragment: Fragment) -> Outcome {
   // A fragment adds no more to the memory than itself and a new event.
   claim @open.cost + total_cost(result.closed)
     <= old @open.cost + empty_cost(@open.part_count) + payload_cost((old fragment).payload.size)
+
+  // So nothing closes for memory if there was room for those.
+  claim every one in result.closed {
+    if one.reason is :memory {
+      old @open.cost + empty_cost(@open.part_count) + payload_cost((old fragment).payload.size)
+        > @budget
+    }
+  }
 
   // Nothing closes but the events that are handed out, and the triggers that are past their
   // deadline.

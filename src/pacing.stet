@@ -4,29 +4,58 @@
 import ./event { Trigger }
 
 // `passed` is the highest trigger that the part has sent or skipped, and is -1 at first. A lagging
-// part has already been waited for in vain. A waiting part has announced a fragment that isn't
-// admitted yet.
-data Progress { passed: Int = -1, is_lagging: Bool = false, is_waiting: Bool = false }
+// part has already been waited for in vain. `waiting` is the trigger of a fragment that's been
+// announced and isn't admitted yet.
+pub data Progress { passed: Int = -1, is_lagging: Bool = false, waiting: Trigger? = none }
 
-pub type Pacing { parts: List<Progress> }
+// Whether the part is worth waiting for, and has yet to pass this trigger.
+pub spec fn Progress.still_owes(self, trigger: Int) -> Bool {
+  not @is_lagging and @passed < trigger
+}
+
+pub type Pacing { pub readonly parts: List<Progress> }
+  claim every progress in @parts {
+    if progress.waiting is some(trigger) { progress.passed >= trigger - 1 }
+  }
+
+spec fn changes_only(part: Size, earlier: [Progress], parts: [Progress]) -> Bool {
+  parts.size == earlier.size
+    and every other in 0..parts.size { other == part or parts[other] == earlier[other] }
+}
 
 pub fn Pacing.new(part_count: Size) -> Pacing {
+  claim result.parts.size == part_count
+    and every progress in result.parts { progress.still_owes(0) }
+
   Pacing { parts: List.filled(part_count, Progress {}) }
 }
 
 // Call this before a fragment waits. Nobody then waits for its part to send an earlier trigger, so
 // the stream that's furthest behind is always free to go on.
 pub fn Pacing.announce(edit self, part: Size, trigger: Trigger) {
+  claim changes_only(part, old @parts, @parts)
+  claim @parts[part] == Progress {
+    ..old @parts[part],
+    passed: max(old @parts[part].passed, trigger - 1),
+    waiting: trigger,
+  }
+
   edit progress = @parts[part]
   progress.passed = max(progress.passed, trigger - 1)
-  progress.is_waiting = true
+  progress.waiting = trigger
 }
 
 // A part whose fragment was in time has caught up.
 pub fn Pacing.note_admitted(edit self, part: Size, trigger: Trigger, is_in_time: Bool) {
+  claim changes_only(part, old @parts, @parts)
+  claim @parts[part] == Progress {
+    passed: max(old @parts[part].passed, trigger),
+    is_lagging: old @parts[part].is_lagging and not is_in_time,
+  }
+
   edit progress = @parts[part]
   progress.passed = max(progress.passed, trigger)
-  progress.is_waiting = false
+  progress.waiting = none
   if is_in_time { progress.is_lagging = false }
 }
 
@@ -41,9 +70,16 @@ pub fn Pacing.is_awaited(self, trigger: Int) -> Bool {
 // Stops waiting for the parts that have yet to pass this trigger, and returns them. A part that's
 // waiting itself isn't to blame, and is spared.
 pub fn Pacing.give_up_on(edit self, trigger: Int) -> List<Size> {
+  claim @parts.size == old @parts.size
+  claim every part, earlier in old @parts {
+    is_to_blame = earlier.still_owes(trigger) and earlier.waiting is none
+    result.has(part) == is_to_blame
+      and @parts[part] == Progress { ..earlier, is_lagging: earlier.is_lagging or is_to_blame }
+  }
+
   var given_up = List<Size>()
   for part, edit progress in @parts {
-    if not (progress.is_lagging or progress.is_waiting) and progress.passed < trigger {
+    if not progress.is_lagging and progress.waiting is none and progress.passed < trigger {
       progress.is_lagging = true
       given_up.push(part)
     }

@@ -2,7 +2,7 @@
 // events that close wait in the outbox until the writer has put them in the file.
 import tasks
 import ./assembler { Assembler, ClosedEvent, are_distinct, holds, is_faithful }
-import ./event { Fragment, Trigger, Verdict }
+import ./event { Fragment, Trigger, Verdict, empty_cost, payload_cost }
 import ./jumps { JumpGuard }
 import ./memory
 import ./options { Options }
@@ -50,6 +50,7 @@ pub type State {
   claim event_share(@assembler, @max_payload)
       + memory.overhead(@assembler.open.part_count, @max_payload, @assembler.window.distance)
     <= @memory_limit
+  claim @largest_event_cost >= empty_cost(@assembler.open.part_count) + payload_cost(@max_payload)
 
 spec fn event_share(assembler: Assembler, max_payload: Size) -> Int {
   assembler.budget + memory.outbox_share(assembler.open.part_count, max_payload)
@@ -61,6 +62,7 @@ pub fn State.new(options: Options) -> State {
       and result.max_payload == options.max_fragment.bytes
       and result.assembler.open.part_count == options.streams.size
       and result.assembler.window.distance == options.distance
+      and result.may_hold == (options.hold > 0s)
   }
 
   part_count = options.streams.size
@@ -102,6 +104,17 @@ fn State.newest_at_risk(self, trigger: Trigger) -> Int {
 
 // Returns why a fragment has to wait, if it does.
 fn State.obstacle(self, trigger: Trigger) -> Delay? {
+  claim (result is :output) == (@outbox.cost() > memory.outbox_limit)
+  claim @may_hold or result is not :held
+
+  // Streams can't wait for each other in a circle. A fragment is held only for a part that isn't
+  // waiting, or that's waiting with a lower trigger.
+  claim if result is :held {
+    any progress in @pacing.parts {
+      progress.still_owes(trigger - 1) and (progress.waiting else -1) < trigger
+    }
+  }
+
   if @outbox.cost() > memory.outbox_limit { return :output }
   if not @may_hold or @assembler.window.is_closed(trigger) { return none }
   if @pacing.is_awaited(@newest_at_risk(trigger)) { :held } else { none }
@@ -109,6 +122,15 @@ fn State.obstacle(self, trigger: Trigger) -> Delay? {
 
 // Gives up on the parts that a fragment for `trigger` is held for.
 fn State.expire_hold(edit self, trigger: Trigger) {
+  // Afterward, it can only be held for parts that are waiting themselves. Those aren't given up.
+  claim if @obstacle(trigger) is :held {
+    any progress in @pacing.parts { progress.waiting is some(other) and other < trigger }
+  }
+
+  claim every part, progress in @pacing.parts {
+    progress.waiting is none or progress == (old @pacing).parts[part]
+  }
+
   @expired_hold_count += 1
   for part in @pacing.give_up_on(@newest_at_risk(trigger)) { @totals.count(part, :fell_behind) }
   changed.wake_all()
@@ -162,6 +184,21 @@ fn State.admit(edit self, take fragment: Fragment) -> Fragment? {
   claim (result is none) == ((old self).obstacle((old fragment).trigger) is none)
   claim if result is some(returned) { returned == old fragment and identical(self, old self) }
   claim if result is none { has_posted(old self, self) }
+
+  // With holding on, no deadline passes for a trigger that a part still owes.
+  claim if @may_hold {
+    every progress in old @pacing.parts, owed: Trigger {
+      if progress.still_owes(owed) and @assembler.window.is_overdue(owed) {
+        (old @assembler).window.is_overdue(owed)
+      }
+    }
+  }
+
+  // Nor does an event close for memory until every part has caught up with this fragment.
+  claim if @may_hold
+      and @outbox.waiting[old @outbox.waiting.size..].any(one => one.reason is :memory) {
+    every progress in old @pacing.parts { not progress.still_owes((old fragment).trigger - 1) }
+  }
 
   // A fragment that's let in is counted once, by what became of it.
   claim if result is none {
