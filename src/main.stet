@@ -32,6 +32,10 @@ fn read_streams(options: Options) {
 // The failure is returned as a value, or one that follows a signal would take the signal's exit
 // code.
 fn read_and_write(options: Options, file: io.File) -> writer.OutputFailed? {
+  // A print that nobody reads would block every task.
+  claim never uses Log
+  claim never uses Stdout
+
   tasks.all(
     () => writer.run(file, options.part_names()),
     () => read_streams(options),
@@ -40,18 +44,6 @@ fn read_and_write(options: Options, file: io.File) -> writer.OutputFailed? {
   }
 
   none
-}
-
-fn build_events(options: Options, file: io.File) -> writer.OutputFailed? {
-  // A print that nobody reads would block every task.
-  claim never uses Log
-  claim never uses Stdout
-
-  // There's no limit on the time that a stop takes, since it has to write every open event.
-  (failure, _) =
-    sockets.until_signal([:term, :int, :hup], forever, () => { read_and_write(options, file) })
-
-  failure
 }
 
 fn report_lost_output(failure: writer.OutputFailed) -> u8 {
@@ -66,12 +58,17 @@ fn report_lost_output(failure: writer.OutputFailed) -> u8 {
 
 fn print_totals() -> u8 {
   line = "{Station.tally().summary()}\n"
-  tasks.limit_waits(reporter.closing_time, () => io.write_stdout(line)) catch e {
+  tasks.uncanceled(reporter.closing_time, () => io.write_stdout(line)) catch e {
     reporter.log_at_exit(["{tool}: every event was written, but the totals weren't: {e}"])
     return 1
   }
 
   0
+}
+
+fn build_events(options: Options, file: io.File) -> u8 {
+  failure = reporter.log_during(options.part_names(), () => read_and_write(options, file))
+  if failure is some(lost) { report_lost_output(lost) } else { print_totals() }
 }
 
 fn main() -> u8 {
@@ -83,7 +80,10 @@ fn main() -> u8 {
 
   file = writer.create(options.out.path()) catch e { return io.report(2, "{tool}: {e}") }
   with Station = take state, Notes = notes.Backlog.new() {
-    failure = reporter.log_during(options.part_names(), () => build_events(options, file))
-    if failure is some(lost) { report_lost_output(lost) } else { print_totals() }
+    // There's no limit on the time that a stop takes, since it has to write every open event.
+    // Signals are caught to the end, so that a second one can't cost the totals.
+    (exit_code, _) =
+      sockets.until_signal([:term, :int, :hup], forever, () => build_events(options, file))
+    exit_code
   }
 }

@@ -49,19 +49,26 @@ fn write_until_closed(part_names: [Text]) {
   }
 }
 
-// Writes the log while `work` runs, and ends it with a last report.
+fn wait_out_closing_time() {
+  if notes.changed.wait_until(() => Notes.is_closed()) { _ = tasks.sleep(closing_time) }
+}
+
+// Writes the log while `work` runs, even after a cancel, and ends it with a last report.
 pub fn log_during<R: Owned>(part_names: [Text], work: fn() -> R) -> R {
-  tasks.cancel_when(
+  (result, _) = tasks.all(
     () => {
-      result = work()
+      outcome = work()
       Notes.close()
-      _ = tasks.sleep(closing_time)  // This ends as soon as the log is written.
-      result
+      outcome
     },
-    () => write_until_closed(part_names),
+    () => tasks.uncanceled(forever, () => {
+      tasks.cancel_when(() => write_until_closed(part_names), wait_out_closing_time)
+    }),
   )
+
+  result
 }
 
 pub fn log_at_exit(lines: [Text]) {
-  tasks.limit_waits(closing_time, () => write(open_stream(), lines))
+  tasks.uncanceled(closing_time, () => write(open_stream(), lines))
 }

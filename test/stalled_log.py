@@ -96,6 +96,13 @@ for make in (full_pipe, full_socket):
             log += rest.read()
         assert b"calo: connected\n" in log and late_in(log.decode()) == 30
 
+print("a second signal, while the log is being waited for")
+reading, writing = full_pipe()
+with running(writing) as builder:
+    builder.send_signal(signal.SIGHUP)
+    time.sleep(0.3)
+    check_clean_stop(builder)
+
 print("a pipe whose reader has gone")
 reading, writing = os.pipe()
 os.close(reading)
