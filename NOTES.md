@@ -38,7 +38,7 @@
 - At a stop, each stream is read until it has been quiet for 50 ms. One that's still sending after 1 s is
   left unread, which is logged.
 - A slow disk slows the input, and loses nothing. If a write or a sync fails, the run ends, the file is
-  cut back to a whole line, and the log says how many events were written.
+  cut back to a whole line and synced, and the log says how many events were written.
 - The file is synced each second and at a stop. A kill or a power cut loses the open events, and may
   damage what was written since the last sync.
 - A standard error that isn't read holds up nothing. Once it's read again, one report covers the whole

@@ -322,6 +322,7 @@ test "a full disk ends the run, and says how many events were lost" with scenari
     send("muon", [2])
     expect builder.wait_for_exit(5s) == 1
     expect builder.stderr().contains("1 of 3 events were written")
+    if each(false, true) { power_loss() }
     expect events() == ["1 complete"]
   })
 }

@@ -95,8 +95,15 @@ pub fn run(file: io.File, part_names: [Text]) {
   }) catch cause {
     Station.abandon_output()
 
-    // A write that failed may have left part of a line.
-    file.resize(output.written.size) catch e { Notes.add("the file's last line may be torn: {e}") }
+    // A write that failed may have left part of a line. The ones before it should outlast a power
+    // cut.
+    tasks.uncanceled(forever, () => {
+      file.resize(output.written.size)
+      file.sync()
+    }) catch e {
+      Notes.add("the file's last line may be torn: {e}")
+    }
+
     fail OutputFailed { cause: "{cause}", events_written: output.written.events }
   }
 }
