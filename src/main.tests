@@ -2,11 +2,13 @@
 import codec
 import json
 import net
+import random
 import server/scenarios {
   HostProcess, listen_at, main_host, power_loss, read_file, run_command, set_disk_fault,
   start_command, wait, write_bytes,
 }
 import ./detector { frame }
+import ./memory
 
 const part_names: List<Text> = ["calo", "muon"]
 const two_parts = "-s calo=127.0.0.1:7001 -s muon=127.0.0.1:7002 --out run.jsonl"
@@ -468,5 +470,82 @@ test "each frame is counted once, and each one that's dropped is logged once" (d
 
       expect whole == sent.count(one => one is :sound | :differing)
     }
+  })
+}
+
+// When a part sends each of its triggers, in milliseconds. Triggers come in bursts, with gaps that
+// may be far longer than the hold, but no part is ever as much as the hold behind another.
+fn draw_timings(edit rng: random.Rng, part_count: Size, trigger_count: Size) -> List<List<Int>> {
+  var timings = List.filled(part_count, List<Int>()), fired = 0
+  for _ in 0..trigger_count {
+    if rng.below(3) == 0 {
+      fired += rng.below(if rng.below(3) == 0 { 3000 } else { 400 })
+    }
+
+    for edit times in timings { times.push(max(times.last() else 0, fired + rng.below(700))) }
+  }
+
+  timings
+}
+
+// What falls due while it's sending goes out together.
+fn play(part: Str, times: [Int], step: Int, payload: Str) {
+  start = Clock.monotonic()
+  var next = 0
+  while next < times.size {
+    _ = tasks.sleep(start + Duration.from_ms(times[next]) - Clock.monotonic())
+    due = times.count(time => time <= (Clock.monotonic() - start).ms())
+    send(part, numbers(next, due).map(number => number * step), payload)
+    next = due
+  }
+}
+
+test "parts that keep within the hold lose nothing, even as others go silent" (seed: u32)
+    with scenarios {
+  var rng = random.new(seed)
+  names = ["calo", "muon", "veto", "time"][..3 + rng.below(2)]
+  (trigger_count, step) = (16, if rng.below(2) == 0 { 1 } else { 50 })
+  var timings = draw_timings(edit rng, names.size, trigger_count)
+
+  // Two parts stay healthy, and the others may go silent at any point.
+  for edit times in timings[2..] { times.truncate(rng.below(2 * trigger_count)) }
+  rng.shuffle(edit timings)
+
+  distance = if rng.below(3) == 0 { 1000 } else { 1 + rng.below(4) }
+  least = memory.event_budget(0, names.size, 300, distance) catch e { Size(e.needed) }
+  limit = least + rng.below(if rng.below(2) == 0 { 10_000 } else { 1 << 20 })
+  var arguments = "--hold 1s --timeout 1h --distance {distance} --max-fragment 300 --memory {limit}"
+  for at in 2..names.size { arguments.add(" -s {names[at]}=127.0.0.1:{7001 + at}") }
+
+  with_builder(arguments, builder => {
+    for at in 2..names.size { accept_again(names[at], net.Port(7001 + at)) }
+    tasks.each_index(names.size, at => play(names[at], timings[at], step, "x".repeat(300)))
+
+    // Each silent part may cost one hold, and then nothing is left waiting.
+    wait(2500ms)
+    written_before_stop = lines().size
+    stop(builder)
+    expect written_before_stop == lines().count(line => line.closed_by != "stop")
+
+    written = lines().sorted_by(line => line.trigger)
+    expect written.map(line => line.trigger)
+      == numbers(0, trigger_count).map(number => number * step)
+    for at, name in names {
+      expect written.map(line => line.fragments.has(name))
+        == numbers(0, trigger_count).map(number => number < timings[at].size)
+      expect total(builder, name, "fell_behind")
+        <= if timings[at].size < trigger_count { 1 } else { 0 }
+    }
+  })
+}
+
+test "a part that disconnects is waited for like a silent one" with scenarios {
+  with_builder("--distance 1 --hold 5s", builder => {
+    scenarios.close("muon")
+    send("calo", [1, 2, 3])
+    accept_again("muon", 7002)
+    send("muon", [1, 2, 3])
+    stop(builder)
+    expect events() == ["1 complete", "2 complete", "3 complete"]
   })
 }

@@ -1,4 +1,5 @@
 import cli
+import random
 import system { FakeEnv }
 import ./payload { Payload }
 
@@ -29,4 +30,61 @@ test "a failed output frees the outbox before more input is let in" {
   state.abandon_output()
   expect state.offer(0, 1, 1 << 20)
   expect not state.has_outbox() and state.totals.event_count() == 2
+}
+
+const largest_payload = 2000
+
+// Its memory has room for one to five events of the largest size.
+fn cramped_state(edit rng: random.Rng, part_count: Size) -> State {
+  streams = List.filled_by(part_count, part => "-s part{part}=host:1").join(" ")
+  distance = 1 + rng.below(12)
+  least = memory.event_budget(0, part_count, largest_payload, distance) catch e { Size(e.needed) }
+  limit = least + rng.below(5 * memory.largest_event_cost(part_count, largest_payload))
+  state_for("{streams} --distance {distance} --max-fragment {largest_payload} --memory {limit}")
+}
+
+// Each part sends rising triggers, skips some, and ends at its own point. No hold ever expires.
+test "in any order of reading, parts lose nothing and never all wait" (seed: u32) {
+  var rng = random.new(seed)
+  part_count = 3 + rng.below(3)
+  var state = cramped_state(edit rng, part_count)
+  var sent = List.filled(part_count, List<Int>())
+  for edit triggers in sent {
+    (end, skip_one_in) = (10 + rng.below(30), 2 + rng.below(20))
+    for trigger in 0..end {
+      if rng.below(skip_one_in) > 0 { triggers.push(trigger) }
+    }
+  }
+
+  var unsent = sent.map(triggers => triggers.reversed())
+  var reading = List.filled_by(part_count, part => part), held = Set<Int>()
+  while rng.choice(reading) is some(part) {
+    for _ in 0..1 + rng.below(10) {
+      trigger = unsent[part].last() else {
+        state.leave(part)
+        reading.retain(other => other != part)
+        break
+      }
+
+      if not state.offer(part, trigger, min(largest_payload, rng.below(2 * largest_payload))) {
+        held.add(part)
+        break
+      }
+
+      _ = unsent[part].pop()
+      _ = held.swap_remove(part)
+    }
+
+    expect reading.is_empty() or reading.any(other => {
+      not held.has(other) or state.obstacle(unsent[other].last() else 0) is none
+    })
+  }
+
+  state.stop()
+  written = state.take_outbox()
+  expect written.map(one => Int(one.trigger)).sorted() == Set.of(sent.flatten()).keys().sorted()
+  for one in written {
+    expect one.event.slots.map(slot => slot is not :missing)
+      == sent.map(triggers => triggers.has(one.trigger))
+  }
 }
