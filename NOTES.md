@@ -25,8 +25,8 @@
   conflicting duplicate that arrives after its event has closed.
 - Trigger numbers never wrap or start again. A new numbering needs a new run.
 - A part that outlasts the hold isn't waited for again until one of its fragments is accepted. One that
-  has disconnected is waited for like a silent one. A part that's only being held itself is never given up, and
-  when one hold expires the others start again.
+  has disconnected is waited for like a silent one. A part that's only being held itself is never
+  given up, and when one hold expires the others start again.
 - A frame with a damaged or oversized payload is skipped. A damaged header, another part's name or a
   trigger of 2^63 or more drops the connection, with whatever else was on it.
 - The builder keeps trying to connect, at most 2 s apart, and logs each outage once.

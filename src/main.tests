@@ -316,6 +316,21 @@ test "a stalled disk slows the input, which is reported meanwhile, and loses not
   })
 }
 
+test "time spent waiting for the disk doesn't use up the hold" with scenarios {
+  with_builder("--distance 1 --hold 1s", builder => {
+    set_disk_fault(:stalled("run.jsonl"))
+    for part in part_names { send(part, [1], "x".repeat(500_000)) }
+    send("calo", [3])
+    wait(3s)
+    set_disk_fault(:ok)
+    wait(500ms)
+    send("muon", [2, 3])
+    stop(builder)
+    expect total(builder, "calo", "output_ms") >= 3000
+    expect total(builder, "muon", "accepted") == 3 and total(builder, "muon", "fell_behind") == 0
+  })
+}
+
 test "a full disk ends the run, and says how many events were lost" with scenarios {
   with_builder("", builder => {
     send("calo", [1, 2, 3])

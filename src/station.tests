@@ -88,3 +88,16 @@ test "in any order of reading, parts lose nothing and never all wait" (seed: u32
       == sent.map(triggers => triggers.has(one.trigger))
   }
 }
+
+test "a part that runs ahead leaves room for an event that the others have yet to begin" {
+  least = memory.event_budget(0, 3, largest_payload, 100) catch e { Size(e.needed) }
+  limit = least + 200 * each(0..60)
+  var state = state_for(
+    "-s a=host:1 -s b=host:1 -s c=host:1 --distance 100 --max-fragment {largest_payload} --memory {limit}"
+  )
+  var ahead = 2
+  while state.offer(0, ahead, largest_payload) { ahead += 1 }
+
+  expect state.offer(1, 0, largest_payload) and state.offer(2, 0, largest_payload)
+  expect not state.has_outbox()
+}
