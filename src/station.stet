@@ -84,6 +84,10 @@ pub fn State.new(options: Options) -> State {
 // Says that a part has a fragment to admit. Returns false if it has to be dropped as a stray.
 fn State.announce(edit self, part: Size, trigger: Trigger) -> Bool {
   claim @totals.has_risen(old @totals, part, :stray, if result { 0 } else { 1 })
+  claim if result {
+    @pacing.parts[part].waiting == trigger
+      and @pacing.parts[part].passed == max((old @pacing).parts[part].passed, trigger - 1)
+  }
 
   if not @jumps.trust(part, trigger) {
     @totals.count(part, :stray)
@@ -184,6 +188,17 @@ fn State.admit(edit self, take fragment: Fragment) -> Fragment? {
   claim (result is none) == ((old self).obstacle((old fragment).trigger) is none)
   claim if result is some(returned) { returned == old fragment and identical(self, old self) }
   claim if result is none { has_posted(old self, self) }
+  claim if result is none and (old @assembler).verdict_on(old fragment) is :accepted {
+    @assembler.accepted == old @assembler.accepted + [old fragment]
+  }
+
+  // Its part has then passed its trigger, and is no longer waiting.
+  claim if result is none {
+    progress = @pacing.parts[(old fragment).part]
+    progress.waiting is none
+      and progress.passed
+        == max((old @pacing).parts[(old fragment).part].passed, (old fragment).trigger)
+  }
 
   // With holding on, no deadline passes for a trigger that a part still owes.
   claim if @may_hold {
