@@ -8,6 +8,8 @@
 - **Should a slow part slow the others?** Here it does, as long as it catches up within `--hold` for
   each fragment. Otherwise a burst on one stream would make a healthy part's fragments late. An operator
   who'd rather lose those than slow the detector passes `--hold 0s`.
+- **Should a log that nobody reads stop the run?** Here it doesn't, since the events matter more. Drops
+  are then reported late, or only in the totals, and a stop still exits with 0.
 
 ## Rules that must always hold
 1. Each event is written once, and never changes afterward.
@@ -43,7 +45,6 @@
   damage what was written since the last sync.
 - A standard error that isn't read holds up nothing. Once it's read again, one report covers the whole
   gap, with the newest 1,000 other lines and a count of those left out. At the end, the log and the
-  totals each get 1 s to be taken. A lost log doesn't change the exit code, since the totals count the same
-  drops.
+  totals each get 1 s to be taken.
 - The totals count each part's fragments by what became of them. `held_ms` and `output_ms` are the time
   that it waited for other parts and for the file, and `backlog_ms` is the time that its input had piled up.
