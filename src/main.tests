@@ -285,6 +285,23 @@ test "with --max-jump, one stray trigger number doesn't end the run's events" wi
   })
 }
 
+test "with --max-jump, the run goes on after a real jump, though one part is well ahead"
+    with scenarios {
+  with_builder("--max-jump 10", builder => {
+    for part in part_names { send(part, [1]) }
+    send("calo", numbers(1000, 1030))
+    for from in 1000..1060 by 10 {
+      send("muon", numbers(from, from + 10))
+      send("calo", numbers(from + 30, from + 40))
+    }
+
+    stop(builder)
+    expect total(builder, "muon", "stray") == 0 and total(builder, "calo", "stray") == 30
+    expect lines().filter(line => line.complete).map(line => line.trigger)
+      == [1] + numbers(1030, 1060)
+  })
+}
+
 test "a pause of the builder isn't taken for a silent stream" with scenarios {
   with_builder("--timeout 5s", builder => {
     tasks.all(
