@@ -1,0 +1,54 @@
+import random
+
+// What each part sends after a real jump: rising triggers, from about the same place.
+fn draw_jump(edit rng: random.Rng, part_count: Size, max_jump: MaxJump) -> List<List<Int>> {
+  var triggers: List<Int> = [1_000_000]
+  for _ in 0..40 {
+    triggers.push(triggers[triggers.size - 1] + 1 + rng.below(max_jump))
+  }
+
+  var sent = List<List<Int>>()
+  for _ in 0..part_count { sent.push(copy triggers[rng.below(2) * rng.below(20)..]) }
+  sent
+}
+
+test "in any order of reading, a jump costs a part nothing once another has got there" (seed: u32) {
+  var rng = random.new(seed)
+  (part_count, max_jump) = (2 + rng.below(3), 1 + rng.below(10))
+  var guard = JumpGuard.new(part_count, max_jump)
+  expect guard.trust(0, 0)
+
+  var unsent = draw_jump(edit rng, part_count, max_jump).map(triggers => triggers.reversed())
+  var sent = List.filled(part_count, List<Int>())
+  while unsent.any(triggers => not triggers.is_empty()) {
+    part = rng.below(part_count)
+    for _ in 0..1 + rng.below(15) {
+      trigger = unsent[part].pop() else break
+      sent[part].push(trigger)
+      by_others = sent[..part].flatten() + sent[part + 1..].flatten()
+      is_trusted = guard.trust(part, trigger)
+      if sent[part].any(own => by_others.has(own)) { expect is_trusted }
+      if by_others.is_empty() { expect not is_trusted }
+    }
+  }
+}
+
+test "numbers that one part alone has strayed to are never trusted" (seed: u32) {
+  var rng = random.new(seed)
+  (part_count, max_jump) = (1 + rng.below(4), 1 + rng.below(10))
+  var guard = JumpGuard.new(part_count, max_jump), next = List.filled(part_count, 0)
+  expect guard.trust(0, 0)
+
+  // Each part has a bit of its own that sticks for a while, and its other numbers are sound.
+  for _ in 0..30 {
+    part = rng.below(part_count)
+    stuck_bit = if rng.below(2) == 0 { 1 << (20 + part) } else { 0 }
+    var number = next[part]
+    for _ in 0..1 + rng.below(15) {
+      expect guard.trust(part, stuck_bit + number) == (stuck_bit == 0)
+      number += rng.below(max_jump + 1)
+    }
+
+    if stuck_bit == 0 { next[part] = number }
+  }
+}
