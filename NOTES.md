@@ -36,7 +36,8 @@
 - Options whose memory limit has no room for one event of the largest size are refused, with the size
   that they need.
 - `--max-jump` trusts a run's first fragment. In a real jump, it drops the leading part's fragments
-  until a second part gets there.
+  until a second part gets to within `--max-jump` of any trigger that the leader has sent since. From
+  then on both are trusted, however far ahead the leader is. Only a part's latest jump is remembered.
 - At a stop, each stream is read until it has been quiet for 50 ms. One that's still sending after 1 s is
   left unread, which is logged.
 - A slow disk slows the input, and loses nothing. If a write or a sync fails, the run ends, the file is

@@ -4,35 +4,46 @@ import ./event { Trigger }
 
 pub type MaxJump = Int where it >= 1
 
-// `latest` has each part's last trigger, stray or not, and `highest` is the highest that was
-// trusted.
-pub type JumpGuard { max_jump: MaxJump?, latest: List<Trigger?>, highest: Trigger? = none }
+// The range of a part's latest triggers, since it last jumped.
+data Stretch { low: Trigger, high: Trigger }
+
+fn Stretch.is_near(self, trigger: Trigger, max_jump: MaxJump) -> Bool {
+  @low - trigger <= max_jump and trigger - @high <= max_jump
+}
+
+fn stretch_after(latest: Stretch?, trigger: Trigger, max_jump: MaxJump) -> Stretch {
+  if latest is some(stretch) and stretch.is_near(trigger, max_jump) {
+    return Stretch { low: min(stretch.low, trigger), high: max(stretch.high, trigger) }
+  }
+
+  Stretch { low: trigger, high: trigger }
+}
+
+// `stretches` has each part's, stray or not, and `highest` is the highest trigger that's trusted.
+pub type JumpGuard { max_jump: MaxJump?, stretches: List<Stretch?>, highest: Trigger? = none }
 
 // With no `max_jump`, every number is trusted.
 pub fn JumpGuard.new(part_count: Size, max_jump: MaxJump?) -> JumpGuard {
-  JumpGuard { max_jump, latest: List<Trigger?>.filled(part_count, none) }
-}
-
-fn JumpGuard.is_stray(self, part: Size, trigger: Trigger) -> Bool {
-  (some(max_jump), some(highest)) = (@max_jump, @highest) else return false
-  if trigger - highest <= max_jump { return false }
-
-  // A real jump, as after an outage, shows on a second stream too.
-  for other, latest in @latest {
-    if other != part and latest is some(seen) and (trigger - seen).abs() <= max_jump {
-      return false
-    }
-  }
-
-  true
+  JumpGuard { max_jump, stretches: List<Stretch?>.filled(part_count, none) }
 }
 
 // Notes a fragment's trigger, and returns whether the fragment may be used.
 pub fn JumpGuard.trust(edit self, part: Size, trigger: Trigger) -> Bool {
-  @latest[part] = trigger
-  if @is_stray(part, trigger) { return false }
-  @highest = max(@highest else trigger, trigger)
-  true
+  max_jump = @max_jump else return true
+  @stretches[part] = stretch_after(@stretches[part], trigger, max_jump)
+
+  // A real jump, as after an outage, shows on a second stream too. The first may have run far ahead
+  // by then, so its whole stretch is trusted.
+  var highest = @highest else trigger
+  for other, latest in @stretches {
+    if other != part and latest is some(stretch) and stretch.is_near(trigger, max_jump) {
+      highest = max(highest, stretch.high)
+    }
+  }
+
+  is_trusted = trigger - highest <= max_jump
+  @highest = if is_trusted { max(highest, trigger) } else { highest }
+  is_trusted
 }
 
 test "one part can't jump alone, but two can" {
