@@ -333,6 +333,25 @@ test "a stalled disk slows the input, which is reported meanwhile, and loses not
   })
 }
 
+// Sends without a pause, as fast as the builder reads.
+fn send_backlog(part: Str, count: Int) { send(part, numbers(0, count), "x".repeat(50_000)) }
+
+fn stall_disk(time: Duration) {
+  set_disk_fault(:stalled("run.jsonl"), optional: true)
+  wait(time)
+  set_disk_fault(:ok)
+}
+
+test "a disk that stalls during a stop doesn't cost what was already sent" with scenarios {
+  with_builder("--distance 1 --hold 0s", builder => {
+    builder.signal(:term)
+    tasks.all(() => stall_disk(2s), () => send_backlog("calo", 30))
+    expect builder.wait_for_exit(1m) == 0
+    expect output().count("\n") == 30
+    expect not builder.stderr().contains("still sending")
+  })
+}
+
 test "time spent waiting for the disk doesn't use up the hold" with scenarios {
   with_builder("--distance 1 --hold 1s", builder => {
     set_disk_fault(:stalled("run.jsonl"))
