@@ -352,6 +352,31 @@ test "a disk that stalls during a stop doesn't cost what was already sent" with 
   })
 }
 
+test "however long the builder keeps a part waiting, a stop takes in its backlog" (seed: u32)
+    with scenarios {
+  var rng = random.new(seed)
+  (backlog, trickle) = (1 + rng.below(30), rng.below(2) * rng.below(60))
+  stalls = List.filled_by(rng.below(4), _ => Duration.from_ms(rng.below(1500)))
+  with_builder("--distance {1 + rng.below(3)} --hold {rng.below(3)}s", builder => {
+    builder.signal(:term)
+    tasks.all(
+      () => {
+        for time in stalls { stall_disk(time) }
+      },
+      () => send_backlog("calo", backlog),
+      () => {
+        // Each trigger is repeated, so this part is slow, but never quiet.
+        for at in 0..trickle { send("muon", [at / 10]) }
+      },
+    )
+
+    expect builder.wait_for_exit(1m) == 0
+    expect total(builder, "calo", "accepted") + total(builder, "calo", "late") == backlog
+    expect output().count(`"calo":`) == total(builder, "calo", "accepted")
+    expect not builder.stderr().contains("calo: still sending")
+  })
+}
+
 test "time spent waiting for the disk doesn't use up the hold" with scenarios {
   with_builder("--distance 1 --hold 1s", builder => {
     set_disk_fault(:stalled("run.jsonl"))
