@@ -38,8 +38,10 @@
 - `--max-jump` trusts a run's first fragment. In a real jump, it drops the leading part's fragments
   until a second part gets to within `--max-jump` of any trigger that the leader has sent since. From
   then on both are trusted, however far ahead the leader is. Only a part's latest jump is remembered.
-- At a stop, each stream is read until it has been quiet for 50 ms. One that's still sending after 1 s is
-  left unread, which is logged.
+- At a stop, each stream is read until it has been quiet for 50 ms. One that keeps sending is left unread,
+  which is logged, once the builder has spent 1 s waiting for its input, or once 1 s has passed and its
+  equal share of 64 MiB has been read. So a smaller backlog is taken in, however slow the disk or the
+  other parts are.
 - A slow disk slows the input, and loses nothing. If a write or a sync fails, the run ends, the file is
   cut back to a whole line and synced, and the log says how many events were written.
 - The file is synced each second and at a stop. A kill or a power cut loses the open events, and may

@@ -20,8 +20,15 @@ const tool = "event-builder"
 fn read_streams(options: Options) {
   tasks.each_index(options.streams.size, part => {
     (name, peer) = options.streams[part]
-    max_payload = options.max_fragment.bytes
-    stream = reader.Stream { part, name, max_payload, timeout: options.timeout, hold: options.hold }
+    stream = reader.Stream {
+      part,
+      part_count: options.streams.size,
+      name,
+      max_payload: options.max_fragment.bytes,
+      timeout: options.timeout,
+      hold: options.hold,
+    }
+
     reader.run(stream, peer)
     Station.leave(part)
   })

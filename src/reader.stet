@@ -16,12 +16,22 @@ const wait_slice = 50ms
 const first_retry_delay = 100ms
 const longest_retry_delay = 2s
 
-// After a stop, a stream is read until it has been quiet this long, or for `remainder_time` at
-// most.
+// After a stop, a stream is read until it has been quiet this long.
 const quiet_time = 50ms
-const remainder_time = 1s
 
-pub data Stream { part: Size, name: Text, max_payload: Size, timeout: Duration, hold: Duration }
+// One that keeps sending gets this much time. Its backlog may need longer, so it also gets a share
+// of these bytes. They're shared so that a stop doesn't take longer with more streams.
+const remainder_time = 1s
+const remainder_size = 64 << 20
+
+pub data Stream {
+  part: Size,
+  part_count: Size,
+  name: Text,
+  max_payload: Size,
+  timeout: Duration,
+  hold: Duration,
+}
 
 fn Stream.log(self, message: LogLine) { Notes.add("{system.unquoted_line(@name)}: {message}") }
 
@@ -133,11 +143,19 @@ fn read_chunk(connection: net.Conn, edit chunk: List<u8>, timeout: Duration) -> 
 // After a stop, takes in what the part had already sent. It gives up on one that keeps sending.
 fn read_remainder(stream: Stream, connection: net.Conn, edit decoder: wire.Decoder) {
   deadline = Clock.monotonic() + remainder_time
-  var chunk = List<u8>()
-  while tasks.uncanceled(forever, () => read_chunk(connection, edit chunk, quiet_time)) is :ok(_) {
-    is_out_of_time = Clock.monotonic() >= deadline
+  var chunk = List<u8>(), size = 0, time_awaited = 0s
+  loop {
+    (start, is_caught_up) = (Clock.monotonic(), Net.peek(connection) is :quiet)
+    result = tasks.uncanceled(forever, () => read_chunk(connection, edit chunk, quiet_time))
+    if result is not :ok(_) { return }
+
+    // Time spent waiting for the disk or for other parts isn't this part's doing.
+    now = Clock.monotonic()
+    if is_caught_up { time_awaited += min(now - start, quiet_time) }
+    size += chunk.size
     deliver_chunk(stream, edit decoder, chunk)
-    if is_out_of_time {
+    has_had_share = now >= deadline and size >= remainder_size / stream.part_count
+    if has_had_share or time_awaited >= remainder_time {
       return stream.log("still sending at the stop, so the rest was left unread")
     }
   }
