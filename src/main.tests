@@ -194,6 +194,7 @@ test "a stop takes in what's on its way, and gives up on a part that keeps sendi
     expect builder.wait_for_exit(1s) == 0
     expect events().first() == "0 stop muon"
     expect builder.stderr().contains("calo: still sending at the stop")
+    expect total(builder, "calo", "left_unread") == 1 and total(builder, "muon", "left_unread") == 0
   })
 }
 

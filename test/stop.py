@@ -53,5 +53,17 @@ def flood(connection, stop):
             assert time.monotonic() < deadline
 
 
+def reset(connection, stop):
+    """The builder is held for muon until the stop, so only then does it find the reset."""
+    connection.sendall(frame(0) + frame(1))
+    time.sleep(1)
+    connection.setsockopt(socket.SOL_SOCKET, socket.SO_LINGER, struct.pack("ii", 1, 0))
+    connection.close()
+    stop()
+
+
 totals, log = stop_during(flood)
 assert "calo: still sending at the stop" in log and totals["accepted"] == 1
+
+totals, log = stop_during(reset)
+assert "calo: the connection broke" in log and totals["disconnects"] == 1
