@@ -167,6 +167,11 @@ fn read_connection(
   edit decoder: wire.Decoder,
   edit retries: backoff.Backoff,
 ) -> Ending {
+  // A stop is clean only if the last read found nothing more to take.
+  claim if succeeds and result is :stopped {
+    last read_chunk returned :timed_out or last read_chunk returned :closed
+  }
+
   var chunk = List<u8>()
   loop {
     match read_chunk(connection, edit chunk, stream.timeout) {
@@ -186,6 +191,9 @@ fn read_connection(
 
 // Reads one connection to its end, and reports how it ended.
 fn follow(stream: Stream, take connection: net.Conn, edit retries: backoff.Backoff) {
+  // Any other ending may have lost input, and so it's in the totals.
+  claim read_connection returned :stopped or Station.count(part: stream.part) called
+
   var decoder = wire.Decoder.new(stream.name, stream.max_payload)
   ending = read_connection(stream, connection, edit decoder, edit retries) catch problem {
     Ending.unreadable(problem)
