@@ -51,3 +51,4 @@
   totals each get 1 s to be taken.
 - The totals count each part's fragments by what became of them. `held_ms` and `output_ms` are the time
   that it waited for other parts and for the file, and `backlog_ms` is the time that its input had piled up.
+  `left_unread` is 1 if a stop gave up on the part. How much it had yet to send isn't known.

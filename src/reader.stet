@@ -128,7 +128,7 @@ fn deliver_chunk(stream: Stream, edit decoder: wire.Decoder, chunk: [u8]) {
 }
 
 // Why a connection ended.
-type Ending = stopped | closed | broken | silent | unreadable(wire.BadHeader)
+type Ending = stopped | left_unread | closed | broken | silent | unreadable(wire.BadHeader)
 
 // Replaces `chunk` with the next bytes. A limit can run out while this process is busy or paused,
 // so it's only a timeout if nothing has arrived.
@@ -141,13 +141,17 @@ fn read_chunk(connection: net.Conn, edit chunk: List<u8>, timeout: Duration) -> 
 }
 
 // After a stop, takes in what the part had already sent. It gives up on one that keeps sending.
-fn read_remainder(stream: Stream, connection: net.Conn, edit decoder: wire.Decoder) {
+fn read_remainder(stream: Stream, connection: net.Conn, edit decoder: wire.Decoder) -> Ending {
   deadline = Clock.monotonic() + remainder_time
   var chunk = List<u8>(), size = 0, time_awaited = 0s
   loop {
     (start, is_caught_up) = (Clock.monotonic(), Net.peek(connection) is :quiet)
-    result = tasks.uncanceled(forever, () => read_chunk(connection, edit chunk, quiet_time))
-    if result is not :ok(_) { return }
+    match tasks.uncanceled(forever, () => read_chunk(connection, edit chunk, quiet_time)) {
+      :ok(_) => {}
+      :timed_out | :closed => return :stopped
+      :malformed => return :broken
+      :canceled => return :left_unread
+    }
 
     // Time spent waiting for the disk or for other parts isn't this part's doing.
     now = Clock.monotonic()
@@ -155,9 +159,7 @@ fn read_remainder(stream: Stream, connection: net.Conn, edit decoder: wire.Decod
     size += chunk.size
     deliver_chunk(stream, edit decoder, chunk)
     has_had_share = now >= deadline and size >= remainder_size / stream.part_count
-    if has_had_share or time_awaited >= remainder_time {
-      return stream.log("still sending at the stop, so the rest was left unread")
-    }
+    if has_had_share or time_awaited >= remainder_time { return :left_unread }
   }
 }
 
@@ -179,10 +181,7 @@ fn read_connection(
       :closed => return :closed
       :malformed => return :broken
       :timed_out => return :silent
-      :canceled => {
-        read_remainder(stream, connection, edit decoder)
-        return :stopped
-      }
+      :canceled => return read_remainder(stream, connection, edit decoder)
     }
 
     retries.reset()
@@ -199,7 +198,12 @@ fn follow(stream: Stream, take connection: net.Conn, edit retries: backoff.Backo
     Ending.unreadable(problem)
   }
 
-  if ending is not :stopped { Station.count(stream.part, :disconnects) }
+  match ending {
+    :stopped => {}
+    :left_unread => Station.count(stream.part, :left_unread)
+    else => Station.count(stream.part, :disconnects)
+  }
+
   if ending is :unreadable(_) {
     Station.count(stream.part, :bad_headers)
   } else if decoder.is_inside_frame() {
@@ -208,6 +212,7 @@ fn follow(stream: Stream, take connection: net.Conn, edit retries: backoff.Backo
 
   match ending {
     :stopped => {}
+    :left_unread => stream.log("still sending at the stop, so the rest was left unread")
     :closed => stream.log("the part closed the connection")
     :broken => stream.log("the connection broke")
     :unreadable(problem) => stream.log("{problem.message}, so the connection was dropped")

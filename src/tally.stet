@@ -15,6 +15,7 @@ pub table Counter | words: Str {
   bad_headers     | "dropped for a bad header"
   fell_behind     | "time(s) too far behind to wait for"
   disconnects     | "disconnected"
+  left_unread     | "left unread at the stop"
 }
 
 // Why a stream wasn't being read. A backlog is input that came faster than it was handled, so its
@@ -82,17 +83,19 @@ pub fn Tally.event_count(self) -> Int { @events.sum() }
 
 fn count_news(count: Int, counter: Counter) -> Text { "{count} {counter.words}" }
 
-// Accepted fragments are no news, and a reader logs each disconnect itself.
+// Accepted fragments are no news, and a reader logs how each connection ended itself.
 fn PartTally.news_since(self, earlier: PartTally) -> List<Text> {
   claim every counter: Counter {
     count = @counts[Int(counter)] - earlier.counts[Int(counter)]
-    count <= 0 or counter is :accepted | :disconnects or result.has(count_news(count, counter))
+    count <= 0
+      or counter is :accepted | :disconnects | :left_unread
+      or result.has(count_news(count, counter))
   }
 
   var news = List<Text>()
   for counter in Counter.all {
     count = @counts[Int(counter)] - earlier.counts[Int(counter)]
-    if count > 0 and counter is not :accepted | :disconnects {
+    if count > 0 and counter is not :accepted | :disconnects | :left_unread {
       news.push(count_news(count, counter))
     }
   }

@@ -63,7 +63,8 @@ def reset(connection, stop):
 
 
 totals, log = stop_during(flood)
-assert "calo: still sending at the stop" in log and totals["accepted"] == 1
+assert "calo: still sending at the stop" in log
+assert totals["accepted"] == 1 and totals["left_unread"] == 1
 
 totals, log = stop_during(reset)
 assert "calo: the connection broke" in log and totals["disconnects"] == 1
