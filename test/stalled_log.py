@@ -2,6 +2,7 @@
 """Checks that the built program goes on, and stops, whatever becomes of its standard error."""
 import json
 import os
+import re
 import signal
 import time
 from resource import RLIMIT_FSIZE
@@ -71,3 +72,7 @@ def log_on_full_disk(amounts_freed):
 print("a file on a disk that's full for a while")
 log = log_on_full_disk([FULL])
 assert log.startswith("calo: connected\n") and late_in(log) == 30
+
+print("a disk that fills at each byte of a note and of a report")
+log = log_on_full_disk([*range(45), FULL])
+assert re.fullmatch(r"calo: connected\n(calo: \d+ dropped as late\n)+", log) and late_in(log) == 30
