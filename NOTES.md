@@ -46,9 +46,10 @@
   cut back to a whole line and synced, and the log says how many events were written.
 - The file is synced each second and at a stop. A kill or a power cut loses the open events, and may
   damage what was written since the last sync.
-- A standard error that isn't read holds up nothing. Once it's read again, one report covers the whole
-  gap, with the newest 1,000 other lines and a count of those left out. At the end, the log and the
-  totals each get 1 s to be taken.
+- A standard error that isn't read, or whose disk is full, holds up nothing. Once it takes lines again,
+  one report covers the whole gap, with the newest 1,000 other lines and a count of those left out. At
+  the end, the log and the totals each get 1 s to be taken. A line that a full disk cut short ends in
+  `...`, and is then written again whole.
 - The totals count each part's fragments by what became of them. `held_ms` and `output_ms` are the time
   that it waited for other parts and for the file, and `backlog_ms` is the time that its input had piled up.
   `left_unread` is 1 if a stop gave up on the part. How much it had yet to send isn't known.

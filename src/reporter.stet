@@ -9,6 +9,7 @@ import ./station { Station }
 import ./tally { Tally }
 
 const interval = 1s
+const retry_delay = 100ms
 
 // How long a standard stream gets to take its last lines.
 pub const closing_time = 1s
@@ -17,12 +18,24 @@ fn open_stream() -> net.ConnId? {
   if Exec.standard_stream(:error) is :ok(stream) { stream } else { none }
 }
 
+// A log that can't be written, as on a full disk, is waited for like one that isn't read. Only a
+// cancel gives up on it.
+fn write_line(stream: net.ConnId, line: Str) {
+  var text = "{line}\n"
+  while net.write_counted(stream, text, forever).0 is not :sent {
+    if tasks.sleep(retry_delay) is not :woke { return }
+
+    // There's no telling how much reached a file, so whatever did is marked as cut short.
+    text = "...\n{line}\n"
+  }
+}
+
 // `Log.line` would block every task while standard error is full, but a write to `stream` blocks
-// only this one. If it fails, there's nowhere left to say so.
+// only this one.
 fn write(stream: net.ConnId?, lines: [Text]) {
   for line in lines {
     match stream {
-      some(connection) => _ = Net.write(connection, "{line}\n")
+      some(connection) => write_line(connection, line)
       none => Log.line(system.unquoted_line(line))
     }
   }

@@ -1,5 +1,6 @@
 #!/usr/bin/env python3
 """Checks that the built program goes on, and stops, whatever becomes of its standard error."""
+import itertools
 import json
 import os
 import re
@@ -58,6 +59,7 @@ FULL = 100_000
 
 
 def log_on_full_disk(amounts_freed):
+    """Returns the log, without the lines that are marked as cut short."""
     with open("log", "w") as log:
         print("\n" * FULL, end="", file=log, flush=True)
         with running(log, limit=(RLIMIT_FSIZE, FULL)) as builder:
@@ -66,7 +68,7 @@ def log_on_full_disk(amounts_freed):
                 time.sleep(0.15)
             check_clean_stop(builder)
     with open("log") as log:
-        return log.read()[FULL:]
+        return re.sub(r"(?m)^.*\.\.\.\n", "", log.read()[FULL:])
 
 
 print("a file on a disk that's full for a while")
@@ -74,5 +76,5 @@ log = log_on_full_disk([FULL])
 assert log.startswith("calo: connected\n") and late_in(log) == 30
 
 print("a disk that fills at each byte of a note and of a report")
-log = log_on_full_disk([*range(45), FULL])
+log = log_on_full_disk([*itertools.accumulate(range(32)), FULL])
 assert re.fullmatch(r"calo: connected\n(calo: \d+ dropped as late\n)+", log) and late_in(log) == 30
