@@ -20,7 +20,11 @@ fn stretch_after(latest: Stretch?, trigger: Trigger, max_jump: MaxJump) -> Stret
 }
 
 // `stretches` has each part's, stray or not, and `highest` is the highest trigger that's trusted.
-pub type JumpGuard { max_jump: MaxJump?, stretches: List<Stretch?>, highest: Trigger? = none }
+pub type JumpGuard {
+  pub readonly max_jump: MaxJump?,
+  stretches: List<Stretch?>,
+  highest: Trigger? = none,
+}
 
 // With no `max_jump`, every number is trusted.
 pub fn JumpGuard.new(part_count: Size, max_jump: MaxJump?) -> JumpGuard {
@@ -29,6 +33,8 @@ pub fn JumpGuard.new(part_count: Size, max_jump: MaxJump?) -> JumpGuard {
 
 // Notes a fragment's trigger, and returns whether the fragment may be used.
 pub fn JumpGuard.trust(edit self, part: Size, trigger: Trigger) -> Bool {
+  claim @max_jump == old @max_jump and (result or @max_jump is not none)
+
   max_jump = @max_jump else return true
   @stretches[part] = stretch_after(@stretches[part], trigger, max_jump)
 

@@ -62,6 +62,7 @@ pub fn State.new(options: Options) -> State {
       and result.max_payload == options.max_fragment.bytes
       and result.assembler.open.part_count == options.streams.size
       and result.assembler.window.distance == options.distance
+      and result.jumps.max_jump == options.max_jump
       and result.may_hold == (options.hold > 0s)
   }
 
@@ -83,6 +84,7 @@ pub fn State.new(options: Options) -> State {
 
 // Says that a part has a fragment to admit. Returns false if it has to be dropped as a stray.
 fn State.announce(edit self, part: Size, trigger: Trigger) -> Bool {
+  claim result or old @jumps.max_jump is not none
   claim @totals.has_risen(old @totals, part, :stray, if result { 0 } else { 1 })
   claim if result {
     @pacing.parts[part].waiting == trigger
@@ -251,6 +253,8 @@ fn State.take_outbox(edit self) -> List<ClosedEvent> {
 
 // Says that the writer has finished with the events that it took.
 fn State.release(edit self) {
+  claim @outbox.waiting == old @outbox.waiting and @outbox.is_abandoned == old @outbox.is_abandoned
+
   @outbox.release()
   changed.wake_all()
 }

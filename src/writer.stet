@@ -58,6 +58,11 @@ fn Output.write_batch(edit self, file: io.File, take batch: List<ClosedEvent>, p
   @flush(file)
 }
 
+// Returns false if the task is canceled.
+fn wait_for_work() -> Bool {
+  station.changed.wait_until(() => Station.has_outbox() or Station.is_stopped())
+}
+
 fn Output.write_until_stopped(edit self, file: io.File, part_names: [Text]) {
   // Events count toward the memory until they've been written.
   claim before Station.release() {
@@ -68,7 +73,13 @@ fn Output.write_until_stopped(edit self, file: io.File, part_names: [Text]) {
     last Station.take_outbox returned taken and taken == batch
   }
 
-  while station.changed.wait_until(() => Station.has_outbox() or Station.is_stopped()) {
+  // Unless it's canceled, it ends only when it has found nothing left to write.
+  claim if succeeds {
+    last wait_for_work returned false
+      or (last Station.take_outbox returned taken and taken.is_empty())
+  }
+
+  while wait_for_work() {
     batch = Station.take_outbox()
     if batch.is_empty() { return }
 
