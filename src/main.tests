@@ -406,6 +406,16 @@ test "a full disk ends the run, and says how many events were lost" with scenari
   })
 }
 
+test "a failed sync ends the run, with a warning that the file couldn't be mended" with scenarios {
+  with_builder("", builder => {
+    set_disk_fault(:error_after(0), checks_next_run: false)
+    for part in part_names { send(part, [1]) }
+    expect builder.wait_for_exit(5s) == 1
+    expect builder.stderr().contains("the file's last line may be torn")
+    expect builder.stderr().contains("1 of 1 events were written, and may not be on the disk")
+  })
+}
+
 test "events outlast a power cut after a second, and at once after a stop" with scenarios {
   with_builder("", builder => {
     for part in part_names { send(part, [1]) }
