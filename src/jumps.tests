@@ -52,3 +52,16 @@ test "numbers that one part alone has strayed to are never trusted" (seed: u32) 
     if stuck_bit == 0 { next[part] = number }
   }
 }
+
+test "a part whose counter has slipped isn't trusted when the others pass where it was" (
+  seed: u32,
+) {
+  var rng = random.new(seed)
+  (part_count, max_jump) = (2 + rng.below(3), 1 + rng.below(10))
+  var guard = JumpGuard.new(part_count, max_jump)
+  slip = max_jump + 1 + rng.below(30)
+  for trigger in 0..100 {
+    for part in 1..part_count { expect guard.trust(part, trigger) }
+    expect guard.trust(0, if trigger < 10 { trigger } else { trigger + slip }) == (trigger < 10)
+  }
+}
