@@ -38,12 +38,15 @@ pub fn JumpGuard.trust(edit self, part: Size, trigger: Trigger) -> Bool {
   max_jump = @max_jump else return true
   @stretches[part] = stretch_after(@stretches[part], trigger, max_jump)
 
-  // A real jump, as after an outage, shows on a second stream too. The first may have run far ahead
-  // by then, so its whole stretch is trusted.
+  // In a real jump, as after an outage, a second part jumps too. The first may have run far ahead
+  // by then, so its whole stretch is trusted. Creeping up to a stretch shows nothing, since that
+  // also happens when one part's counter has slipped.
   var highest = @highest else trigger
-  for other, latest in @stretches {
-    if other != part and latest is some(stretch) and stretch.is_near(trigger, max_jump) {
-      highest = max(highest, stretch.high)
+  if trigger - highest > max_jump {
+    for other, latest in @stretches {
+      if other != part and latest is some(stretch) and stretch.is_near(trigger, max_jump) {
+        highest = max(highest, stretch.high)
+      }
     }
   }
 

@@ -1,6 +1,7 @@
 import random
 
-// What each part sends after a real jump: rising triggers, from about the same place.
+// What each part sends after a real jump: rising triggers. Two parts may resume at different
+// places. A third that did so could look just like one whose counter has slipped.
 fn draw_jump(edit rng: random.Rng, part_count: Size, max_jump: MaxJump) -> List<List<Int>> {
   var triggers: List<Int> = [1_000_000]
   for _ in 0..40 {
@@ -8,7 +9,11 @@ fn draw_jump(edit rng: random.Rng, part_count: Size, max_jump: MaxJump) -> List<
   }
 
   var sent = List<List<Int>>()
-  for _ in 0..part_count { sent.push(copy triggers[rng.below(2) * rng.below(20)..]) }
+  for _ in 0..part_count {
+    skipped = if part_count == 2 { rng.below(2) * rng.below(20) } else { 0 }
+    sent.push(copy triggers[skipped..])
+  }
+
   sent
 }
 
