@@ -10,6 +10,14 @@
   who'd rather lose those than slow the detector passes `--hold 0s`.
 - **Should a log that nobody reads stop the run?** Here it doesn't, since the events matter more. Drops
   are then reported late, or only in the totals, and a stop still exits with 0.
+- **Should one part alone be able to show that a jump is real?** Here it can't, since it looks just like a
+  part whose counter has slipped. So with `--max-jump`, a part that jumps alone is dropped, and logged, for
+  as long as it's more than that far ahead. With one stream, or only one that's live, that's the rest of the run.
+- **How long may a stop take to read what's waiting?** Here the streams share 64 MiB, so that a stop under
+  overload takes a second or two on a fast disk. With 100 streams that's 655 KiB each, which is less than
+  a socket can hold, so a slow disk can still leave input unread. That's logged and counted.
+- **Should a failed sync be followed by a repair?** Here it isn't, since the open file then refuses all
+  changes, and opening it again by name could cut a different file.
 
 ## Rules that must always hold
 1. Each event is written once, and never changes afterward.
@@ -36,14 +44,16 @@
 - Options whose memory limit has no room for one event of the largest size are refused, with the size
   that they need.
 - `--max-jump` trusts a run's first fragment. In a real jump, it drops the leading part's fragments
-  until a second part gets to within `--max-jump` of any trigger that the leader has sent since. From
-  then on both are trusted, however far ahead the leader is. Only a part's latest jump is remembered.
+  until a second part has jumped too, and is within `--max-jump` of any trigger that the leader has sent
+  since. Then both are trusted, however far ahead the leader is. Only a part's latest jump is remembered.
 - At a stop, each stream is read until it has been quiet for 50 ms. One that keeps sending is left unread,
   which is logged, once the builder has spent 1 s waiting for its input, or once 1 s has passed and its
   equal share of 64 MiB has been read. So a smaller backlog is taken in, however slow the disk or the
   other parts are.
-- A slow disk slows the input, and loses nothing. If a write or a sync fails, the run ends, the file is
-  cut back to a whole line and synced, and the log says how many events were written.
+- A slow disk slows the input, and drops none of it. If a write or a sync fails, or the file is removed,
+  the run ends, and the log says how many events were written. After a failed write the file is cut back
+  to a whole line and synced. After a failed sync it's left as it is, and the log warns that its last
+  line may be torn.
 - The file is synced each second and at a stop. A kill or a power cut loses the open events, and may
   damage what was written since the last sync.
 - A standard error that isn't read, or whose disk is full, holds up nothing. Once it takes lines again,
