@@ -1,23 +1,7 @@
 # Notes
 
 ## Open questions
-- **Whose trigger numbers move the deadline?** SPEC.md doesn't say. Here it's the highest number from
-  any stream, so that one live stream is enough to close events. The price is that one wildly high
-  number ends the run's events. `--max-jump` guards against that, and is off unless it's given, since
-  only the operator knows how far real numbers can jump.
-- **Should a slow part slow the others?** Here it does, as long as it catches up within `--hold` for
-  each fragment. Otherwise a burst on one stream would make a healthy part's fragments late. An operator
-  who'd rather lose those than slow the detector passes `--hold 0s`.
-- **Should a log that nobody reads stop the run?** Here it doesn't, since the events matter more. Drops
-  are then reported late, or only in the totals, and a stop still exits with 0.
-- **Should one part alone be able to show that a jump is real?** Here it can't, since it looks just like a
-  part whose counter has slipped. So with `--max-jump`, a part that jumps alone is dropped, and logged, for
-  as long as it's more than that far ahead. With one stream, or only one that's live, that's the rest of the run.
-- **How long may a stop take to read what's waiting?** Here the streams share 64 MiB, so that a stop under
-  overload takes a second or two on a fast disk. With 100 streams that's 655 KiB each, which is less than
-  a socket can hold, so a slow disk can still leave input unread. That's logged and counted.
-- **Should a failed sync be followed by a repair?** Here it isn't, since the open file then refuses all
-  changes, and opening it again by name could cut a different file.
+None.
 
 ## Rules that must always hold
 1. Each event is written once, and never changes afterward.
@@ -28,8 +12,16 @@
 5. Memory stays within the operator's limit, even when a stream goes silent.
 6. Input is never slowed or dropped without a report.
 7. A clean stop writes every open event.
+8. Two or more parts that all send the same rising triggers, and keep within the hold, lose nothing to a
+   jump.
+9. A fragment that's dropped as too far ahead closes no event and makes no other fragment late.
+10. A run whose file was shortened before the stop never exits with 0.
 
 ## Other rules that a user would notice
+- The highest trusted trigger from any stream moves the deadline, so one live stream is enough to close
+  events.
+- A slow part slows the others, as long as it catches up within `--hold` for each fragment.
+- The kernel's socket buffers are outside `--memory`.
 - A trigger for which no fragment was accepted makes no event.
 - A fragment that's past its deadline is late, even if its event never opened. So is a repeat or a
   conflicting duplicate that arrives after its event has closed.
@@ -43,6 +35,8 @@
 - A part's name is 1 to 16 ASCII letters, digits, `_` or `-`.
 - Options whose memory limit has no room for one event of the largest size are refused, with the size
   that they need.
+- With two or more streams, `--max-jump` defaults to `--distance` or 1000, whichever is larger. With one
+  it's off by default, since nothing could confirm a jump. `--max-jump off` turns it off.
 - `--max-jump` trusts a run's first fragment. In a real jump, it drops the leading part's fragments
   until a second part has jumped too, and is within `--max-jump` of any trigger that the leader has sent
   since. Then both are trusted, however far ahead the leader is. Only a part's latest jump is remembered.
@@ -56,10 +50,10 @@
   line may be torn.
 - The file is synced each second and at a stop. A kill or a power cut loses the open events, and may
   damage what was written since the last sync.
-- A standard error that isn't read, or whose disk is full, holds up nothing. Once it takes lines again,
-  one report covers the whole gap, with the newest 1,000 other lines and a count of those left out. At
-  the end, the log and the totals each get 1 s to be taken. A line that a full disk cut short ends in
-  `...`, and is then written again whole.
+- A standard error that isn't read, or whose disk is full, holds up nothing, and doesn't change the exit
+  code. Once it takes lines again, one report covers the whole gap, with the newest 1,000 other lines and
+  a count of those left out. At the end, the log and the totals each get 1 s to be taken. A line that a
+  full disk cut short ends in `...`, and is then written again whole.
 - The totals count each part's fragments by what became of them. `held_ms` and `output_ms` are the time
   that it waited for other parts and for the file, and `backlog_ms` is the time that its input had piled up.
   `left_unread` is 1 if a stop gave up on the part. How much it had yet to send isn't known.
