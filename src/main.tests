@@ -636,3 +636,27 @@ test "a part that disconnects is waited for like a silent one" with scenarios {
     expect events() == ["1 complete", "2 complete", "3 complete"]
   })
 }
+
+const three_names: List<Text> = ["tracker", "calo", "muon"]
+
+fn with_three_parts(arguments: Str, scene: fn(HostProcess)) {
+  with_builder("-s tracker=127.0.0.1:7003 {arguments}", builder => {
+    accept_again("tracker", 7003)
+    scene(builder)
+  })
+}
+
+fn complete_count() -> Int { output().count(`"complete":true`) }
+
+test "a real jump costs nothing, though each part sends it in one burst" with scenarios {
+  with_three_parts("--max-jump 1000", builder => {
+    tasks.each_index(3, at => {
+      _ = tasks.sleep(50ms * at)
+      send(three_names[at], numbers(0, 100) + numbers(1_000_000, 1_002_900))
+    })
+
+    stop(builder)
+    expect complete_count() == 3000
+    for part in three_names { expect total(builder, part, "stray") == 0 }
+  })
+}
