@@ -576,22 +576,21 @@ fn draw_timings(edit rng: random.Rng, part_count: Size, trigger_count: Size) -> 
 }
 
 // What falls due while it's sending goes out together.
-fn play(part: Str, times: [Int], step: Int, payload: Str) {
+fn play(part: Str, times: [Int], triggers: [Int], payload: Str) {
   start = Clock.monotonic()
   var next = 0
   while next < times.size {
     _ = tasks.sleep(start + Duration.from_ms(times[next]) - Clock.monotonic())
     due = times.count(time => time <= (Clock.monotonic() - start).ms())
-    send(part, numbers(next, due).map(number => number * step), payload)
+    send(part, triggers[next..due], payload)
     next = due
   }
 }
 
-test "parts that keep within the hold lose nothing, even as others go silent" (seed: u32)
-    with scenarios {
-  var rng = random.new(seed)
+// The parts all send these triggers, with drawn timings, distance and memory.
+fn check_nothing_is_lost(edit rng: random.Rng, triggers: [Int], options: Str) {
   names = ["calo", "muon", "veto", "time"][..3 + rng.below(2)]
-  (trigger_count, step) = (16, if rng.below(2) == 0 { 1 } else { 50 })
+  trigger_count = triggers.size
   var timings = draw_timings(edit rng, names.size, trigger_count)
 
   // Two parts stay healthy, and the others may go silent at any point.
@@ -604,9 +603,9 @@ test "parts that keep within the hold lose nothing, even as others go silent" (s
   var arguments = "--hold 1s --timeout 1h --distance {distance} --max-fragment 300 --memory {limit}"
   for at in 2..names.size { arguments.add(" -s {names[at]}=127.0.0.1:{7001 + at}") }
 
-  with_builder(arguments, builder => {
+  with_builder("{arguments} {options}", builder => {
     for at in 2..names.size { accept_again(names[at], net.Port(7001 + at)) }
-    tasks.each_index(names.size, at => play(names[at], timings[at], step, "x".repeat(300)))
+    tasks.each_index(names.size, at => play(names[at], timings[at], triggers, "x".repeat(300)))
 
     // Each silent part may cost one hold, and then nothing is left waiting.
     wait(2500ms)
@@ -615,8 +614,7 @@ test "parts that keep within the hold lose nothing, even as others go silent" (s
     expect written_before_stop == lines().count(line => line.closed_by != "stop")
 
     written = lines().sorted_by(line => line.trigger)
-    expect written.map(line => line.trigger)
-      == numbers(0, trigger_count).map(number => number * step)
+    expect written.map(line => line.trigger) == triggers
     for at, name in names {
       expect written.map(line => line.fragments.has(name))
         == numbers(0, trigger_count).map(number => number < timings[at].size)
@@ -624,6 +622,25 @@ test "parts that keep within the hold lose nothing, even as others go silent" (s
         <= if timings[at].size < trigger_count { 1 } else { 0 }
     }
   })
+}
+
+test "parts that keep within the hold lose nothing, even as others go silent" (seed: u32)
+    with scenarios {
+  var rng = random.new(seed)
+  step = if rng.below(2) == 0 { 1 } else { 50 }
+  check_nothing_is_lost(edit rng, numbers(0, 16).map(number => number * step), "")
+}
+
+test "parts that keep within the hold lose nothing to jumps, wherever they come" (seed: u32)
+    with scenarios {
+  var rng = random.new(seed), triggers: List<Int> = [0]
+  (max_jump, jump_one_in) = (1 + rng.below(10), 1 + rng.below(6))
+  for at in 0..15 {
+    gaps = [max_jump, max_jump + 1, 2 * max_jump, 1_000_000]
+    triggers.push(triggers[at] + if rng.below(jump_one_in) == 0 { gaps[rng.below(4)] } else { 1 })
+  }
+
+  check_nothing_is_lost(edit rng, triggers, "--max-jump {max_jump}")
 }
 
 test "a part that disconnects is waited for like a silent one" with scenarios {
