@@ -37,9 +37,17 @@ None.
   that they need.
 - With two or more streams, `--max-jump` defaults to `--distance` or 1000, whichever is larger. With one
   it's off by default, since nothing could confirm a jump. `--max-jump off` turns it off.
-- `--max-jump` trusts a run's first fragment. In a real jump, it drops the leading part's fragments
-  until a second part has jumped too, and is within `--max-jump` of any trigger that the leader has sent
-  since. Then both are trusted, however far ahead the leader is. Only a part's latest jump is remembered.
+- A fragment that's too far ahead waits for up to `--hold` for a second part to jump too, to within
+  `--max-jump` of it. Otherwise it's a stray, even if the others have crept up to it meanwhile.
+  - The wait is reported as held time. It moves no deadline, and gets no other part given up.
+  - It ends early once another part would be held for this one, or once every other part is given up,
+    finished at a stop, or waiting likewise. In that last case, all the waits end.
+  - It isn't used up while the builder keeps the others from getting there: while input waits for the
+    disk, which is reported as such, or while a part that's behind this one is held.
+  - After a stray, the part's far-ahead fragments are dropped without waiting, until one of its fragments
+    is accepted. With `--hold 0s` none waits.
+- A part whose fragments are being dropped as strays is trusted again once a second part jumps to within
+  `--max-jump` of any trigger that it has sent since its latest jump, however far ahead it is by then.
 - At a stop, each stream is read until it has been quiet for 50 ms. One that keeps sending is left unread,
   which is logged, once the builder has spent 1 s waiting for its input, or once 1 s has passed and its
   equal share of 64 MiB has been read. So a smaller backlog is taken in, however slow the disk or the

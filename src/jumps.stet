@@ -19,16 +19,25 @@ fn stretch_after(latest: Stretch?, trigger: Trigger, max_jump: MaxJump) -> Stret
   Stretch { low: trigger, high: trigger }
 }
 
+// A part is `:waiting` while it has a fragment that's too far ahead, until a second part jumps too.
+// If none does, it has `:strayed`, until one of its fragments is accepted.
+pub type Standing = sound | waiting(Trigger) | strayed
+
 // `stretches` has each part's, stray or not, and `highest` is the highest trigger that's trusted.
 pub type JumpGuard {
   pub readonly max_jump: MaxJump?,
+  pub readonly standings: List<Standing>,
   stretches: List<Stretch?>,
   highest: Trigger? = none,
 }
 
 // With no `max_jump`, every number is trusted.
 pub fn JumpGuard.new(part_count: Size, max_jump: MaxJump?) -> JumpGuard {
-  JumpGuard { max_jump, stretches: List<Stretch?>.filled(part_count, none) }
+  JumpGuard {
+    max_jump,
+    standings: List.filled(part_count, Standing.sound),
+    stretches: List<Stretch?>.filled(part_count, none),
+  }
 }
 
 // Notes a fragment's trigger, and returns whether the fragment may be used.
@@ -36,24 +45,58 @@ pub fn JumpGuard.trust(edit self, part: Size, trigger: Trigger) -> Bool {
   claim @max_jump == old @max_jump and (result or @max_jump is not none)
 
   max_jump = @max_jump else return true
+  has_jumped = not (@stretches[part] is some(own) and own.is_near(trigger, max_jump))
   @stretches[part] = stretch_after(@stretches[part], trigger, max_jump)
+
+  var highest = @highest else trigger
+  if trigger - highest <= max_jump {
+    @highest = max(highest, trigger)
+
+    // A third part may have narrowed the gap since the first one jumped here.
+    if has_jumped { @confirm_waits(trigger, 0) }
+    return true
+  }
 
   // In a real jump, as after an outage, a second part jumps too. The first may have run far ahead
   // by then, so its whole stretch is trusted. Creeping up to a stretch shows nothing, since that
   // also happens when one part's counter has slipped.
-  var highest = @highest else trigger
-  if trigger - highest > max_jump {
-    for other, latest in @stretches {
-      if other != part and latest is some(stretch) and stretch.is_near(trigger, max_jump) {
-        highest = max(highest, stretch.high)
-      }
+  for other, latest in @stretches {
+    if other != part and latest is some(stretch) and stretch.is_near(trigger, max_jump) {
+      highest = max(highest, stretch.high)
     }
   }
 
-  is_trusted = trigger - highest <= max_jump
-  @highest = if is_trusted { max(highest, trigger) } else { highest }
-  is_trusted
+  if trigger - highest > max_jump { return false }
+
+  highest = max(highest, trigger)
+  @highest = highest
+  @confirm_waits(highest, max_jump)
+  true
 }
+
+// Trusts the waiting fragments that are at most `margin` beyond `reached`.
+fn JumpGuard.confirm_waits(edit self, reached: Trigger, margin: Int) {
+  for edit standing in @standings {
+    if standing is :waiting(trigger) and trigger - reached <= margin {
+      @highest = max(@highest else trigger, trigger)
+      standing = :sound
+    }
+  }
+}
+
+// Call this for a fragment that isn't trusted. Returns whether it may wait.
+pub fn JumpGuard.begin_wait(edit self, part: Size, trigger: Trigger) -> Bool {
+  if @standings[part] is :strayed { return false }
+  @standings[part] = :waiting(trigger)
+  true
+}
+
+// Makes the part's fragment a stray, if it has one that's still waiting.
+pub fn JumpGuard.end_wait(edit self, part: Size) {
+  if @standings[part] is :waiting(_) { @standings[part] = :strayed }
+}
+
+pub fn JumpGuard.note_accepted(edit self, part: Size) { @standings[part] = :sound }
 
 test "one part can't jump alone, but two can" {
   var guard = JumpGuard.new(2, 10)

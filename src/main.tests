@@ -286,9 +286,9 @@ test "with --max-jump, one stray trigger number doesn't end the run's events" wi
   })
 }
 
-test "with --max-jump, the run goes on after a real jump, though one part is well ahead"
+test "the run goes on after a real jump, though one part leads by more than the hold"
     with scenarios {
-  with_builder("--max-jump 10", builder => {
+  with_builder("--max-jump 10 --hold {each("0s", "5ms")}", builder => {
     for part in part_names { send(part, [1]) }
     send("calo", numbers(1000, 1030))
     for from in 1000..1060 by 10 {
@@ -675,5 +675,126 @@ test "a real jump costs nothing, though each part sends it in one burst" with sc
     stop(builder)
     expect complete_count() == 3000
     for part in three_names { expect total(builder, part, "stray") == 0 }
+  })
+}
+
+test "a far-ahead fragment waits out the hold, and gets nobody given up" with scenarios {
+  with_builder("--distance 2 --max-jump 10 --hold 1s", builder => {
+    send("calo", [1, 1000, 2])
+    send("muon", [1, 2])
+    wait(900ms)
+    expect events() == ["1 complete"]
+    wait(200ms)
+    expect events() == ["1 complete", "2 complete"]
+
+    stop(builder)
+    expect total(builder, "calo", "stray") == 1 and total(builder, "muon", "fell_behind") == 0
+    expect 1000 <= total(builder, "calo", "held_ms") <= 1100
+    expect builder.stderr().contains("calo: held for slower parts")
+  })
+}
+
+test "a far-ahead fragment stops waiting once another part would be held for it" with scenarios {
+  with_builder("--distance 2 --max-jump 10 --hold 1h", builder => {
+    send("calo", [1, 1000, 2, 3, 4])
+    send("muon", [1, 2, 3])
+    expect events() == ["1 complete"]
+    send("muon", [4])
+    expect complete_count() == 4
+    stop(builder)
+  })
+}
+
+test "a far-ahead fragment stops waiting before the others fill the memory" with scenarios {
+  with_builder("{tight_memory} --max-jump 10 --hold 1h", builder => {
+    send("calo", [0, 1000] + numbers(1, 10), "x".repeat(2000))
+    send("muon", numbers(0, 10), "x".repeat(2000))
+    expect complete_count() == 10
+    stop(builder)
+  })
+}
+
+test "a far-ahead fragment doesn't wait for a part that was given up" with scenarios {
+  with_builder("--distance 1 --max-jump 10 --hold 1s", builder => {
+    send("calo", [0, 1])
+    wait(2s)
+    send("calo", [1000, 2])
+    expect events() == ["0 deadline muon", "1 deadline muon"]
+    stop(builder)
+  })
+}
+
+test "a stop ends the wait of a far-ahead fragment, unless a second part jumps" with scenarios {
+  with_builder("--max-jump 10 --hold 1h", builder => {
+    is_real = each(false, true)
+    send("calo", [1, 100])
+    builder.signal(:term)
+    send("muon", if is_real { [1, 100] } else { [1] })
+    expect builder.wait_for_exit(1s) == 0
+    expect events() == if is_real { ["1 complete", "100 complete"] } else { ["1 complete"] }
+    expect total(builder, "calo", "stray") == if is_real { 0 } else { 1 }
+  })
+}
+
+test "parts that are all far ahead, in different places, all stop waiting" with scenarios {
+  with_three_parts("--max-jump 10 --hold 1h", builder => {
+    for at, part in three_names { send(part, [1, 1000 * (at + 1), 2]) }
+    expect events() == ["1 complete", "2 complete"]
+    stop(builder)
+    for part in three_names { expect total(builder, part, "stray") == 1 }
+  })
+}
+
+test "after a stray, a part doesn't wait again until a fragment of its is accepted" with scenarios {
+  with_builder("--max-jump 10 --hold 1s", builder => {
+    // A repeat isn't accepted.
+    (between, holds) = each((1, 1), (2, 2))
+    send("calo", [1, 1000, 2000, between, 3000, 4000])
+    wait(5s)
+    stop(builder)
+    expect total(builder, "calo", "stray") == 4
+    expect total(builder, "calo", "held_ms") / 1000 == holds
+  })
+}
+
+test "a stray that doesn't wait doesn't end another part's wait" with scenarios {
+  with_builder("--max-jump 10 --hold 1s", builder => {
+    send("muon", [1, 5000])
+    wait(2s)
+    send("calo", [1, 100])
+    send("muon", [6000])
+    send("muon", [100])
+    stop(builder)
+    expect events() == ["1 complete", "100 complete"]
+  })
+}
+
+test "a jump costs nothing while a stalled disk keeps the second part from it" with scenarios {
+  with_builder("--max-jump 10 --hold 1s", builder => {
+    set_disk_fault(:stalled("run.jsonl"))
+    send("calo", [1], "x".repeat(500_000))
+    send("calo", [2, 100])
+    send("muon", [1], "x".repeat(500_000))
+    send("muon", [2, 100])
+    wait(3s)
+    set_disk_fault(:ok)
+    stop(builder)
+    expect complete_count() == 3 and total(builder, "calo", "output_ms") >= 3000
+  })
+}
+
+test "a jump costs nothing while the second part is held for a silent one" with scenarios {
+  // There's room for calo's small fragments, but muon's large ones have to wait for tracker.
+  least = memory.event_budget(0, 3, 2000, 1000) catch e { Size(e.needed) }
+  limit = least + 4 * memory.largest_event_cost(3, 2000)
+  with_three_parts("--max-jump 10 --hold 1s --max-fragment 2000 --memory {limit}", builder => {
+    triggers = numbers(0, 8) + [100]
+    send("calo", triggers, "")
+    wait(500ms)
+    send("muon", triggers, "x".repeat(2000))
+    wait(3s)
+    stop(builder)
+    expect total(builder, "muon", "held_ms") >= 1000
+    for part in part_names { expect total(builder, part, "accepted") == triggers.size }
   })
 }

@@ -60,21 +60,51 @@ fn wait_for_turn(stream: Stream, trigger: Trigger) {
   }
 }
 
+// Gives a second part up to the hold to jump as far as this one has.
+fn wait_for_second_part(stream: Stream) {
+  claim Station.expire_hold never called
+
+  var hold_left = stream.hold
+  while hold_left > 0s and Station.jump_wait(stream.part) is some(wait) {
+    slice = if wait.uses_hold { min(wait_slice, hold_left) } else { wait_slice }
+    start = Clock.monotonic()
+    _ = station.changed.wait_until(slice, () => Station.jump_wait(stream.part) != wait)
+    waited = Clock.monotonic() - start
+    Station.add_delay(stream.part, wait.delay, waited)
+    if wait.uses_hold { hold_left -= min(waited, slice) }
+  }
+}
+
+// Announces a fragment, and returns false if it's a stray.
+fn announce(stream: Stream, part: Size, trigger: Trigger) -> Bool {
+  claim Station.announce.calls.size == 1
+  claim before Station.announce(own, number) { own == part and number == trigger }
+  claim before Station.end_jump_wait(own, number) { own == part and number == trigger }
+  claim Station.end_jump_wait.calls.size == if Station.announce returned :must_wait { 1 } else { 0 }
+  claim result == (Station.announce returned :trusted or Station.end_jump_wait returned true)
+
+  match Station.announce(part, trigger) {
+    :trusted => true
+    :stray => false
+    :must_wait => {
+      wait_for_second_part(stream)
+      Station.end_jump_wait(part, trigger)
+    }
+  }
+}
+
 fn deliver(stream: Stream, take fragment: Fragment) {
   // The station counts a fragment when it calls it a stray, or when it lets it in.
-  claim Station.announce.calls.size == 1
-  claim before Station.announce(part, trigger) {
+  claim announce.calls.size == 1 and Station.announce.calls.size == 1
+  claim before announce(_, part, trigger) {
     part == (old fragment).part and trigger == (old fragment).trigger
   }
 
-  claim before Station.admit(_) {
-    Station.announce returned true and not Station.admit returned none
-  }
-
-  claim Station.announce returned false or Station.admit returned none
+  claim before Station.admit(_) { announce returned true and not Station.admit returned none }
+  claim announce returned false or Station.admit returned none
   claim Station.count never called
 
-  if not Station.announce(fragment.part, fragment.trigger) { return }
+  if not announce(stream, fragment.part, fragment.trigger) { return }
 
   var pending = fragment
   while take Station.admit(pending) is some(returned) {

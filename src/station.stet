@@ -15,6 +15,8 @@ pub const changed = tasks.Notify.new()
 
 pub shared port Station = State {
   announce,
+  jump_wait,
+  end_jump_wait,
   obstacle,
   expire_hold,
   expired_holds,
@@ -82,23 +84,115 @@ pub fn State.new(options: Options) -> State {
   }
 }
 
-// Says that a part has a fragment to admit. Returns false if it has to be dropped as a stray.
-fn State.announce(edit self, part: Size, trigger: Trigger) -> Bool {
-  claim result or old @jumps.max_jump is not none
+pub type Trust = trusted | must_wait | stray
+
+spec fn has_announced(earlier: State, state: State, part: Size, trigger: Trigger) -> Bool {
+  state.pacing.parts[part].waiting == trigger
+    and state.pacing.parts[part].passed == max(earlier.pacing.parts[part].passed, trigger - 1)
+}
+
+// Whether no event has closed, no deadline has moved, and no part has advanced or been given up.
+spec fn has_moved_nothing(earlier: State, state: State) -> Bool {
+  identical(state.assembler, earlier.assembler)
+    and identical(state.outbox, earlier.outbox)
+    and identical(state.pacing, earlier.pacing)
+}
+
+// Says that a part has a fragment to admit. One that must wait is too far ahead, and goes to
+// `end_jump_wait` next.
+fn State.announce(edit self, part: Size, trigger: Trigger) -> Trust {
+  claim result is :trusted or old @jumps.max_jump is not none
+  claim @may_hold or result is not :must_wait
+  claim if result is :stray { not @may_hold or (old @jumps).standings[part] is :strayed }
+  claim @totals.has_risen(old @totals, part, :stray, if result is :stray { 1 } else { 0 })
+  claim if result is :trusted {
+    has_announced(old self, self, part, trigger)
+  } else {
+    has_moved_nothing(old self, self)
+  }
+
+  if @jumps.trust(part, trigger) {
+    @pacing.announce(part, trigger)
+    changed.wake_all()
+    :trusted
+  } else if @may_hold and @jumps.begin_wait(part, trigger) {
+    :must_wait
+  } else {
+    @totals.count(part, :stray)
+    :stray
+  }
+}
+
+// Whether any part is left that could show a jump to be real.
+fn State.can_confirm_jump(self) -> Bool {
+  for part, progress in @pacing.parts {
+    if not progress.is_lagging and @jumps.standings[part] is not :waiting(_) { return true }
+  }
+
+  false
+}
+
+// What a fragment that's too far ahead is waiting for. A part that the builder itself keeps waiting
+// can't show that it has jumped too, so that time doesn't use up the hold.
+pub table JumpWait | delay: Delay | uses_hold: Bool {
+  second_part      | :held        | true
+  held_part        | :held        | false
+  output           | :output      | false
+}
+
+// Returns none once the wait of a part's fragment that's too far ahead is over.
+fn State.jump_wait(self, part: Size) -> JumpWait? {
+  // No fragment is held for a part while it waits, so the wait can't be part of a circle.
+  claim if result is not none {
+    every other in @pacing.parts {
+      if other.waiting is some(trigger) and @obstacle(trigger) is :held {
+        not @pacing.parts[part].still_owes(@newest_at_risk(trigger))
+      }
+    }
+  }
+
+  if @jumps.standings[part] is not :waiting(_) or not @can_confirm_jump() { return none }
+
+  passed = @pacing.parts[part].passed
+  is_in_the_way = @pacing.parts.any(other => {
+    other.waiting is some(trigger)
+      and not @assembler.window.is_closed(trigger)
+      and passed < @newest_at_risk(trigger)
+  })
+
+  if is_in_the_way { return none }
+  if @outbox.cost() > memory.outbox_limit { return :output }
+
+  is_one_held_behind =
+    @pacing.parts.any(other => { other.waiting is some(trigger) and trigger <= passed })
+  if is_one_held_behind { :held_part } else { :second_part }
+}
+
+// Announces the fragment if a second part has jumped too. Otherwise it's a stray, and this returns
+// false.
+fn State.end_jump_wait(edit self, part: Size, trigger: Trigger) -> Bool {
+  claim result == ((old @jumps).standings[part] is :sound)
   claim @totals.has_risen(old @totals, part, :stray, if result { 0 } else { 1 })
   claim if result {
-    @pacing.parts[part].waiting == trigger
-      and @pacing.parts[part].passed == max((old @pacing).parts[part].passed, trigger - 1)
+    has_announced(old self, self, part, trigger)
+  } else {
+    has_moved_nothing(old self, self)
   }
 
-  if not @jumps.trust(part, trigger) {
-    @totals.count(part, :stray)
-    return false
-  }
-
-  @pacing.announce(part, trigger)
   changed.wake_all()
-  true
+  if @jumps.standings[part] is :sound {
+    @pacing.announce(part, trigger)
+    return true
+  }
+
+  // Parts that were all waiting give up together, or the rest would wait on for the first to go.
+  if not @can_confirm_jump() {
+    for other in 0..@pacing.parts.size { @jumps.end_wait(other) }
+  }
+
+  @jumps.end_wait(part)
+  @totals.count(part, :stray)
+  false
 }
 
 // Returns the newest trigger that a fragment for `trigger` could close while it's incomplete.
@@ -228,6 +322,7 @@ fn State.admit(edit self, take fragment: Fragment) -> Fragment? {
 
   outcome = @assembler.add(fragment)
   @pacing.note_admitted(part, trigger, outcome.verdict is :accepted)
+  if outcome.verdict is :accepted { @jumps.note_accepted(part) }
   @totals.count(part, counter_for(outcome.verdict))
   post(edit @outbox, edit @totals, outcome.closed)
   none

@@ -13,7 +13,7 @@ fn state_for(arguments: Str) -> State {
 // Returns whether the fragment was let in.
 fn State.offer(edit self, part: Size, trigger: Trigger, size: Size = 0) -> Bool {
   payload = Payload.of(List.filled(size, u8(0)))
-  @announce(part, trigger) and @admit(Fragment { part, trigger, payload }) is none
+  @announce(part, trigger) is :trusted and @admit(Fragment { part, trigger, payload }) is none
 }
 
 test "input waits for events that the writer has taken, until it releases them" {
