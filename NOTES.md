@@ -44,6 +44,7 @@ None.
     finished at a stop, or waiting likewise. In that last case, all the waits end.
   - It isn't used up while the builder keeps the others from getting there: while input waits for the
     disk, which is reported as such, or while a part that's behind this one is held.
+  - A part that was given up is waited for again during this wait, and then until its input runs dry.
   - After a stray, the part's far-ahead fragments are dropped without waiting, until one of its fragments
     is accepted. With `--hold 0s` none waits.
 - A part whose fragments are being dropped as strays is trusted again once a second part jumps to within

@@ -798,3 +798,43 @@ test "a jump costs nothing while the second part is held for a silent one" with 
     for part in part_names { expect total(builder, part, "accepted") == triggers.size }
   })
 }
+
+// Leaves muon given up, and triggers 8 and 9 open.
+fn with_muon_given_up(scene: fn(HostProcess)) {
+  with_builder("--distance 2 --max-jump 100 --hold 1s", builder => {
+    send("calo", numbers(0, 10))
+    wait(2s)
+    scene(builder)
+  })
+}
+
+test "a part that comes back with a stray loses nothing behind it" with scenarios {
+  with_muon_given_up(builder => {
+    (triggers, split) = ([5000] + numbers(10, 30), each(0, 1))
+    send("muon", triggers[..split])
+    send("muon", triggers[split..])
+    send("calo", numbers(10, 30))
+    stop(builder)
+    expect total(builder, "muon", "stray") == 1 and total(builder, "muon", "late") == 0
+    expect complete_count() == 20
+  })
+}
+
+test "a part that comes back with only a stray stays given up" with scenarios {
+  with_muon_given_up(builder => {
+    send("muon", [5000])
+    wait(each(0s, 2s))
+    send("calo", numbers(10, 30))
+    expect events().size == 28
+    stop(builder)
+    expect total(builder, "muon", "fell_behind") == 1
+  })
+}
+
+test "a part that comes back may be the first to a real jump" with scenarios {
+  with_muon_given_up(builder => {
+    for part in ["muon", "calo"] { send(part, numbers(5000, 5020)) }
+    stop(builder)
+    expect complete_count() == 20
+  })
+}

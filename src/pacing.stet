@@ -5,8 +5,13 @@ import ./event { Trigger }
 
 // `passed` is the highest trigger that the part has sent or skipped, and is -1 at first. A lagging
 // part has already been waited for in vain. `waiting` is the trigger of a fragment that's been
-// announced and isn't admitted yet.
-pub data Progress { passed: Int = -1, is_lagging: Bool = false, waiting: Trigger? = none }
+// announced and isn't admitted yet. A part that's on trial is only waited for while it has input.
+pub data Progress {
+  passed: Int = -1,
+  is_lagging: Bool = false,
+  is_on_trial: Bool = false,
+  waiting: Trigger? = none,
+}
 
 // Whether the part is worth waiting for, and has yet to pass this trigger.
 pub spec fn Progress.still_owes(self, trigger: Int) -> Bool {
@@ -51,12 +56,25 @@ pub fn Pacing.note_admitted(edit self, part: Size, trigger: Trigger, is_in_time:
   claim @parts[part] == Progress {
     passed: max(old @parts[part].passed, trigger),
     is_lagging: old @parts[part].is_lagging and not is_in_time,
+    is_on_trial: old @parts[part].is_on_trial and not is_in_time,
   }
 
   edit progress = @parts[part]
   progress.passed = max(progress.passed, trigger)
   progress.waiting = none
-  if is_in_time { progress.is_lagging = false }
+  if is_in_time { (progress.is_lagging, progress.is_on_trial) = (false, false) }
+}
+
+// Call this before the builder stops reading a part that may be lagging. Otherwise the others could
+// run on meanwhile, and make fragments late that it had sent in time.
+pub fn Pacing.begin_trial(edit self, part: Size) {
+  edit progress = @parts[part]
+  if progress.is_lagging { (progress.is_lagging, progress.is_on_trial) = (false, true) }
+}
+
+pub fn Pacing.end_trial(edit self, part: Size) {
+  edit progress = @parts[part]
+  if progress.is_on_trial { (progress.is_lagging, progress.is_on_trial) = (true, false) }
 }
 
 // Stops waiting for a part whose reader has ended.

@@ -214,6 +214,10 @@ fn read_connection(
       :canceled => return read_remainder(stream, connection, edit decoder)
     }
 
+    is_idle_on_trial = Station.is_on_trial(stream.part)
+      and not decoder.is_inside_frame()
+      and Net.peek(connection) is :quiet
+    if is_idle_on_trial { Station.end_trial(stream.part) }
     retries.reset()
   }
 }
@@ -228,6 +232,7 @@ fn follow(stream: Stream, take connection: net.Conn, edit retries: backoff.Backo
     Ending.unreadable(problem)
   }
 
+  Station.end_trial(stream.part)
   match ending {
     :stopped => {}
     :left_unread => Station.count(stream.part, :left_unread)

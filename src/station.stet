@@ -17,6 +17,8 @@ pub shared port Station = State {
   announce,
   jump_wait,
   end_jump_wait,
+  is_on_trial,
+  end_trial,
   obstacle,
   expire_hold,
   expired_holds,
@@ -95,7 +97,13 @@ spec fn has_announced(earlier: State, state: State, part: Size, trigger: Trigger
 spec fn has_moved_nothing(earlier: State, state: State) -> Bool {
   identical(state.assembler, earlier.assembler)
     and identical(state.outbox, earlier.outbox)
-    and identical(state.pacing, earlier.pacing)
+    and state.pacing.parts.size == earlier.pacing.parts.size
+    and every part, progress in state.pacing.parts {
+      was = earlier.pacing.parts[part]
+      progress.passed == was.passed
+        and progress.waiting == was.waiting
+        and (was.is_lagging or not progress.is_lagging)
+    }
 }
 
 // Says that a part has a fragment to admit. One that must wait is too far ahead, and goes to
@@ -116,6 +124,7 @@ fn State.announce(edit self, part: Size, trigger: Trigger) -> Trust {
     changed.wake_all()
     :trusted
   } else if @may_hold and @jumps.begin_wait(part, trigger) {
+    @pacing.begin_trial(part)
     :must_wait
   } else {
     @totals.count(part, :stray)
@@ -193,6 +202,14 @@ fn State.end_jump_wait(edit self, part: Size, trigger: Trigger) -> Bool {
   @jumps.end_wait(part)
   @totals.count(part, :stray)
   false
+}
+
+fn State.is_on_trial(self, part: Size) -> Bool { @pacing.parts[part].is_on_trial }
+
+// Says that a part on trial has nothing more to read.
+fn State.end_trial(edit self, part: Size) {
+  @pacing.end_trial(part)
+  changed.wake_all()
 }
 
 // Returns the newest trigger that a fragment for `trigger` could close while it's incomplete.
