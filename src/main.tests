@@ -463,7 +463,9 @@ test "whatever fails, no event is written twice or wrongly, and a clean stop los
 
 test "an earlier run's file is left alone" with scenarios {
   scenarios.run(main, autostart: false, files: [("run.jsonl", "earlier")], () => {
-    expect run_command(two_parts).exit_code == 2
+    streams = each(two_parts, "-s tracker=127.0.0.1:7001 --out run.jsonl")
+    result = run_command("{streams} {each("", "--max-jump off", "--max-jump 1")}")
+    expect result.exit_code == 2 and result.stderr.contains("exists")
     expect output() == "earlier"
   })
 }
@@ -485,6 +487,10 @@ test "options that can't work are refused" with scenarios {
     expect_refusal("-s a=host:1 --max-fragment 4G", "less than 4G")
     expect_refusal("-s a=host:1 --timeout 0s", "above 0s")
     expect_refusal("-s a=host:1 --hold=-1s", "has to be a length of time")
+    expect_refusal("-s a=host:1 -s b=host:2 --max-jump off --memory 1M", "--memory")
+    for value in ["0", "-1", "never", "OFF", "1.5", "9223372036854775808"] {
+      expect_refusal("-s a=host:1 -s b=host:2 --max-jump {value}", "--max-jump")
+    }
   })
 }
 
@@ -666,7 +672,7 @@ fn with_three_parts(arguments: Str, scene: fn(HostProcess)) {
 fn complete_count() -> Int { output().count(`"complete":true`) }
 
 test "a real jump costs nothing, though each part sends it in one burst" with scenarios {
-  with_three_parts("--max-jump 1000", builder => {
+  with_three_parts(each("--max-jump 1000", ""), builder => {
     tasks.each_index(3, at => {
       _ = tasks.sleep(50ms * at)
       send(three_names[at], numbers(0, 100) + numbers(1_000_000, 1_002_900))
@@ -836,5 +842,52 @@ test "a part that comes back may be the first to a real jump" with scenarios {
     for part in ["muon", "calo"] { send(part, numbers(5000, 5020)) }
     stop(builder)
     expect complete_count() == 20
+  })
+}
+
+test "one flipped bit costs one fragment, unless --max-jump is off" with scenarios {
+  is_off = each(false, true)
+  with_three_parts(if is_off { "--max-jump off" } else { "" }, builder => {
+    for from in 0..3000 by 100 {
+      triggers = numbers(from, from + 100)
+      for part in ["tracker", "calo"] { send(part, triggers) }
+      send("muon", triggers.map(trigger => if trigger == 100 { 2_147_483_748 } else { trigger }))
+    }
+
+    stop(builder)
+    if is_off {
+      expect complete_count() == 100 and total(builder, "muon", "stray") == 0
+      return
+    }
+
+    expect complete_count() == 2999 and total(builder, "muon", "stray") == 1
+    expect events().filter(event => not event.ends_with("complete")) == ["100 deadline muon"]
+    for part in three_names {
+      expect total(builder, part, "late") == 0 and total(builder, part, "fell_behind") == 0
+    }
+  })
+}
+
+test "by default, a part may be ahead by the distance or 1000, whichever is larger" with scenarios {
+  (distance, limit) = each((20, 1000), (5000, 5000))
+  excess = each(0, 1)
+  with_three_parts("--distance {distance}", builder => {
+    for part in three_names { send(part, [0]) }
+    send("tracker", [limit + excess])
+    stop(builder)
+    expect total(builder, "tracker", "stray") == excess
+    expect total(builder, "tracker", "accepted") == 2 - excess
+  })
+}
+
+test "a single stream may jump, unless --max-jump is given" with scenarios {
+  (option, strays) = each(("", 0), ("--max-jump 1000", 2900))
+  scenarios.run(main, autostart: false, () => {
+    listen_at("tracker", 7001)
+    builder = start_command("-s tracker=127.0.0.1:7001 --out run.jsonl {option}")
+    send("tracker", numbers(0, 100) + numbers(1_000_000, 1_002_900))
+    stop(builder)
+    expect complete_count() == 3000 - strays and total(builder, "tracker", "stray") == strays
+    expect total(builder, "tracker", "held_ms") == 0
   })
 }

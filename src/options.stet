@@ -19,6 +19,25 @@ ByteCount is FromText {
   }
 }
 
+// The default for --max-jump, unless --distance is larger.
+const usual_max_jump = 1000
+
+pub type JumpLimit = off | at_most(MaxJump)
+
+JumpLimit is Shown {
+  fn text(self) -> Text {
+    if self is :at_most(jump) { "{jump}" } else { "off" }
+  }
+}
+
+JumpLimit is FromText {
+  misfit = "must be an integer of at least 1, or off"
+
+  fn read(text: Str) -> JumpLimit? {
+    if text == "off" { :off } else { :at_most(try MaxJump.of(try text.to_int())) }
+  }
+}
+
 // Assembles the fragments from a detector's readout streams into events, until it's stopped.
 pub data Options {
   // an expected part, and where it listens; give one for each
@@ -29,7 +48,8 @@ pub data Options {
   max_fragment: ByteCount = ByteCount { bytes: 1 << 20 },  // drop a payload that's larger than this
   timeout: Duration = 10s,  // reconnect a stream that has been silent this long
   hold: Duration = 500ms,  // how long a stream that's ahead waits for the others
-  max_jump: MaxJump?,  // drop a fragment that alone is more than this far ahead
+  // how far one part may jump alone, or off (by default max(--distance, 1000), or off for 1 stream)
+  max_jump: JumpLimit?,
 }
   where not streams.is_empty(), "at least one --stream is needed",
     streams.all(stream => wire.is_part_name(stream.0)),
@@ -42,7 +62,17 @@ pub Options is cli.Cli {
   streams as "-s --stream NAME=HOST:PORT",
   out as "-o --out FILE",
   memory as "--memory SIZE",
-  max_fragment as "--max-fragment SIZE"
+  max_fragment as "--max-fragment SIZE",
+  max_jump as "--max-jump N"
 }
 
 pub fn Options.part_names(self) -> List<Text> { @streams.map(stream => stream.0) }
+
+// Returns none if the guard is off. With one stream, nothing could confirm a jump.
+pub fn Options.jump_limit(self) -> MaxJump? {
+  match @max_jump {
+    some(:at_most(jump)) => jump
+    some(:off) => none
+    none => if @streams.size >= 2 { max(@distance, usual_max_jump) } else { none }
+  }
+}

@@ -66,7 +66,7 @@ pub fn State.new(options: Options) -> State {
       and result.max_payload == options.max_fragment.bytes
       and result.assembler.open.part_count == options.streams.size
       and result.assembler.window.distance == options.distance
-      and result.jumps.max_jump == options.max_jump
+      and result.jumps.max_jump == options.jump_limit()
       and result.may_hold == (options.hold > 0s)
   }
 
@@ -75,7 +75,7 @@ pub fn State.new(options: Options) -> State {
   budget = memory.event_budget(memory_limit, part_count, max_payload, options.distance)
   State {
     assembler: Assembler.new(part_count, options.distance, budget),
-    jumps: JumpGuard.new(part_count, options.max_jump),
+    jumps: JumpGuard.new(part_count, options.jump_limit()),
     pacing: Pacing.new(part_count),
     may_hold: options.hold > 0s,
     memory_limit,

@@ -41,8 +41,9 @@ def peak_memory(process):
         return next(int(line.split()[1]) << 10 for line in status if line.startswith("VmHWM"))
 
 
-def run(title, sent, size_of, limit, options):
-    """`sent` has each part's triggers. Every one of them has to reach the file. Returns the totals."""
+def run(title, sent, size_of, limit, options, kept=None):
+    """`sent` has each part's triggers. Every one of them has to reach the file, or just those in
+    `kept` if it's given. Returns the totals."""
     listeners = {part: socket.create_server(("127.0.0.1", 0)) for part in sent}
     command = [os.environ["PROGRAM"], "--out", "run.jsonl", "--memory", str(limit), *options]
     for part, listener in listeners.items():
@@ -79,7 +80,7 @@ def run(title, sent, size_of, limit, options):
     print(f"{title}: {time.monotonic() - start:.1f} s, {peak / MIB:.1f} of {limit / MIB:.0f} MiB")
     assert builder.returncode == 0
     assert peak <= limit
-    check_file(sent, size_of)
+    check_file(kept or sent, size_of)
     os.remove("run.jsonl")
     return totals
 
@@ -104,6 +105,15 @@ PATIENT = ["--hold", "30s", "--timeout", "60s"]
 parts = {f"part{n}": range(100_000) for n in range(4)}
 totals = run("four flat-out parts", parts, lambda _: 100, 32 * MIB, ["--distance", "50", *PATIENT])
 assert totals["events"]["complete"] == 100_000
+
+# A hold for each stray would take over an hour. Only the last is too near the end to hold up another part.
+muon = [trigger + (1 << 31) * (trigger % 100 == 50) for trigger in range(100_000)]
+parts = {"tracker": range(100_000), "calo": range(100_000), "muon": muon}
+kept = {**parts, "muon": {trigger for trigger in muon if trigger < 100_000}}
+options = ["--distance", "100", "--hold", "5s", "--timeout", "60s"]
+totals = run("a bit that keeps flipping", parts, lambda _: 10, 32 * MIB, options, kept)
+assert totals["events"]["complete"] == 99_000 and totals["parts"]["muon"]["stray"] == 1000
+assert all(part["late"] == 0 and part["held_ms"] < 60_000 for part in totals["parts"].values())
 
 parts = {f"part{n}": range(40) for n in range(3)}
 totals = run("the largest fragments", parts, lambda _: MIB, 28 * MIB, PATIENT)

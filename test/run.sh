@@ -3,6 +3,7 @@
 set -eu
 
 "$PROGRAM" --help | grep -q -- '--stream NAME=HOST:PORT'
+"$PROGRAM" --help | grep -q -- '--max-jump .* off .*default .*--distance, 1000'
 
 code=0
 "$PROGRAM" --out run.jsonl 2> err || code=$?
