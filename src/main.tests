@@ -5,7 +5,7 @@ import net
 import random
 import server/scenarios {
   HostProcess, listen_at, main_host, power_loss, read_file, run_command, set_disk_fault,
-  start_command, wait, write_bytes,
+  start_command, wait, write_bytes, write_file,
 }
 import ./detector { frame }
 import ./memory
@@ -889,5 +889,28 @@ test "a single stream may jump, unless --max-jump is given" with scenarios {
     stop(builder)
     expect complete_count() == 3000 - strays and total(builder, "tracker", "stray") == strays
     expect total(builder, "tracker", "held_ms") == 0
+  })
+}
+
+fn expect_shortened(builder: HostProcess) {
+  expect builder.wait_for_exit(3s) == 1 and builder.stdout() == ""
+  for words in ["shortened", "events may be missing", "may be torn"] {
+    expect builder.stderr().contains(words)
+  }
+}
+
+test "an emptied or shortened file ends the run, and is left as it was found" with scenarios {
+  with_three_parts("", builder => {
+    for part in three_names { send(part, numbers(0, 100)) }
+    left = output()[..each(0, output().size - 1)]
+    write_file("run.jsonl", left)
+    if each(false, true) { main_host().edit_disk(disk => disk.max_file_size = 5000) }
+    if each(true, false) {
+      for part in three_names { send(part, numbers(100, 400)) }
+    }
+
+    if each(true, false) { builder.signal(:term) }
+    expect_shortened(builder)
+    expect output() == left
   })
 }
