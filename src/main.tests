@@ -7,6 +7,7 @@ import server/scenarios {
   HostProcess, listen_at, main_host, power_loss, read_file, run_command, set_disk_fault,
   start_command, wait, write_bytes, write_file,
 }
+import sim
 import ./detector { frame }
 import ./memory
 
@@ -912,5 +913,65 @@ test "an emptied or shortened file ends the run, and is left as it was found" wi
     if each(true, false) { builder.signal(:term) }
     expect_shortened(builder)
     expect output() == left
+  })
+}
+
+// What another program leaves of the file.
+type Cut = emptied | halved | last_byte | refilled
+
+fn cut_output(cut: Cut) -> Text {
+  text = output()
+  left: Text = match cut {
+    :emptied => ""
+    :halved => text[..text.size / 2]
+    :last_byte => text[..text.size - 1]
+    :refilled => text.replace(`"trigger":1`, `"trigger":9`).repeat(2)
+  }
+
+  write_file("run.jsonl", left)
+  left
+}
+
+test "a cut at any moment is noticed, and the builder neither cuts nor pads what's left"
+    with scenarios {
+  with_builder("", builder => {
+    for part in part_names { send(part, [1]) }
+    (operation, cut, is_disk_full) = (each(1..=20), each(Cut.all), each(false, true))
+    payload = "x".repeat(each(1, 2000))
+    (_, left) = sim.pause_at_file_operation(
+      operation,
+      1m,
+      () => {
+        for part in part_names { send(part, numbers(2, 6), payload) }
+        wait(1100ms)
+      },
+      _ => {
+        text = cut_output(cut)
+        if is_disk_full {
+          main_host().edit_disk(disk => disk.max_file_size = text.size + 10)
+        }
+
+        text
+      },
+    )
+
+    // The last choice shows that no operation was left out.
+    kept = left else return stop(builder)
+    expect operation < 20
+
+    builder.signal(:term)
+    expect_shortened(builder)
+    expect output().starts_with(kept) and not output().has(0)
+  })
+}
+
+test "a file that another program only adds to isn't taken for a shortened one" with scenarios {
+  with_builder("", builder => {
+    for part in part_names { send(part, [1]) }
+    write_file("run.jsonl", output() + "a remark\n")
+    for part in part_names { send(part, [2]) }
+    wait(2s)
+    stop(builder)
+    expect output().lines()[1] == "a remark" and complete_count() == 2
   })
 }
