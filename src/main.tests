@@ -358,12 +358,18 @@ test "however long the builder keeps a part waiting, a stop takes in its backlog
     with scenarios {
   var rng = random.new(seed)
   (backlog, trickle) = (1 + rng.below(30), rng.below(2) * rng.below(60))
-  stalls = List.filled_by(rng.below(4), _ => Duration.from_ms(rng.below(1500)))
+  var stalls = List.filled_by(rng.below(4), _ => rng.below(1500))
+  if rng.below(2) == 0 { stalls = [stalls.sum()] }
   with_builder("--distance {1 + rng.below(3)} --hold {rng.below(3)}s", builder => {
     builder.signal(:term)
     tasks.all(
       () => {
-        for time in stalls { stall_disk(time) }
+        for ms in stalls {
+          stall_disk(Duration.from_ms(ms))
+
+          // The fake disk makes an append twice if a stall ends and begins in the same instant.
+          wait(1ms)
+        }
       },
       () => send_backlog("calo", backlog),
       () => {
