@@ -57,6 +57,10 @@ None.
   the run ends, and the log says how many events were written. After a failed write the file is cut back
   to a whole line and synced. After a failed sync it's left as it is, and the log warns that its last
   line may be torn.
+- A file that another program has shortened ends the run like one that was removed, and isn't cut back or
+  padded. The log says that it was `shortened`, that events may be missing and that a line may be torn.
+  That's checked before each write, each idle second, after a failure and at a stop, by reading back the
+  last 4 KiB that were written. So writing over those counts too, and adding to the file doesn't.
 - The file is synced each second and at a stop. A kill or a power cut loses the open events, and may
   damage what was written since the last sync.
 - A standard error that isn't read, or whose disk is full, holds up nothing, and doesn't change the exit

@@ -11,6 +11,7 @@ import ./notes { Notes }
 import ./options { Options }
 import ./reader
 import ./reporter
+import ./run_file { RunFile }
 import ./station { Station }
 import ./writer
 
@@ -38,7 +39,7 @@ fn read_streams(options: Options) {
 
 // The failure is returned as a value, or one that follows a signal would take the signal's exit
 // code.
-fn read_and_write(options: Options, file: io.File) -> writer.OutputFailed? {
+fn read_and_write(options: Options, file: RunFile) -> writer.OutputFailed? {
   // A print that nobody reads would block every task.
   claim never uses Log
   claim never uses Stdout
@@ -55,11 +56,16 @@ fn read_and_write(options: Options, file: io.File) -> writer.OutputFailed? {
 
 fn report_lost_output(failure: writer.OutputFailed) -> u8 {
   count = Station.tally().event_count()
-  reporter.log_at_exit([
+  var lines: List<Text> = [
     "{tool}: can't write the output: {system.unquoted_line(failure.cause)}",
     "{tool}: {failure.events_written} of {count} events were written, and may not be on the disk",
-  ])
+  ]
 
+  if failure.is_shortened {
+    lines.push("{tool}: the file was shortened, so events may be missing, and a line may be torn")
+  }
+
+  reporter.log_at_exit(lines)
   1
 }
 
@@ -73,7 +79,7 @@ fn print_totals() -> u8 {
   0
 }
 
-fn build_events(options: Options, file: io.File) -> u8 {
+fn build_events(options: Options, file: RunFile) -> u8 {
   failure = reporter.log_during(options.part_names(), () => read_and_write(options, file))
   if failure is some(lost) { report_lost_output(lost) } else { print_totals() }
 }
@@ -85,7 +91,7 @@ fn main() -> u8 {
     return cli.report(cli.invalid(tool, "these options need a --memory of at least {needed}M"))
   }
 
-  file = writer.create(options.out.path()) catch e { return io.report(2, "{tool}: {e}") }
+  file = run_file.create(options.out.path()) catch e { return io.report(2, "{tool}: {e}") }
   with Station = take state, Notes = notes.Backlog.new() {
     // There's no limit on the time that a stop takes, since it has to write every open event.
     // Signals are caught to the end, so that a second one can't cost the totals.

@@ -931,7 +931,7 @@ fn cut_output(cut: Cut) -> Text {
     :emptied => ""
     :halved => text[..text.size / 2]
     :last_byte => text[..text.size - 1]
-    :refilled => text.replace(`"trigger":1`, `"trigger":9`).repeat(2)
+    :refilled => text.upper_ascii().repeat(2)
   }
 
   write_file("run.jsonl", left)

@@ -1,21 +1,16 @@
 // Writes closed events to the output file, in the order that they closed.
-import cores
-import io
 import tasks
 import ./assembler { ClosedEvent }
 import ./event_line
 import ./memory
 import ./notes { Notes }
+import ./run_file { RunFile, Shortened, Tail }
 import ./station { Station }
 
 const sync_interval = 1s
 
-// The file has to be new. An earlier run's file may hold triggers that this run would write again.
-pub fn create(path: Path) -> io.File {
-  file = io.create_new(path, replacing: none)
-  io.sync_parent(path)
-  file
-}
+// How often the file is checked while there's nothing to write.
+const check_interval = 1s
 
 // How much of the output there is up to the end of a line.
 data Mark { size: Size = 0, events: Int = 0 }
@@ -26,19 +21,17 @@ type Output {
   pending: List<u8> = [],
   formatted: Mark = Mark {},
   written: Mark = Mark {},
+  tail: Tail = Tail.new(),
 }
 
-// Another thread makes the call, so that a slow disk doesn't hold up the readers or the reports.
-fn append(file: io.File, bytes: [u8]) { cores.without_blocking(() => file.add(bytes)) }
-
-fn Output.flush(edit self, file: io.File) {
-  append(file, @pending)
+fn Output.flush(edit self, file: RunFile) {
+  file.append(edit @tail, @pending)
   @file_size += @pending.size
   @pending.clear()
   @written = @formatted
 }
 
-fn Output.add(edit self, file: io.File, closed: ClosedEvent, part_names: [Text]) {
+fn Output.add(edit self, file: RunFile, closed: ClosedEvent, part_names: [Text]) {
   event_line.format(closed, part_names, piece => {
     if @pending.size >= memory.write_size { @flush(file) }
     @pending.extend(piece)
@@ -47,7 +40,7 @@ fn Output.add(edit self, file: io.File, closed: ClosedEvent, part_names: [Text])
   @formatted = Mark { size: @file_size + @pending.size, events: @formatted.events + 1 }
 }
 
-fn Output.write_batch(edit self, file: io.File, take batch: List<ClosedEvent>, part_names: [Text]) {
+fn Output.write_batch(edit self, file: RunFile, take batch: List<ClosedEvent>, part_names: [Text]) {
   // Each event is formatted once, in order, and nothing is left in the buffer.
   claim before Output.add(_, _, closed, _) { (old batch).get(Output.add.calls.size) == closed }
   claim if succeeds {
@@ -59,11 +52,19 @@ fn Output.write_batch(edit self, file: io.File, take batch: List<ClosedEvent>, p
 }
 
 // Returns false if the task is canceled.
-fn wait_for_work() -> Bool {
-  station.changed.wait_until(() => Station.has_outbox() or Station.is_stopped())
+fn wait_for_work(file: RunFile, tail: Tail) -> Bool {
+  while not station.changed.wait_until(
+    check_interval,
+    () => Station.has_outbox() or Station.is_stopped(),
+  ) {
+    if tasks.is_canceled() { return false }
+    file.check(tail)
+  }
+
+  true
 }
 
-fn Output.write_until_stopped(edit self, file: io.File, part_names: [Text]) {
+fn Output.write_until_stopped(edit self, file: RunFile, part_names: [Text]) {
   // Events count toward the memory until they've been written.
   claim before Station.release() {
     Output.write_batch.calls.size == Station.take_outbox.calls.size
@@ -79,7 +80,7 @@ fn Output.write_until_stopped(edit self, file: io.File, part_names: [Text]) {
       or (last Station.take_outbox returned taken and taken.is_empty())
   }
 
-  while wait_for_work() {
+  while wait_for_work(file, @tail) {
     batch = Station.take_outbox()
     if batch.is_empty() { return }
 
@@ -88,33 +89,49 @@ fn Output.write_until_stopped(edit self, file: io.File, part_names: [Text]) {
   }
 }
 
-fn sync_until_stopped(file: io.File) {
+fn sync_until_stopped(file: RunFile) {
   while not station.changed.wait_until(sync_interval, () => Station.is_stopped()) {
     if tasks.is_canceled() { return }
     file.sync()
   }
 }
 
-pub data OutputFailed { cause: Text, events_written: Int }
+// A write that failed may have left part of a line. The ones before it should outlast a power cut.
+// Returns false if another program has shortened the file.
+fn Output.cut_back(self, file: RunFile) -> Bool {
+  claim before RunFile.resize(_, _) { RunFile.check returned _ }
+
+  {
+    file.check(@tail)
+    file.resize(@written.size)
+    file.sync()
+  } catch e {
+    if e is Shortened(_) { return false }
+    Notes.add("the file's last line may be torn: {e}")
+  }
+
+  true
+}
+
+pub data OutputFailed { cause: Text, events_written: Int, is_shortened: Bool }
 
 // Runs until the station has stopped and its last event is on the disk. A cancel doesn't end it.
-pub fn run(file: io.File, part_names: [Text]) {
+pub fn run(file: RunFile, part_names: [Text]) {
+  // It succeeds only if the file is found uncut once everything has been written.
+  claim if succeeds { last RunFile.check returned _ }
+  claim if succeeds {
+    after Output.write_until_stopped(_, _, _) returned _ { RunFile.check called }
+  }
+
   var output = Output {}
   tasks.uncanceled(forever, () => {
     tasks.all(() => output.write_until_stopped(file, part_names), () => sync_until_stopped(file))
     file.sync()
+    file.check(output.tail)
   }) catch cause {
     Station.abandon_output()
-
-    // A write that failed may have left part of a line. The ones before it should outlast a power
-    // cut.
-    tasks.uncanceled(forever, () => {
-      file.resize(output.written.size)
-      file.sync()
-    }) catch e {
-      Notes.add("the file's last line may be torn: {e}")
-    }
-
-    fail OutputFailed { cause: "{cause}", events_written: output.written.events }
+    is_shortened =
+      cause is Shortened(_) or not tasks.uncanceled(forever, () => output.cut_back(file))
+    fail OutputFailed { cause: "{cause}", events_written: output.written.events, is_shortened }
   }
 }

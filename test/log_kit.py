@@ -1,4 +1,4 @@
-"""Helpers for the scripts that try the built program's log."""
+"""Helpers for the scripts that try the built program's log and its file."""
 import contextlib
 import json
 import os
@@ -47,9 +47,9 @@ def set_limit(pid, kind, soft):
 
 
 @contextlib.contextmanager
-def running(stderr, stdout=subprocess.PIPE, limit=None):
-    """Sends 30 events over 1.5 s, each with a late repeat, and waits for them to reach the file.
-    `limit` is a resource and the builder's soft limit on it."""
+def connected(stderr, stdout=subprocess.PIPE, limit=None):
+    """Yields the builder and its one part's connection. `limit` is a resource and the builder's soft
+    limit on it."""
     with socket.create_server(("127.0.0.1", 0)) as listener:
         listener.settimeout(PATIENCE)
         stream = f"calo=127.0.0.1:{listener.getsockname()[1]}"
@@ -58,18 +58,25 @@ def running(stderr, stdout=subprocess.PIPE, limit=None):
         builder = subprocess.Popen(command, stdout=stdout, stderr=stderr, preexec_fn=restrict)
         try:
             with listener.accept()[0] as connection:
-                for trigger in range(30):
-                    connection.sendall(frame(trigger) * 2)
-                    time.sleep(0.05)
-
-                deadline = time.monotonic() + PATIENCE
-                while written() < 30 and time.monotonic() < deadline:
-                    time.sleep(0.05)
-                assert written() == 30
-                yield builder
+                yield builder, connection
         finally:
             builder.kill()
             os.remove("run.jsonl")
+
+
+@contextlib.contextmanager
+def running(stderr, stdout=subprocess.PIPE, limit=None):
+    """Sends 30 events over 1.5 s, each with a late repeat, and waits for them to reach the file."""
+    with connected(stderr, stdout, limit) as (builder, connection):
+        for trigger in range(30):
+            connection.sendall(frame(trigger) * 2)
+            time.sleep(0.05)
+
+        deadline = time.monotonic() + PATIENCE
+        while written() < 30 and time.monotonic() < deadline:
+            time.sleep(0.05)
+        assert written() == 30
+        yield builder
 
 
 def stop(builder):

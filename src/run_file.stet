@@ -1,0 +1,65 @@
+// The output file, which another program may shorten at any moment, as a log rotator does.
+import cores
+import io
+import system
+import unix
+
+// `appending` is the same file. A write through `file` finds the end first, and would pad a file
+// that was cut just then.
+pub type RunFile { file: io.File, appending: system.OpenFile }
+
+// The file has to be new. An earlier run's file may hold triggers that this run would write again.
+pub fn create(path: Path) -> RunFile {
+  file = io.create_new(path, replacing: none)
+  io.sync_parent(path)
+  again = match take FileControl.open_append(:path(path), 0o666) {
+    :ok(handle) => io.File.of(handle, file.name)
+    :failed(reason) => fail file.error(reason)
+  }
+
+  if not again.stat().is_same_file(file.stat()) { fail file.error(:changed) }
+  RunFile { file, appending: again.into_handle() }
+}
+
+const tail_size = 4096
+
+// The last bytes that were written, and where they end. Any cut takes some of them, which still
+// shows once the file has grown again.
+pub type Tail { bytes: List<u8> = [], end: Size = 0 }
+
+pub fn Tail.new() -> Tail { Tail {} }
+
+pub data Shortened {}
+
+pub Shortened is Shown {
+  fn text(self) -> LogLine { "another program has changed it" }
+}
+
+fn check_tail(file: io.File, tail: Tail) {
+  if file.read_exact(tail.end - tail.bytes.size, tail.bytes.size) != tail.bytes {
+    fail Shortened {}
+  }
+}
+
+// Here and in `append`, another thread makes the calls, so that a slow disk doesn't hold up the
+// readers or the reports.
+pub fn RunFile.check(self, tail: Tail) { cores.without_blocking(() => check_tail(@file, tail)) }
+
+pub fn RunFile.append(self, edit tail: Tail, bytes: [u8]) {
+  start = cores.without_blocking(() => {
+    // The size comes first, or a cut just after the check would go into the new tail unnoticed.
+    size = @file.size()
+    check_tail(@file, tail)
+    if FileControl.append(@appending, bytes) is :failed(reason) { fail @file.error(reason) }
+    size
+  })
+
+  // Another program may have added to the file.
+  if start != tail.end { tail.bytes.clear() }
+  latest = concat([tail.bytes, bytes.last_items(tail_size)])
+  tail = Tail { bytes: latest.last_items(tail_size), end: start + bytes.size }
+}
+
+pub fn RunFile.sync(self) { @file.sync() }
+
+pub fn RunFile.resize(self, size: Size) { @file.resize(size) }
