@@ -51,12 +51,11 @@ fn Output.write_batch(edit self, file: RunFile, take batch: List<ClosedEvent>, p
   @flush(file)
 }
 
+fn has_work() -> Bool { Station.has_outbox() or Station.is_stopped() }
+
 // Returns false if the task is canceled.
 fn wait_for_work(file: RunFile, tail: Tail) -> Bool {
-  while not station.changed.wait_until(
-    check_interval,
-    () => Station.has_outbox() or Station.is_stopped(),
-  ) {
+  while not station.changed.wait_until(check_interval, has_work) {
     if tasks.is_canceled() { return false }
     file.check(tail)
   }
