@@ -1,7 +1,17 @@
 # Notes
 
 ## Open questions
-None.
+- **May a far-ahead fragment wait longer than `--hold`?** Here it does while the builder itself keeps the
+  other parts from getting there. Otherwise a slow disk or a silent third part would break rule 8.
+- **Should a part that was given up be waited for while its far-ahead fragment waits?** Here it is, or the
+  wait would make its next fragments late, against rule 9. So its wait ends as soon as another part goes on
+  without jumping.
+- **Should two parts that go wild in the same way count as a jump?** Here they do, if the second comes
+  within `--max-jump` of the first while that one waits, as when the same bit flips in both. All later
+  fragments are then late.
+- **Should a stop reread the whole file?** Here it doesn't, since that would take as long as the file is
+  large. So rule 10 misses a program that cuts the file and then, before the next check, puts the same last
+  4 KiB back in the same place.
 
 ## Rules that must always hold
 1. Each event is written once, and never changes afterward.
@@ -26,17 +36,15 @@ None.
 - A fragment that's past its deadline is late, even if its event never opened. So is a repeat or a
   conflicting duplicate that arrives after its event has closed.
 - Trigger numbers never wrap or start again. A new numbering needs a new run.
-- A part that outlasts the hold isn't waited for again until one of its fragments is accepted. One that
-  has disconnected is waited for like a silent one. A part that's only being held itself is never
-  given up, and when one hold expires the others start again.
+- A part that outlasts the hold isn't waited for again until one of its fragments is accepted, or waits as
+  too far ahead. One that has disconnected is waited for like a silent one. A part that's only being held
+  itself is never given up, and when one hold expires the others start again.
 - A frame with a damaged or oversized payload is skipped. A damaged header, another part's name or a
   trigger of 2^63 or more drops the connection, with whatever else was on it.
 - The builder keeps trying to connect, at most 2 s apart, and logs each outage once.
 - A part's name is 1 to 16 ASCII letters, digits, `_` or `-`.
 - Options whose memory limit has no room for one event of the largest size are refused, with the size
   that they need.
-- With two or more streams, `--max-jump` defaults to `--distance` or 1000, whichever is larger. With one
-  it's off by default, since nothing could confirm a jump. `--max-jump off` turns it off.
 - A fragment that's too far ahead waits for up to `--hold` for a second part to jump too, to within
   `--max-jump` of it. Otherwise it's a stray, even if the others have crept up to it meanwhile.
   - The wait is reported as held time. It moves no deadline, and gets no other part given up.
