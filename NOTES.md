@@ -1,17 +1,14 @@
 # Notes
 
 ## Open questions
-- **May a far-ahead fragment wait longer than `--hold`?** Here it does while the builder itself keeps the
-  other parts from getting there. Otherwise a slow disk or a silent third part would break rule 8.
-- **Should a part that was given up be waited for while its far-ahead fragment waits?** Here it is, or the
-  wait would make its next fragments late, against rule 9. So its wait ends as soon as another part goes on
-  without jumping.
-- **Should two parts that go wild in the same way count as a jump?** Here they do, if the second comes
-  within `--max-jump` of the first while that one waits, as when the same bit flips in both. All later
-  fragments are then late.
-- **Should a stop reread the whole file?** Here it doesn't, since that would take as long as the file is
-  large. So rule 10 misses a program that cuts the file and then, before the next check, puts the same last
-  4 KiB back in the same place.
+- **What should a resume do when another program has cut lines off the index?** Here it's refused if the
+  folder's files show it, with one exception. If only the next finished file lacks its line, that file is
+  reread to restore it, though the ticket says that finished files aren't: rule 11 needs the line. If the
+  files of the lost lines have all been moved away, nothing shows it, so their numbers and triggers can be
+  used again.
+- **Should a part that's replaying its buffer use up the hold?** Here it does, like any part that's behind.
+  So if one part's replay takes more than `--hold` longer than another's, it's given up, and its first new
+  fragments may be late.
 
 ## Rules that must always hold
 1. Each event is written once, and never changes afterward.
@@ -26,6 +23,10 @@
    jump.
 9. A fragment that's dropped as too far ahead closes no event and makes no other fragment late.
 10. A run whose file was shortened before the stop never exits with 0.
+11. A file with its final name is whole, matches its index line, and is never changed by the builder.
+12. Wherever a split run is killed or loses power, even while starting or resuming, it can be resumed. No
+    trigger is ever in its finished files twice, and no event that was synced is lost.
+13. Joined in order, an uninterrupted run's files hold just what one file would have held.
 
 ## Other rules that a user would notice
 - The highest trusted trigger from any stream moves the deadline, so one live stream is enough to close
@@ -51,8 +52,12 @@
   - It ends early once another part would be held for this one, or once every other part is given up,
     finished at a stop, or waiting likewise. In that last case, all the waits end.
   - It isn't used up while the builder keeps the others from getting there: while input waits for the
-    disk, which is reported as such, or while a part that's behind this one is held.
-  - A part that was given up is waited for again during this wait, and then until its input runs dry.
+    disk, which is reported as such, or while a part that's behind this one is held. So it can outlast
+    `--hold`.
+  - A part that was given up is waited for again during this wait, and then until its input runs dry. So
+    its wait ends as soon as another part goes on without jumping.
+  - Two parts that go wild alike, as when the same bit flips in both, count as a jump if the second comes
+    while the first waits. All later fragments are then late.
   - After a stray, the part's far-ahead fragments are dropped without waiting, until one of its fragments
     is accepted. With `--hold 0s` none waits.
 - A part whose fragments are being dropped as strays is trusted again once a second part jumps to within
@@ -68,7 +73,9 @@
 - A file that another program has shortened ends the run like one that was removed, and isn't cut back or
   padded. The log says that it was `shortened`, that events may be missing and that a line may be torn.
   That's checked before each write, each idle second, after a failure and at a stop, by reading back the
-  last 4 KiB that were written. So writing over those counts too, and adding to the file doesn't.
+  last 4 KiB that were written. So writing over those counts too, and adding to the file doesn't. Nothing
+  more is reread, so rule 10 misses a program that cuts the file and then, before the next check, puts the
+  same last 4 KiB back in the same place.
 - The file is synced each second and at a stop. A kill or a power cut loses the open events, and may
   damage what was written since the last sync.
 - A standard error that isn't read, or whose disk is full, holds up nothing, and doesn't change the exit
@@ -78,3 +85,22 @@
 - The totals count each part's fragments by what became of them. `held_ms` and `output_ms` are the time
   that it waited for other parts and for the file, and `backlog_ms` is the time that its input had piled up.
   `left_unread` is 1 if a stop gave up on the part. How much it had yet to send isn't known.
+- With `--split`:
+  - A file is created with its first event, so there's no open file between one and the next.
+  - Input waits while a file is being finished, as it does for a slow disk.
+  - The open file and the index are also checked each second, before a file gets its final name, and at a
+    stop. Moving either one, or adding to it, ends the run too, since the two would no longer match.
+  - The run ends if a file's final name is already taken, and that file is left alone.
+- With `--resume`:
+  - A whole event is a line just as the builder writes it, for the run's parts in any order.
+  - An open file with no whole event is removed, and its number is used again.
+  - An open file is first written again, since a failed sync leaves bytes that read back but aren't on the
+    disk. If there's no room for the copy, it's finished as it is, and the log says so.
+  - A resume that's interrupted may add the same bytes to a `.torn` file twice.
+  - The index's last line counts as torn if it's unfinished or can't be read. A line that's out of sequence
+    is damage, even if it's the last.
+  - An index with no whole line counts as none. So it starts a new run if the folder has nothing else.
+  - No part is waited for on account of a trigger that the resume has closed.
+  - New lines name the parts in this start's order. The index's first line stays as it is.
+  - A stop signal that comes during the resume lets it finish. If the disk fails during it, the exit code
+    is 2.
