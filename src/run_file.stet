@@ -3,6 +3,7 @@ import cores
 import io
 import system
 import unix
+import ./notes { Notes }
 
 // `appending` is the same file. A write through `file` finds the end first, and would pad a file
 // that was cut just then.
@@ -63,3 +64,20 @@ pub fn RunFile.append(self, edit tail: Tail, bytes: [u8]) {
 pub fn RunFile.sync(self) { @file.sync() }
 
 pub fn RunFile.resize(self, size: Size) { @file.resize(size) }
+
+// A write that failed may have left part of a line. The ones before it should outlast a power cut.
+// Returns false if another program has shortened the file.
+pub fn RunFile.cut_back(self, tail: Tail, size: Size) -> Bool {
+  claim before RunFile.resize(_, _) { RunFile.check returned _ }
+
+  {
+    @check(tail)
+    @resize(size)
+    @sync()
+  } catch e {
+    if e is Shortened(_) { return false }
+    Notes.add("the file's last line may be torn: {e}")
+  }
+
+  true
+}

@@ -1,0 +1,35 @@
+// The lines on their way into one file.
+import ./assembler { ClosedEvent }
+import ./event_line
+import ./memory
+import ./run_file { RunFile, Tail }
+
+// How much of the output there is up to the end of a line.
+pub data Mark { size: Size = 0, events: Int = 0 }
+
+// `written` is the last line's end that's in the file, and `formatted` may still be in `pending`.
+pub type Output {
+  file_size: Size = 0,
+  pub readonly pending: List<u8> = [],
+  formatted: Mark = Mark {},
+  pub readonly written: Mark = Mark {},
+  pub readonly tail: Tail = Tail.new(),
+}
+
+pub fn Output.new() -> Output { Output {} }
+
+pub fn Output.flush(edit self, file: RunFile) {
+  file.append(edit @tail, @pending)
+  @file_size += @pending.size
+  @pending.clear()
+  @written = @formatted
+}
+
+pub fn Output.add(edit self, file: RunFile, closed: ClosedEvent, part_names: [Text]) {
+  event_line.format(closed, part_names, piece => {
+    if @pending.size >= memory.write_size { @flush(file) }
+    @pending.extend(piece)
+  })
+
+  @formatted = Mark { size: @file_size + @pending.size, events: @formatted.events + 1 }
+}
