@@ -12,6 +12,8 @@ import ./options { Options }
 import ./reader
 import ./reporter
 import ./run_file { RunFile }
+import ./run_folder { RunFolder }
+import ./splitter
 import ./station { Station }
 import ./writer
 
@@ -37,15 +39,31 @@ fn read_streams(options: Options) {
   Station.stop()
 }
 
+// Where the events go.
+type Destination = file(RunFile) | folder(RunFolder, splitter.Limits)
+
+fn open_destination(options: Options) -> Destination {
+  size = options.split else return :file(run_file.create(options.out.path()))
+  limits = splitter.Limits { size: size.bytes }
+  :folder(run_folder.create(options.out.path(), options.part_names()), limits)
+}
+
+fn write_events(edit destination: Destination, part_names: [Text]) {
+  match edit destination {
+    :file(file) => writer.run(file, part_names)
+    :folder(folder, limits) => splitter.run(edit folder, limits, part_names)
+  }
+}
+
 // The failure is returned as a value, or one that follows a signal would take the signal's exit
 // code.
-fn read_and_write(options: Options, file: RunFile) -> writer.OutputFailed? {
+fn read_and_write(options: Options, edit destination: Destination) -> writer.OutputFailed? {
   // A print that nobody reads would block every task.
   claim never uses Log
   claim never uses Stdout
 
   tasks.all(
-    () => writer.run(file, options.part_names()),
+    () => write_events(edit destination, options.part_names()),
     () => read_streams(options),
   ) catch failure {
     return failure
@@ -79,8 +97,9 @@ fn print_totals() -> u8 {
   0
 }
 
-fn build_events(options: Options, file: RunFile) -> u8 {
-  failure = reporter.log_during(options.part_names(), () => read_and_write(options, file))
+fn build_events(options: Options, edit destination: Destination) -> u8 {
+  failure =
+    reporter.log_during(options.part_names(), () => read_and_write(options, edit destination))
   if failure is some(lost) { report_lost_output(lost) } else { print_totals() }
 }
 
@@ -91,12 +110,15 @@ fn main() -> u8 {
     return cli.report(cli.invalid(tool, "these options need a --memory of at least {needed}M"))
   }
 
-  file = run_file.create(options.out.path()) catch e { return io.report(2, "{tool}: {e}") }
+  var destination = open_destination(options) catch e { return io.report(2, "{tool}: {e}") }
   with Station = take state, Notes = notes.Backlog.new() {
     // There's no limit on the time that a stop takes, since it has to write every open event.
     // Signals are caught to the end, so that a second one can't cost the totals.
-    (exit_code, _) =
-      sockets.until_signal([:term, :int, :hup], forever, () => build_events(options, file))
+    (exit_code, _) = sockets.until_signal(
+      [:term, :int, :hup],
+      forever,
+      () => build_events(options, edit destination),
+    )
     exit_code
   }
 }

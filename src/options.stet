@@ -42,7 +42,7 @@ JumpLimit is FromText {
 pub data Options {
   // an expected part, and where it listens; give one for each
   streams: List<(Text, settings.Peer)>,
-  out: cli.File,  // the file to create for the events
+  out: cli.File,  // the file to create for the events, or with --split the folder
   distance: Distance = 1000,  // close an incomplete event once triggers are this far beyond it
   memory: ByteCount = ByteCount { bytes: 256 << 20 },  // the most memory to use
   max_fragment: ByteCount = ByteCount { bytes: 1 << 20 },  // drop a payload that's larger than this
@@ -50,20 +50,23 @@ pub data Options {
   hold: Duration = 500ms,  // how long a stream that's ahead waits for the others
   // how far one part may jump alone, or off (by default max(--distance, 1000), or off for 1 stream)
   max_jump: JumpLimit?,
+  split: ByteCount?,  // write numbered files, and finish each one once it's this large
 }
   where not streams.is_empty(), "at least one --stream is needed",
     streams.all(stream => wire.is_part_name(stream.0)),
     "a part's name is 1 to 16 letters, digits, _ or -",
     Set.of(streams.map(stream => stream.0)).size == streams.size, "two streams have the same name",
     max_fragment.bytes < 1 << 32, "--max-fragment must be less than 4G",
-    timeout > 0s, "--timeout must be above 0s"
+    timeout > 0s, "--timeout must be above 0s",
+    split?.bytes != 0, "--split must be at least 1"
 
 pub Options is cli.Cli {
   streams as "-s --stream NAME=HOST:PORT",
   out as "-o --out FILE",
   memory as "--memory SIZE",
   max_fragment as "--max-fragment SIZE",
-  max_jump as "--max-jump N"
+  max_jump as "--max-jump N",
+  split as "--split SIZE"
 }
 
 pub fn Options.part_names(self) -> List<Text> { @streams.map(stream => stream.0) }

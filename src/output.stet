@@ -1,4 +1,5 @@
 // The lines on their way into one file.
+import crc
 import ./assembler { ClosedEvent }
 import ./event_line
 import ./memory
@@ -14,12 +15,21 @@ pub type Output {
   formatted: Mark = Mark {},
   pub readonly written: Mark = Mark {},
   pub readonly tail: Tail = Tail.new(),
+  is_summed: Bool = false,
+  pub readonly crc32: u32 = 0,
 }
 
 pub fn Output.new() -> Output { Output {} }
 
+// This one also keeps `crc32`, for all that it has written.
+pub fn Output.summing() -> Output { Output { is_summed: true } }
+
+// The size of the lines that have been added, whether or not they're in the file yet.
+pub fn Output.size(self) -> Size { @formatted.size }
+
 pub fn Output.flush(edit self, file: RunFile) {
   file.append(edit @tail, @pending)
+  if @is_summed { @crc32 = crc.crc32(@crc32, @pending) }
   @file_size += @pending.size
   @pending.clear()
   @written = @formatted

@@ -9,10 +9,7 @@ import ./notes { Notes }
 // that was cut just then.
 pub type RunFile { file: io.File, appending: system.OpenFile }
 
-// The file has to be new. An earlier run's file may hold triggers that this run would write again.
-pub fn create(path: Path) -> RunFile {
-  file = io.create_new(path, replacing: none)
-  io.sync_parent(path)
+fn RunFile.of(take file: io.File, path: Path) -> RunFile {
   again = match take FileControl.open_append(:path(path), 0o666) {
     :ok(handle) => io.File.of(handle, file.name)
     :failed(reason) => fail file.error(reason)
@@ -20,6 +17,13 @@ pub fn create(path: Path) -> RunFile {
 
   if not again.stat().is_same_file(file.stat()) { fail file.error(:changed) }
   RunFile { file, appending: again.into_handle() }
+}
+
+// The file has to be new. An earlier run's file may hold triggers that this run would write again.
+pub fn create(path: Path) -> RunFile {
+  file = io.create_new(path, replacing: none)
+  io.sync_parent(path)
+  RunFile.of(file, path)
 }
 
 const tail_size = 4096
@@ -34,6 +38,15 @@ pub data Shortened {}
 
 pub Shortened is Shown {
   fn text(self) -> LogLine { "another program has changed it" }
+}
+
+// Opens a file that's already there, to go on from its end.
+pub fn reopen(path: Path) -> (RunFile, Tail) {
+  file = io.open_to_write(path, create: false)
+  end = file.size()
+  size = min(end, tail_size)
+  bytes = file.read_exact(end - size, size) else fail Shortened {}
+  (RunFile.of(file, path), Tail { bytes, end })
 }
 
 fn check_tail(file: io.File, tail: Tail) {

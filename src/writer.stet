@@ -5,10 +5,10 @@ import ./output { Output }
 import ./run_file { RunFile, Shortened, Tail }
 import ./station { Station }
 
-const sync_interval = 1s
+pub const sync_interval = 1s
 
 // How often the file is checked while there's nothing to write.
-const check_interval = 1s
+pub const check_interval = 1s
 
 fn write_batch(
   edit output: Output,
@@ -26,7 +26,7 @@ fn write_batch(
   output.flush(file)
 }
 
-fn has_work() -> Bool { Station.has_outbox() or Station.is_stopped() }
+pub fn has_work() -> Bool { Station.has_outbox() or Station.is_stopped() }
 
 // Returns false if the task is canceled.
 fn wait_for_work(file: RunFile, tail: Tail) -> Bool {

@@ -1,0 +1,131 @@
+// Writes closed events to a series of files, in the order that they closed.
+import io
+import tasks
+import ./assembler { ClosedEvent }
+import ./index { Contents }
+import ./output { Output }
+import ./run_file { RunFile, Shortened }
+import ./run_folder { RunFolder }
+import ./station { Station }
+import ./writer { OutputFailed, check_interval, has_work, sync_interval }
+
+// When a file is finished.
+pub data Limits { size: Size }
+
+// The events that were last taken from the station. Those from `next` on aren't written yet, and
+// may belong in the next file.
+type Batch { events: List<ClosedEvent> = [], next: Size = 0 } where next <= events.size
+
+fn Batch.is_written(self) -> Bool { @next == @events.size }
+
+// Takes more events if these are all written. Returns false if there will never be any.
+fn Batch.refill(edit self, timeout: Duration) -> Bool {
+  if not @is_written() { return true }
+
+  self = Batch {}
+  Station.release()
+  if not station.changed.wait_until(timeout, has_work) { return not tasks.is_canceled() }
+
+  self = Batch { events: Station.take_outbox() }
+  not @is_written()
+}
+
+// Writes events until there are no more, or the file has reached `size`.
+fn Batch.write(
+  edit self,
+  edit output: Output,
+  edit contents: Contents,
+  file: RunFile,
+  size: Size,
+  part_names: [Text],
+) {
+  while not @is_written() and output.size() < size {
+    closed = @events[@next]
+    output.add(file, closed, part_names)
+    contents.count(closed.trigger, closed.event.is_complete())
+    @next += 1
+  }
+
+  output.flush(file)
+  (contents.bytes, contents.crc32) = (output.size(), output.crc32)
+}
+
+// Returns only at a cancel, or with the failure of a sync.
+fn keep_syncing(file: RunFile) -> io.Error? {
+  while tasks.sleep(sync_interval) is :woke {
+    // A sync that was abandoned could take its failure with it.
+    tasks.uncanceled(forever, () => file.sync()) catch e { return e }
+  }
+
+  none
+}
+
+type Splitter {
+  limits: Limits,
+  part_names: List<Text>,
+  batch: Batch = Batch {},
+  output: Output = Output.new(),
+  events_in_earlier_files: Int = 0,
+  is_shortened: Bool = false,
+}
+
+// Writes to the file until it's due to be finished.
+fn Splitter.fill(edit self, file: RunFile) -> Contents {
+  var contents = Contents {}
+  loop {
+    if @batch.is_written() {
+      file.check(@output.tail)
+    } else {
+      @batch.write(edit @output, edit contents, file, @limits.size, @part_names)
+    }
+
+    if contents.bytes >= @limits.size or not @batch.refill(check_interval) { return contents }
+  }
+}
+
+fn Splitter.fill_and_sync(edit self, file: RunFile) -> Contents {
+  var failed_sync: io.Error? = none
+  contents = tasks.cancel_when_with(
+    edit failed_sync,
+    () => @fill(file),
+    failure => failure = keep_syncing(file),
+  ) catch e {
+    if failed_sync is some(cause) { fail cause }
+    fail e
+  }
+
+  if failed_sync is some(cause) { fail cause }
+  contents
+}
+
+fn Splitter.write_file(edit self, edit folder: RunFolder) {
+  file = folder.begin_file()
+  @events_in_earlier_files += @output.written.events
+  @output = Output.summing()
+  contents = @fill_and_sync(file) catch cause {
+    @is_shortened = not (cause is Shortened(_) or file.cut_back(@output.tail, @output.written.size))
+    fail cause
+  }
+
+  folder.finish(file, @output.tail, contents)
+}
+
+fn Splitter.write_until_stopped(edit self, edit folder: RunFolder) {
+  while @batch.refill(check_interval) {
+    if not @batch.is_written() { @write_file(edit folder) }
+  }
+}
+
+// Runs until the station has stopped and its last file is finished. A cancel doesn't end it.
+pub fn run(edit folder: RunFolder, limits: Limits, part_names: [Text]) {
+  var splitter = Splitter { limits, part_names }
+  tasks.uncanceled(forever, () => splitter.write_until_stopped(edit folder)) catch cause {
+    splitter.batch = Batch {}
+    Station.abandon_output()
+    fail OutputFailed {
+      cause: "{cause}",
+      events_written: splitter.events_in_earlier_files + splitter.output.written.events,
+      is_shortened: splitter.is_shortened or cause is Shortened(_),
+    }
+  }
+}
