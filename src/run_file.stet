@@ -29,8 +29,8 @@ pub fn create(path: Path) -> RunFile {
 const tail_size = 4096
 
 // The last bytes that were written, and where they end. Any cut takes some of them, which still
-// shows once the file has grown again.
-pub type Tail { bytes: List<u8> = [], end: Size = 0 }
+// shows once the file has grown again. `own_size` leaves out what other programs have added.
+pub type Tail { bytes: List<u8> = [], end: Size = 0, pub readonly own_size: Size = 0 }
 
 pub fn Tail.new() -> Tail { Tail {} }
 
@@ -46,7 +46,7 @@ pub fn reopen(path: Path) -> (RunFile, Tail) {
   end = file.size()
   size = min(end, tail_size)
   bytes = file.read_exact(end - size, size) else fail Shortened {}
-  (RunFile.of(file, path), Tail { bytes, end })
+  (RunFile.of(file, path), Tail { bytes, end, own_size: end })
 }
 
 fn check_tail(file: io.File, tail: Tail) {
@@ -58,6 +58,23 @@ fn check_tail(file: io.File, tail: Tail) {
 // Here and in `append`, another thread makes the calls, so that a slow disk doesn't hold up the
 // readers or the reports.
 pub fn RunFile.check(self, tail: Tail) { cores.without_blocking(() => check_tail(@file, tail)) }
+
+pub data Lengthened { path: Text }
+
+pub Lengthened is Shown {
+  fn text(self) -> LogLine { "another program has added to {@path}" }
+}
+
+// Like `check`, but the file also has to be at `path` still, with nothing added to it.
+pub fn RunFile.check_untouched(self, tail: Tail, path: Path) {
+  cores.without_blocking(() => {
+    check_tail(@file, tail)
+    found = io.stat(path) else fail @file.error(:missing)
+    if not found.is_same_file(@file.stat()) { fail @file.error(:changed) }
+    if found.size < tail.end { fail Shortened {} }
+    if found.size != tail.own_size { fail Lengthened { path: @file.name } }
+  })
+}
 
 pub fn RunFile.append(self, edit tail: Tail, bytes: [u8]) {
   start = cores.without_blocking(() => {
@@ -71,7 +88,11 @@ pub fn RunFile.append(self, edit tail: Tail, bytes: [u8]) {
   // Another program may have added to the file.
   if start != tail.end { tail.bytes.clear() }
   latest = concat([tail.bytes, bytes.last_items(tail_size)])
-  tail = Tail { bytes: latest.last_items(tail_size), end: start + bytes.size }
+  tail = Tail {
+    bytes: latest.last_items(tail_size),
+    end: start + bytes.size,
+    own_size: tail.own_size + bytes.size,
+  }
 }
 
 pub fn RunFile.sync(self) { @file.sync() }

@@ -5,7 +5,7 @@ import cores
 import file_details
 import io
 import ./index { Contents, FileNumber }
-import ./run_file { RunFile, Tail }
+import ./run_file { RunFile, Shortened, Tail }
 
 pub type RunFolder {
   path: Path,
@@ -31,6 +31,36 @@ pub fn RunFolder.begin_file(self) -> RunFile {
   cores.without_blocking(() => run_file.create(path))
 }
 
+pub data IndexShortened {}
+
+pub IndexShortened is Shown {
+  fn text(self) -> LogLine { "another program has shortened the index" }
+}
+
+pub fn RunFolder.check_index(self) {
+  @index_file.check_untouched(@index_tail, "{@path}/{index.name}") catch Shortened(_) {
+    fail IndexShortened {}
+  }
+}
+
+// Checks that no other program has changed the open file or the index.
+pub fn RunFolder.check(self, file: RunFile, tail: Tail) {
+  file.check_untouched(tail, @open_path())
+  @check_index()
+}
+
+fn RunFolder.add_to_index(edit self, contents: Contents) {
+  @index_file.append(edit @index_tail, index.line_for(@number, contents)) catch e {
+    if e is Shortened(_) or not @index_file.cut_back(@index_tail, @index_tail.own_size) {
+      fail IndexShortened {}
+    }
+
+    fail e
+  }
+
+  @index_file.sync()
+}
+
 // Nothing but a builder gives a file such a name, so it's enough to look first. `io.rename_new`
 // would take two steps on some disks, and a kill between them would leave both names.
 fn RunFolder.give_final_name(self) {
@@ -45,10 +75,11 @@ fn RunFolder.give_final_name(self) {
 
 pub fn RunFolder.finish(edit self, take file: RunFile, tail: Tail, contents: Contents) {
   file.sync()
-  file.check(tail)
-  @index_file.append(edit @index_tail, index.line_for(@number, contents))
-  @index_file.sync()
+  @check(file, tail)
+  @add_to_index(contents)
 
+  // The index's sync may have taken a while.
+  @check(file, tail)
   _ = take file
   @give_final_name()
   @number += 1

@@ -1,5 +1,6 @@
 // Helpers for the tests that run the real main with --split, and play a detector with three parts.
 import crc
+import io
 import json
 import net
 import server/scenarios {
@@ -51,6 +52,16 @@ pub fn names() -> List<Text> {
 }
 
 pub fn text_of(name: Str) -> Text { read_file("run/{name}") else panic("there's no {name}") }
+
+pub fn remove(name: Str) { main_host().run_function(() => io.remove("run/{name}")) }
+
+// Moves a file to the folder "store", as another program would.
+pub fn move_away(name: Str) {
+  main_host().run_function(() => {
+    io.make_folders("store")
+    io.rename("run/{name}", "store/{name}")
+  })
+}
 
 data Line is json.Json { trigger: Int, complete: Bool }
 

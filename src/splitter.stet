@@ -4,7 +4,7 @@ import tasks
 import ./assembler { ClosedEvent }
 import ./index { Contents }
 import ./output { Output }
-import ./run_file { RunFile, Shortened }
+import ./run_file { Lengthened, RunFile, Shortened }
 import ./run_folder { RunFolder }
 import ./station { Station }
 import ./writer { OutputFailed, check_interval, has_work, sync_interval }
@@ -70,24 +70,28 @@ type Splitter {
 }
 
 // Writes to the file until it's due to be finished.
-fn Splitter.fill(edit self, file: RunFile) -> Contents {
-  var contents = Contents {}
+fn Splitter.fill(edit self, folder: RunFolder, file: RunFile) -> Contents {
+  var contents = Contents {}, next_check = Clock.monotonic() + check_interval
   loop {
-    if @batch.is_written() {
-      file.check(@output.tail)
-    } else {
+    if not @batch.is_written() {
       @batch.write(edit @output, edit contents, file, @limits.size, @part_names)
     }
 
-    if contents.bytes >= @limits.size or not @batch.refill(check_interval) { return contents }
+    if contents.bytes >= @limits.size { return contents }
+    if Clock.monotonic() >= next_check {
+      folder.check(file, @output.tail)
+      next_check = Clock.monotonic() + check_interval
+    }
+
+    if not @batch.refill(next_check - Clock.monotonic()) { return contents }
   }
 }
 
-fn Splitter.fill_and_sync(edit self, file: RunFile) -> Contents {
+fn Splitter.fill_and_sync(edit self, folder: RunFolder, file: RunFile) -> Contents {
   var failed_sync: io.Error? = none
   contents = tasks.cancel_when_with(
     edit failed_sync,
-    () => @fill(file),
+    () => @fill(folder, file),
     failure => failure = keep_syncing(file),
   ) catch e {
     if failed_sync is some(cause) { fail cause }
@@ -102,8 +106,11 @@ fn Splitter.write_file(edit self, edit folder: RunFolder) {
   file = folder.begin_file()
   @events_in_earlier_files += @output.written.events
   @output = Output.summing()
-  contents = @fill_and_sync(file) catch cause {
-    @is_shortened = not (cause is Shortened(_) or file.cut_back(@output.tail, @output.written.size))
+  contents = @fill_and_sync(folder, file) catch cause {
+    if cause is not (Shortened(_) | Lengthened(_)) {
+      @is_shortened = not file.cut_back(@output.tail, @output.written.size)
+    }
+
     fail cause
   }
 
@@ -112,8 +119,10 @@ fn Splitter.write_file(edit self, edit folder: RunFolder) {
 
 fn Splitter.write_until_stopped(edit self, edit folder: RunFolder) {
   while @batch.refill(check_interval) {
-    if not @batch.is_written() { @write_file(edit folder) }
+    if @batch.is_written() { folder.check_index() } else { @write_file(edit folder) }
   }
+
+  folder.check_index()
 }
 
 // Runs until the station has stopped and its last file is finished. A cancel doesn't end it.

@@ -1,8 +1,11 @@
 import random
-import server/scenarios { power_loss, read_file, run_command, wait, write_file }
+import sim
+import server/scenarios {
+  main_host, set_disk_fault, power_loss, read_file, run_command, wait, write_file,
+}
 import ./split_scenes {
-  all_send, finished_files, finished_triggers, header, in_scene, names, part_names, send, span,
-  start, start_with, stop, streams, text_of, triggers_in,
+  remove, index_line, move_away, all_send, finished_files, finished_triggers, header, in_scene,
+  names, part_names, send, span, start, start_with, stop, streams, text_of, triggers_in,
 }
 
 with scenarios
@@ -102,5 +105,150 @@ test "options that can't split a run are refused" {
     result = run_command("{streams} --out run {options}")
     expect result.exit_code == 2 and result.stderr.contains(message) and result.stdout == ""
     expect not scenarios.main_host().edit_disk(disk => disk.is_folder("run"))
+  })
+}
+
+// What another program does to a file.
+type Tampering = emptied | last_byte_cut | removed | moved | added_to
+
+fn tamper_with(name: Str, tampering: Tampering) {
+  text = text_of(name)
+  match tampering {
+    :emptied => write_file("run/{name}", "")
+    :last_byte_cut => write_file("run/{name}", text[..text.size - 1])
+    :removed => remove(name)
+    :moved => move_away(name)
+    :added_to => write_file("run/{name}", text + "a remark\n")
+  }
+}
+
+// What the run is doing when it has to notice.
+type Activity = idle | trickling | finishing | stopping
+
+test "the run ends if the open file or the index is tampered with, and that file stays open" {
+  (name, tampering) = (each("000002.jsonl.open", "index.jsonl"), each(Tampering.all))
+  activity = each(Activity.all)
+  in_scene(() => {
+    builder = start("--split 4260")
+    all_send(100, 134)
+    wait(100ms)
+    first = text_of("000001.jsonl")
+    tamper_with(name, tampering)
+    left = read_file("run/{name}")
+    match activity {
+      :idle => {}
+      :trickling => for trigger in 135..155 { all_send(trigger, trigger) }
+      :finishing => all_send(135, 170)
+      :stopping => builder.signal(:term)
+    }
+
+    expect builder.wait_for_exit(if activity is :trickling { 200ms } else { 1200ms }) == 1
+    expect builder.stderr().contains("shortened") == (tampering is :emptied | :last_byte_cut)
+    expect text_of("000001.jsonl") == first and not names().has("000002.jsonl")
+    expect names().has("000002.jsonl.open") == (name == "index.jsonl" or left is not none)
+    expect read_file("run/{name}") == left
+      or (tampering is :added_to and text_of(name).starts_with(left else ""))
+  })
+}
+
+test "the index is watched while no file is open" {
+  tampering = each(Tampering.all)
+  in_scene(() => {
+    builder = start("--split 1420")
+    all_send(100, 109)
+    wait(100ms)
+    tamper_with("index.jsonl", tampering)
+    if each(false, true) { builder.signal(:term) }
+    expect builder.wait_for_exit(1200ms) == 1 and builder.stdout() == ""
+    expect builder.stderr().contains("shortened") == (tampering is :emptied | :last_byte_cut)
+  })
+}
+
+test "an index that's cut at any moment of a file's finishing is noticed" {
+  operation = each(1..=60)
+  in_scene(() => {
+    builder = start("--split 1420")
+    (_, cut) = sim.pause_at_file_operation(
+      operation,
+      1m,
+      () => {
+        all_send(100, 109)
+        wait(100ms)
+      },
+      _ => tamper_with("index.jsonl", :emptied),
+    )
+
+    // The last choice shows that no operation was left out.
+    if cut is none { return stop(builder) }
+    expect operation < 60
+
+    builder.signal(:term)
+    expect builder.wait_for_exit(1s) == 1 and builder.stderr().contains("shortened")
+  })
+}
+
+test "a full disk ends the run, and leaves the open file with whole lines" {
+  in_scene(() => {
+    builder = start("--split 1420")
+    all_send(100, 112)
+    wait(100ms)
+    main_host().edit_disk(disk => disk.max_file_size = 500)
+    all_send(113, 114)
+    expect builder.wait_for_exit(1s) == 1
+    expect builder.stderr().contains("13 of 15 events were written")
+    power_loss()
+    expect triggers_in(text_of("000002.jsonl.open")) == span(110, 112)
+  })
+}
+
+test "a file whose index line doesn't fit keeps its open name" {
+  in_scene(() => {
+    builder = start("--split 1")
+    main_host().edit_disk(disk => disk.max_file_size = 200)
+    all_send(100, 101)
+    expect builder.wait_for_exit(1s) == 1
+    expect names() == ["000001.jsonl", "000002.jsonl.open", "index.jsonl"]
+    expect text_of("index.jsonl") == header + index_line("000001.jsonl", text_of("000001.jsonl"))
+  })
+}
+
+test "the open file is synced each second, and a sync that fails ends the run" {
+  in_scene(() => {
+    builder = start("--split 1M")
+    all_send(100, 102)
+    wait(1100ms)
+    if each(false, true) {
+      set_disk_fault(:error_after(0))
+      expect builder.wait_for_exit(1100ms) == 1
+    }
+
+    power_loss()
+    expect triggers_in(text_of("000001.jsonl.open")) == span(100, 102)
+  })
+}
+
+test "a file that has taken a final name isn't replaced" {
+  in_scene(() => {
+    builder = start("--split 1420")
+    write_file("run/000001.jsonl", "another program's")
+    all_send(100, 109)
+    expect builder.wait_for_exit(1s) == 1
+    expect text_of("000001.jsonl") == "another program's" and names().has("000001.jsonl.open")
+  })
+}
+
+test "a stalled disk doesn't hold up the log while a file is begun or finished" {
+  stalled = each("run", "run/index.jsonl")
+  in_scene(() => {
+    builder = start("--split 1420")
+    set_disk_fault(:stalled(stalled))
+    all_send(100, 114)
+    send("calo", [100])
+    wait(2s)
+    expect builder.stderr().contains("calo: 1 dropped as late")
+
+    set_disk_fault(:ok)
+    stop(builder)
+    expect finished_triggers() == [span(100, 109), span(110, 114)]
   })
 }
