@@ -44,7 +44,7 @@ type Destination = file(RunFile) | folder(RunFolder, splitter.Limits)
 
 fn open_destination(options: Options) -> Destination {
   size = options.split else return :file(run_file.create(options.out.path()))
-  limits = splitter.Limits { size: size.bytes }
+  limits = splitter.Limits { size: size.bytes, age: options.split_every else forever }
   :folder(run_folder.create(options.out.path(), options.part_names()), limits)
 }
 

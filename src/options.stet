@@ -50,7 +50,8 @@ pub data Options {
   hold: Duration = 500ms,  // how long a stream that's ahead waits for the others
   // how far one part may jump alone, or off (by default max(--distance, 1000), or off for 1 stream)
   max_jump: JumpLimit?,
-  split: ByteCount?,  // write numbered files, and finish each one once it's this large
+  split: ByteCount?,       // write numbered files, and finish each one once it's this large
+  split_every: Duration?,  // with --split, also finish a file this long after its first event
 }
   where not streams.is_empty(), "at least one --stream is needed",
     streams.all(stream => wire.is_part_name(stream.0)),
@@ -58,7 +59,9 @@ pub data Options {
     Set.of(streams.map(stream => stream.0)).size == streams.size, "two streams have the same name",
     max_fragment.bytes < 1 << 32, "--max-fragment must be less than 4G",
     timeout > 0s, "--timeout must be above 0s",
-    split?.bytes != 0, "--split must be at least 1"
+    split?.bytes != 0, "--split must be at least 1",
+    split_every is none or split is not none, "--split-every needs --split",
+    (split_every else forever) > 0s, "--split-every must be above 0s"
 
 pub Options is cli.Cli {
   streams as "-s --stream NAME=HOST:PORT",

@@ -9,8 +9,8 @@ import ./run_folder { RunFolder }
 import ./station { Station }
 import ./writer { OutputFailed, check_interval, has_work, sync_interval }
 
-// When a file is finished.
-pub data Limits { size: Size }
+// A file is finished once it reaches either of these. Its age counts from its first event.
+pub data Limits { size: Size, age: Duration }
 
 // The events that were last taken from the station. Those from `next` on aren't written yet, and
 // may belong in the next file.
@@ -69,22 +69,25 @@ type Splitter {
   is_shortened: Bool = false,
 }
 
-// Writes to the file until it's due to be finished.
+// Writes to the file until it's due to be finished. The batch has its first event.
 fn Splitter.fill(edit self, folder: RunFolder, file: RunFile) -> Contents {
-  var contents = Contents {}, next_check = Clock.monotonic() + check_interval
-  loop {
-    if not @batch.is_written() {
-      @batch.write(edit @output, edit contents, file, @limits.size, @part_names)
-    }
-
-    if contents.bytes >= @limits.size { return contents }
+  var contents = Contents {}
+  @batch.write(edit @output, edit contents, file, @limits.size, @part_names)
+  due = Clock.monotonic() + @limits.age
+  var next_check = Clock.monotonic() + check_interval
+  while contents.bytes < @limits.size and Clock.monotonic() < due {
     if Clock.monotonic() >= next_check {
       folder.check(file, @output.tail)
       next_check = Clock.monotonic() + check_interval
     }
 
-    if not @batch.refill(next_check - Clock.monotonic()) { return contents }
+    if not @batch.refill(min(due, next_check) - Clock.monotonic()) { break }
+    if not @batch.is_written() {
+      @batch.write(edit @output, edit contents, file, @limits.size, @part_names)
+    }
   }
+
+  contents
 }
 
 fn Splitter.fill_and_sync(edit self, folder: RunFolder, file: RunFile) -> Contents {

@@ -61,6 +61,42 @@ test "the index gives a file's extreme triggers, though its events closed out of
   })
 }
 
+test "a file is finished on time with no more input, and that closes no event" {
+  in_scene(() => {
+    builder = start("--split 1G --split-every 1s --timeout 1h")
+    all_send(100, 102)
+    send("tracker", [103])
+    wait(1s)
+    expect finished_triggers() == [span(100, 102)]
+    expect text_of("index.jsonl").contains(`"bytes":426,"crc32":2178176734`)
+    wait(5s)
+    expect finished_files().size == 1
+
+    for part in ["calo", "muon"] { send(part, [103]) }
+    stop(builder)
+    expect finished_triggers() == [span(100, 102), [103]]
+    expect text_of("000002.jsonl").contains(`"complete":true`)
+  })
+}
+
+test "a file's time counts from its first event, and later ones don't put it off" {
+  age = each(300ms, 2500ms)
+  in_scene(() => {
+    builder = start("--split 1G --split-every {age}")
+    for first in [100, 110] {
+      wait(1700ms)
+      all_send(first, first)
+      all_send(first + 1, first + 1)
+      wait(age - 130ms)
+      expect names().any(name => name.ends_with(".open"))
+      wait(100ms)
+      expect finished_triggers().last() == span(first, first + 1)
+    }
+
+    stop(builder)
+  })
+}
+
 // Parts send bursts with gaps and repeats. A few payloads are larger than the write buffer.
 fn play_drawn_run(seed: u32, options: Str) {
   var rng = random.new(seed), reached = List.filled(3, 0)
@@ -100,7 +136,13 @@ test "a folder that exists is refused, and left alone" {
 }
 
 test "options that can't split a run are refused" {
-  (options, message) = each(("--split 0", "--split"), ("--split 1M --memory 1M", "--memory"))
+  (options, message) = each(
+    ("--split 0", "--split must"),
+    ("--split-every 10s", "needs --split"),
+    ("--split 1M --split-every 0s", "--split-every must"),
+    ("--split 1M --memory 1M", "--memory"),
+  )
+
   in_scene(() => {
     result = run_command("{streams} --out run {options}")
     expect result.exit_code == 2 and result.stderr.contains(message) and result.stdout == ""
