@@ -269,6 +269,14 @@ pub fn Assembler.add(edit self, take fragment: Fragment) -> Outcome {
   Outcome { verdict, closed: close_due(edit @open, edit @window, @budget, trigger) }
 }
 
+// Closes the triggers that an earlier start has dealt with. Call it before the first fragment.
+pub fn Assembler.resume_after(edit self, highest: Trigger) {
+  require @open.oldest() is none and @window.newest <= highest
+  claim every trigger: Trigger { @window.is_closed(trigger) == (trigger <= highest) }
+
+  @window.close_through(highest)
+}
+
 // Closes every open event, oldest first.
 pub fn Assembler.stop(edit self) -> List<ClosedEvent> {
   claim only_closed(result, old @open, old @window, @open, @window)

@@ -40,6 +40,9 @@ pub fn JumpGuard.new(part_count: Size, max_jump: MaxJump?) -> JumpGuard {
   }
 }
 
+// Trusts the highest trigger of an earlier start, so that this one's first fragment can be a stray.
+pub fn JumpGuard.resume_after(edit self, highest: Trigger) { @highest = highest }
+
 // Notes a fragment's trigger, and returns whether the fragment may be used.
 pub fn JumpGuard.trust(edit self, part: Size, trigger: Trigger) -> Bool {
   claim @max_jump == old @max_jump and (result or @max_jump is not none)

@@ -35,6 +35,11 @@ pub fn Pacing.new(part_count: Size) -> Pacing {
   Pacing { parts: List.filled(part_count, Progress {}) }
 }
 
+// No part owes a trigger that an earlier start has closed.
+pub fn Pacing.resume_after(edit self, highest: Trigger) {
+  for edit progress in @parts { progress.passed = max(progress.passed, highest) }
+}
+
 // Call this before a fragment waits. Nobody then waits for its part to send an earlier trigger, so
 // the stream that's furthest behind is always free to go on.
 pub fn Pacing.announce(edit self, part: Size, trigger: Trigger) {

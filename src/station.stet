@@ -14,6 +14,7 @@ import ./tally { Counter, Delay, Tally }
 pub const changed = tasks.Notify.new()
 
 pub shared port Station = State {
+  resume_after,
   announce,
   jump_wait,
   end_jump_wait,
@@ -84,6 +85,15 @@ pub fn State.new(options: Options) -> State {
     totals: Tally.new(options.part_names()),
     outbox: Outbox.new(),
   }
+}
+
+// Goes on from an earlier start, whose files reach this trigger. Call it before any reader runs.
+fn State.resume_after(edit self, highest: Trigger) {
+  claim every trigger: Trigger { @assembler.window.is_closed(trigger) == (trigger <= highest) }
+
+  @assembler.resume_after(highest)
+  @jumps.resume_after(highest)
+  @pacing.resume_after(highest)
 }
 
 pub type Trust = trusted | must_wait | stray

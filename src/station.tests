@@ -32,6 +32,22 @@ test "a failed output frees the outbox before more input is let in" {
   expect not state.has_outbox() and state.totals.event_count() == 2
 }
 
+test "after a resume, earlier triggers are late, and nobody is waited for to send them" {
+  var state = state_for("-s calo=host:1 -s muon=host:2 --distance 5")
+  state.resume_after(124)
+  for trigger in [0, 119, 120, 124, 125, 129] { expect state.offer(0, trigger) }
+  expect not state.offer(0, 130)
+  state.stop()
+  expect state.take_outbox().map(closed => Int(closed.trigger)) == [125, 129]
+}
+
+test "after a resume, the first fragment is judged by the run's highest trigger" {
+  var state = state_for("-s calo=host:1 -s muon=host:2")
+  state.resume_after(5000)
+  (trigger, trust) = each((6000, Trust.trusted), (6001, Trust.must_wait))
+  expect state.announce(0, trigger) == trust
+}
+
 const largest_payload = 2000
 
 // Its memory has room for one to five events of the largest size.

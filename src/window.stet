@@ -50,6 +50,25 @@ pub fn Window.close(edit self, trigger: Trigger) {
   if not @is_overdue(trigger) { @closed_early[trigger % @distance] = trigger }
 }
 
+pub fn Window.close_through(edit self, highest: Trigger) {
+  require @newest <= highest
+  claim @newest == highest and @distance == old @distance
+  claim every trigger: Trigger { @is_closed(trigger) == (trigger <= highest) }
+
+  @advance_to(highest)
+  for back in 0..@distance {
+    if back <= highest { @close(highest - back) }
+  }
+}
+
+test "closing every trigger up to one leaves the next open" {
+  var window = Window.new(each(1, 3, 1000))
+  highest = each(0, 2, 500, Int.max_value() - 1)
+  window.close_through(highest)
+  for back in 0..=min(highest, 1001) { expect window.is_closed(highest - back) }
+  expect not window.is_closed(highest + 1)
+}
+
 test "a trigger closes when the newest is the distance beyond it" {
   var window = Window.new(3)
   window.advance_to(12)
