@@ -1,5 +1,7 @@
 // The index of a split run: a line that names the parts, and then one for each finished file.
+import io
 import json { Json }
+import streams
 import ./event { Trigger }
 
 pub const name = "index.jsonl"
@@ -37,7 +39,7 @@ data Entry is Json {
   complete: Size,
   lowest: Trigger,
   highest: Trigger,
-}
+} where lowest <= highest and complete <= events
 
 pub fn first_line(part_names: [Text]) -> Text { "{json.encode(Header { parts: part_names })}\n" }
 
@@ -45,6 +47,66 @@ pub fn line_for(number: FileNumber, contents: Contents) -> Text {
   Contents { bytes, crc32, events, complete, lowest, highest } = contents
   entry = Entry { file: final_name(number), bytes, crc32, events, complete, lowest, highest }
   "{json.encode(entry)}\n"
+}
+
+// What an index says, in its first `size` bytes.
+pub data Listing { size: Size, files: Size = 0, highest: Trigger? = none }
+
+pub type Mismatch = other_parts(List<Text>) | damaged(line_number: Int)
+
+pub Mismatch is Shown {
+  fn text(self) -> LogLine {
+    match self {
+      :other_parts(names) => "the run's parts are {names.join(", ")}, and these aren't the same"
+      :damaged(line_number) => "the index is damaged at line {line_number}"
+    }
+  }
+}
+
+// A line that's longer than the first by this much isn't held in memory, and counts as unreadable.
+const line_allowance = 1 << 20
+
+// Returns none if the line can't be read.
+fn listing_after(earlier: Listing?, bytes: [u8], part_names: [Text]) -> Listing? {
+  line = try bytes.utf8()
+  if not line.ends_with("\n") { return none }
+  some(listing) = earlier else {
+    // An entry in this place shows that the first line was lost, and not torn.
+    if json.try_decode<Entry>(line) is not none { fail Mismatch.damaged(1) }
+    header = try json.try_decode<Header>(line)
+    if header.parts.sorted() != part_names.sorted() { fail Mismatch.other_parts(header.parts) }
+    return Listing { size: line.size }
+  }
+
+  entry = try json.try_decode<Entry>(line)
+  files = listing.files + 1
+  if entry.file != final_name(files) { fail Mismatch.damaged(files + 1) }
+  Listing {
+    size: listing.size + line.size,
+    files,
+    highest: max(listing.highest else 0, entry.highest),
+  }
+}
+
+// Leaves out a last line that's torn, and returns none if there's no other.
+pub fn read(file: io.File, part_names: [Text]) -> Listing? {
+  var lines = streams.LineReader.new(first_line(part_names).size + line_allowance), at: Size = 0
+  var listing: Listing? = none, unreadable_line: Size? = none
+  loop {
+    is_held = {
+      if not lines.next(() => file.next_at(edit at)) { return listing }
+      true
+    } catch streams.LineTooLong(_) {
+      false
+    }
+
+    if unreadable_line is some(number) { fail Mismatch.damaged(number) }
+    if is_held and listing_after(listing, lines.line_with_ending(), part_names) is some(longer) {
+      listing = longer
+    } else {
+      unreadable_line = lines.number
+    }
+  }
 }
 
 expect final_name(7) == "000007.jsonl" and open_name(1_000_000) == "1000000.jsonl.open"

@@ -1,4 +1,4 @@
-// event-builder --stream NAME=HOST:PORT ... --out FILE
+// event-builder --stream NAME=HOST:PORT ... --out FILE [--split SIZE [--resume]]
 //
 // Runs a task for each stream, one for the output file and one for the log, until a signal stops
 // it.
@@ -10,6 +10,7 @@ import tasks
 import ./notes { Notes }
 import ./options { Options }
 import ./reader
+import ./recovery
 import ./reporter
 import ./run_file { RunFile }
 import ./run_folder { RunFolder }
@@ -41,12 +42,6 @@ fn read_streams(options: Options) {
 
 // Where the events go.
 type Destination = file(RunFile) | folder(RunFolder, splitter.Limits)
-
-fn open_destination(options: Options) -> Destination {
-  size = options.split else return :file(run_file.create(options.out.path()))
-  limits = splitter.Limits { size: size.bytes, age: options.split_every else forever }
-  :folder(run_folder.create(options.out.path(), options.part_names()), limits)
-}
 
 fn write_events(edit destination: Destination, part_names: [Text]) {
   match edit destination {
@@ -103,6 +98,35 @@ fn build_events(options: Options, edit destination: Destination) -> u8 {
   if failure is some(lost) { report_lost_output(lost) } else { print_totals() }
 }
 
+// There's no limit on the time that a stop takes, since it has to write every open event. Signals
+// are caught to the end, so that a second one can't cost the totals.
+fn until_stopped(work: fn() -> u8) -> u8 {
+  sockets.until_signal([:term, :int, :hup], forever, work).0
+}
+
+fn build_one_file(options: Options) -> u8 {
+  file = run_file.create(options.out.path()) catch e { return io.report(2, "{tool}: {e}") }
+  var destination = Destination.file(file)
+  until_stopped(() => build_events(options, edit destination))
+}
+
+fn build_split_run(options: Options, limits: splitter.Limits) -> u8 {
+  (folder, highest) = tasks.uncanceled(forever, () => {
+    recovery.open(options.out.path(), options.part_names(), options.resume)
+  }) catch e {
+    reporter.log_at_exit(Notes.take_lines() + ["{tool}: {e}"])
+    return 2
+  }
+
+  if highest is some(trigger) {
+    Station.resume_after(trigger)
+    Notes.add("resuming the run: every trigger up to {trigger} is closed")
+  }
+
+  var destination = Destination.folder(folder, limits)
+  build_events(options, edit destination)
+}
+
 fn main() -> u8 {
   options = cli.read<Options>(tool) catch e { return cli.report(e) }
   state = station.State.new(options) catch e {
@@ -110,15 +134,9 @@ fn main() -> u8 {
     return cli.report(cli.invalid(tool, "these options need a --memory of at least {needed}M"))
   }
 
-  var destination = open_destination(options) catch e { return io.report(2, "{tool}: {e}") }
   with Station = take state, Notes = notes.Backlog.new() {
-    // There's no limit on the time that a stop takes, since it has to write every open event.
-    // Signals are caught to the end, so that a second one can't cost the totals.
-    (exit_code, _) = sockets.until_signal(
-      [:term, :int, :hup],
-      forever,
-      () => build_events(options, edit destination),
-    )
-    exit_code
+    size = options.split else return build_one_file(options)
+    limits = splitter.Limits { size: size.bytes, age: options.split_every else forever }
+    until_stopped(() => build_split_run(options, limits))
   }
 }

@@ -52,6 +52,7 @@ pub data Options {
   max_jump: JumpLimit?,
   split: ByteCount?,       // write numbered files, and finish each one once it's this large
   split_every: Duration?,  // with --split, also finish a file this long after its first event
+  resume: Bool,            // with --split, go on with the folder's run, if it has one
 }
   where not streams.is_empty(), "at least one --stream is needed",
     streams.all(stream => wire.is_part_name(stream.0)),
@@ -60,6 +61,7 @@ pub data Options {
     max_fragment.bytes < 1 << 32, "--max-fragment must be less than 4G",
     timeout > 0s, "--timeout must be above 0s",
     split?.bytes != 0, "--split must be at least 1",
+    not resume or split is not none, "--resume needs --split",
     split_every is none or split is not none, "--split-every needs --split",
     (split_every else forever) > 0s, "--split-every must be above 0s"
 

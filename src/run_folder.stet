@@ -2,13 +2,13 @@
 // its events, its line in the index, and its final name. So whenever the run is cut short, a file
 // with its final name is whole and listed.
 import cores
-import file_details
 import io
 import ./index { Contents, FileNumber }
 import ./run_file { RunFile, Shortened, Tail }
 
 pub type RunFolder {
   path: Path,
+  lock: io.Lock,
   index_file: RunFile,
   index_tail: Tail,
 
@@ -16,12 +16,10 @@ pub type RunFolder {
   pub readonly number: FileNumber,
 }
 
-// The folder has to be new.
-pub fn create(path: Path, part_names: [Text]) -> RunFolder {
-  file_details.make_folder(path, 0o777)
-  io.save("{path}/{index.name}", index.first_line(part_names))
+// The index has to end with a whole line, and to list the files before this number.
+pub fn RunFolder.open(path: Path, take lock: io.Lock, number: FileNumber) -> RunFolder {
   (index_file, index_tail) = run_file.reopen("{path}/{index.name}")
-  RunFolder { path, index_file, index_tail, number: 1 }
+  RunFolder { path, lock, index_file, index_tail, number }
 }
 
 fn RunFolder.open_path(self) -> Path { "{@path}/{index.open_name(@number)}" }
