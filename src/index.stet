@@ -12,6 +12,13 @@ pub fn final_name(number: FileNumber) -> Text { "{number.zero_pad(6)}.jsonl" }
 
 pub fn open_name(number: FileNumber) -> Text { "{final_name(number)}.open" }
 
+pub fn torn_name(number: FileNumber) -> Text { "{number.zero_pad(6)}.torn" }
+
+// Returns the number that a name begins with.
+pub fn number_in(file_name: [u8]) -> FileNumber? {
+  FileNumber.of(try file_name.cut('.').0.parse_digits(10))
+}
+
 // What the index says of a file. `lowest` and `highest` mean nothing until it has an event.
 pub data Contents {
   bytes: Size = 0,
@@ -88,13 +95,14 @@ fn listing_after(earlier: Listing?, bytes: [u8], part_names: [Text]) -> Listing?
   }
 }
 
-// Leaves out a last line that's torn, and returns none if there's no other.
-pub fn read(file: io.File, part_names: [Text]) -> Listing? {
+// Leaves out a last line that's torn, and returns none if there's no other. It also leaves out one
+// for `open_file`, which never got its final name. That line may not be on the disk, or true.
+pub fn read(file: io.File, part_names: [Text], open_file: FileNumber?) -> Listing? {
   var lines = streams.LineReader.new(first_line(part_names).size + line_allowance), at: Size = 0
-  var listing: Listing? = none, unreadable_line: Size? = none
+  var listing: Listing? = none, but_last: Listing? = none, unreadable_line: Size? = none
   loop {
     is_held = {
-      if not lines.next(() => file.next_at(edit at)) { return listing }
+      if not lines.next(() => file.next_at(edit at)) { break }
       true
     } catch streams.LineTooLong(_) {
       false
@@ -102,11 +110,13 @@ pub fn read(file: io.File, part_names: [Text]) -> Listing? {
 
     if unreadable_line is some(number) { fail Mismatch.damaged(number) }
     if is_held and listing_after(listing, lines.line_with_ending(), part_names) is some(longer) {
-      listing = longer
+      (but_last, listing) = (listing, longer)
     } else {
       unreadable_line = lines.number
     }
   }
+
+  if open_file is some(number) and listing?.files == number { but_last } else { listing }
 }
 
 expect final_name(7) == "000007.jsonl" and open_name(1_000_000) == "1000000.jsonl.open"

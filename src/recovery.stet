@@ -5,29 +5,51 @@ import file_trees
 import io
 import unix
 import ./event { Trigger }
-import ./index { Listing }
+import ./event_scan
+import ./index { Contents, FileNumber, Listing }
 import ./notes { Notes }
+import ./run_file
 import ./run_folder { RunFolder }
 
-pub type Refusal = in_use | no_index
+pub type Refusal = in_use | no_index | misplaced(file_name: Text)
 
 pub Refusal is Shown {
   fn text(self) -> LogLine {
     match self {
       :in_use => "the folder is in use by another builder"
       :no_index => "the folder has files, but no index"
+      :misplaced(file_name) => "the index doesn't account for {file_name}"
     }
   }
 }
 
 // What the folder holds besides its index.
-data Survey { is_empty: Bool = true }
+data Survey { is_empty: Bool = true, last_finished: Int = 0, open_files: List<FileNumber> = [] }
+
+// A builder has one file open. A power cut may reopen the one before, if the disk can't sync
+// folders.
+const most_open_files = 2
 
 fn Survey.note(edit self, name: [u8]) {
   // A save that was cut short leaves a hidden file, which the next one removes.
   if name == index.name.bytes or file_trees.is_unfinished(name) { return }
 
   @is_empty = false
+  number = index.number_in(name) else return
+  if name == index.final_name(number).bytes { @last_finished = max(@last_finished, number) }
+  if name == index.open_name(number).bytes {
+    if @open_files.size == most_open_files { fail Refusal.misplaced(index.open_name(number)) }
+    @open_files.push(number)
+    @open_files.sort()
+  }
+}
+
+// The files that aren't listed have to be open ones, and to follow on from the last that is.
+fn Survey.check_against(self, listed: Size) {
+  if @last_finished > listed { fail Refusal.misplaced(index.final_name(@last_finished)) }
+  for at, number in @open_files {
+    if number != listed + 1 + at { fail Refusal.misplaced(index.open_name(number)) }
+  }
 }
 
 // Reads the names in batches, since there may be more finished files than the memory has room for.
@@ -46,9 +68,9 @@ fn survey_of(path: Path) -> Survey {
   }
 }
 
-fn read_index(path: Path, part_names: [Text]) -> Listing? {
+fn read_index(path: Path, part_names: [Text], open_file: FileNumber?) -> Listing? {
   file = io.open("{path}/{index.name}") catch io.Error { reason: :missing, .. } { return none }
-  index.read(file, part_names)
+  index.read(file, part_names, open_file)
 }
 
 fn start_index(path: Path, part_names: [Text]) -> Listing {
@@ -71,6 +93,37 @@ fn cut_index(path: Path, listing: Listing) {
   io.sync(path)
 }
 
+// After a failed sync, a file has bytes that read back but aren't on the disk, and that no later
+// sync saves. A copy has none.
+fn write_again(path: Path) {
+  io.copy_file(path, path) catch io.Error { reason: :full, .. } {
+    Notes.add("there's no room to write the open file again, so it's finished as it is")
+  }
+}
+
+// Moves what follows the first `size` bytes of a file to the end of another.
+fn move_rest(file: io.File, size: Size, to: Path) {
+  torn = io.open_to_write(to)
+  file.read_with(at: size, chunk => torn.add(chunk))
+  torn.sync()
+  file.resize(size)
+}
+
+// Cuts the open file after its whole events, and describes them.
+fn keep_whole_events(path: Path, number: FileNumber, part_names: [Text]) -> Contents {
+  (name, torn_name) = (index.open_name(number), index.torn_name(number))
+  write_again("{path}/{name}")
+  file = io.open_to_write("{path}/{name}", create: false)
+  contents = event_scan.whole_events(file, part_names)
+  excess = file.size() - contents.bytes
+  if excess > 0 {
+    move_rest(file, contents.bytes, "{path}/{torn_name}")
+    Notes.add("moved {excess} bytes that follow the last whole event of {name} to {torn_name}")
+  }
+
+  contents
+}
+
 // Returns the folder, ready for its next file, and the highest trigger in the run's files.
 pub fn open(path: Path, part_names: [Text], may_exist: Bool) -> (RunFolder, Trigger?) {
   file_details.make_folder(path, 0o777) catch e {
@@ -80,11 +133,25 @@ pub fn open(path: Path, part_names: [Text], may_exist: Bool) -> (RunFolder, Trig
 
   lock = io.lock("{path}/", 0s) catch io.Error { reason: :busy, .. } { fail Refusal.in_use }
   survey = survey_of(path)
-  listing = read_index(path, part_names) else {
+  listing = read_index(path, part_names, survey.open_files.first()) else {
     if not survey.is_empty { fail Refusal.no_index }
     start_index(path, part_names)
   }
 
+  survey.check_against(listing.files)
+
   cut_index(path, listing)
-  (RunFolder.open(path, lock, listing.files + 1), listing.highest)
+  var folder = RunFolder.open(path, lock, listing.files + 1), highest = listing.highest
+  for _ in survey.open_files {
+    contents = keep_whole_events(path, folder.number, part_names)
+    if contents.events == 0 {
+      io.remove(folder.open_path())
+    } else {
+      (file, tail) = run_file.reopen(folder.open_path())
+      folder.finish(file, tail, contents)
+      highest = max(highest else 0, contents.highest)
+    }
+  }
+
+  (folder, highest)
 }

@@ -1,7 +1,7 @@
-import server/scenarios { main_host, run_command, wait, write_file }
+import server/scenarios { main_host, power_loss, run_command, set_disk_fault, wait, write_file }
 import ./split_scenes {
-  file_name, index_line, all_send, finished_triggers, header, in_scene, names, part_names, remove,
-  send, span, start, start_with, stop, streams, text_of, total, triggers_in,
+  kill, move_away, file_name, index_line, all_send, finished_triggers, header, in_scene, names,
+  part_names, remove, send, span, start, start_with, stop, streams, text_of, total, triggers_in,
 }
 
 with scenarios
@@ -168,5 +168,118 @@ test "of two builders that start at once, one gets the folder" {
     }
 
     expect finished_triggers() == []
+  })
+}
+
+// Leaves two finished files, and an open one with triggers 120 to 124.
+fn kill_in_third_file() {
+  builder = start("--split 1420")
+  all_send(100, 124)
+  wait(2s)
+  kill(builder)
+}
+
+test "an open file keeps its whole events, and the rest can be sent again" {
+  in_scene(() => {
+    kill_in_third_file()
+    for name in names()[..2] { move_away(name) }
+    left = text_of("000003.jsonl.open")[..710 - 42]
+    write_file("run/000003.jsonl.open", left)
+
+    builder = start(resuming)
+    wait(100ms)
+    expect triggers_in(text_of("000003.jsonl")) == span(120, 123)
+    expect text_of("000003.torn") == left[568..]
+    expect builder.stderr().contains("100 bytes") and builder.stderr().contains("up to 123 ")
+    all_send(115, 129)
+    stop(builder)
+
+    for part in part_names {
+      expect total(builder, part, "late") == 9 and total(builder, part, "accepted") == 6
+    }
+
+    expect names() == ["000003.jsonl", "000003.torn", "000004.jsonl", "index.jsonl"]
+    expect triggers_in(text_of("000004.jsonl")) == span(124, 129)
+    lines = span(3, 4).map(number => index_line(file_name(number), text_of(file_name(number))))
+    expect text_of("index.jsonl").ends_with(lines.join(""))
+  })
+}
+
+test "an open file with no whole event gives up its number, and its torn bytes add up" {
+  in_scene(() => {
+    kill_in_third_file()
+    damaged = "\u{0}" + text_of("000003.jsonl.open")
+    for left in [damaged, "", "more"] {
+      write_file("run/000003.jsonl.open", left)
+      stop(start(resuming))
+    }
+
+    expect text_of("000003.torn") == damaged + "more"
+    remove("000003.torn")
+    builder = start(resuming)
+    all_send(119, 121)
+    stop(builder)
+    expect finished_triggers()[2..] == [[120, 121]]
+  })
+}
+
+test "a file that's listed but still open is finished once, as it now is" {
+  last = each(124, 122)
+  in_scene(() => {
+    finish_three_files()
+    write_file("run/000003.jsonl.open", text_of("000003.jsonl")[..(last - 119) * 142])
+    remove("000003.jsonl")
+    builder = start(resuming)
+    all_send(120, 125)
+    stop(builder)
+    expect finished_triggers()[2..] == [span(120, last), span(last + 1, 125)]
+  })
+}
+
+test "a final name that a power cut took back is given again" {
+  in_scene(() => {
+    kill_in_third_file()
+    write_file("run/000002.jsonl.open", text_of("000002.jsonl"))
+    remove("000002.jsonl")
+    stop(start(resuming))
+    expect finished_triggers() == [span(100, 109), span(110, 119), span(120, 124)]
+  })
+}
+
+test "a file that the index doesn't account for is refused" {
+  name = each("000001.jsonl.open", "000003.jsonl.open", "000005.jsonl.open", "000005.jsonl")
+  in_scene(() => {
+    finish_three_files()
+    write_file("run/{name}", text_of("000001.jsonl"))
+    expect_no_resume("the index doesn't account for")
+  })
+}
+
+test "a file that's resumed after a failed sync is whole after a power cut" {
+  // The file's sync fails, or the index's, or the folder's.
+  good_syncs = each(0..3)
+  in_scene(() => {
+    builder = start("--split 14200")
+    all_send(100, 149)
+    set_disk_fault(:error_after(good_syncs))
+    all_send(150, 199)
+    expect builder.wait_for_exit(1s) == 1
+    set_disk_fault(:ok)
+    main_host().edit_disk(disk => disk.lose_added_bytes())
+
+    stop(start(resuming))
+    power_loss()
+    expect finished_triggers() == [span(100, 199)]
+  })
+}
+
+test "an open file is finished even if there's no room to copy it" {
+  in_scene(() => {
+    kill_in_third_file()
+    main_host().edit_disk(disk => disk.free_bytes = 300)
+    builder = start(resuming)
+    stop(builder)
+    expect builder.stderr().contains("no room")
+    expect finished_triggers()[2..] == [span(120, 124)]
   })
 }

@@ -22,7 +22,7 @@ pub fn RunFolder.open(path: Path, take lock: io.Lock, number: FileNumber) -> Run
   RunFolder { path, lock, index_file, index_tail, number }
 }
 
-fn RunFolder.open_path(self) -> Path { "{@path}/{index.open_name(@number)}" }
+pub fn RunFolder.open_path(self) -> Path { "{@path}/{index.open_name(@number)}" }
 
 pub fn RunFolder.begin_file(self) -> RunFile {
   path = @open_path()

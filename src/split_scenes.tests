@@ -41,6 +41,11 @@ pub fn stop(builder: HostProcess) {
   expect builder.wait_for_exit(1m) == 0
 }
 
+pub fn kill(builder: HostProcess) {
+  builder.signal(:kill)
+  expect builder.wait_for_exit(1s) == 137
+}
+
 pub fn total(builder: HostProcess, part: Str, name: Str) -> Int {
   json.parse(builder.stdout()).at("parts").at(part).at(name).decode<Int>()
 }
