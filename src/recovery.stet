@@ -73,6 +73,16 @@ fn read_index(path: Path, part_names: [Text], open_file: FileNumber?) -> Listing
   index.read(file, part_names, open_file)
 }
 
+// Only another program can take a finished file's line from the index. This is the one case in
+// which such a file is reread.
+fn describe_unlisted(path: Path, number: FileNumber, part_names: [Text]) -> Contents {
+  name = index.final_name(number)
+  file = io.open("{path}/{name}")
+  contents = event_scan.whole_events(file, part_names)
+  if contents.events == 0 or contents.bytes != file.size() { fail Refusal.misplaced(name) }
+  contents
+}
+
 fn start_index(path: Path, part_names: [Text]) -> Listing {
   line = index.first_line(part_names)
   io.save("{path}/{index.name}", line)
@@ -86,7 +96,7 @@ fn cut_index(path: Path, listing: Listing) {
   excess = file.size() - listing.size
   if excess != 0 {
     file.resize(listing.size)
-    Notes.add("the index's last line was dropped, as its file wasn't finished")
+    Notes.add("dropped the index's last line, which was torn or came before its file was finished")
   }
 
   file.sync()
@@ -138,10 +148,23 @@ pub fn open(path: Path, part_names: [Text], may_exist: Bool) -> (RunFolder, Trig
     start_index(path, part_names)
   }
 
-  survey.check_against(listing.files)
+  next = listing.files + 1
+  unlisted = if survey.last_finished == next {
+    describe_unlisted(path, next, part_names)
+  } else {
+    none
+  }
+
+  survey.check_against(if unlisted is none { listing.files } else { next })
 
   cut_index(path, listing)
-  var folder = RunFolder.open(path, lock, listing.files + 1), highest = listing.highest
+  var folder = RunFolder.open(path, lock, next), highest = listing.highest
+  if unlisted is some(contents) {
+    folder.list_again(contents)
+    highest = max(highest else 0, contents.highest)
+    Notes.add("the index had lost its line for {index.final_name(next)}, which was restored")
+  }
+
   for _ in survey.open_files {
     contents = keep_whole_events(path, folder.number, part_names)
     if contents.events == 0 {

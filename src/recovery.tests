@@ -283,3 +283,31 @@ test "an open file is finished even if there's no room to copy it" {
     expect finished_triggers()[2..] == [span(120, 124)]
   })
 }
+
+test "the last finished file gets its line back, if another program has cut that off" {
+  has_open_file = each(false, true)
+  in_scene(() => {
+    if has_open_file { kill_in_third_file() } else { finish_three_files() }
+    listed = text_of("index.jsonl")
+    last_line = listed.lines().last() else panic("the index has lines")
+    write_file("run/index.jsonl", listed[..listed.size - each(1, 40, last_line.size + 1)])
+
+    builder = start(resuming)
+    all_send(120, 125)
+    stop(builder)
+    expect finished_triggers() == [span(100, 109), span(110, 119), span(120, 124), [125]]
+  })
+}
+
+test "an unlisted file that isn't whole, or isn't the only one, is refused" {
+  in_scene(() => {
+    finish_three_files()
+    match each(0..3) {
+      0 => write_file("run/000004.jsonl", "")
+      1 => write_file("run/000004.jsonl", text_of("000003.jsonl") + "torn")
+      else => write_file("run/index.jsonl", text_of("index.jsonl").lines()[..2].join("\n") + "\n")
+    }
+
+    expect_no_resume("the index doesn't account for")
+  })
+}

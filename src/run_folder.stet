@@ -71,6 +71,12 @@ fn RunFolder.give_final_name(self) {
   })
 }
 
+// Restores the line of a file that has its final name already.
+pub fn RunFolder.list_again(edit self, contents: Contents) {
+  @add_to_index(contents)
+  @number += 1
+}
+
 pub fn RunFolder.finish(edit self, take file: RunFile, tail: Tail, contents: Contents) {
   file.sync()
   @check(file, tail)
