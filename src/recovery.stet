@@ -23,16 +23,26 @@ pub Refusal is Shown {
   }
 }
 
-// What the folder holds besides its index.
-data Survey { is_empty: Bool = true, last_finished: Int = 0, open_files: List<FileNumber> = [] }
+// What the folder holds besides its index. It counts as empty even with the hidden file of a save
+// that was cut short.
+data Survey {
+  is_empty: Bool = true,
+  unfinished_save: Text? = none,
+  last_finished: Int = 0,
+  open_files: List<FileNumber> = [],
+}
 
 // A builder has one file open. A power cut may reopen the one before, if the disk can't sync
 // folders.
 const most_open_files = 2
 
 fn Survey.note(edit self, name: [u8]) {
-  // A save that was cut short leaves a hidden file, which the next one removes.
-  if name == index.name.bytes or file_trees.is_unfinished(name) { return }
+  if file_trees.is_unfinished(name) {
+    @unfinished_save = name.utf8_lossy()
+    return
+  }
+
+  if name == index.name.bytes { return }
 
   @is_empty = false
   number = index.number_in(name) else return
@@ -111,11 +121,14 @@ fn write_again(path: Path) {
   }
 }
 
-// Moves what follows the first `size` bytes of a file to the end of another.
+// Moves what follows the first `size` bytes of a file to the end of another. That one is replaced,
+// since adding to it in place could build on bytes that a failed sync has lost.
 fn move_rest(file: io.File, size: Size, to: Path) {
-  torn = io.open_to_write(to)
-  file.read_with(at: size, chunk => torn.add(chunk))
-  torn.sync()
+  io.save_with(to, add => {
+    if io.exists(to) { io.open(to).read_with(chunk => add(chunk)) }
+    file.read_with(at: size, chunk => add(chunk))
+  })
+
   file.resize(size)
 }
 
@@ -157,6 +170,7 @@ pub fn open(path: Path, part_names: [Text], may_exist: Bool) -> (RunFolder, Trig
 
   survey.check_against(if unlisted is none { listing.files } else { next })
 
+  if survey.unfinished_save is some(name) { io.remove("{path}/{name}") }
   cut_index(path, listing)
   var folder = RunFolder.open(path, lock, next), highest = listing.highest
   if unlisted is some(contents) {

@@ -311,3 +311,14 @@ test "an unlisted file that isn't whole, or isn't the only one, is refused" {
     expect_no_resume("the index doesn't account for")
   })
 }
+
+test "a stop during a resume lets it finish" {
+  in_scene(() => {
+    kill_in_third_file()
+    set_disk_fault(:slow(1s))
+    builder = start(resuming)
+    expect names().has("000003.jsonl.open")
+    stop(builder)
+    expect finished_triggers()[2..] == [span(120, 124)]
+  })
+}
