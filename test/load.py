@@ -1,8 +1,11 @@
 #!/usr/bin/env python3
 """Plays a detector on real sockets, and checks the built program's file, totals and peak memory."""
 import base64
+import fileinput
+import glob
 import json
 import os
+import shutil
 import signal
 import socket
 import struct
@@ -45,7 +48,9 @@ def run(title, sent, size_of, limit, options, kept=None):
     """`sent` has each part's triggers. Every one of them has to reach the file, or just those in
     `kept` if it's given. Returns the totals."""
     listeners = {part: socket.create_server(("127.0.0.1", 0)) for part in sent}
-    command = [os.environ["PROGRAM"], "--out", "run.jsonl", "--memory", str(limit), *options]
+    is_split = "--split" in options
+    out = "run" if is_split else "run.jsonl"
+    command = [os.environ["PROGRAM"], "--out", out, "--memory", str(limit), *options]
     for part, listener in listeners.items():
         listener.settimeout(60)
         command += ["--stream", f"{part}=127.0.0.1:{listener.getsockname()[1]}"]
@@ -80,14 +85,15 @@ def run(title, sent, size_of, limit, options, kept=None):
     print(f"{title}: {time.monotonic() - start:.1f} s, {peak / MIB:.1f} of {limit / MIB:.0f} MiB")
     assert builder.returncode == 0
     assert peak <= limit
-    check_file(kept or sent, size_of)
-    os.remove("run.jsonl")
+    check_files(sorted(glob.glob("run/0*.jsonl")) if is_split else [out], kept or sent, size_of)
+    (shutil.rmtree if is_split else os.remove)(out)
     return totals
 
 
-def check_file(sent, size_of):
+def check_files(paths, sent, size_of):
+    assert paths
     unwritten = set().union(*sent.values())
-    with open("run.jsonl") as lines:
+    with fileinput.input(paths) as lines:
         for event in map(json.loads, lines):
             trigger = event["trigger"]
             unwritten.remove(trigger)
@@ -118,6 +124,7 @@ assert all(part["late"] == 0 and part["held_ms"] < 60_000 for part in totals["pa
 parts = {f"part{n}": range(40) for n in range(3)}
 totals = run("the largest fragments", parts, lambda _: MIB, 28 * MIB, PATIENT)
 assert totals["events"]["complete"] == 40
+run("the largest fragments, split", parts, lambda _: MIB, 28 * MIB, ["--split", "10M", *PATIENT])
 
 parts = {f"part{n}": range(300) for n in range(100)}
 run("a hundred parts", parts, lambda _: 50, 48 * MIB, ["--max-fragment", "1K", *PATIENT])
@@ -140,3 +147,7 @@ run("two parts in step, with the memory full", parts, lambda _: 100, 32 * MIB, o
 sizes = [size for size in (0, 384, 1_000_000, 0, 768, 20_000) for _ in range(100 * MIB // (size + 400))]
 parts = {"calo": range(len(sizes)), "muon": range(0)}
 run("drifting sizes", parts, sizes.__getitem__, 128 * MIB, ["--distance", "2000000"])
+
+# The stop closes a memory's worth of events at once, and they go into many files.
+parts = {"calo": range(100_000), "muon": range(0)}
+run("a silent part, split", parts, lambda _: 500, 64 * MIB, ["--distance", "1000000", "--split", "1M"])

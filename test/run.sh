@@ -4,6 +4,9 @@ set -eu
 
 "$PROGRAM" --help | grep -q -- '--stream NAME=HOST:PORT'
 "$PROGRAM" --help | grep -q -- '--max-jump .* off .*default .*--distance, 1000'
+for option in '--split SIZE' '--split-every TIME' '--resume'; do
+  "$PROGRAM" --help | grep -q -- "^  $option "
+done
 
 code=0
 "$PROGRAM" --out run.jsonl 2> err || code=$?
