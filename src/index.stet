@@ -30,6 +30,9 @@ pub data Contents {
 }
 
 pub fn Contents.count(edit self, trigger: Trigger, is_complete: Bool) {
+  claim @events == old @events + 1 and @lowest <= trigger <= @highest
+  claim @highest >= old @highest
+
   @events += 1
   if is_complete { @complete += 1 }
   @lowest = min(@lowest, trigger)

@@ -18,6 +18,9 @@ import ./splitter
 import ./station { Station }
 import ./writer
 
+// A file gets its final name only by being finished.
+claim never uses io.rename except [RunFolder.finish]
+
 const tool = "event-builder"
 
 // Reads every stream until the task is canceled, and then closes the events that are still open.

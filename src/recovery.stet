@@ -124,6 +124,8 @@ fn write_again(path: Path) {
 // Moves what follows the first `size` bytes of a file to the end of another. That one is replaced,
 // since adding to it in place could build on bytes that a failed sync has lost.
 fn move_rest(file: io.File, size: Size, to: Path) {
+  claim before io.File.resize(_, _) { io.save_with returned _ }
+
   io.save_with(to, add => {
     if io.exists(to) { io.open(to).read_with(chunk => add(chunk)) }
     file.read_with(at: size, chunk => add(chunk))
@@ -149,6 +151,14 @@ fn keep_whole_events(path: Path, number: FileNumber, part_names: [Text]) -> Cont
 
 // Returns the folder, ready for its next file, and the highest trigger in the run's files.
 pub fn open(path: Path, part_names: [Text], may_exist: Bool) -> (RunFolder, Trigger?) {
+  // Nothing in the folder is read or changed without the lock.
+  claim before survey_of(_) { io.lock returned _ }
+  claim before start_index(_, _) { last survey_of returned found and found.is_empty }
+
+  // An earlier start's files are changed only once nothing is left that could refuse them.
+  claim before cut_index(_, _) { Survey.check_against returned _ }
+  claim before keep_whole_events(_, _, _) { cut_index returned _ }
+
   file_details.make_folder(path, 0o777) catch e {
     if not (may_exist and e.reason is :exists) { fail e }
     io.sync_parent(path)

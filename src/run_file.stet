@@ -26,6 +26,8 @@ pub fn create(path: Path) -> RunFile {
   RunFile.of(file, path)
 }
 
+pub spec fn RunFile.name(self) -> Str { @file.name }
+
 const tail_size = 4096
 
 // The last bytes that were written, and where they end. Any cut takes some of them, which still

@@ -78,6 +78,28 @@ pub fn RunFolder.list_again(edit self, contents: Contents) {
 }
 
 pub fn RunFolder.finish(edit self, take file: RunFile, tail: Tail, contents: Contents) {
+  proved require contents.events > 0
+
+  // The file is synced before its line is written, and that line before it gets its final name.
+  claim before RunFile.append(_, _, line) {
+    line == index.line_for(old @number, contents).bytes
+      and any io.File.sync(synced) returned _ { synced.name == (old file).name() }
+  }
+
+  claim before io.rename(_, _, _) {
+    RunFile.append returned _
+      and after RunFile.append(index_file, _, _) returned _ {
+        any io.File.sync(synced) returned _ { synced.name == index_file.name() }
+      }
+  }
+
+  // Both are checked for tampering after that, and the next file gets the next number.
+  claim before io.rename(_, _, _) {
+    after io.File.sync(_) returned _ { RunFolder.check returned _ }
+  }
+
+  claim if succeeds { io.rename returned _ and @number == old @number + 1 }
+
   file.sync()
   @check(file, tail)
   @add_to_index(contents)

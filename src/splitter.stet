@@ -10,7 +10,7 @@ import ./station { Station }
 import ./writer { OutputFailed, check_interval, has_work, sync_interval }
 
 // A file is finished once it reaches either of these. Its age counts from its first event.
-pub data Limits { size: Size, age: Duration }
+pub data Limits { size: Size, age: Duration } where size >= 1
 
 // The events that were last taken from the station. Those from `next` on aren't written yet, and
 // may belong in the next file.
@@ -18,16 +18,38 @@ type Batch { events: List<ClosedEvent> = [], next: Size = 0 } where next <= even
 
 fn Batch.is_written(self) -> Bool { @next == @events.size }
 
+type Wait = found | timed_out | canceled
+
+fn wait_for_work(timeout: Duration) -> Wait {
+  if station.changed.wait_until(timeout, has_work) { return :found }
+  if tasks.is_canceled() { :canceled } else { :timed_out }
+}
+
 // Takes more events if these are all written. Returns false if there will never be any.
 fn Batch.refill(edit self, timeout: Duration) -> Bool {
+  // No event is dropped, or stops counting toward the memory, until it has been written.
+  claim (old self).is_written()
+    or (self == old self and Station.release never called and Station.take_outbox never called)
+  claim Station.take_outbox.calls.size <= 1
+  claim every Station.take_outbox() returned taken { @events == taken and @next == 0 }
+
+  // Unless it's canceled, it gives up only when it has found nothing left to write.
+  claim result
+    or wait_for_work returned :canceled
+    or (Station.take_outbox called and @events.is_empty())
+
   if not @is_written() { return true }
 
   self = Batch {}
   Station.release()
-  if not station.changed.wait_until(timeout, has_work) { return not tasks.is_canceled() }
-
-  self = Batch { events: Station.take_outbox() }
-  not @is_written()
+  match wait_for_work(timeout) {
+    :timed_out => true
+    :canceled => false
+    :found => {
+      self = Batch { events: Station.take_outbox() }
+      not @is_written()
+    }
+  }
 }
 
 // Writes events until there are no more, or the file has reached `size`.
@@ -39,6 +61,25 @@ fn Batch.write(
   size: Size,
   part_names: [Text],
 ) {
+  // Each event is formatted once, in order, and counted, and nothing is left in the buffer.
+  claim before Output.add(_, _, closed, _) {
+    (old @events).get(old @next + Output.add.calls.size) == closed
+  }
+
+  claim @events == old @events
+  claim if succeeds {
+    @next == old @next + Output.add.calls.size
+      and contents.events == old contents.events + Output.add.calls.size
+      and output.pending.is_empty()
+  }
+
+  // No line is begun in a file that has reached the size, and no event is put off before then.
+  claim before Output.add(so_far, _, _, _) { so_far.size() < size }
+  claim if succeeds { @is_written() or contents.bytes >= size }
+  claim if succeeds and not (old self).is_written() and (old output).size() < size {
+    @next > old @next
+  }
+
   while not @is_written() and output.size() < size {
     closed = @events[@next]
     output.add(file, closed, part_names)
@@ -71,6 +112,9 @@ type Splitter {
 
 // Writes to the file until it's due to be finished. The batch has its first event.
 fn Splitter.fill(edit self, folder: RunFolder, file: RunFile) -> Contents {
+  proved require not @batch.is_written() and @output.size() == 0
+  claim if succeeds { result.events > 0 }
+
   var contents = Contents {}
   @batch.write(edit @output, edit contents, file, @limits.size, @part_names)
   due = Clock.monotonic() + @limits.age
@@ -91,6 +135,9 @@ fn Splitter.fill(edit self, folder: RunFolder, file: RunFile) -> Contents {
 }
 
 fn Splitter.fill_and_sync(edit self, folder: RunFolder, file: RunFile) -> Contents {
+  proved require not @batch.is_written() and @output.size() == 0
+  claim if succeeds { result.events > 0 }
+
   var failed_sync: io.Error? = none
   contents = tasks.cancel_when_with(
     edit failed_sync,
@@ -106,6 +153,8 @@ fn Splitter.fill_and_sync(edit self, folder: RunFolder, file: RunFile) -> Conten
 }
 
 fn Splitter.write_file(edit self, edit folder: RunFolder) {
+  proved require not @batch.is_written()
+
   file = folder.begin_file()
   @events_in_earlier_files += @output.written.events
   @output = Output.summing()
@@ -121,6 +170,12 @@ fn Splitter.write_file(edit self, edit folder: RunFolder) {
 }
 
 fn Splitter.write_until_stopped(edit self, edit folder: RunFolder) {
+  // It succeeds only when there's nothing left to write, and every file that it began is finished.
+  claim if succeeds { last Batch.refill returned false }
+  claim if succeeds {
+    RunFolder.finish.calls.size == RunFolder.begin_file.calls.size and RunFolder.finish never failed
+  }
+
   while @batch.refill(check_interval) {
     if @batch.is_written() { folder.check_index() } else { @write_file(edit folder) }
   }
