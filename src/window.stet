@@ -57,7 +57,6 @@ pub fn Window.close_through(edit self, highest: Trigger) {
 
   @advance_to(highest)
   for back in 0..@distance {
-    invariant @newest == highest and @distance == old @distance
     invariant every trigger: Trigger {
       if highest - back < trigger <= highest { @is_closed(trigger) }
     }
