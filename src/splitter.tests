@@ -294,3 +294,28 @@ test "a stalled disk doesn't hold up the log while a file is begun or finished" 
     expect finished_triggers() == [span(100, 109), span(110, 114)]
   })
 }
+
+test "a finished file may be moved or deleted at any moment" {
+  (operation, is_moved) = (each(1..=90), each(false, true))
+  in_scene(() => {
+    builder = start("--split 1420")
+    (_, paused) = sim.pause_at_file_operation(
+      operation,
+      1m,
+      () => {
+        all_send(100, 112)
+        stop(builder)
+      },
+      _ => {
+        for name in names().filter(name => name.starts_with("0") and name.ends_with(".jsonl")) {
+          expect text_of("index.jsonl").contains(index_line(name, text_of(name)))
+          if is_moved { move_away(name) } else { remove(name) }
+        }
+      },
+    )
+
+    // The last choice shows that no operation was left out.
+    expect paused is none or operation < 90
+    expect text_of("index.jsonl").lines().size == 3
+  })
+}
