@@ -92,6 +92,7 @@
     stop. Moving either one, or adding to it, ends the run too, since the two would no longer match.
   - The run ends if a file's final name is already taken, and that file is left alone.
 - With `--resume`:
+  - A missing folder is made along with any that are missing above it.
   - A whole event is a line just as the builder writes it, for the run's parts in any order.
   - An open file with no whole event is removed, and its number is used again.
   - An open file is first written again, since a failed sync leaves bytes that read back but aren't on the

@@ -159,11 +159,7 @@ pub fn open(path: Path, part_names: [Text], may_exist: Bool) -> (RunFolder, Trig
   claim before cut_index(_, _) { Survey.check_against returned _ }
   claim before keep_whole_events(_, _, _) { cut_index returned _ }
 
-  file_details.make_folder(path, 0o777) catch e {
-    if not (may_exist and e.reason is :exists) { fail e }
-    io.sync_parent(path)
-  }
-
+  if may_exist { io.make_folders(path) } else { file_details.make_folder(path, 0o777) }
   lock = io.lock("{path}/", 0s) catch io.Error { reason: :busy, .. } { fail Refusal.in_use }
   survey = survey_of(path)
   listing = read_index(path, part_names, survey.open_files.first()) else {

@@ -67,6 +67,16 @@ test "a folder that holds no run yet starts a new one, with nothing closed" {
   })
 }
 
+test "the folder may be the current one, or below one that's missing" {
+  folder = each(".", "runs/first")
+  in_scene(() => {
+    // A scene's current folder isn't empty, so it has to have a run already.
+    if folder == "." { write_file("index.jsonl", header) }
+    stop(start_with("{streams} --out {folder} {resuming}"))
+    expect scenarios.read_file("{folder}/index.jsonl".trim_prefix("./")) == header
+  })
+}
+
 test "a torn last line of the index is dropped" {
   torn =
     each<Text>(`{"file":"000004.jsonl","by`, "\u{0}\u{0}ighest\":7}\n", "\u{0}".repeat(1_100_000))
