@@ -5,7 +5,7 @@
   folder's files show it, with one exception. If only the next finished file lacks its line, that file is
   reread to restore it, though the ticket says that finished files aren't: rule 11 needs the line. If the
   files of the lost lines have all been moved away, nothing shows it, so their numbers and triggers can be
-  used again.
+  used again. An emptied index with nothing beside it starts a new run.
 - **Should a part that's replaying its buffer use up the hold?** Here it does, like any part that's behind.
   So if one part's replay takes more than `--hold` longer than another's, it's given up, and its first new
   fragments may be late.
@@ -97,10 +97,13 @@
   - An open file with no whole event is removed, and its number is used again.
   - An open file is first written again, since a failed sync leaves bytes that read back but aren't on the
     disk. If there's no room for the copy, it's finished as it is, and the log says so.
-  - A resume that's interrupted may add the same bytes to a `.torn` file twice.
+  - A resume that's interrupted may add the same bytes to a `.torn` file twice, or after a power cut, zeros
+    in place of the second lot.
   - The index's last line counts as torn if it's unfinished or can't be read. A line that's out of sequence
     is damage, even if it's the last.
-  - An index with no whole line counts as none. So it starts a new run if the folder has nothing else.
+  - An index with no whole line counts as none.
+  - A file that's listed but never got its final name is treated as open, and its line is written again.
+  - An open or finished file whose number doesn't follow on from the index is refused with exit 2.
   - No part is waited for on account of a trigger that the resume has closed.
   - New lines name the parts in this start's order. The index's first line stays as it is.
   - A stop signal that comes during the resume lets it finish. If the disk fails during it, the exit code
