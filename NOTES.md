@@ -1,14 +1,10 @@
 # Notes
 
 ## Open questions
-- **What should a resume do when another program has cut lines off the index?** Here it's refused if the
-  folder's files show it, with one exception. If only the next finished file lacks its line, that file is
-  reread to restore it, though the ticket says that finished files aren't: rule 11 needs the line. If the
-  files of the lost lines have all been moved away, nothing shows it, so their numbers and triggers can be
-  used again. An emptied index with nothing beside it starts a new run.
-- **Should a part that's replaying its buffer use up the hold?** Here it does, like any part that's behind.
-  So if one part's replay takes more than `--hold` longer than another's, it's given up, and its first new
-  fragments may be late.
+- **What should become of a new event below `--last` that arrives once the run has begun to stop by itself?**
+  Here it's taken in, as at SIGTERM, and is written with `closed_by` `stop` if it's still incomplete. So
+  rule 15 is about the moment when the stop begins. Dropping the fragment would keep such a line out of the
+  file, but would lose data. It takes a trigger that no part had sent by the time the last one closed.
 
 ## Rules that must always hold
 1. Each event is written once, and never changes afterward.
@@ -27,6 +23,8 @@
 12. Wherever a split run is killed or loses power, even while starting or resuming, it can be resumed. No
     trigger is ever in its finished files twice, and no event that was synced is lost.
 13. Joined in order, an uninterrupted run's files hold just what one file would have held.
+14. A builder started with `--last N` makes no event above N.
+15. A run never ends by itself before trigger N is closed, or while an event is open.
 
 ## Other rules that a user would notice
 - The highest trusted trigger from any stream moves the deadline, so one live stream is enough to close
@@ -85,6 +83,15 @@
 - The totals count each part's fragments by what became of them. `held_ms` and `output_ms` are the time
   that it waited for other parts and for the file, and `backlog_ms` is the time that its input had piled up.
   `left_unread` is 1 if a stop gave up on the part. How much it had yet to send isn't known.
+- With `--last N`:
+  - A fragment above N still moves the deadline, or rule 4 would fail for the run's last events. So it's
+    held, or waits as too far ahead, like any other. It takes no memory, so it's never held for that.
+  - It's counted as `beyond` unless it's damaged, oversized, a stray or late. It's late if its own trigger
+    is past the deadline, or was closed by a resume. Its repeats are `beyond` too.
+  - One that's counted as `beyond` shows that its part has caught up, just as an accepted one does.
+  - Trigger N needn't make an event. If every part skips it, it closes on its deadline.
+  - Once a signal has come, the log doesn't say `reached the last trigger`, even if the stop closes N.
+  - A resume whose files already reach N connects to no part.
 - With `--split`:
   - A file is created with its first event, so there's no open file between one and the next.
   - Input waits while a file is being finished, as it does for a slow disk.
@@ -104,7 +111,13 @@
   - An index with no whole line counts as none.
   - A file that's listed but never got its final name is treated as open, and its line is written again.
   - An open or finished file whose number doesn't follow on from the index is refused with exit 2.
+  - If another program has cut lines off the index, the resume is refused if the folder's files show it,
+    with one exception. If only the next finished file lacks its line, that file is reread to restore it.
+    If the files of the lost lines have all been moved away, nothing shows it, so their numbers and triggers
+    can be used again. An emptied index with nothing beside it starts a new run.
   - No part is waited for on account of a trigger that the resume has closed.
+  - A part that's replaying its buffer uses up the hold, like any part that's behind. So if one part's replay
+    takes more than `--hold` longer than another's, it's given up, and its first new fragments may be late.
   - New lines name the parts in this start's order. The index's first line stays as it is.
   - A stop signal that comes during the resume lets it finish. If the disk fails during it, the exit code
     is 2.
