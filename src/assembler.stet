@@ -15,6 +15,7 @@ pub type Assembler {
   pub readonly window: Window,
   pub readonly open: OpenEvents,
   pub readonly budget: Size,
+  pub readonly last_trigger: Trigger?,
   pub readonly accepted: ProofOnly<List<Fragment>> = proof_only([]),
 }
   claim @open.cost <= @budget
@@ -35,7 +36,12 @@ pub type Assembler {
     }
   }
 
-pub fn Assembler.new(part_count: Size, distance: Distance, budget: Size) -> Assembler {
+pub fn Assembler.new(
+  part_count: Size,
+  distance: Distance,
+  budget: Size,
+  last_trigger: Trigger? = none,
+) -> Assembler {
   claim result.open.part_count == part_count and result.budget == budget
   claim result.window.distance == distance and result.window.newest == 0
   claim every trigger: Trigger {
@@ -44,7 +50,11 @@ pub fn Assembler.new(part_count: Size, distance: Distance, budget: Size) -> Asse
 
   claim result.accepted.is_empty()
 
-  Assembler { window: Window.new(distance), open: OpenEvents.new(part_count), budget }
+  Assembler { window: Window.new(distance), open: OpenEvents.new(part_count), budget, last_trigger }
+}
+
+pub fn Assembler.is_beyond(self, trigger: Trigger) -> Bool {
+  @last_trigger is some(limit) and trigger > limit
 }
 
 pub spec fn holds(closed: [ClosedEvent], trigger: Int) -> Bool {
@@ -180,6 +190,7 @@ fn close_due(
 
 pub spec fn Assembler.verdict_on(self, fragment: Fragment) -> Verdict {
   if @window.is_closed(fragment.trigger) { return :late }
+  if @last_trigger is some(limit) and fragment.trigger > limit { return :beyond }
   verdict_on(@open.slot(fragment.trigger, fragment.part), fragment.payload)
 }
 
@@ -205,7 +216,7 @@ pub fn Assembler.add(edit self, take fragment: Fragment) -> Outcome {
   claim every other: Trigger {
     (@open.has(other) or holds(result.closed, other))
       == ((old self).open.has(other)
-        or (other == (old fragment).trigger and result.verdict is not :late))
+        or (other == (old fragment).trigger and result.verdict is not :late | :beyond))
   }
 
   // The payload goes to its own part's slot in its own trigger's event. Every other slot is as it
@@ -262,9 +273,11 @@ pub fn Assembler.add(edit self, take fragment: Fragment) -> Outcome {
   trigger = fragment.trigger
   if @window.is_closed(trigger) { return Outcome { verdict: :late, closed: [] } }
 
+  // A fragment beyond the last trigger moves the deadline too, or the last events might never
+  // close.
   @window.advance_to(trigger)
   spec offered = fragment
-  verdict = @open.store(fragment)
+  verdict = if @is_beyond(trigger) { Verdict.beyond } else { @open.store(fragment) }
   @accepted = proof_only(if verdict is :accepted { @accepted + [offered] } else { @accepted })
   Outcome { verdict, closed: close_due(edit @open, edit @window, @budget, trigger) }
 }

@@ -47,10 +47,25 @@ test "with a silent part, the oldest event closes to stay within the budget" {
   expect closings(assembler.add(fragment(1, 47)).closed) == [(47, :complete)]
 }
 
+test "a fragment beyond the last trigger opens no event, but moves the deadline" {
+  var assembler = Assembler.new(2, 3, plenty, last_trigger: 10)
+  expect assembler.add(fragment(0, 10)).verdict == :accepted
+  for trigger in [11, 11, 12] {
+    expect assembler.add(fragment(0, trigger)) == Outcome { verdict: :beyond, closed: [] }
+  }
+
+  outcome = assembler.add(fragment(0, 14))
+  expect outcome.verdict == :beyond and closings(outcome.closed) == [(10, :deadline)]
+  expect assembler.add(fragment(1, 11)).verdict == :late
+  expect assembler.add(fragment(1, 12)).verdict == :beyond
+  expect assembler.stop().is_empty()
+}
+
 // The model follows the spec's words. It remembers every fragment and every closed event.
 type Model {
   distance: Int,
   budget: Int,
+  last_trigger: Int?,
   kept: List<Fragment> = [],
   closed: List<Int> = [],
   newest: Int = 0,
@@ -89,6 +104,7 @@ fn Model.close(edit self, trigger: Int, reason: Reason) -> Written {
 
 fn Model.verdict(self, new: Fragment) -> Verdict {
   if @closed.has(new.trigger) or new.trigger + @distance <= @newest { return :late }
+  if new.trigger > (@last_trigger else new.trigger) { return :beyond }
   match @kept.first_where(one => one.trigger == new.trigger and one.part == new.part) {
     none => :accepted
     some(first) => if first.payload == new.payload { :repeated } else { :conflicting }
@@ -99,7 +115,7 @@ fn Model.add(edit self, new: Fragment) -> List<Written> {
   var written = List<Written>()
   if @verdict(new) is :late { return written }
 
-  @kept.push(new)
+  if @verdict(new) is not :beyond { @kept.push(new) }
   @newest = max(@newest, new.trigger)
   for trigger in @open() {
     if trigger + @distance <= @newest { written.push(@close(trigger, :deadline)) }
@@ -118,7 +134,9 @@ test "the assembler agrees with a model that forgets nothing" (seed: u32) {
   var rng = random.new(seed), front = 0
   distance = 1 + rng.below(6)
   budget = rng.below(6000)
-  var assembler = Assembler.new(model_parts, distance, budget), model = Model { distance, budget }
+  last_trigger = each<Trigger?>(none, rng.below(16))
+  var assembler = Assembler.new(model_parts, distance, budget, last_trigger)
+  var model = Model { distance, budget, last_trigger }
   for _ in 0..80 {
     if rng.below(6) == 0 { front += rng.below(3) }
     new = fragment(rng.below(model_parts), front + rng.below(4), "x".repeat(rng.below(2) * 200))

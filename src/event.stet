@@ -17,7 +17,7 @@ fn Slot.into_disputed(take self) -> Slot {
 }
 
 // What became of a fragment. Only an accepted one is kept.
-pub type Verdict = accepted | repeated | conflicting | late
+pub type Verdict = accepted | repeated | conflicting | late | beyond
 
 pub spec fn Slot.holds(self, payload: Payload) -> Bool {
   match self {

@@ -20,7 +20,7 @@ fn stretch_after(latest: Stretch?, trigger: Trigger, max_jump: MaxJump) -> Stret
 }
 
 // A part is `:waiting` while it has a fragment that's too far ahead, until a second part jumps too.
-// If none does, it has `:strayed`, until one of its fragments is accepted.
+// If none does, it has `:strayed`, until it sends a new fragment that's in time.
 pub type Standing = sound | waiting(Trigger) | strayed
 
 // `stretches` has each part's, stray or not, and `highest` is the highest trigger that's trusted.
@@ -99,7 +99,7 @@ pub fn JumpGuard.end_wait(edit self, part: Size) {
   if @standings[part] is :waiting(_) { @standings[part] = :strayed }
 }
 
-pub fn JumpGuard.note_accepted(edit self, part: Size) { @standings[part] = :sound }
+pub fn JumpGuard.note_in_time(edit self, part: Size) { @standings[part] = :sound }
 
 test "one part can't jump alone, but two can" {
   var guard = JumpGuard.new(2, 10)

@@ -471,7 +471,7 @@ test "whatever fails, no event is written twice or wrongly, and a clean stop los
 test "an earlier run's file is left alone" with scenarios {
   scenarios.run(main, autostart: false, files: [("run.jsonl", "earlier")], () => {
     streams = each(two_parts, "-s tracker=127.0.0.1:7001 --out run.jsonl")
-    result = run_command("{streams} {each("", "--max-jump off", "--max-jump 1")}")
+    result = run_command("{streams} {each("", "--max-jump off", "--max-jump 1", "--last 0")}")
     expect result.exit_code == 2 and result.stderr.contains("exists")
     expect output() == "earlier"
   })
@@ -497,6 +497,10 @@ test "options that can't work are refused" with scenarios {
     expect_refusal("-s a=host:1 -s b=host:2 --max-jump off --memory 1M", "--memory")
     for value in ["0", "-1", "never", "OFF", "1.5", "9223372036854775808"] {
       expect_refusal("-s a=host:1 -s b=host:2 --max-jump {value}", "--max-jump")
+    }
+
+    for value in ["-1", "9223372036854775808", "1.5", "1K", "0x10", "off"] {
+      expect_refusal("-s a=host:1 -s b=host:2 -s c=host:3 --last {value}", "--last")
     }
   })
 }
@@ -979,5 +983,27 @@ test "a file that another program only adds to isn't taken for a shortened one" 
     wait(2s)
     stop(builder)
     expect output().lines()[1] == "a remark" and complete_count() == 2
+  })
+}
+
+test "a fragment above --last is counted as beyond, unless it's dropped for another reason"
+    with scenarios {
+  with_builder("--last 10 --max-jump 100 --max-fragment 5", builder => {
+    var damaged = frame("calo", 12, "hit")
+    damaged[41] ^= 1
+    send("calo", [10, 11, 11, 5000])
+    send_bytes("calo", damaged + frame("calo", 13, "too long"))
+    send("muon", [11])
+    stop(builder)
+
+    expect events() == ["10 stop muon"]
+    for name in ["accepted", "stray", "damaged", "oversized"] {
+      expect total(builder, "calo", name) == 1
+    }
+
+    for (part, count) in [("calo", 2), ("muon", 1)] {
+      expect total(builder, part, "beyond") == count
+      expect logged(builder, part, "dropped as beyond the last trigger") == count
+    }
   })
 }

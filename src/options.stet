@@ -1,6 +1,7 @@
 // The command line.
 import cli
 import settings
+import ./event { Trigger }
 import ./jumps { MaxJump }
 import ./window { Distance }
 import ./wire
@@ -50,6 +51,7 @@ pub data Options {
   hold: Duration = 500ms,  // how long a stream that's ahead waits for the others
   // how far one part may jump alone, or off (by default max(--distance, 1000), or off for 1 stream)
   max_jump: JumpLimit?,
+  last_trigger: Trigger?,  // make no event above this trigger
   split: ByteCount?,       // write numbered files, and finish each one once it's this large
   split_every: Duration?,  // with --split, also finish a file this long after its first event
   resume: Bool,            // with --split, go on with the folder's run, if it has one
@@ -71,6 +73,7 @@ pub Options is cli.Cli {
   memory as "--memory SIZE",
   max_fragment as "--max-fragment SIZE",
   max_jump as "--max-jump N",
+  last_trigger as "--last N",
   split as "--split SIZE"
 }
 

@@ -75,7 +75,7 @@ pub fn State.new(options: Options) -> State {
   (memory_limit, max_payload) = (options.memory.bytes, options.max_fragment.bytes)
   budget = memory.event_budget(memory_limit, part_count, max_payload, options.distance)
   State {
-    assembler: Assembler.new(part_count, options.distance, budget),
+    assembler: Assembler.new(part_count, options.distance, budget, options.last_trigger),
     jumps: JumpGuard.new(part_count, options.jump_limit()),
     pacing: Pacing.new(part_count),
     may_hold: options.hold > 0s,
@@ -226,7 +226,8 @@ fn State.end_trial(edit self, part: Size) {
 fn State.newest_at_risk(self, trigger: Trigger) -> Int {
   // This leaves room for the fragment's own event, and for the oldest one to be completed.
   has_room = @assembler.open.cost + 2 * @largest_event_cost <= @assembler.budget
-  trigger - if has_room { @assembler.window.distance } else { 1 }
+  needs_no_room = @assembler.is_beyond(trigger)
+  trigger - if has_room or needs_no_room { @assembler.window.distance } else { 1 }
 }
 
 // Returns why a fragment has to wait, if it does.
@@ -302,6 +303,7 @@ table counter_for(verdict: Verdict) -> Counter {
   :repeated    => :repeated
   :conflicting => :conflicting
   :late        => :late
+  :beyond      => :beyond
 }
 
 // Returns the fragment if it has to wait. That test is here, and not left to the caller, since it's
@@ -348,8 +350,9 @@ fn State.admit(edit self, take fragment: Fragment) -> Fragment? {
   if @obstacle(trigger) is not none { return fragment }
 
   outcome = @assembler.add(fragment)
-  @pacing.note_admitted(part, trigger, outcome.verdict is :accepted)
-  if outcome.verdict is :accepted { @jumps.note_accepted(part) }
+  is_in_time = outcome.verdict is :accepted | :beyond
+  @pacing.note_admitted(part, trigger, is_in_time)
+  if is_in_time { @jumps.note_in_time(part) }
   @totals.count(part, counter_for(outcome.verdict))
   post(edit @outbox, edit @totals, outcome.closed)
   none

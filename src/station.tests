@@ -117,3 +117,24 @@ test "a part that runs ahead leaves room for an event that the others have yet t
   expect state.offer(1, 0, largest_payload) and state.offer(2, 0, largest_payload)
   expect not state.has_outbox()
 }
+
+test "a fragment beyond the last trigger is held for the deadline, but not for memory" {
+  least = memory.event_budget(0, 2, largest_payload, 5) catch e { Size(e.needed) }
+  var state = state_for(
+    "-s a=host:1 -s b=host:1 --distance 5 --max-fragment {largest_payload} --memory {least} --last 0"
+  )
+  for trigger in 0..5 { expect state.offer(0, trigger, largest_payload) }
+  expect not state.offer(0, 5) and not state.has_outbox()
+}
+
+test "a part whose fragment is beyond the last trigger has caught up" {
+  var state = state_for("-s a=host:1 -s b=host:1 --distance 5 --max-jump 10 --last 0")
+  expect state.offer(0, 0) and state.announce(1, 1000) == :must_wait
+  expect not state.end_jump_wait(1, 1000)
+  expect state.announce(0, 7) == :trusted and state.obstacle(7) == :held
+  state.expire_hold(7)
+  expect state.obstacle(7) is none
+
+  expect state.offer(1, 1)
+  expect state.obstacle(7) == :held and state.announce(1, 2000) == :must_wait
+}

@@ -11,6 +11,7 @@ pub table Counter | words: Str {
   damaged         | "dropped as damaged"
   oversized       | "dropped as oversized"
   stray           | "dropped as too far ahead"
+  beyond          | "dropped as beyond the last trigger"
   cut_off         | "dropped as unfinished"
   bad_headers     | "dropped for a bad header"
   fell_behind     | "time(s) too far behind to wait for"

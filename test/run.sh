@@ -4,7 +4,7 @@ set -eu
 
 "$PROGRAM" --help | grep -q -- '--stream NAME=HOST:PORT'
 "$PROGRAM" --help | grep -q -- '--max-jump .* off .*default .*--distance, 1000'
-for option in '--split SIZE' '--split-every TIME' '--resume'; do
+for option in '--last N' '--split SIZE' '--split-every TIME' '--resume'; do
   "$PROGRAM" --help | grep -q -- "^  $option "
 done
 
