@@ -57,6 +57,11 @@ pub fn Assembler.is_beyond(self, trigger: Trigger) -> Bool {
   @last_trigger is some(limit) and trigger > limit
 }
 
+// Whether the run has nothing left to wait for.
+pub fn Assembler.has_reached_last(self) -> Bool {
+  @last_trigger is some(limit) and @window.is_closed(limit) and @open.oldest() is none
+}
+
 pub spec fn holds(closed: [ClosedEvent], trigger: Int) -> Bool {
   any one in closed { one.trigger == trigger }
 }

@@ -1,12 +1,13 @@
 // event-builder --stream NAME=HOST:PORT ... --out FILE [--split SIZE [--resume]]
 //
-// Runs a task for each stream, one for the output file and one for the log, until a signal stops
-// it.
+// Runs a task for each stream, one for the output file and one for the log, until a signal or
+// the last trigger stops it.
 import cli
 import io
 import sockets
 import system
 import tasks
+import ./event { Trigger }
 import ./notes { Notes }
 import ./options { Options }
 import ./reader
@@ -23,7 +24,7 @@ claim never uses io.rename except [RunFolder.finish]
 
 const tool = "event-builder"
 
-// Reads every stream until the task is canceled, and then closes the events that are still open.
+// Reads every stream until the task is canceled.
 fn read_streams(options: Options) {
   tasks.each_index(options.streams.size, part => {
     (name, peer) = options.streams[part]
@@ -39,6 +40,21 @@ fn read_streams(options: Options) {
     reader.run(stream, peer)
     Station.leave(part)
   })
+}
+
+fn wait_for_last(trigger: Trigger) {
+  if station.changed.wait_until(() => Station.has_reached_last()) and not tasks.is_canceled() {
+    Notes.add("reached the last trigger, {trigger}")
+  }
+}
+
+// Reads until the task is canceled or the last trigger is reached, and then closes the events that
+// are still open.
+fn read_until_stopped(options: Options) {
+  match options.last_trigger {
+    some(trigger) => tasks.cancel_when(() => read_streams(options), () => wait_for_last(trigger))
+    none => read_streams(options)
+  }
 
   Station.stop()
 }
@@ -62,7 +78,7 @@ fn read_and_write(options: Options, edit destination: Destination) -> writer.Out
 
   tasks.all(
     () => write_events(edit destination, options.part_names()),
-    () => read_streams(options),
+    () => read_until_stopped(options),
   ) catch failure {
     return failure
   }

@@ -1007,3 +1007,121 @@ test "a fragment above --last is counted as beyond, unless it's dropped for anot
     }
   })
 }
+
+fn expect_end_at(builder: HostProcess, trigger: Int) {
+  expect builder.wait_for_exit(2s) == 0
+  expect builder.stderr().count("reached the last trigger, {trigger}\n") == 1
+}
+
+fn completed(triggers: [Int]) -> List<Text> { triggers.map(trigger => "{trigger} complete") }
+
+test "a run ends by itself at --last" with scenarios {
+  with_three_parts("--last 109", builder => {
+    for part in three_names { send(part, numbers(100, 115), "x") }
+    expect_end_at(builder, 109)
+    expect events() == completed(numbers(100, 110))
+    for part in three_names {
+      expect ["accepted", "beyond", "late"].map(name => total(builder, part, name)) == [10, 5, 0]
+    }
+  })
+}
+
+test "--last may be the lowest trigger or the highest" with scenarios {
+  trigger = each(0, Int.max_value())
+  with_builder("--last {trigger}", builder => {
+    expect builder.wait_for_exit(2s) is none
+    for part in part_names { send(part, [trigger]) }
+    expect_end_at(builder, trigger)
+    expect events() == completed([trigger])
+  })
+}
+
+test "a run whose last trigger has closed waits for an earlier event" with scenarios {
+  with_three_parts("--last 109", builder => {
+    all_but_one = numbers(100, 110).filter(trigger => trigger != 105)
+    for part in ["tracker", "calo"] { send(part, numbers(100, 115), "x") }
+    send("muon", all_but_one, "x")
+    expect builder.wait_for_exit(2s) is none
+
+    send("muon", [105], "x")
+    expect_end_at(builder, 109)
+    expect events() == completed(all_but_one + [105]) and total(builder, "muon", "beyond") == 0
+  })
+}
+
+test "a run waits for an event that's opened by the write that closes its last trigger"
+    with scenarios {
+  with_builder("--last 9", builder => {
+    send("calo", [9])
+    send("muon", [9, 8])
+    expect builder.wait_for_exit(2s) is none
+
+    send("calo", [8])
+    expect_end_at(builder, 9)
+    expect events() == completed([9, 8])
+  })
+}
+
+test "a signal stops a run that's short of its last trigger" with scenarios {
+  with_three_parts("--last {each(109, 105)}", builder => {
+    send("tracker", numbers(100, 106), "x")
+    for part in ["calo", "muon"] { send(part, numbers(100, 105), "x") }
+    expect builder.wait_for_exit(2s) is none
+
+    stop(builder)
+    expect events() == completed(numbers(100, 105)) + ["105 stop calo muon"]
+    expect not builder.stderr().contains("reached the last trigger")
+  })
+}
+
+test "with a silent part, a run ends on the last trigger's deadline, even if that was skipped"
+    with scenarios {
+  with_builder("--last 9 --distance 3", builder => {
+    highest = each(8, 9)
+    send("calo", [highest, 10, 11])
+    expect builder.wait_for_exit(2s) is none
+
+    send("calo", [12])
+    expect_end_at(builder, 9)
+    expect events() == ["{highest} deadline muon"] and total(builder, "calo", "beyond") == 3
+  })
+}
+
+test "a stray doesn't end a run" with scenarios {
+  with_builder("--last 9", builder => {
+    send("calo", [8, 1_000_000])
+    send("muon", [8])
+    expect builder.wait_for_exit(2s) is none
+
+    for part in part_names { send(part, [9]) }
+    expect_end_at(builder, 9)
+    expect events() == completed([8, 9]) and total(builder, "calo", "stray") == 1
+  })
+}
+
+test "the stop at the last trigger takes in what's on its way, and a signal doesn't disturb it"
+    with scenarios {
+  with_builder("--last 9", builder => {
+    for part in part_names { send(part, [9]) }
+    if each(false, true) { builder.signal(:term) }
+    send("calo", [8, 10])
+    expect_end_at(builder, 9)
+    expect events() == ["9 complete", "8 stop muon"] and total(builder, "calo", "beyond") == 1
+  })
+}
+
+test "parts that keep within the hold lose nothing up to the last trigger" (seed: u32)
+    with scenarios {
+  var rng = random.new(seed)
+  triggers = numbers(0, 16)
+  timings = draw_timings(edit rng, three_names.size, triggers.size)
+  (last_trigger, distance) = (rng.below(triggers.size), 1 + rng.below(4))
+  with_three_parts(
+    "--hold 1s --timeout 1h --distance {distance} --last {last_trigger}",
+    builder => {
+      tasks.each_index(three_names.size, at => play(three_names[at], timings[at], triggers, "x"))
+      expect_end_at(builder, last_trigger)
+      expect events() == completed(triggers[..last_trigger + 1])
+    },
+  )
+}

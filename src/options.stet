@@ -51,7 +51,8 @@ pub data Options {
   hold: Duration = 500ms,  // how long a stream that's ahead waits for the others
   // how far one part may jump alone, or off (by default max(--distance, 1000), or off for 1 stream)
   max_jump: JumpLimit?,
-  last_trigger: Trigger?,  // make no event above this trigger
+  // make no event above this trigger, and stop once it and all events close
+  last_trigger: Trigger?,
   split: ByteCount?,       // write numbered files, and finish each one once it's this large
   split_every: Duration?,  // with --split, also finish a file this long after its first event
   resume: Bool,            // with --split, go on with the folder's run, if it has one

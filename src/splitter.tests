@@ -319,3 +319,12 @@ test "a finished file may be moved or deleted at any moment" {
     expect text_of("index.jsonl").lines().size == 3
   })
 }
+
+test "a run that ends at --last finishes its open file" {
+  in_scene(() => {
+    builder = start("--split 710 --last 106")
+    all_send(100, 114)
+    expect builder.wait_for_exit(2s) == 0
+    expect finished_triggers() == [span(100, 104), span(105, 106)]
+  })
+}

@@ -25,6 +25,7 @@ pub shared port Station = State {
   expired_holds,
   leave,
   admit,
+  has_reached_last,
   stop,
   take_outbox,
   release,
@@ -357,6 +358,8 @@ fn State.admit(edit self, take fragment: Fragment) -> Fragment? {
   post(edit @outbox, edit @totals, outcome.closed)
   none
 }
+
+fn State.has_reached_last(self) -> Bool { @assembler.has_reached_last() }
 
 // Closes every open event. Call it once every reader has ended.
 fn State.stop(edit self) {
