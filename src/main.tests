@@ -1125,3 +1125,27 @@ test "parts that keep within the hold lose nothing up to the last trigger" (seed
     },
   )
 }
+
+test "a full disk is a failure, at the last trigger or before it" with scenarios {
+  with_builder("--last {each(1, 2)}", builder => {
+    set_disk_fault(:full)
+    for part in part_names { send(part, [1]) }
+    expect builder.wait_for_exit(5s) == 1 and builder.stdout() == ""
+  })
+}
+
+test "whatever fails, a run that ends by itself has written each event up to its last"
+    with scenarios {
+  with_builder("--last 3", builder => {
+    exit_code = simulate(() => {
+      tasks.each_index(part_names.size, at => send(part_names[at], numbers(1, 6)))
+      builder.wait_for_exit(1m)
+    })
+
+    // If a fault costs a part its fragments, the run waits on.
+    expect exit_code is none | some(0 | 1 | 137)
+    expect not output().contains(`"trigger":4`) and not output().contains(`"trigger":5`)
+    if exit_code == 0 { expect events() == completed([1, 2, 3]) }
+    if exit_code is none { expect complete_count() < 3 }
+  })
+}

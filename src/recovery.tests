@@ -326,9 +326,69 @@ test "a stop during a resume lets it finish" {
   in_scene(() => {
     kill_in_third_file()
     set_disk_fault(:slow(1s))
-    builder = start(resuming)
+    builder = start("{resuming} {each("", "--last 124")}")
     expect names().has("000003.jsonl.open")
     stop(builder)
+    expect not builder.stderr().contains("reached the last trigger")
     expect finished_triggers()[2..] == [span(120, 124)]
+  })
+}
+
+const no_counts = `{"accepted":0,"repeated":0,"conflicting":0,"late":0,"damaged":0,"oversized":0,`
+  + `"stray":0,"beyond":0,"cut_off":0,"bad_headers":0,"fell_behind":0,"disconnects":0,`
+  + `"left_unread":0,"held_ms":0,"output_ms":0,"backlog_ms":0}`
+
+// No part is listening, so the log would show an attempt to connect.
+fn expect_end_at_once(trigger: Int) {
+  result = run_command("{streams} --out run --split 1M --resume --last {trigger}")
+  expect result.exit_code == 0 and not result.stderr.contains("connect")
+  expect result.stderr.contains("reached the last trigger, {trigger}\n")
+  expect result.stdout
+    == `{"events":{"complete":0,"deadline":0,"memory":0,"stop":0},"parts":{`
+      + part_names.map(part => "\"{part}\":{no_counts}").join(",")
+      + "}}\n"
+}
+
+const index_to_109 = header
+  + `{"file":"000001.jsonl","bytes":1420,"crc32":1842603359,"events":10,"complete":10,`
+  + `"lowest":100,"highest":109}`
+  + "\n"
+
+test "a resume whose index reaches --last ends at once" {
+  in_scene(() => {
+    write_file("run/index.jsonl", index_to_109)
+    expect_end_at_once(each(109, 105, 0))
+    expect names() == ["index.jsonl"] and text_of("index.jsonl") == index_to_109
+  })
+}
+
+test "a resume whose open file reaches --last finishes it, and ends at once" {
+  line = `{"trigger":110,"complete":true,"closed_by":"complete","missing":[],"conflicts":[],`
+    + `"fragments":{"tracker":"eA==","calo":"eA==","muon":"eA=="}}`
+    + "\n"
+  in_scene(() => {
+    write_file("run/index.jsonl", index_to_109)
+    write_file("run/000002.jsonl.open", line)
+    expect_end_at_once(110)
+    expect names() == ["000002.jsonl", "index.jsonl"]
+    expect text_of("000002.jsonl") == line and line.size == 142
+    expect text_of("index.jsonl") == index_to_109 + index_line("000002.jsonl", line)
+  })
+}
+
+test "--last may differ from one resume to the next" {
+  in_scene(() => {
+    for trigger in [104, 105, 109] {
+      builder = start("{resuming} --last {trigger}")
+      all_send(100, 114)
+      expect builder.wait_for_exit(2s) == 0
+      for part in part_names { expect total(builder, part, "beyond") == 114 - trigger }
+    }
+
+    endless = start(resuming)
+    all_send(100, 114)
+    expect endless.wait_for_exit(2s) is none
+    stop(endless)
+    expect finished_triggers() == [span(100, 104), [105], span(106, 109), span(110, 114)]
   })
 }
