@@ -25,6 +25,11 @@ pub type Assembler {
     if @open.has(trigger) { trigger <= @window.newest and not @window.is_closed(trigger) }
   }
 
+  // No event is open above the last trigger.
+  claim every trigger: Trigger {
+    if @open.has(trigger) { is_in_run(trigger, @last_trigger) }
+  }
+
   // An event never waits once it's complete.
   claim every trigger: Trigger { not is_ready(@open, trigger) }
 
@@ -35,6 +40,10 @@ pub type Assembler {
       @open.slot(fragment.trigger, fragment.part).holds(fragment.payload) == @accepted.has(fragment)
     }
   }
+
+pub spec fn is_in_run(trigger: Int, last_trigger: Trigger?) -> Bool {
+  trigger <= (last_trigger else trigger)
+}
 
 pub fn Assembler.new(
   part_count: Size,
@@ -48,7 +57,7 @@ pub fn Assembler.new(
     not result.open.has(trigger) and not result.window.is_closed(trigger)
   }
 
-  claim result.accepted.is_empty()
+  claim result.accepted.is_empty() and result.last_trigger == last_trigger
 
   Assembler { window: Window.new(distance), open: OpenEvents.new(part_count), budget, last_trigger }
 }
@@ -252,7 +261,8 @@ pub fn Assembler.add(edit self, take fragment: Fragment) -> Outcome {
 
   claim was_memory_short(result.closed, @open.cost, @budget)
   claim @budget == old @budget and @window.distance == old @window.distance
-  claim @open.part_count == old @open.part_count
+  claim @open.part_count == old @open.part_count and @last_trigger == old @last_trigger
+  claim every one in result.closed { is_in_run(one.trigger, @last_trigger) }
 
   // A fragment adds no more to the memory than itself and a new event.
   claim @open.cost + total_cost(result.closed)
@@ -265,6 +275,9 @@ pub fn Assembler.add(edit self, take fragment: Fragment) -> Outcome {
         > @budget
     }
   }
+
+  // Nor does it for a fragment beyond the last trigger, which takes no room.
+  claim every one in result.closed { one.reason is not :memory or result.verdict is not :beyond }
 
   // Nothing closes but the events that are handed out, and the triggers that are past their
   // deadline.
@@ -280,9 +293,10 @@ pub fn Assembler.add(edit self, take fragment: Fragment) -> Outcome {
 
   // A fragment beyond the last trigger moves the deadline too, or the last events might never
   // close.
+  is_beyond = @is_beyond(trigger)
   @window.advance_to(trigger)
   spec offered = fragment
-  verdict = if @is_beyond(trigger) { Verdict.beyond } else { @open.store(fragment) }
+  verdict = if is_beyond { Verdict.beyond } else { @open.store(fragment) }
   @accepted = proof_only(if verdict is :accepted { @accepted + [offered] } else { @accepted })
   Outcome { verdict, closed: close_due(edit @open, edit @window, @budget, trigger) }
 }

@@ -43,6 +43,8 @@ fn read_streams(options: Options) {
 }
 
 fn wait_for_last(trigger: Trigger) {
+  claim before Notes.add(_) { last Station.has_reached_last returned true }
+
   if station.changed.wait_until(() => Station.has_reached_last()) and not tasks.is_canceled() {
     Notes.add("reached the last trigger, {trigger}")
   }

@@ -1,7 +1,7 @@
 // The state that the streams' readers and the writer share. A reader offers fragments, and the
 // events that close wait in the outbox until the writer has put them in the file.
 import tasks
-import ./assembler { Assembler, ClosedEvent, are_distinct, holds, is_faithful }
+import ./assembler { Assembler, ClosedEvent, are_distinct, holds, is_faithful, is_in_run }
 import ./event { Fragment, Trigger, Verdict, empty_cost, payload_cost }
 import ./jumps { JumpGuard }
 import ./memory
@@ -58,6 +58,10 @@ pub type State {
     <= @memory_limit
   claim @largest_event_cost >= empty_cost(@assembler.open.part_count) + payload_cost(@max_payload)
 
+  // The writer is never given an event above the last trigger.
+  claim every one in @outbox.waiting { is_in_run(one.trigger, @assembler.last_trigger) }
+  claim every method { @assembler.last_trigger == old @assembler.last_trigger }
+
 spec fn event_share(assembler: Assembler, max_payload: Size) -> Int {
   assembler.budget + memory.outbox_share(assembler.open.part_count, max_payload)
 }
@@ -68,6 +72,7 @@ pub fn State.new(options: Options) -> State {
       and result.max_payload == options.max_fragment.bytes
       and result.assembler.open.part_count == options.streams.size
       and result.assembler.window.distance == options.distance
+      and result.assembler.last_trigger == options.last_trigger
       and result.jumps.max_jump == options.jump_limit()
       and result.may_hold == (options.hold > 0s)
   }
@@ -359,7 +364,19 @@ fn State.admit(edit self, take fragment: Fragment) -> Fragment? {
   none
 }
 
-fn State.has_reached_last(self) -> Bool { @assembler.has_reached_last() }
+fn State.has_reached_last(self) -> Bool {
+  claim result
+    == (@assembler.last_trigger is some(limit)
+      and @assembler.window.is_closed(limit)
+      and every trigger: Trigger { not @assembler.open.has(trigger) })
+
+  // Ending now cuts no event short: every fragment that was accepted is in one that has closed.
+  claim if result {
+    every fragment in @assembler.accepted { @assembler.window.is_closed(fragment.trigger) }
+  }
+
+  @assembler.has_reached_last()
+}
 
 // Closes every open event. Call it once every reader has ended.
 fn State.stop(edit self) {
