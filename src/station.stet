@@ -352,6 +352,13 @@ fn State.admit(edit self, take fragment: Fragment) -> Fragment? {
     @totals.has_risen(old @totals, (old fragment).part, counter, 1)
   }
 
+  // It's counted as beyond exactly when it's above the last trigger and isn't late.
+  claim if result is none {
+    @totals.has_risen(old @totals, (old fragment).part, :beyond, 1)
+      == not (is_in_run((old fragment).trigger, @assembler.last_trigger)
+        or (old @assembler).window.is_closed((old fragment).trigger))
+  }
+
   (part, trigger) = (fragment.part, fragment.trigger)
   if @obstacle(trigger) is not none { return fragment }
 
