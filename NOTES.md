@@ -1,10 +1,7 @@
 # Notes
 
 ## Open questions
-- **What should become of a new event below `--last` that arrives once the run has begun to stop by itself?**
-  Here it's taken in, as at SIGTERM, and is written with `closed_by` `stop` if it's still incomplete. So
-  rule 15 is about the moment when the stop begins. Dropping the fragment would keep such a line out of the
-  file, but would lose data. It takes a trigger that no part had sent by the time the last one closed.
+None.
 
 ## Rules that must always hold
 1. Each event is written once, and never changes afterward.
@@ -89,6 +86,8 @@
   - It's counted as `beyond` unless it's damaged, oversized, a stray or late. It's late if its own trigger
     is past the deadline, or was closed by a resume. Its repeats are `beyond` too.
   - One that's counted as `beyond` shows that its part has caught up, just as an accepted one does.
+  - A new trigger below N that arrives during the stop is taken in, as at SIGTERM, and is written with
+    `closed_by` `stop` if it's still incomplete. So rule 15 is about the moment when the stop begins.
   - Trigger N needn't make an event. If every part skips it, it closes on its deadline.
   - Once a signal has come, the log doesn't say `reached the last trigger`, even if the stop closes N.
   - A resume whose files already reach N connects to no part.

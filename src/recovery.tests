@@ -339,8 +339,9 @@ const no_counts = `{"accepted":0,"repeated":0,"conflicting":0,"late":0,"damaged"
   + `"left_unread":0,"held_ms":0,"output_ms":0,"backlog_ms":0}`
 
 // No part is listening, so the log would show an attempt to connect.
-fn expect_end_at_once(trigger: Int) {
-  result = run_command("{streams} --out run --split 1M --resume --last {trigger}")
+fn expect_end_at_once(trigger: Int, options: Str = "", logged: Str = "") {
+  result = run_command("{streams} --out run --split 1M --resume {options} --last {trigger}")
+  expect result.stderr.contains(logged)
   expect result.exit_code == 0 and not result.stderr.contains("connect")
   expect result.stderr.contains("reached the last trigger, {trigger}\n")
   expect result.stdout
@@ -362,10 +363,15 @@ test "a resume whose index reaches --last ends at once" {
   })
 }
 
-test "a resume whose open file reaches --last finishes it, and ends at once" {
-  line = `{"trigger":110,"complete":true,"closed_by":"complete","missing":[],"conflicts":[],`
+fn complete_line(trigger: Int) -> Text {
+  "\{\"trigger\":{trigger},"
+    + `"complete":true,"closed_by":"complete","missing":[],"conflicts":[],`
     + `"fragments":{"tracker":"eA==","calo":"eA==","muon":"eA=="}}`
     + "\n"
+}
+
+test "a resume whose open file reaches --last finishes it, and ends at once" {
+  line = complete_line(110)
   in_scene(() => {
     write_file("run/index.jsonl", index_to_109)
     write_file("run/000002.jsonl.open", line)
@@ -373,6 +379,40 @@ test "a resume whose open file reaches --last finishes it, and ends at once" {
     expect names() == ["000002.jsonl", "index.jsonl"]
     expect text_of("000002.jsonl") == line and line.size == 142
     expect text_of("index.jsonl") == index_to_109 + index_line("000002.jsonl", line)
+  })
+}
+
+test "a resume sets aside a note in the open file, and all that follows it" {
+  in_scene(() => {
+    write_file("run/index.jsonl", index_to_109)
+    write_file("run/000002.jsonl.open", complete_line(110) + "# note\n" + complete_line(111))
+    expect_end_at_once(110, logged: "000002.torn")
+    expect text_of("000002.jsonl") == complete_line(110)
+    expect text_of("000002.torn") == "# note\n" + complete_line(111)
+  })
+}
+
+test "a resume whose open file ends with an event from a gap has still reached --last" {
+  in_gap = `{"trigger":12999,"complete":false,"closed_by":"stop","missing":["muon"],"conflicts":[],`
+    + `"fragments":{"tracker":"eA==","calo":"eA=="}}`
+    + "\n"
+  in_scene(() => {
+    write_file("run/index.jsonl", index_to_109)
+    write_file("run/000002.jsonl.open", complete_line(13_000) + in_gap)
+    expect_end_at_once(13_000, "--hold 3s")
+  })
+}
+
+test "a note among the index's lines is refused, and so is a single file that has one" {
+  second_file = span(110, 119).map(trigger => complete_line(trigger)).join("")
+  in_scene(() => {
+    write_file(
+      "run/index.jsonl",
+      index_to_109 + "# note\n" + index_line("000002.jsonl", second_file),
+    )
+    expect_no_resume("index")
+    write_file("run.jsonl", complete_line(100) + "# note\n")
+    expect_refusal("{streams} --out run.jsonl", "exists")
   })
 }
 
