@@ -975,14 +975,31 @@ test "a cut at any moment is noticed, and the builder neither cuts nor pads what
   })
 }
 
-test "a file that another program only adds to isn't taken for a shortened one" with scenarios {
-  with_builder("", builder => {
-    for part in part_names { send(part, [1]) }
-    write_file("run.jsonl", output() + "a remark\n")
-    for part in part_names { send(part, [2]) }
-    wait(2s)
-    stop(builder)
-    expect output().lines()[1] == "a remark" and complete_count() == 2
+fn expect_added_to(builder: HostProcess) {
+  expect builder.wait_for_exit(3s) == 1 and builder.stdout() == ""
+  for words in ["added to", "run.jsonl", "may be torn"] { expect builder.stderr().contains(words) }
+  expect not builder.stderr().contains("shortened")
+}
+
+// What follows a note that's added to the file.
+type Aftermath = nothing | signal | too_many_events
+
+test "a file that's added to ends the run, and is left as it was found" with scenarios {
+  with_three_parts("", builder => {
+    for part in three_names { send(part, numbers(100, 110), "x") }
+    left = output() + "# note\n"
+    write_file("run.jsonl", left)
+    match each(Aftermath.all) {
+      :nothing => {}
+      :signal => builder.signal(:term)
+      :too_many_events => {
+        main_host().edit_disk(disk => disk.max_file_size = 8192)
+        for part in three_names { send(part, numbers(110, 200), "x") }
+      }
+    }
+
+    expect_added_to(builder)
+    expect output() == left and left.lines().size == 11
   })
 }
 
