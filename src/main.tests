@@ -975,6 +975,13 @@ test "a cut at any moment is noticed, and the builder neither cuts nor pads what
   })
 }
 
+// Returns what the file then holds.
+fn add_note() -> Text {
+  text = output() + "# note\n"
+  write_file("run.jsonl", text)
+  text
+}
+
 fn expect_added_to(builder: HostProcess) {
   expect builder.wait_for_exit(3s) == 1 and builder.stdout() == ""
   for words in ["added to", "run.jsonl", "may be torn"] { expect builder.stderr().contains(words) }
@@ -987,8 +994,7 @@ type Aftermath = nothing | signal | too_many_events
 test "a file that's added to ends the run, and is left as it was found" with scenarios {
   with_three_parts("", builder => {
     for part in three_names { send(part, numbers(100, 110), "x") }
-    left = output() + "# note\n"
-    write_file("run.jsonl", left)
+    left = add_note()
     match each(Aftermath.all) {
       :nothing => {}
       :signal => builder.signal(:term)
@@ -1000,6 +1006,42 @@ test "a file that's added to ends the run, and is left as it was found" with sce
 
     expect_added_to(builder)
     expect output() == left and left.lines().size == 11
+  })
+}
+
+test "a note at any moment is noticed, and the builder neither cuts nor pads the file"
+    with scenarios {
+  with_builder("", builder => {
+    if each(false, true) {
+      for part in part_names { send(part, [1]) }
+    }
+
+    // The largest payload makes a line that takes more than one write.
+    (operation, is_disk_full, size) = (each(1..=30), each(false, true), each(1, 60_000))
+    (_, left) = sim.pause_at_file_operation(
+      operation,
+      1m,
+      () => {
+        for part in part_names { send(part, [2, 3], "x".repeat(size)) }
+        wait(1100ms)
+      },
+      _ => {
+        text = add_note()
+        if is_disk_full {
+          main_host().edit_disk(disk => disk.max_file_size = text.size + 10)
+        }
+
+        text
+      },
+    )
+
+    // The last choice shows that no operation was left out.
+    kept = left else return stop(builder)
+    expect operation < 30
+
+    builder.signal(:term)
+    expect_added_to(builder)
+    expect output().starts_with(kept) and not output().has(0)
   })
 }
 

@@ -59,7 +59,12 @@ fn check_tail(file: io.File, tail: Tail) {
 
 // Here and in `append`, another thread makes the calls, so that a slow disk doesn't hold up the
 // readers or the reports.
-pub fn RunFile.check(self, tail: Tail) { cores.without_blocking(() => check_tail(@file, tail)) }
+pub fn RunFile.check(self, tail: Tail) {
+  // It passes only if the file was found to be just as long as the builder has made it.
+  claim if succeeds { last io.File.size returned size and size == tail.own_size }
+
+  cores.without_blocking(() => check_tail(@file, tail))
+}
 
 pub data Lengthened { path: Text }
 

@@ -229,6 +229,41 @@ test "an index that's cut at any moment of a file's finishing is noticed" {
   })
 }
 
+test "a note at any moment of a write to the open file or the index is noticed, and isn't cut off" {
+  (name, size) = each(("000001.jsonl.open", "1M"), ("index.jsonl", "284"))
+  (operation, is_disk_full) = (each(1..=60), each(false, true))
+  in_scene(() => {
+    builder = start("--split {size}")
+    all_send(100, 100)
+    (_, left) = sim.pause_at_file_operation(
+      operation,
+      1m,
+      () => {
+        all_send(101, 101)
+        wait(100ms)
+      },
+      _ => {
+        tamper_with(name, :added_to)
+        text = text_of(name)
+        if is_disk_full {
+          main_host().edit_disk(disk => disk.max_file_size = text.size + 10)
+        }
+
+        text
+      },
+    )
+
+    // The last choice shows that no operation was left out.
+    kept = left else return stop(builder)
+    expect operation < 60
+
+    builder.signal(:term)
+    expect builder.wait_for_exit(2s) == 1 and not builder.stderr().contains("shortened")
+    for words in ["added to", name, "may be torn"] { expect builder.stderr().contains(words) }
+    expect text_of(name).starts_with(kept)
+  })
+}
+
 test "a full disk ends the run, and leaves the open file with whole lines" {
   in_scene(() => {
     builder = start("--split 1420")
