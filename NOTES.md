@@ -15,7 +15,7 @@ None.
 8. Two or more parts that all send the same rising triggers, and keep within the hold, lose nothing to a
    jump.
 9. A fragment that's dropped as too far ahead closes no event and makes no other fragment late.
-10. A run whose file was shortened before the stop never exits with 0.
+10. A run whose file was shortened or added to before the stop never exits with 0.
 11. A file with its final name is whole, matches its index line, and is never changed by the builder.
 12. Wherever a split run is killed or loses power, even while starting or resuming, it can be resumed. No
     trigger is ever in its finished files twice, and no event that was synced is lost.
@@ -68,9 +68,14 @@ None.
 - A file that another program has shortened ends the run like one that was removed, and isn't cut back or
   padded. The log says that it was `shortened`, that events may be missing and that a line may be torn.
   That's checked before each write, each idle second, after a failure and at a stop, by reading back the
-  last 4 KiB that were written. So writing over those counts too, and adding to the file doesn't. Nothing
-  more is reread, so rule 10 misses a program that cuts the file and then, before the next check, puts the
-  same last 4 KiB back in the same place.
+  last 4 KiB that were written. So writing over those counts too. Nothing more is reread,
+  so rule 10 misses a program that cuts the file and then, before the next check, puts the same last 4 KiB
+  back in the same place.
+- A file that another program has added to ends the run in the same way, and is found by its size, at the
+  same checks and after each write. The log says `added to`, names the file, and warns that a line may be
+  torn. A file that was both cut and added to counts as shortened. After a failed write, the check and the
+  cut back to a whole line are two steps, so a note that lands between them is cut off. The exit code is
+  still 1.
 - The file is synced each second and at a stop. A kill or a power cut loses the open events, and may
   damage what was written since the last sync.
 - A standard error that isn't read, or whose disk is full, holds up nothing, and doesn't change the exit
@@ -95,7 +100,7 @@ None.
   - A file is created with its first event, so there's no open file between one and the next.
   - Input waits while a file is being finished, as it does for a slow disk.
   - The open file and the index are also checked each second, before a file gets its final name, and at a
-    stop. Moving either one, or adding to it, ends the run too, since the two would no longer match.
+    stop. Moving either one ends the run too, since the two would no longer match.
   - The run ends if a file's final name is already taken, and that file is left alone.
 - With `--resume`:
   - A missing folder is made along with any that are missing above it.

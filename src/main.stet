@@ -95,8 +95,11 @@ fn report_lost_output(failure: writer.OutputFailed) -> u8 {
     "{tool}: {failure.events_written} of {count} events were written, and may not be on the disk",
   ]
 
-  if failure.is_shortened {
-    lines.push("{tool}: the file was shortened, so events may be missing, and a line may be torn")
+  match failure.interference {
+    some(:shortened) =>
+      lines.push("{tool}: the file was shortened, so events may be missing, and a line may be torn")
+    some(:added_to(path)) => lines.push("{tool}: {path} was added to, so a line may be torn")
+    none => {}
   }
 
   reporter.log_at_exit(lines)

@@ -3,7 +3,7 @@ import crc
 import ./assembler { ClosedEvent }
 import ./event_line
 import ./memory
-import ./run_file { RunFile, Tail }
+import ./run_file { RunFile, Tail, Interference }
 
 // How much of the output there is up to the end of a line.
 pub data Mark { size: Size = 0, events: Int = 0 }
@@ -33,6 +33,12 @@ pub fn Output.flush(edit self, file: RunFile) {
   @file_size += @pending.size
   @pending.clear()
   @written = @formatted
+}
+
+// Call this after a failure. It cuts the file back to a whole line, unless that's been tampered
+// with.
+pub fn Output.cut_back(self, file: RunFile) -> Interference? {
+  file.cut_back(@tail, @pending, @written.size)
 }
 
 pub fn Output.add(edit self, file: RunFile, closed: ClosedEvent, part_names: [Text]) {

@@ -1,4 +1,4 @@
-// The output file, which another program may shorten at any moment, as a log rotator does.
+// The output file, which another program may shorten or add to at any moment.
 import cores
 import io
 import system
@@ -31,15 +31,26 @@ pub spec fn RunFile.name(self) -> Str { @file.name }
 const tail_size = 4096
 
 // The last bytes that were written, and where they end. Any cut takes some of them, which still
-// shows once the file has grown again. `own_size` leaves out what other programs have added.
-pub type Tail { bytes: List<u8> = [], end: Size = 0, pub readonly own_size: Size = 0 }
+// shows once the file has grown again.
+pub type Tail { bytes: List<u8> = [], pub readonly end: Size = 0 }
 
 pub fn Tail.new() -> Tail { Tail {} }
 
-pub data Shortened {}
+fn Tail.followed_by(self, bytes: [u8]) -> Tail {
+  latest = concat([@bytes, bytes.last_items(tail_size)])
+  Tail { bytes: latest.last_items(tail_size), end: @end + bytes.size }
+}
 
-pub Shortened is Shown {
-  fn text(self) -> LogLine { "another program has changed it" }
+// What another program has done to a file. Writing over its tail counts as shortening it.
+pub type Interference = shortened | added_to(path: Text)
+
+pub Interference is Shown {
+  fn text(self) -> LogLine {
+    match self {
+      :shortened => "another program has changed it"
+      :added_to(path) => "another program has added to {path}"
+    }
+  }
 }
 
 // Opens a file that's already there, to go on from its end.
@@ -47,78 +58,77 @@ pub fn reopen(path: Path) -> (RunFile, Tail) {
   file = io.open_to_write(path, create: false)
   end = file.size()
   size = min(end, tail_size)
-  bytes = file.read_exact(end - size, size) else fail Shortened {}
-  (RunFile.of(file, path), Tail { bytes, end, own_size: end })
+  bytes = file.read_exact(end - size, size) else fail Interference.shortened
+  (RunFile.of(file, path), Tail { bytes, end })
 }
 
-fn check_tail(file: io.File, tail: Tail) {
-  if file.read_exact(tail.end - tail.bytes.size, tail.bytes.size) != tail.bytes {
-    fail Shortened {}
+// Checks that the file has its tail, and then `extra` bytes.
+fn check_end(file: io.File, tail: Tail, extra: Size = 0) {
+  // The size comes first, or a file that was cut and refilled just then would seem added to.
+  excess = file.size() - tail.end - extra
+  if excess < 0 or file.read_exact(tail.end - tail.bytes.size, tail.bytes.size) != tail.bytes {
+    fail Interference.shortened
   }
+
+  if excess > 0 { fail Interference.added_to(file.name) }
 }
 
 // Here and in `append`, another thread makes the calls, so that a slow disk doesn't hold up the
 // readers or the reports.
 pub fn RunFile.check(self, tail: Tail) {
   // It passes only if the file was found to be just as long as the builder has made it.
-  claim if succeeds { last io.File.size returned size and size == tail.own_size }
+  claim if succeeds { last io.File.size returned size and size == tail.end }
 
-  cores.without_blocking(() => check_tail(@file, tail))
+  cores.without_blocking(() => check_end(@file, tail))
 }
 
-pub data Lengthened { path: Text }
-
-pub Lengthened is Shown {
-  fn text(self) -> LogLine { "another program has added to {@path}" }
-}
-
-// Like `check`, but the file also has to be at `path` still, with nothing added to it.
+// Like `check`, but the file also has to be at `path` still.
 pub fn RunFile.check_untouched(self, tail: Tail, path: Path) {
   cores.without_blocking(() => {
-    check_tail(@file, tail)
+    check_end(@file, tail)
     found = io.stat(path) else fail @file.error(:missing)
     if not found.is_same_file(@file.stat()) { fail @file.error(:changed) }
-    if found.size < tail.end { fail Shortened {} }
-    if found.size != tail.own_size { fail Lengthened { path: @file.name } }
   })
 }
 
 pub fn RunFile.append(self, edit tail: Tail, bytes: [u8]) {
-  start = cores.without_blocking(() => {
-    // The size comes first, or a cut just after the check would go into the new tail unnoticed.
-    size = @file.size()
-    check_tail(@file, tail)
+  cores.without_blocking(() => {
+    check_end(@file, tail)
     if FileControl.append(@appending, bytes) is :failed(reason) { fail @file.error(reason) }
-    size
+
+    // A note that came just before these bytes has moved them, which would look like a cut once
+    // they were the tail.
+    if @file.size() != tail.end + bytes.size { check_end(@file, tail, bytes.size) }
   })
 
-  // Another program may have added to the file.
-  if start != tail.end { tail.bytes.clear() }
-  latest = concat([tail.bytes, bytes.last_items(tail_size)])
-  tail = Tail {
-    bytes: latest.last_items(tail_size),
-    end: start + bytes.size,
-    own_size: tail.own_size + bytes.size,
-  }
+  tail = tail.followed_by(bytes)
 }
 
 pub fn RunFile.sync(self) { @file.sync() }
 
 pub fn RunFile.resize(self, size: Size) { @file.resize(size) }
 
-// A write that failed may have left part of a line. The ones before it should outlast a power cut.
-// Returns false if another program has shortened the file.
-pub fn RunFile.cut_back(self, tail: Tail, size: Size) -> Bool {
+// Returns the tail with as much of `attempted` as a failed write has left after it.
+fn RunFile.tail_after_failure(self, tail: Tail, attempted: [u8]) -> Tail {
+  cores.without_blocking(() => {
+    landed = attempted.first_items(max(@file.size() - tail.end, 0))
+    tail.followed_by(if @file.read_exact(tail.end, landed.size) == landed { landed } else { [] })
+  })
+}
+
+// A write of `attempted` that failed may have left part of a line. The ones before it should
+// outlast a power cut. If another program has changed the file, this leaves it alone, and says how.
+pub fn RunFile.cut_back(self, tail: Tail, attempted: [u8], size: Size) -> Interference? {
   claim before RunFile.resize(_, _) { RunFile.check returned _ }
 
   {
-    @check(tail)
+    @check(@tail_after_failure(tail, attempted))
     @resize(size)
     @sync()
   } catch e {
-    if e is Shortened(_) { return false }
+    if e is Interference(found) { return found }
     Notes.add("the file's last line may be torn: {e}")
   }
 
-  true
+  none
 }

@@ -4,7 +4,7 @@
 import cores
 import io
 import ./index { Contents, FileNumber }
-import ./run_file { RunFile, Shortened, Tail }
+import ./run_file { RunFile, Tail, Interference }
 
 pub type RunFolder {
   path: Path,
@@ -36,9 +36,18 @@ pub IndexShortened is Shown {
 }
 
 pub fn RunFolder.check_index(self) {
-  @index_file.check_untouched(@index_tail, "{@path}/{index.name}") catch Shortened(_) {
+  @index_file.check_untouched(@index_tail, "{@path}/{index.name}") catch Interference.shortened {
     fail IndexShortened {}
   }
+}
+
+// Call this once the run has failed for another reason, which an error here wouldn't add to.
+pub fn RunFolder.addition_to_index(self) -> Interference? {
+  @check_index() catch e {
+    if e is Interference(found) { return found }
+  }
+
+  none
 }
 
 // Checks that no other program has changed the open file or the index.
@@ -48,12 +57,15 @@ pub fn RunFolder.check(self, file: RunFile, tail: Tail) {
 }
 
 fn RunFolder.add_to_index(edit self, contents: Contents) {
-  @index_file.append(edit @index_tail, index.line_for(@number, contents)) catch e {
-    if e is Shortened(_) or not @index_file.cut_back(@index_tail, @index_tail.own_size) {
-      fail IndexShortened {}
+  line = index.line_for(@number, contents)
+  @index_file.append(edit @index_tail, line) catch e {
+    interference: Interference = match e {
+      Interference(found) => found
+      else => @index_file.cut_back(@index_tail, line, @index_tail.end) else fail e
     }
 
-    fail e
+    if interference is :shortened { fail IndexShortened {} }
+    fail interference
   }
 
   @index_file.sync()

@@ -4,7 +4,7 @@ import tasks
 import ./assembler { ClosedEvent }
 import ./index { Contents }
 import ./output { Output }
-import ./run_file { Lengthened, RunFile, Shortened }
+import ./run_file { RunFile, Interference }
 import ./run_folder { RunFolder }
 import ./station { Station }
 import ./writer { OutputFailed, check_interval, has_work, sync_interval }
@@ -107,7 +107,7 @@ type Splitter {
   batch: Batch = Batch {},
   output: Output = Output.new(),
   events_in_earlier_files: Int = 0,
-  is_shortened: Bool = false,
+  interference: Interference? = none,
 }
 
 // Writes to the file until it's due to be finished. The batch has its first event.
@@ -159,8 +159,8 @@ fn Splitter.write_file(edit self, edit folder: RunFolder) {
   @events_in_earlier_files += @output.written.events
   @output = Output.summing()
   contents = @fill_and_sync(folder, file) catch cause {
-    if cause is not (Shortened(_) | Lengthened(_)) {
-      @is_shortened = not file.cut_back(@output.tail, @output.written.size)
+    if cause is not Interference(_) {
+      @interference = @output.cut_back(file) else folder.addition_to_index()
     }
 
     fail cause
@@ -192,7 +192,7 @@ pub fn run(edit folder: RunFolder, limits: Limits, part_names: [Text]) {
     fail OutputFailed {
       cause: "{cause}",
       events_written: splitter.events_in_earlier_files + splitter.output.written.events,
-      is_shortened: splitter.is_shortened or cause is Shortened(_),
+      interference: if cause is Interference(found) { found } else { splitter.interference },
     }
   }
 }

@@ -2,7 +2,7 @@
 import tasks
 import ./assembler { ClosedEvent }
 import ./output { Output }
-import ./run_file { RunFile, Shortened, Tail }
+import ./run_file { RunFile, Tail, Interference }
 import ./station { Station }
 
 pub const sync_interval = 1s
@@ -68,11 +68,11 @@ fn sync_until_stopped(file: RunFile) {
   }
 }
 
-pub data OutputFailed { cause: Text, events_written: Int, is_shortened: Bool }
+pub data OutputFailed { cause: Text, events_written: Int, interference: Interference? }
 
 // Runs until the station has stopped and its last event is on the disk. A cancel doesn't end it.
 pub fn run(file: RunFile, part_names: [Text]) {
-  // It succeeds only if the file is found uncut once everything has been written.
+  // It succeeds only if the file is found untouched once everything has been written.
   claim if succeeds { last RunFile.check returned _ }
   claim if succeeds {
     after write_until_stopped(_, _, _) returned _ { RunFile.check called }
@@ -88,8 +88,11 @@ pub fn run(file: RunFile, part_names: [Text]) {
     file.check(output.tail)
   }) catch cause {
     Station.abandon_output()
-    is_shortened = cause is Shortened(_)
-      or not tasks.uncanceled(forever, () => file.cut_back(output.tail, output.written.size))
-    fail OutputFailed { cause: "{cause}", events_written: output.written.events, is_shortened }
+    interference: Interference? = match cause {
+      Interference(found) => found
+      else => tasks.uncanceled(forever, () => output.cut_back(file))
+    }
+
+    fail OutputFailed { cause: "{cause}", events_written: output.written.events, interference }
   }
 }
