@@ -49,9 +49,16 @@ def events():
 class Run:
     """A builder, and the detector's end of its streams."""
 
-    def __init__(self, options=(), file_size_limit=None):
+    def __init__(self, options=(), file_size_limit=None, unanswering=()):
         self.listeners = {part: reserve() for part in PARTS}
         self.connections = {}
+
+        # A listener whose queue is full ignores connections, like a host that's switched off.
+        self.plugs = {}
+        for part in unanswering:
+            self.listeners[part].listen(0)
+            self.plugs[part] = socket.create_connection(self.listeners[part].getsockname())
+
         command = [os.environ["PROGRAM"], "--out", "run.jsonl", *options]
         for part, listener in self.listeners.items():
             command += ["--stream", f"{part}=127.0.0.1:{listener.getsockname()[1]}"]
@@ -73,6 +80,9 @@ class Run:
         """The parts listen, and make `rate` triggers a second, or all at once. Each sends what it has
         once it's connected. `number` gives what it sends for a trigger, or None for nothing."""
         for part in parts:
+            if part in self.plugs:
+                self.listeners[part].accept()[0].close()
+                self.plugs.pop(part).close()
             self.listeners[part].listen()
         start = time.monotonic()
 
