@@ -22,6 +22,7 @@ None.
 13. Joined in order, an uninterrupted run's files hold just what one file would have held.
 14. A builder started with `--last N` makes no event above N.
 15. A run never ends by itself before trigger N is closed, or while an event is open.
+16. Within README.md's limits, a healthy part loses nothing to the builder's delay in connecting.
 
 ## Other rules that a user would notice
 - The highest trusted trigger from any stream moves the deadline, so one live stream is enough to close
@@ -33,11 +34,15 @@ None.
   conflicting duplicate that arrives after its event has closed.
 - Trigger numbers never wrap or start again. A new numbering needs a new run.
 - A part that outlasts the hold isn't waited for again until one of its fragments is accepted, or waits as
-  too far ahead. One that has disconnected is waited for like a silent one. A part that's only being held
-  itself is never given up, and when one hold expires the others start again.
+  too far ahead, or the detector is back (see below). One that has disconnected is waited for like a silent
+  one. A part that's only being held itself is never given up, and when one hold expires the others start
+  again.
 - A frame with a damaged or oversized payload is skipped. A damaged header, another part's name or a
   trigger of 2^63 or more drops the connection, with whatever else was on it.
-- The builder keeps trying to connect, at most 2 s apart, and logs each outage once.
+- If a part that couldn't be reached connects while every other is disconnected or given up, the detector is
+  taken to be back. All parts are then waited for again, and their earlier strays are forgotten. So a part
+  that's still absent costs another hold, and counts again in `fell_behind`.
+- The builder logs each outage once.
 - A part's name is 1 to 16 ASCII letters, digits, `_` or `-`.
 - Options whose memory limit has no room for one event of the largest size are refused, with the size
   that they need.

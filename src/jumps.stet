@@ -101,6 +101,13 @@ pub fn JumpGuard.end_wait(edit self, part: Size) {
 
 pub fn JumpGuard.note_in_time(edit self, part: Size) { @standings[part] = :sound }
 
+// Lets the parts that have strayed wait again.
+pub fn JumpGuard.forget_strays(edit self) {
+  for edit standing in @standings {
+    if standing is :strayed { standing = :sound }
+  }
+}
+
 test "one part can't jump alone, but two can" {
   var guard = JumpGuard.new(2, 10)
   expect guard.trust(0, 500) and guard.trust(0, 510) and guard.trust(1, 3)

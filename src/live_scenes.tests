@@ -1,7 +1,7 @@
 // Helpers for the tests that run the real main against three parts that make triggers at a rate.
 import net
-import server/scenarios { HostProcess, close, listen_at, read_file, start_command, write_bytes }
 import tasks
+import server/scenarios { HostProcess, close, listen_at, read_file, start_command, write_bytes }
 import ./detector { frame }
 import ./split_scenes { part_names, streams, total }
 
@@ -36,9 +36,9 @@ pub fn play_part(part: Str, numbers: [Int?], rate: Int, payload: Str = "x") {
   var next = 0
   while next < numbers.size {
     due = min(numbers.size, ((Clock.monotonic() - start).ms() + 1) * rate / 1000)
-    bytes = numbers[next..due].filter_map(number => number).flat_map(number => {
-      frame(part, u64(number), payload)
-    })
+    bytes = numbers[next..due]
+      .filter_map(number => number)
+      .flat_map(number => { frame(part, u64(number), payload) })
 
     if write_bytes(part, bytes, 10ms).end is not :refused { next = due }
   }

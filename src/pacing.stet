@@ -82,6 +82,11 @@ pub fn Pacing.end_trial(edit self, part: Size) {
   if progress.is_on_trial { (progress.is_lagging, progress.is_on_trial) = (true, false) }
 }
 
+// Waits for every part again, even those that were given up.
+pub fn Pacing.await_all(edit self) {
+  for edit progress in @parts { (progress.is_lagging, progress.is_on_trial) = (false, false) }
+}
+
 // Stops waiting for a part whose reader has ended.
 pub fn Pacing.leave(edit self, part: Size) { @parts[part].is_lagging = true }
 

@@ -15,6 +15,9 @@ pub const changed = tasks.Notify.new()
 
 pub shared port Station = State {
   resume_after,
+  connect,
+  disconnect,
+  connections_made,
   announce,
   jump_wait,
   end_jump_wait,
@@ -41,6 +44,8 @@ pub type State {
   assembler: Assembler,
   jumps: JumpGuard,
   pacing: Pacing,
+  connected: Set<Int> = Set(),
+  connection_count: Int = 0,
   may_hold: Bool,
   expired_hold_count: Int = 0,
   memory_limit: Size,
@@ -48,6 +53,7 @@ pub type State {
   largest_event_cost: Int,
   totals: Tally,
   outbox: Outbox,
+  is_stopping: Bool = false,
   has_stopped: Bool = false,
 }
   // A stop or a jump can close every open event at once, so the two shares are bounded together.
@@ -101,6 +107,24 @@ fn State.resume_after(edit self, highest: Trigger) {
   @jumps.resume_after(highest)
   @pacing.resume_after(highest)
 }
+
+// If the whole detector was out, every part gets a fresh start. Otherwise the first one back could
+// run on before those that were given up had connected.
+fn State.connect(edit self, part: Size, ends_outage: Bool) {
+  is_any_live = @connected.any(other => not @pacing.parts[other].is_lagging)
+  if ends_outage and not is_any_live and not @is_stopping {
+    @pacing.await_all()
+    @jumps.forget_strays()
+  }
+
+  @connected.add(part)
+  @connection_count += 1
+  changed.wake_all()
+}
+
+fn State.disconnect(edit self, part: Size) { _ = @connected.swap_remove(part) }
+
+fn State.connections_made(self) -> Int { @connection_count }
 
 pub type Trust = trusted | must_wait | stray
 
@@ -273,6 +297,7 @@ fn State.expire_hold(edit self, trigger: Trigger) {
 fn State.expired_holds(self) -> Int { @expired_hold_count }
 
 fn State.leave(edit self, part: Size) {
+  @is_stopping = true
   @pacing.leave(part)
   changed.wake_all()
 }
