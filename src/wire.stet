@@ -122,3 +122,22 @@ pub fn Decoder.next(edit self, chunk: [u8], edit at: Size) -> Frame? {
     }
   }
 }
+
+// Reads just the triggers of a stream's frames, from the start of one, and skips their payloads.
+pub type Scout { part_name: Text, header: List<u8> = [], skipping: Size = 0 }
+
+pub fn Scout.new(part_name: Str) -> Scout { Scout { part_name } }
+
+// Like `Decoder.next`, but a frame counts as soon as its header is whole.
+pub fn Scout.next(edit self, chunk: [u8], edit at: Size) -> Trigger? {
+  require at <= chunk.size
+
+  @skipping -= consume(chunk, edit at, @skipping).size
+  @header.extend(consume(chunk, edit at, header_size - @header.size))
+  if @header.size < header_size { return none }
+
+  header = parse_header(@header, @part_name)
+  @header.clear()
+  @skipping = header.payload_size
+  header.trigger
+}

@@ -66,3 +66,27 @@ test is_part_name {
   ""                  => false
   "a\"b"              => false
 }
+
+test "a scout finds each frame's trigger, however the stream is split" (
+  sizes: List<u8>,
+  split: u8,
+) {
+  var stream = List<u8>()
+  for trigger, size in sizes {
+    // Its payload looks like the start of another.
+    stream.extend(frame("calo", u64(trigger), frame("calo", 999, "hit").first_items(size)))
+  }
+
+  var scout = Scout.new("calo"), found = List<Int>()
+  for chunk in stream.chunks(1 + Int(split)) {
+    var at: Size = 0
+    while scout.next(chunk, edit at) is some(trigger) { found.push(trigger) }
+  }
+
+  expect found == List.filled_by(sizes.size, trigger => trigger)
+}
+
+test "a scout fails at a bad header" {
+  var scout = Scout.new("calo"), at: Size = 0
+  expect scout.next(frame("muon", 1, "hit"), edit at) fails BadHeader.wrong_part
+}
