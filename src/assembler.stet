@@ -301,6 +301,12 @@ pub fn Assembler.add(edit self, take fragment: Fragment) -> Outcome {
   Outcome { verdict, closed: close_due(edit @open, edit @window, @budget, trigger) }
 }
 
+pub fn Assembler.set_budget(edit self, budget: Size) {
+  require @open.cost <= budget
+
+  @budget = budget
+}
+
 // Closes the triggers that an earlier start has dealt with. Call it before the first fragment.
 pub fn Assembler.resume_after(edit self, highest: Trigger) {
   require @open.oldest() is none and @window.newest <= highest

@@ -26,6 +26,8 @@ pub shared port Station = State {
   obstacle,
   expire_hold,
   expired_holds,
+  raise_loan,
+  lower_loan,
   leave,
   admit,
   has_reached_last,
@@ -51,6 +53,9 @@ pub type State {
   memory_limit: Size,
   max_payload: Size,
   largest_event_cost: Int,
+
+  // What each part has borrowed from the open events' budget, for input that it has read ahead.
+  loans: List<Size>,
   totals: Tally,
   outbox: Outbox,
   is_stopping: Bool = false,
@@ -60,6 +65,7 @@ pub type State {
   claim @assembler.open.cost + @outbox.waiting_cost + @outbox.taken_cost
     <= event_share(@assembler, @max_payload)
   claim event_share(@assembler, @max_payload)
+      + @loans.sum()
       + memory.overhead(@assembler.open.part_count, @max_payload, @assembler.window.distance)
     <= @memory_limit
   claim @largest_event_cost >= empty_cost(@assembler.open.part_count) + payload_cost(@max_payload)
@@ -94,6 +100,7 @@ pub fn State.new(options: Options) -> State {
     memory_limit,
     max_payload,
     largest_event_cost: memory.largest_event_cost(part_count, max_payload),
+    loans: List<Size>.filled(part_count, 0),
     totals: Tally.new(options.part_names()),
     outbox: Outbox.new(),
   }
@@ -144,6 +151,13 @@ spec fn has_moved_nothing(earlier: State, state: State) -> Bool {
         and progress.waiting == was.waiting
         and (was.is_lagging or not progress.is_lagging)
     }
+}
+
+// Whether no event has changed or closed, and no deadline has moved.
+spec fn has_kept_events(earlier: State, state: State) -> Bool {
+  identical(state.assembler.open, earlier.assembler.open)
+    and identical(state.assembler.window, earlier.assembler.window)
+    and identical(state.outbox, earlier.outbox)
 }
 
 // Says that a part has a fragment to admit. One that must wait is too far ahead, and goes to
@@ -295,6 +309,37 @@ fn State.expire_hold(edit self, trigger: Trigger) {
 }
 
 fn State.expired_holds(self) -> Int { @expired_hold_count }
+
+// Returns whether the part may keep input that costs this much in all. The open events are left
+// room to double, so that it doesn't get them closed.
+fn State.raise_loan(edit self, part: Size, total: Size) -> Bool {
+  claim has_kept_events(old self, self)
+  claim if result { @loans[part] >= total } else { identical(self, old self) }
+  claim @assembler.budget >= old @assembler.budget
+    or @assembler.budget >= 2 * @assembler.open.cost + @largest_event_cost
+
+  extra = total - @loans[part]
+  if extra <= 0 { return true }
+
+  spare = @assembler.budget - 2 * @assembler.open.cost - @largest_event_cost
+  if extra > spare or @outbox.cost() > memory.outbox_limit { return false }
+
+  @assembler.set_budget(@assembler.budget - extra)
+  @loans[part] = total
+  true
+}
+
+// Gives back whatever the part has borrowed beyond this much.
+fn State.lower_loan(edit self, part: Size, total: Size) {
+  claim has_kept_events(old self, self)
+
+  repaid = @loans[part] - total
+  if repaid <= 0 { return }
+
+  @assembler.set_budget(@assembler.budget + repaid)
+  @loans[part] = total
+  changed.wake_all()
+}
 
 fn State.leave(edit self, part: Size) {
   @is_stopping = true

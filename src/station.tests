@@ -138,3 +138,22 @@ test "a part whose fragment is beyond the last trigger has caught up" {
   expect state.offer(1, 1)
   expect state.obstacle(7) == :held and state.announce(1, 2000) == :must_wait
 }
+
+test "parts borrow only the room that the open events can spare, and it all comes back" {
+  var state = state_for("-s a=host:1 -s b=host:1 --max-fragment 1K")
+  budget = state.assembler.budget
+  for trigger in 0..100 { expect state.offer(0, trigger, 1000) }
+  spare = Size(budget - 2 * state.assembler.open.cost - state.largest_event_cost)
+  expect state.raise_loan(0, 1000) and state.raise_loan(1, spare - 1000)
+  expect state.raise_loan(0, 1000) and not state.raise_loan(0, 1001)
+
+  for trigger in 100..199 { expect state.offer(0, trigger, 1000) }
+  expect not state.has_outbox()
+  for part in 0..2 { state.lower_loan(part, 0) }
+  expect state.assembler.budget == budget
+}
+
+test "nothing is lent while input waits for the disk" {
+  var state = state_for("-s calo=host:1")
+  expect state.offer(0, 0, 1 << 20) and not state.raise_loan(0, 1)
+}
