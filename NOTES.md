@@ -1,7 +1,11 @@
 # Notes
 
 ## Open questions
-None.
+- **May telling a gap take memory from the open events?** Here it borrows only while they have room to
+  double. If they grow by more before it's repaid, the oldest close for memory sooner than they would have,
+  even if the fragment in doubt then proves to be a stray. That's taken to be rule 5 at work and no breach of
+  rule 9, since every part that's still waited for has passed them. A share of its own would settle it, but
+  would leave the events of every run less room.
 
 ## Rules that must always hold
 1. Each event is written once, and never changes afterward.
@@ -22,7 +26,8 @@ None.
 13. Joined in order, an uninterrupted run's files hold just what one file would have held.
 14. A builder started with `--last N` makes no event above N.
 15. A run never ends by itself before trigger N is closed, or while an event is open.
-16. Within README.md's limits, a healthy part loses nothing to the builder's delay in connecting.
+16. Within README.md's limits, a healthy part loses nothing to a gap in its triggers, or to the builder's
+    delay in connecting.
 
 ## Other rules that a user would notice
 - The highest trusted trigger from any stream moves the deadline, so one live stream is enough to close
@@ -47,25 +52,33 @@ None.
 - Options whose memory limit has no room for one event of the largest size are refused, with the size
   that they need.
 - A fragment that's too far ahead waits for up to `--hold` for a second part to jump too, to within
-  `--max-jump` of it. Otherwise it's a stray, even if the others have crept up to it meanwhile.
+  `--max-jump` of it, or to be shown to follow a gap, as README.md says. Otherwise it's a stray.
   - The wait is reported as held time. It moves no deadline, and gets no other part given up.
-  - It ends early once another part would be held for this one, or once every other part is given up,
-    finished at a stop, or waiting likewise. In that last case, all the waits end.
+  - It ends early once every other part is given up or finished at a stop, unless one has reached it. If its
+    part has fallen back, it also ends once another part would be held for this one, or once every other is
+    waiting likewise.
+  - Otherwise the others may be held for it. That doesn't use up their hold while its part has sent more, or
+    until what was read ahead has been taken in. So a counter that slips can hold them for twice `--hold`.
   - It isn't used up while the builder keeps the others from getting there: while input waits for the
     disk, which is reported as such, or while a part that's behind this one is held. So it can outlast
     `--hold`.
-  - A part that was given up is waited for again during this wait, and then until its input runs dry. So
-    its wait ends as soon as another part goes on without jumping.
+  - If another part has reached it and its own has sent nothing more, it waits for up to `--timeout`, or until
+    its trigger closes. The others wait one more hold for that part.
+  - A part falls back by sending a trigger that it had skipped, before it has sent as many higher ones as it
+    skipped. A replay of an earlier trigger doesn't count.
+  - A part that was given up is waited for again during this wait, and afterward, until its input runs dry.
+  - At a stop, a wait that's only for the sign of a gap lasts at most 1 s more, or 50 ms for the part's own
+    next fragment.
   - Two parts that go wild alike, as when the same bit flips in both, count as a jump if the second comes
     while the first waits. All later fragments are then late.
-  - After a stray, the part's far-ahead fragments are dropped without waiting, until one of its fragments
-    is accepted. With `--hold 0s` none waits.
+  - After a stray, the part's far-ahead fragments from that number up are dropped without waiting, until one
+    of its fragments is accepted. With `--hold 0s` none waits, so no gap is told.
 - A part whose fragments are being dropped as strays is trusted again once a second part jumps to within
   `--max-jump` of any trigger that it has sent since its latest jump, however far ahead it is by then.
 - At a stop, each stream is read until it has been quiet for 50 ms. One that keeps sending is left unread,
   which is logged, once the builder has spent 1 s waiting for its input, or once 1 s has passed and its
-  equal share of 64 MiB has been read. So a smaller backlog is taken in, however slow the disk or the
-  other parts are.
+  equal share of 64 MiB has been read, besides what had been read ahead. So a smaller backlog is taken in,
+  however slow the disk or the other parts are.
 - A slow disk slows the input, and drops none of it. If a write or a sync fails, or the file is removed,
   the run ends, and the log says how many events were written. After a failed write the file is cut back
   to a whole line and synced. After a failed sync it's left as it is, and the log warns that its last

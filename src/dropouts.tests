@@ -1,10 +1,12 @@
 // These tests run the real main against a part that leaves triggers out, or sends wrong numbers.
 import json
 import random
-import server/scenarios { HostProcess, read_file, wait }
+import server/scenarios { HostProcess, close, read_file, wait, write_bytes }
+import ./detector { frame }
 import ./memory
 import ./live_scenes {
-  Numbers, all_play, at_once, complete, each_of, lacking, launch, listen_together, play, totals,
+  Numbers, all_play, at_once, complete, each_of, lacking, launch, listen_together, play, play_part,
+  totals,
 }
 import ./split_scenes { in_scene, part_names, stop }
 
@@ -60,6 +62,139 @@ test "wrong numbers are strays, and make nothing late" {
   })
 }
 
+// All have sent 0 to 9, and a gap of more than 10 triggers is too far ahead.
+fn with_short_run(options: Str, scene: fn(HostProcess)) {
+  with_detector("--distance 5 --max-jump 10 {options}", builder => {
+    all_play(0, 9, at_once)
+    scene(builder)
+  })
+}
+
+fn others_send(first: Int, last: Int) { play(List.filled(2, each_of(first, last)), at_once) }
+
+fn muon_sends(numbers: [Int?]) { play_part("muon", numbers, at_once) }
+
+test "the first fragment after a gap is kept, however long its part then pauses" {
+  with_short_run("", builder => {
+    others_send(10, 100)
+    wait(each(0s, 400ms))
+    muon_sends([100])
+    wait(each(0s, 400ms, 5s))
+    muon_sends(each_of(101, 109))
+    others_send(101, 109)
+    stop(builder)
+    expect complete() == 20
+    expect_nothing_dropped(builder)
+  })
+}
+
+test "a part that's back late in the hold gets a full one to go on" {
+  with_short_run("", builder => {
+    others_send(10, 199)
+    wait(400ms)
+    muon_sends([100])
+    wait(400ms)
+    muon_sends(each_of(101, 199))
+    stop(builder)
+    expect complete() == 110 and totals(builder, "fell_behind") == [0, 0, 0]
+  })
+}
+
+test "a part that was given up loses nothing when it's back ahead of the others" {
+  with_short_run("", builder => {
+    others_send(10, 19)
+    wait(1s)
+    split = each(1, 50)
+    muon_sends(each_of(100, 99 + split))
+    others_send(20, 99)
+    muon_sends(each_of(100 + split, 199))
+    others_send(100, 199)
+    stop(builder)
+    expect complete() == 110 and totals(builder, "fell_behind") == [0, 0, 1]
+    expect_nothing_dropped(builder)
+  })
+}
+
+test "a run of wrong numbers that the others reach is told from a gap if its part falls back" {
+  with_short_run("", builder => {
+    muon_sends(each_of(110, 129))
+    wait(each(0s, 300ms))
+    muon_sends(each_of(30, 199))
+    others_send(10, 199)
+    stop(builder)
+    expect complete() == 180 and totals(builder, "stray") == [0, 0, 20]
+  })
+}
+
+test "a counter that has slipped is taken for a gap if the others reach it within the hold" {
+  (delay, strays) = each((300ms, 0), (600ms, 90))
+  with_short_run("", builder => {
+    muon_sends(each_of(110, 199))
+    wait(delay)
+    others_send(10, 199)
+    stop(builder)
+    expect totals(builder, "stray") == [0, 0, strays] and complete() == 100 - strays
+  })
+}
+
+test "wild numbers make nothing late, though their part pauses before it falls back" {
+  with_short_run("", builder => {
+    muon_sends(each_of(1 << 40, (1 << 40) + each(0, 49)))
+    others_send(10, 199)
+    wait(400ms)
+    muon_sends(each_of(10, 199))
+    stop(builder)
+    expect complete() == 200 and totals(builder, "late") == [0, 0, 0]
+  })
+}
+
+test "a gap that there's no room to tell is dropped, and costs the other parts nothing" {
+  // Each of the others sends about 200 KB during the gap.
+  (room, strays) = each((1 << 20, 0), (100_000, 100))
+  least = memory.event_budget(0, 3, 1000, 5) catch e { Size(e.needed) }
+  with_short_run("--max-fragment 1000 --memory {least + room}", builder => {
+    all = each_of(10, 309)
+    play([all, all, all[200..]], at_once, "x".repeat(1000))
+    wait(2s)
+    stop(builder)
+    expect totals(builder, "stray") == [0, 0, strays] and complete() == 110 - strays
+    expect totals(builder, "accepted") == [310, 310, 110 - strays]
+  })
+}
+
+test "a connection that ends in what was read ahead ends in its turn" {
+  is_garbled = each(false, true)
+  with_short_run("", builder => {
+    muon_sends(each_of(100, 109))
+    for part in ["tracker", "calo"] {
+      play_part(part, each_of(10, 49), at_once)
+      if part == "tracker" {
+        play_part(part, each_of(50, 59), at_once)
+        if is_garbled { _ = write_bytes(part, frame("veto", 100, "x"), 10ms) } else { close(part) }
+      }
+    }
+
+    play_part("calo", each_of(50, 109), at_once)
+    wait(2s)
+    stop(builder)
+    expect totals(builder, "accepted") == [60, 110, 20]
+    expect totals(builder, "disconnects") == [1, 0, 0]
+    expect totals(builder, "bad_headers") == [if is_garbled { 1 } else { 0 }, 0, 0]
+  })
+}
+
+test "a stop doesn't wait out the hold to tell a gap, and takes in what was read ahead" {
+  (first, last) = each((100, 109), (100, 100), (1000, 1009), (1000, 1000))
+  with_short_run("--hold 1h --timeout 1h", builder => {
+    muon_sends(each_of(first, last))
+    others_send(10, 49)
+    builder.signal(:term)
+    others_send(50, 109)
+    expect builder.wait_for_exit(2s) == 0
+    expect totals(builder, "accepted") == [110, 110, if last == 109 { 20 } else { 10 }]
+  })
+}
+
 const run_length = 1000
 const wild = 1 << 40
 
@@ -109,7 +244,10 @@ test "parts lose nothing to gaps or wild numbers, while one has no gap" (seed: u
   })
 
   (rate, payload) = (draw_rate(edit rng), "x".repeat(rng.below(1 << rng.below(9))))
-  options = "--distance {1 + rng.below(40)} --max-jump {1 + rng.below(40)}"
+
+  // The steady part steps by 2 past a wild number, and the others may both have left that stretch
+  // out.
+  options = "--distance {1 + rng.below(40)} --max-jump {2 + rng.below(40)}"
   with_detector("{options} --hold {500 + rng.below(2) * 2500}ms", builder => {
     play(sent, rate, payload)
     if rng.below(2) == 0 { wait(5s) }

@@ -20,8 +20,8 @@ fn stretch_after(latest: Stretch?, trigger: Trigger, max_jump: MaxJump) -> Stret
 }
 
 // A part is `:waiting` while it has a fragment that's too far ahead, until a second part jumps too.
-// If none does, it has `:strayed`, until it sends a new fragment that's in time.
-pub type Standing = sound | waiting(Trigger) | strayed
+// If that fragment is dropped, the part has `:strayed` there, until it sends one that's in time.
+pub type Standing = sound | waiting(Trigger) | strayed(Trigger)
 
 // `stretches` has each part's, stray or not, and `highest` is the highest trigger that's trusted.
 pub type JumpGuard {
@@ -87,24 +87,32 @@ fn JumpGuard.confirm_waits(edit self, reached: Trigger, margin: Int) {
   }
 }
 
-// Call this for a fragment that isn't trusted. Returns whether it may wait.
+// Call this for a fragment that isn't trusted. Returns whether it may wait. One that's below the
+// part's stray may have come after a gap.
 pub fn JumpGuard.begin_wait(edit self, part: Size, trigger: Trigger) -> Bool {
-  if @standings[part] is :strayed { return false }
+  if @standings[part] is :strayed(stray) and trigger >= stray { return false }
   @standings[part] = :waiting(trigger)
   true
 }
 
 // Makes the part's fragment a stray, if it has one that's still waiting.
 pub fn JumpGuard.end_wait(edit self, part: Size) {
-  if @standings[part] is :waiting(_) { @standings[part] = :strayed }
+  if @standings[part] is :waiting(trigger) { @standings[part] = :strayed(trigger) }
 }
 
-pub fn JumpGuard.note_in_time(edit self, part: Size) { @standings[part] = :sound }
+// Trusts a waiting fragment that has come after a gap.
+pub fn JumpGuard.confirm_gap(edit self, part: Size) { @standings[part] = :sound }
+
+// The trigger after a gap is trusted for the other parts only now, when they've nearly reached it.
+pub fn JumpGuard.note_admitted(edit self, part: Size, trigger: Trigger, is_in_time: Bool) {
+  @highest = max(@highest else trigger, trigger)
+  if is_in_time { @standings[part] = :sound }
+}
 
 // Lets the parts that have strayed wait again.
 pub fn JumpGuard.forget_strays(edit self) {
   for edit standing in @standings {
-    if standing is :strayed { standing = :sound }
+    if standing is :strayed(_) { standing = :sound }
   }
 }
 

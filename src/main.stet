@@ -24,8 +24,7 @@ claim never uses io.rename except [RunFolder.finish]
 
 const tool = "event-builder"
 
-// Reads every stream until the task is canceled.
-fn read_streams(options: Options) {
+fn read_each_stream(options: Options) {
   tasks.each_index(options.streams.size, part => {
     (name, peer) = options.streams[part]
     stream = reader.Stream {
@@ -41,6 +40,15 @@ fn read_streams(options: Options) {
     Station.leave(part)
   })
 }
+
+// A reader can't see a cancel while it's delivering, so the station is told of it.
+fn note_cancel() {
+  _ = tasks.sleep(forever)
+  Station.begin_stop()
+}
+
+// Reads every stream until the task is canceled.
+fn read_streams(options: Options) { tasks.all(() => read_each_stream(options), note_cancel) }
 
 fn wait_for_last(trigger: Trigger) {
   claim before Notes.add(_) { last Station.has_reached_last returned true }

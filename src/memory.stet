@@ -15,7 +15,7 @@ pub const write_size = 128 << 10
 // allocator keeps in hand.
 const process_cost = 16 << 20
 
-// A stream's task and its chunk.
+// A stream's tasks, its chunk, and the newest one that it has read ahead.
 const stream_cost = 4 * chunk_size
 
 // The window has an Int for each trigger in it.

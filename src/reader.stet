@@ -5,9 +5,10 @@ import settings
 import system
 import tasks
 import ./event { Fragment, Trigger }
+import ./inlet { Inlet }
 import ./memory
 import ./notes { Notes }
-import ./station { Station }
+import ./station { JumpWait, Station }
 import ./wire
 
 // A long wait is counted in slices, so that it's reported while it lasts.
@@ -39,48 +40,96 @@ pub data Stream {
 
 fn Stream.log(self, message: LogLine) { Notes.add("{system.unquoted_line(@name)}: {message}") }
 
+// Waits for up to `slice`, or until the station has changed so, and returns how long that took.
+// Meanwhile it looks ahead if the station needs that. `rest` follows the fragment in its chunk.
+fn wait_for_change(
+  stream: Stream,
+  edit inlet: Inlet,
+  rest: [u8],
+  slice: Duration,
+  has_changed: concurrent nonblocking fn() -> Bool,
+) -> Duration {
+  start = Clock.monotonic()
+  if Station.needs_lookahead(stream.part) {
+    doubt_count = Station.doubt_count()
+    tasks.cancel_when(
+      () => inlet.look_ahead(rest),
+      () => {
+        _ = station.changed.wait_until(
+          slice,
+          () => has_changed() or Station.doubt_count() != doubt_count,
+        )
+      },
+    )
+  } else {
+    _ = station.changed.wait_until(
+      slice,
+      () => has_changed() or Station.needs_lookahead(stream.part),
+    )
+  }
+
+  Clock.monotonic() - start
+}
+
 // Waits until the station has no obstacle to a fragment for this trigger.
-fn wait_for_turn(stream: Stream, trigger: Trigger) {
-  var hold_left = stream.hold, expired_holds = Station.expired_holds()
+fn wait_for_turn(stream: Stream, edit inlet: Inlet, rest: [u8], trigger: Trigger) {
+  var hold_left = stream.hold, restarts = Station.hold_restarts()
   while Station.obstacle(trigger) is some(delay) {
     // When any hold expires, the parts that it held up get a full hold's time to catch up.
-    if Station.expired_holds() != expired_holds {
-      (hold_left, expired_holds) = (stream.hold, Station.expired_holds())
+    if Station.hold_restarts() != restarts {
+      (hold_left, restarts) = (stream.hold, Station.hold_restarts())
     }
 
-    if delay is :held and hold_left <= 0s {
+    uses_hold = delay is :held and not Station.is_held_for_lookahead(trigger)
+    if uses_hold and hold_left <= 0s {
       Station.expire_hold(trigger)
       continue
     }
 
-    slice = if delay is :held { min(wait_slice, hold_left) } else { wait_slice }
-    start = Clock.monotonic()
-    _ = station.changed.wait_until(slice, () => Station.obstacle(trigger) != delay)
-    waited = Clock.monotonic() - start
+    slice = if uses_hold { min(wait_slice, hold_left) } else { wait_slice }
+    waited =
+      wait_for_change(stream, edit inlet, rest, slice, () => Station.obstacle(trigger) != delay)
     Station.add_delay(stream.part, delay, waited)
 
     // If this process was paused, the slower parts had no chance to catch up in that time.
-    if delay is :held { hold_left -= min(waited, slice) }
+    if uses_hold { hold_left -= min(waited, slice) }
   }
 }
 
-// Gives a second part up to the hold to jump as far as this one has.
-fn wait_for_second_part(stream: Stream) {
+// At a stop, parts that wait for each other's input can't end the wait by finishing.
+table limit_at_stop(reason: JumpWait) -> Duration {
+  :sign_of_gap                          => remainder_time
+  :next_fragment                        => quiet_time
+  :second_part or :held_part or :output => forever
+}
+
+// Gives a second part up to the hold to get as far as this one has. If one does, this part has
+// until its timeout to go on.
+fn wait_for_second_part(stream: Stream, edit inlet: Inlet, rest: [u8]) {
   claim Station.expire_hold never called
 
-  var hold_left = stream.hold
-  while hold_left > 0s and Station.jump_wait(stream.part) is some(wait) {
-    slice = if wait.uses_hold { min(wait_slice, hold_left) } else { wait_slice }
-    start = Clock.monotonic()
-    _ = station.changed.wait_until(slice, () => Station.jump_wait(stream.part) != wait)
-    waited = Clock.monotonic() - start
-    Station.add_delay(stream.part, wait.delay, waited)
-    if wait.uses_hold { hold_left -= min(waited, slice) }
+  inlet.show_what_is_read(rest)
+  var hold_left = stream.hold, silence_left = stream.timeout
+  while Station.jump_wait(stream.part) is some(reason) {
+    edit left = if reason is :next_fragment { silence_left } else { hold_left }
+    if Station.is_stopping() { left = min(left, limit_at_stop(reason)) }
+    if left <= 0s { return }
+
+    slice = if reason.is_counted { min(wait_slice, left) } else { wait_slice }
+    waited = wait_for_change(
+      stream,
+      edit inlet,
+      rest,
+      slice,
+      () => Station.jump_wait(stream.part) != reason,
+    )
+    Station.add_delay(stream.part, reason.delay, waited)
+    if reason.is_counted { left -= min(waited, slice) }
   }
 }
 
 // Announces a fragment, and returns false if it's a stray.
-fn announce(stream: Stream, part: Size, trigger: Trigger) -> Bool {
+fn announce(stream: Stream, edit inlet: Inlet, rest: [u8], part: Size, trigger: Trigger) -> Bool {
   claim Station.announce.calls.size == 1
   claim before Station.announce(own, number) { own == part and number == trigger }
   claim before Station.end_jump_wait(own, number) { own == part and number == trigger }
@@ -91,16 +140,16 @@ fn announce(stream: Stream, part: Size, trigger: Trigger) -> Bool {
     :trusted => true
     :stray => false
     :must_wait => {
-      wait_for_second_part(stream)
+      wait_for_second_part(stream, edit inlet, rest)
       Station.end_jump_wait(part, trigger)
     }
   }
 }
 
-fn deliver(stream: Stream, take fragment: Fragment) {
+fn deliver(stream: Stream, edit inlet: Inlet, rest: [u8], take fragment: Fragment) {
   // The station counts a fragment when it calls it a stray, or when it lets it in.
   claim announce.calls.size == 1 and Station.announce.calls.size == 1
-  claim before announce(_, part, trigger) {
+  claim before announce(_, _, _, part, trigger) {
     part == (old fragment).part and trigger == (old fragment).trigger
   }
 
@@ -108,19 +157,19 @@ fn deliver(stream: Stream, take fragment: Fragment) {
   claim announce returned false or Station.admit returned none
   claim Station.count never called
 
-  if not announce(stream, fragment.part, fragment.trigger) { return }
+  if not announce(stream, edit inlet, rest, fragment.part, fragment.trigger) { return }
 
   var pending = fragment
   while take Station.admit(pending) is some(returned) {
-    wait_for_turn(stream, returned.trigger)
+    wait_for_turn(stream, edit inlet, rest, returned.trigger)
     pending = returned
   }
 }
 
-fn deliver_frame(stream: Stream, take frame: wire.Frame) {
+fn deliver_frame(stream: Stream, edit inlet: Inlet, rest: [u8], take frame: wire.Frame) {
   // Each frame is counted once, for its own part.
   claim deliver.calls.size + Station.count.calls.size == 1
-  claim before deliver(_, fragment) {
+  claim before deliver(_, _, _, fragment) {
     fragment.part == stream.part and old frame == :fragment(fragment.trigger, fragment.payload)
   }
 
@@ -129,20 +178,21 @@ fn deliver_frame(stream: Stream, take frame: wire.Frame) {
   }
 
   match take frame {
-    :fragment(trigger, payload) => deliver(stream, Fragment { part: stream.part, trigger, payload })
+    :fragment(trigger, payload) =>
+      deliver(stream, edit inlet, rest, Fragment { part: stream.part, trigger, payload })
     :damaged => Station.count(stream.part, :damaged)
     :oversized => Station.count(stream.part, :oversized)
   }
 }
 
-// What has been read is always delivered, even after a cancel.
-fn deliver_chunk(stream: Stream, edit decoder: wire.Decoder, chunk: [u8]) {
+// A chunk that has been begun is always delivered, even after a cancel.
+fn deliver_chunk(stream: Stream, edit inlet: Inlet, edit decoder: wire.Decoder, chunk: [u8]) {
   // Each frame is delivered before the next is decoded, until the chunk is used up.
   claim before wire.Decoder.next(_, _, _) {
     deliver_frame.calls.size == wire.Decoder.next.calls.size
   }
 
-  claim before deliver_frame(_, frame) {
+  claim before deliver_frame(_, _, _, frame) {
     last wire.Decoder.next returned some(decoded) and decoded == frame
   }
 
@@ -151,7 +201,10 @@ fn deliver_chunk(stream: Stream, edit decoder: wire.Decoder, chunk: [u8]) {
   start = Clock.monotonic()
   tasks.uncanceled(forever, () => {
     var at: Size = 0
-    while take decoder.next(chunk, edit at) is some(frame) { deliver_frame(stream, frame) }
+    while take decoder.next(chunk, edit at) is some(frame) {
+      deliver_frame(stream, edit inlet, chunk[at..], frame)
+    }
+
     _ = tasks.yield_now()
   })
 
@@ -164,23 +217,15 @@ fn deliver_chunk(stream: Stream, edit decoder: wire.Decoder, chunk: [u8]) {
 // Why a connection ended.
 type Ending = stopped | left_unread | closed | broken | silent | unreadable(wire.BadHeader)
 
-// Replaces `chunk` with the next bytes. A limit can run out while this process is busy or paused,
-// so it's only a timeout if nothing has arrived.
-fn read_chunk(connection: net.Conn, edit chunk: List<u8>, timeout: Duration) -> Net.read {
-  chunk.clear()
-  loop {
-    result = tasks.limit_waits(timeout, () => Net.read(connection, edit chunk, memory.chunk_size))
-    if not (result is :timed_out and Net.peek(connection) is :has_input) { return result }
-  }
-}
-
 // After a stop, takes in what the part had already sent. It gives up on one that keeps sending.
-fn read_remainder(stream: Stream, connection: net.Conn, edit decoder: wire.Decoder) -> Ending {
+fn read_remainder(stream: Stream, edit inlet: Inlet, edit decoder: wire.Decoder) -> Ending {
   deadline = Clock.monotonic() + remainder_time
-  var chunk = List<u8>(), size = 0, time_awaited = 0s
+
+  // What was read ahead before the stop doesn't count against its share.
+  var chunk = List<u8>(), size = -inlet.size_ahead(), time_awaited = 0s
   loop {
-    (start, is_caught_up) = (Clock.monotonic(), Net.peek(connection) is :quiet)
-    match tasks.uncanceled(forever, () => read_chunk(connection, edit chunk, quiet_time)) {
+    (start, is_caught_up) = (Clock.monotonic(), inlet.is_quiet())
+    match tasks.uncanceled(forever, () => inlet.read(edit chunk, quiet_time)) {
       :ok(_) => {}
       :timed_out | :closed => return :stopped
       :malformed => return :broken
@@ -191,7 +236,7 @@ fn read_remainder(stream: Stream, connection: net.Conn, edit decoder: wire.Decod
     now = Clock.monotonic()
     if is_caught_up { time_awaited += min(now - start, quiet_time) }
     size += chunk.size
-    deliver_chunk(stream, edit decoder, chunk)
+    deliver_chunk(stream, edit inlet, edit decoder, chunk)
     has_had_share = now >= deadline and size >= remainder_size / stream.part_count
     if has_had_share or time_awaited >= remainder_time { return :left_unread }
   }
@@ -199,28 +244,27 @@ fn read_remainder(stream: Stream, connection: net.Conn, edit decoder: wire.Decod
 
 fn read_connection(
   stream: Stream,
-  connection: net.Conn,
+  edit inlet: Inlet,
   edit decoder: wire.Decoder,
   edit retries: backoff.Backoff,
 ) -> Ending {
   // A stop is clean only if the last read found nothing more to take.
   claim if succeeds and result is :stopped {
-    last read_chunk returned :timed_out or last read_chunk returned :closed
+    last Inlet.read returned :timed_out or last Inlet.read returned :closed
   }
 
   var chunk = List<u8>()
   loop {
-    match read_chunk(connection, edit chunk, stream.timeout) {
-      :ok(_) => deliver_chunk(stream, edit decoder, chunk)
+    match inlet.read(edit chunk, stream.timeout) {
+      :ok(_) => deliver_chunk(stream, edit inlet, edit decoder, chunk)
       :closed => return :closed
       :malformed => return :broken
       :timed_out => return :silent
-      :canceled => return read_remainder(stream, connection, edit decoder)
+      :canceled => return read_remainder(stream, edit inlet, edit decoder)
     }
 
-    is_idle_on_trial = Station.is_on_trial(stream.part)
-      and not decoder.is_inside_frame()
-      and Net.peek(connection) is :quiet
+    is_idle_on_trial =
+      Station.is_on_trial(stream.part) and not decoder.is_inside_frame() and inlet.is_quiet()
     if is_idle_on_trial { Station.end_trial(stream.part) }
     retries.reset()
   }
@@ -232,10 +276,13 @@ fn follow(stream: Stream, take connection: net.Conn, edit retries: backoff.Backo
   claim read_connection returned :stopped or Station.count(part: stream.part) called
 
   var decoder = wire.Decoder.new(stream.name, stream.max_payload)
-  ending = read_connection(stream, connection, edit decoder, edit retries) catch problem {
+  var inlet = Inlet.new(stream.part, stream.name, connection)
+  ending = read_connection(stream, edit inlet, edit decoder, edit retries) catch problem {
     Ending.unreadable(problem)
   }
 
+  _ = take inlet
+  Station.lower_loan(stream.part, 0)
   Station.end_trial(stream.part)
   match ending {
     :stopped => {}
@@ -302,7 +349,9 @@ pub fn run(stream: Stream, peer: settings.Peer) {
     }
 
     stream.log("connected")
-    Station.connect(stream.part, ends_outage: is_in_outage)
+
+    // At a stop, the parts that have finished mustn't be waited for again.
+    Station.connect(stream.part, ends_outage: is_in_outage and not tasks.is_canceled())
     is_in_outage = false
     follow(stream, connection, edit retries)
     Station.disconnect(stream.part)

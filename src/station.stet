@@ -2,6 +2,7 @@
 // events that close wait in the outbox until the writer has put them in the file.
 import tasks
 import ./assembler { Assembler, ClosedEvent, are_distinct, holds, is_faithful, is_in_run }
+import ./doubt { Doubt, Outlook }
 import ./event { Fragment, Trigger, Verdict, empty_cost, payload_cost }
 import ./jumps { JumpGuard }
 import ./memory
@@ -21,13 +22,21 @@ pub shared port Station = State {
   announce,
   jump_wait,
   end_jump_wait,
+  doubt_count,
+  needs_lookahead,
+  begin_scan,
+  foresee,
+  note_outlook,
+  is_held_for_lookahead,
   is_on_trial,
   end_trial,
   obstacle,
   expire_hold,
-  expired_holds,
+  hold_restarts,
   raise_loan,
   lower_loan,
+  begin_stop,
+  is_stopping,
   leave,
   admit,
   has_reached_last,
@@ -45,11 +54,13 @@ pub shared port Station = State {
 pub type State {
   assembler: Assembler,
   jumps: JumpGuard,
+  doubts: Map<Size, Doubt> = Map(),
+  doubts_raised: Int = 0,
   pacing: Pacing,
   connected: Set<Int> = Set(),
   connection_count: Int = 0,
   may_hold: Bool,
-  expired_hold_count: Int = 0,
+  hold_restart_count: Int = 0,
   memory_limit: Size,
   max_payload: Size,
   largest_event_cost: Int,
@@ -58,7 +69,7 @@ pub type State {
   loans: List<Size>,
   totals: Tally,
   outbox: Outbox,
-  is_stopping: Bool = false,
+  has_begun_stop: Bool = false,
   has_stopped: Bool = false,
 }
   // A stop or a jump can close every open event at once, so the two shares are bounded together.
@@ -119,7 +130,7 @@ fn State.resume_after(edit self, highest: Trigger) {
 // run on before those that were given up had connected.
 fn State.connect(edit self, part: Size, ends_outage: Bool) {
   is_any_live = @connected.any(other => not @pacing.parts[other].is_lagging)
-  if ends_outage and not is_any_live and not @is_stopping {
+  if ends_outage and not is_any_live {
     @pacing.await_all()
     @jumps.forget_strays()
   }
@@ -165,7 +176,7 @@ spec fn has_kept_events(earlier: State, state: State) -> Bool {
 fn State.announce(edit self, part: Size, trigger: Trigger) -> Trust {
   claim result is :trusted or old @jumps.max_jump is not none
   claim @may_hold or result is not :must_wait
-  claim if result is :stray { not @may_hold or (old @jumps).standings[part] is :strayed }
+  claim if result is :stray { not @may_hold or (old @jumps).standings[part] is :strayed(_) }
   claim @totals.has_risen(old @totals, part, :stray, if result is :stray { 1 } else { 0 })
   claim if result is :trusted {
     has_announced(old self, self, part, trigger)
@@ -174,11 +185,15 @@ fn State.announce(edit self, part: Size, trigger: Trigger) -> Trust {
   }
 
   if @jumps.trust(part, trigger) {
+    _ = @witness(part, trigger)
     @pacing.announce(part, trigger)
     changed.wake_all()
     :trusted
   } else if @may_hold and @jumps.begin_wait(part, trigger) {
+    @doubts[part] = Doubt.new(trigger, @pacing.parts[part].passed)
+    @doubts_raised += 1
     @pacing.begin_trial(part)
+    changed.wake_all()
     :must_wait
   } else {
     @totals.count(part, :stray)
@@ -195,18 +210,32 @@ fn State.can_confirm_jump(self) -> Bool {
   false
 }
 
+// Whether another part has a fragment that would be held for this one.
+fn State.is_in_the_way(self, part: Size) -> Bool {
+  @pacing.parts.any(other => {
+    other.waiting is some(trigger)
+      and not @assembler.window.is_closed(trigger)
+      and @pacing.parts[part].passed < @newest_at_risk(trigger)
+  })
+}
+
+// Whether a part's far-ahead fragment can't just wait to see if a second part jumps.
+fn State.is_pressed(self, part: Size) -> Bool { @is_in_the_way(part) or not @can_confirm_jump() }
+
 // What a fragment that's too far ahead is waiting for. A part that the builder itself keeps waiting
-// can't show that it has jumped too, so that time doesn't use up the hold.
-pub table JumpWait | delay: Delay | uses_hold: Bool {
+// can't show that it has jumped too, so that time isn't counted.
+pub table JumpWait | delay: Delay | is_counted: Bool {
   second_part      | :held        | true
+  sign_of_gap      | :held        | true
+  next_fragment    | :held        | true
   held_part        | :held        | false
   output           | :output      | false
 }
 
 // Returns none once the wait of a part's fragment that's too far ahead is over.
 fn State.jump_wait(self, part: Size) -> JumpWait? {
-  // No fragment is held for a part while it waits, so the wait can't be part of a circle.
-  claim if result is not none {
+  // A fragment is held for a part that's waiting only while that one may have had a gap.
+  claim if result is not none and not (@doubts.get(part) is some(doubt) and doubt.may_be_gap()) {
     every other in @pacing.parts {
       if other.waiting is some(trigger) and @obstacle(trigger) is :held {
         not @pacing.parts[part].still_owes(@newest_at_risk(trigger))
@@ -214,27 +243,49 @@ fn State.jump_wait(self, part: Size) -> JumpWait? {
     }
   }
 
-  if @jumps.standings[part] is not :waiting(_) or not @can_confirm_jump() { return none }
+  // Even then the wait can't be part of a circle. It's either counted, or it's for the disk, or for
+  // a fragment that isn't held for this part.
+  claim if result is some(wait) and not wait.is_counted {
+    @outbox.cost() > memory.outbox_limit or any other in @pacing.parts {
+      other.waiting is some(trigger) and not @pacing.parts[part].still_owes(trigger)
+    }
+  }
 
-  passed = @pacing.parts[part].passed
-  is_in_the_way = @pacing.parts.any(other => {
-    other.waiting is some(trigger)
-      and not @assembler.window.is_closed(trigger)
-      and passed < @newest_at_risk(trigger)
-  })
+  if @jumps.standings[part] is not :waiting(_) { return none }
 
-  if is_in_the_way { return none }
+  doubt = try @doubts.get(part)
+  if doubt.is_settled() or @assembler.window.is_closed(doubt.trigger) { return none }
+
+  is_pressed = @is_pressed(part)
+  if is_pressed and not (doubt.may_be_gap() and (doubt.is_reached or @has_witness_for(part))) {
+    return none
+  }
+
+  if doubt.may_be_gap() and doubt.is_reached and doubt.followers == 0 { return :next_fragment }
   if @outbox.cost() > memory.outbox_limit { return :output }
 
+  passed = @pacing.parts[part].passed
   is_one_held_behind =
     @pacing.parts.any(other => { other.waiting is some(trigger) and trigger <= passed })
-  if is_one_held_behind { :held_part } else { :second_part }
+  if is_one_held_behind { return :held_part }
+  if is_pressed { :sign_of_gap } else { :second_part }
 }
 
-// Announces the fragment if a second part has jumped too. Otherwise it's a stray, and this returns
-// false.
+// Whether any other part is left that could reach this one's trigger.
+fn State.has_witness_for(self, part: Size) -> Bool {
+  for other, progress in @pacing.parts {
+    if other != part and not progress.is_lagging { return true }
+  }
+
+  false
+}
+
+// Announces the fragment if a second part has jumped too, or if it has come after a gap. Otherwise
+// it's a stray, and this returns false.
 fn State.end_jump_wait(edit self, part: Size, trigger: Trigger) -> Bool {
-  claim result == ((old @jumps).standings[part] is :sound)
+  claim result
+    == ((old @jumps).standings[part] is :sound
+      or ((old @doubts).get(part) is some(doubt) and doubt.is_gap()))
   claim @totals.has_risen(old @totals, part, :stray, if result { 0 } else { 1 })
   claim if result {
     has_announced(old self, self, part, trigger)
@@ -243,6 +294,7 @@ fn State.end_jump_wait(edit self, part: Size, trigger: Trigger) -> Bool {
   }
 
   changed.wake_all()
+  if @doubts.swap_remove(part) is some(doubt) and doubt.is_gap() { @jumps.confirm_gap(part) }
   if @jumps.standings[part] is :sound {
     @pacing.announce(part, trigger)
     return true
@@ -250,11 +302,82 @@ fn State.end_jump_wait(edit self, part: Size, trigger: Trigger) -> Bool {
 
   // Parts that were all waiting give up together, or the rest would wait on for the first to go.
   if not @can_confirm_jump() {
-    for other in 0..@pacing.parts.size { @jumps.end_wait(other) }
+    for other, doubt in @doubts {
+      if not doubt.may_be_gap() { @jumps.end_wait(other) }
+    }
   }
 
   @jumps.end_wait(part)
   @totals.count(part, :stray)
+  false
+}
+
+// How many fragments have waited as too far ahead.
+fn State.doubt_count(self) -> Int { @doubts_raised }
+
+// Whether a part's next triggers could help to tell a gap from wrong numbers.
+fn State.needs_lookahead(self, part: Size) -> Bool {
+  @doubts.any((waiter, doubt) => {
+    if waiter != part { return doubt.needs_witness() }
+
+    doubt.needs_followers()
+      and (doubt.is_reached or @pacing.parts[part].is_lagging or @is_pressed(part))
+  })
+}
+
+// Says that `foresee` will be given a part's next triggers from the first.
+fn State.begin_scan(edit self, part: Size) {
+  if edit @doubts.get(part) is some(doubt) { doubt.recount() }
+}
+
+// Notes a trigger that a part has sent behind the fragment that it's waiting with.
+fn State.foresee(edit self, part: Size, trigger: Trigger) {
+  claim has_moved_nothing(old self, self)
+
+  if edit @doubts.get(part) is some(doubt) {
+    doubt.note_own(trigger)
+    @pacing.begin_trial(part)
+    changed.wake_all()
+  }
+
+  // A part that's back is given a full hold for its next fragment.
+  if @witness(part, trigger) {
+    @hold_restart_count += 1
+    changed.wake_all()
+  }
+}
+
+// Returns whether this is the first sign that a part gets as far as one that's waiting.
+fn State.witness(edit self, part: Size, trigger: Trigger) -> Bool {
+  max_jump = @jumps.max_jump else return false
+  var is_first = false
+  for waiter, edit doubt in @doubts {
+    if waiter != part and not doubt.is_reached {
+      doubt.note_other(trigger, max_jump)
+      is_first = is_first or doubt.is_reached
+    }
+  }
+
+  is_first
+}
+
+// Says why a part's triggers can't be foreseen any further just now.
+fn State.note_outlook(edit self, part: Size, outlook: Outlook) {
+  edit doubt = @doubts.get(part) else return
+  doubt.note_outlook(outlook)
+  if doubt.followers == 0 and doubt.may_be_gap() { @pacing.end_trial(part) }
+  changed.wake_all()
+}
+
+// Whether a fragment for `trigger` is held for a part that has more input, which the builder has
+// read ahead. That part isn't to blame, so the time doesn't use up the hold.
+fn State.is_held_for_lookahead(self, trigger: Trigger) -> Bool {
+  at_risk = @newest_at_risk(trigger)
+  for part, progress in @pacing.parts {
+    if progress.is_lagging or progress.passed >= at_risk { continue }
+    if @loans[part] > 0 or (@doubts.get(part)?.followers else 0) > 0 { return true }
+  }
+
   false
 }
 
@@ -303,12 +426,12 @@ fn State.expire_hold(edit self, trigger: Trigger) {
     progress.waiting is none or progress == (old @pacing).parts[part]
   }
 
-  @expired_hold_count += 1
+  @hold_restart_count += 1
   for part in @pacing.give_up_on(@newest_at_risk(trigger)) { @totals.count(part, :fell_behind) }
   changed.wake_all()
 }
 
-fn State.expired_holds(self) -> Int { @expired_hold_count }
+fn State.hold_restarts(self) -> Int { @hold_restart_count }
 
 // Returns whether the part may keep input that costs this much in all. The open events are left
 // room to double, so that it doesn't get them closed.
@@ -341,8 +464,11 @@ fn State.lower_loan(edit self, part: Size, total: Size) {
   changed.wake_all()
 }
 
+fn State.begin_stop(edit self) { @has_begun_stop = true }
+
+fn State.is_stopping(self) -> Bool { @has_begun_stop }
+
 fn State.leave(edit self, part: Size) {
-  @is_stopping = true
   @pacing.leave(part)
   changed.wake_all()
 }
@@ -435,7 +561,7 @@ fn State.admit(edit self, take fragment: Fragment) -> Fragment? {
   outcome = @assembler.add(fragment)
   is_in_time = outcome.verdict is :accepted | :beyond
   @pacing.note_admitted(part, trigger, is_in_time)
-  if is_in_time { @jumps.note_in_time(part) }
+  @jumps.note_admitted(part, trigger, is_in_time)
   @totals.count(part, counter_for(outcome.verdict))
   post(edit @outbox, edit @totals, outcome.closed)
   none

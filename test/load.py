@@ -121,6 +121,20 @@ totals = run("a bit that keeps flipping", parts, lambda _: 10, 32 * MIB, options
 assert totals["events"]["complete"] == 99_000 and totals["parts"]["muon"]["stray"] == 1000
 assert all(part["late"] == 0 and part["held_ms"] < 60_000 for part in totals["parts"].values())
 
+for title, gap, size in [("a long gap", 150_000, 1), ("a gap in large fragments", 3000, 15_000)]:
+    muon = dict.fromkeys([*range(100), *range(100 + gap, 1100 + gap)])
+    parts = {"tracker": range(1100 + gap), "calo": range(1100 + gap), "muon": muon}
+    totals = run(title, parts, lambda _: size, 256 * MIB, PATIENT)
+    assert totals["events"]["complete"] == 1100
+
+# The parts are read ahead until there's no more room, and the others never get there.
+muon = [trigger + (1 << 40) * (trigger >= 100) for trigger in range(20_000)]
+parts = {"tracker": range(20_000), "calo": range(20_000), "muon": muon}
+kept = {**parts, "muon": range(100)}
+options = ["--distance", "100", "--hold", "3s", "--timeout", "60s"]
+totals = run("a counter that has slipped", parts, lambda _: 5000, 64 * MIB, options, kept)
+assert totals["parts"]["muon"]["stray"] == 19_900 and totals["events"]["memory"] == 0
+
 parts = {f"part{n}": range(40) for n in range(3)}
 totals = run("the largest fragments", parts, lambda _: MIB, 28 * MIB, PATIENT)
 assert totals["events"]["complete"] == 40

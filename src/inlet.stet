@@ -1,0 +1,148 @@
+// A part's connection, and the input that has been read ahead of the fragment that it's waiting
+// with. The station is shown the triggers in that input, but nothing is delivered out of turn.
+import net
+import tasks
+import ./event { payload_cost }
+import ./memory
+import ./payload { Payload }
+import ./station { Station }
+import ./wire
+
+// How far the station has been shown, since it had this many doubts in all: what was left of the
+// chunk that's being delivered, and then this many of those that were read ahead.
+data Scan { scout: wire.Scout, doubt_count: Int, chunk_count: Size = 0 }
+
+// The chunks are kept in blocks, since they borrow the room of payloads. The newest has room in the
+// stream's own share, until another is read.
+pub type Inlet {
+  part: Size,
+  part_name: Text,
+  connection: net.Conn,
+  chunks: Deque<Payload> = Deque(),
+  cost: Size = 0,
+  ending: Net.read? = none,
+  has_bad_header: Bool = false,
+  scan: Scan? = none,
+}
+
+pub fn Inlet.new(part: Size, part_name: Str, take connection: net.Conn) -> Inlet {
+  Inlet { part, part_name, connection }
+}
+
+// It includes the chunk's place in a queue that may have just doubled.
+fn chunk_cost(chunk: Payload) -> Size { Size(payload_cost(chunk.size) + 96) }
+
+pub fn Inlet.size_ahead(self) -> Int { @chunks.map(chunk => chunk.size).sum() }
+
+pub fn Inlet.is_quiet(self) -> Bool {
+  @chunks.is_empty() and @ending is none and Net.peek(@connection) is :quiet
+}
+
+// Replaces `chunk` with the next bytes. A limit can run out while this process is busy or paused,
+// so it's only a timeout if nothing has arrived.
+pub fn Inlet.read(edit self, edit chunk: List<u8>, timeout: Duration) -> Net.read {
+  chunk.clear()
+  if tasks.is_canceled() { return :canceled }
+  if @take_chunk(edit chunk) { return :ok(chunk.size) }
+
+  @scan = none
+  if @ending is some(ending) { return ending }
+  loop {
+    result = tasks.limit_waits(timeout, () => Net.read(@connection, edit chunk, memory.chunk_size))
+    if not (result is :timed_out and Net.peek(@connection) is :has_input) { return result }
+  }
+}
+
+// Moves the oldest chunk that was read ahead to `chunk`, and returns whether there was one.
+fn Inlet.take_chunk(edit self, edit chunk: List<u8>) -> Bool {
+  oldest = @chunks.pop_front() else return false
+  for block in oldest.blocks { chunk.extend(block) }
+
+  // This frees the queue's own room too.
+  if @chunks.is_empty() { @chunks = Deque() }
+  @cost -= chunk_cost(oldest)
+  Station.lower_loan(@part, @cost)
+  if edit @scan is some(scan) and scan.chunk_count > 0 {
+    scan.chunk_count -= 1
+  } else {
+    @scan = none
+  }
+
+  true
+}
+
+// Returns false once the station has seen enough.
+fn Scan.show(edit self, part: Size, bytes: [u8]) -> Bool {
+  var at: Size = 0
+  while @scout.next(bytes, edit at) is some(trigger) {
+    Station.foresee(part, trigger)
+    if not Station.needs_lookahead(part) { return false }
+  }
+
+  true
+}
+
+// Shows the station the triggers that have been read, for as long as it needs them. `rest` is
+// what's left of the chunk that's being delivered.
+pub fn Inlet.show_what_is_read(edit self, rest: [u8]) {
+  is_new = @scan?.doubt_count != Station.doubt_count()
+  if is_new {
+    @scan = Scan { scout: wire.Scout.new(@part_name), doubt_count: Station.doubt_count() }
+    Station.begin_scan(@part)
+  }
+
+  edit scan = @scan else panic("there's a scan")
+  is_cut_short = {
+    var is_needed = not is_new or scan.show(@part, rest)
+    while is_needed and scan.chunk_count < @chunks.size {
+      for block in @chunks[scan.chunk_count].blocks {
+        is_needed = is_needed and scan.show(@part, block)
+      }
+
+      scan.chunk_count += 1
+    }
+
+    not is_needed
+  } catch wire.BadHeader(_) {
+    // It's reported when its turn comes.
+    (@has_bad_header, scan.chunk_count) = (true, @chunks.size)
+    false
+  }
+
+  if is_cut_short { @scan = none }
+}
+
+fn Inlet.read_ahead(edit self) {
+  if Net.peek(@connection) is :quiet { Station.note_outlook(@part, :dry) }
+
+  var bytes = List<u8>()
+  match Net.read(@connection, edit bytes, memory.chunk_size) {
+    :ok(_) => {
+      chunk = Payload.of(bytes)
+      @cost += chunk_cost(chunk)
+      @chunks.push_back(chunk)
+    }
+    :closed => @ending = :closed
+    :malformed => @ending = :malformed
+    :timed_out | :canceled => {}
+  }
+}
+
+// Reads ahead until the station has seen enough, or the task is canceled.
+pub fn Inlet.look_ahead(edit self, rest: [u8]) {
+  // It keeps no more than one chunk that it hasn't borrowed room for.
+  claim before Inlet.read_ahead(inlet) { last Station.raise_loan(total: inlet.cost) returned true }
+
+  loop {
+    @show_what_is_read(rest)
+    if not tasks.yield_now() or not Station.needs_lookahead(@part) { return }
+
+    if @ending is not none or @has_bad_header or not Station.raise_loan(@part, @cost) {
+      Station.note_outlook(@part, :blind)
+      _ = tasks.sleep(forever)
+      return
+    }
+
+    @read_ahead()
+  }
+}
