@@ -31,11 +31,17 @@ for options, gap in [([], 3000), (["--hold", "3s"], 3000), ([], 5900), ([], 6100
         run.play(range(30_000), 10_000, number=with_muon_changed(10_000, gap, None))
         check(run, 30_000 - gap, gap)
 
-for body in [b"x", b"x" * 20_000]:
+for body in [b"x", b"x" * 15_000]:
     with Run() as run:
         run.play(range(100), body=body)
         run.play(range(100, 20_000), body=body, number=with_muon_changed(100, 2100, None))
         check(run, 17_900, 2100)
+
+# The others need several holds to get through what was read ahead.
+with Run() as run:
+    run.play(range(1_100_000), number=with_muon_changed(100, 1_000_000, None))
+    time.sleep(5)
+    check(run, 100_000, 1_000_000)
 
 for rate in [10_000, None]:
     for count, excess in [(1, 4096), (50, 4096), (50, 1 << 40), (3000, 1 << 40), (15_000, 100_000)]:

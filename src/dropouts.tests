@@ -195,6 +195,19 @@ test "a stop doesn't wait out the hold to tell a gap, and takes in what was read
   })
 }
 
+test "in any order of its tasks, the builder tells a gap from a wrong number" {
+  with_short_run("--hold 1m --timeout 1h", builder => {
+    all = each_of(10, 99)
+    simulate(only: [], () => {
+      play([all, all[..10] + [70] + all[11..], all[40..]], 1000)
+      wait(10s)
+    })
+
+    stop(builder)
+    expect complete() == 60 and totals(builder, "stray") == [0, 1, 0]
+  })
+}
+
 const run_length = 1000
 const wild = 1 << 40
 
