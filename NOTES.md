@@ -86,9 +86,9 @@
 - A file that another program has shortened ends the run like one that was removed, and isn't cut back or
   padded. The log says that it was `shortened`, that events may be missing and that a line may be torn.
   That's checked before each write, each idle second, after a failure and at a stop, by reading back the
-  last 4 KiB that were written. So writing over those counts too. Nothing more is reread,
-  so rule 10 misses a program that cuts the file and then, before the next check, puts the same last 4 KiB
-  back in the same place.
+  last 4 KiB that were written. So writing over those counts too. Nothing more is reread, so rule 10
+  misses a program that cuts the file and then, before the next check, puts the same last 4 KiB back in the
+  same place.
 - A file that another program has added to ends the run in the same way, and is found by its size, at the
   same checks and after each write. The log says `added to`, names the file, and warns that a line may be
   torn. A file that was both cut and added to counts as shortened. After a failed write, the check and the

@@ -79,6 +79,13 @@ class Run:
     def play(self, triggers, rate=None, body=b"x", parts=PARTS, number=lambda part, trigger: trigger):
         """The parts listen, and make `rate` triggers a second, or all at once. Each sends what it has
         once it's connected. `number` gives what it sends for a trigger, or None for nothing."""
+
+        def frames(part, made):
+            numbers = (number(part, trigger) for trigger in made)
+            return b"".join(frame(part, n, body) for n in numbers if n is not None)
+
+        # A large backlog takes longer than the hold to make.
+        backlogs = {} if rate else {part: frames(part, triggers) for part in parts}
         for part in parts:
             if part in self.plugs:
                 self.listeners[part].accept()[0].close()
@@ -90,15 +97,15 @@ class Run:
             if part not in self.connections:
                 self.connections[part] = self.listeners[part].accept()[0]
                 self.connections[part].settimeout(PATIENCE)
-            sent = 0
-            while sent < len(triggers):
-                due = int((time.monotonic() - start) * rate) + 1 if rate else len(triggers)
-                due = min(due, sent + 1 + (8 << 20) // (40 + len(body)))
-                numbers = [number(part, trigger) for trigger in triggers[sent:due]]
-                with contextlib.suppress(ConnectionError):
-                    self.connections[part].sendall(b"".join(frame(part, n, body) for n in numbers if n is not None))
-                sent = due
-                time.sleep(0.001)
+            with contextlib.suppress(ConnectionError):
+                if not rate:
+                    return self.connections[part].sendall(backlogs[part])
+                sent = 0
+                while sent < len(triggers):
+                    due = int((time.monotonic() - start) * rate) + 1
+                    self.connections[part].sendall(frames(part, triggers[sent:due]))
+                    sent = due
+                    time.sleep(0.001)
 
         with ThreadPoolExecutor(len(parts)) as senders:
             list(senders.map(send, parts))
