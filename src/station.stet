@@ -563,7 +563,12 @@ fn State.admit(edit self, take fragment: Fragment) -> Fragment? {
   @pacing.note_admitted(part, trigger, is_in_time)
   @jumps.note_admitted(part, trigger, is_in_time)
   @totals.count(part, counter_for(outcome.verdict))
+  spec is_beyond = outcome.verdict is :beyond
   post(edit @outbox, edit @totals, outcome.closed)
+
+  // Without this, the claim about what's counted as beyond takes a long search.
+  prove @totals.count_of(part, :beyond)
+    == (old @totals).count_of(part, :beyond) + if is_beyond { 1 } else { 0 }
   none
 }
 
