@@ -1,12 +1,5 @@
 # Notes
 
-## Open questions
-- **May telling a gap take memory from the open events?** Here it borrows only while they have room to
-  double. If they grow by more before it's repaid, the oldest close for memory sooner than they would have,
-  even if the fragment in doubt then proves to be a stray. That's taken to be rule 5 at work and no breach of
-  rule 9, since every part that's still waited for has passed them. A share of its own would settle it, but
-  would leave the events of every run less room.
-
 ## Rules that must always hold
 1. Each event is written once, and never changes afterward.
 2. No event is marked complete unless every expected part contributed, and an incomplete one names
@@ -18,7 +11,9 @@
 7. A clean stop writes every open event.
 8. Two or more parts that all send the same rising triggers, and keep within the hold, lose nothing to a
    jump.
-9. A fragment that's dropped as too far ahead closes no event and makes no other fragment late.
+9. A fragment that's dropped as too far ahead closes no event and makes no other fragment late. Reading
+   ahead may borrow the open events' spare memory, though. If those events more than double before it's
+   repaid, the oldest close for memory sooner, even if the fragment proves to be a stray.
 10. A run whose file was shortened or added to before the stop never exits with 0.
 11. A file with its final name is whole, matches its index line, and is never changed by the builder.
 12. Wherever a split run is killed or loses power, even while starting or resuming, it can be resumed. No
