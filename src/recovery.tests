@@ -338,16 +338,20 @@ const no_counts = `{"accepted":0,"repeated":0,"conflicting":0,"late":0,"damaged"
   + `"stray":0,"beyond":0,"cut_off":0,"bad_headers":0,"fell_behind":0,"disconnects":0,`
   + `"left_unread":0,"held_ms":0,"output_ms":0,"backlog_ms":0}`
 
+// The totals of a start that has read nothing.
+fn no_totals(parts: [Text]) -> Text {
+  `{"events":{"complete":0,"deadline":0,"memory":0,"stop":0},"parts":{`
+    + parts.map(part => "\"{part}\":{no_counts}").join(",")
+    + "}}\n"
+}
+
 // No part is listening, so the log would show an attempt to connect.
 fn expect_end_at_once(trigger: Int, options: Str = "", logged: Str = "") {
   result = run_command("{streams} --out run --split 1M --resume {options} --last {trigger}")
   expect result.stderr.contains(logged)
   expect result.exit_code == 0 and not result.stderr.contains("connect")
   expect result.stderr.contains("reached the last trigger, {trigger}\n")
-  expect result.stdout
-    == `{"events":{"complete":0,"deadline":0,"memory":0,"stop":0},"parts":{`
-      + part_names.map(part => "\"{part}\":{no_counts}").join(",")
-      + "}}\n"
+  expect result.stdout == no_totals(part_names)
 }
 
 const index_to_109 = header
@@ -414,6 +418,75 @@ test "a note among the index's lines is refused, and so is a single file that ha
     write_file("run.jsonl", complete_line(100) + "# note\n")
     expect_refusal("{streams} --out run.jsonl", "exists")
   })
+}
+
+test "a resume's totals name the parts in its own order, and the index keeps the run's" {
+  in_scene(() => {
+    write_file("run/index.jsonl", index_to_109)
+    reordered = "-s muon=127.0.0.1:7003 -s tracker=127.0.0.1:7001 -s calo=127.0.0.1:7002"
+    result = run_command("{reordered} --out run --split 1M --resume --last 105")
+    expect result.exit_code == 0 and result.stdout == no_totals(["muon", "tracker", "calo"])
+    expect result.stderr.contains("every trigger up to 109 is closed")
+    expect names() == ["index.jsonl"] and text_of("index.jsonl") == index_to_109
+  })
+}
+
+test "a resume that ends at once still drops the index's torn line" {
+  in_scene(() => {
+    write_file("run/index.jsonl", index_to_109 + `{"file":"000002.jsonl","by`)
+    expect_end_at_once(109, logged: "dropped the index's last line")
+    expect names() == ["index.jsonl"] and text_of("index.jsonl") == index_to_109
+  })
+}
+
+test "a line that a resume restores to the index counts in the next resume too" {
+  text = complete_line(110) + complete_line(111)
+  in_scene(() => {
+    write_file("run/index.jsonl", index_to_109)
+    write_file("run/000002.jsonl", text)
+    for (trigger, words) in [(111, "restored"), (0, "every trigger up to 111 is closed")] {
+      expect_end_at_once(trigger, logged: words)
+      expect names() == ["000002.jsonl", "index.jsonl"] and text_of("000002.jsonl") == text
+      expect text_of("index.jsonl") == index_to_109 + index_line("000002.jsonl", text)
+    }
+  })
+}
+
+test "a resume that ends at once still sets aside an open file with no whole event" {
+  torn = complete_line(110)[..100]
+  in_scene(() => {
+    write_file("run/index.jsonl", index_to_109)
+    write_file("run/000002.jsonl.open", torn)
+    expect_end_at_once(109, logged: "moved 100 bytes")
+    expect names() == ["000002.torn", "index.jsonl"] and text_of("000002.torn") == torn
+    expect text_of("index.jsonl") == index_to_109
+  })
+}
+
+test "an open file closes only the triggers that it holds, whatever its line in the index says" {
+  listed = `{"file":"000002.jsonl","bytes":426,"crc32":1880904085,"events":3,"complete":3,`
+    + `"lowest":110,"highest":112}`
+    + "\n"
+  in_scene(() => {
+    write_file("run/index.jsonl", index_to_109 + listed)
+    write_file("run/000002.jsonl.open", complete_line(110))
+    expect_end_at_once(110, logged: "every trigger up to 110 is closed")
+    expect names() == ["000002.jsonl", "index.jsonl"]
+    expect text_of("000002.jsonl") == complete_line(110)
+    expect text_of("index.jsonl") == index_to_109 + index_line("000002.jsonl", complete_line(110))
+  })
+}
+
+test "an open file that skips a number is refused, though the index reaches --last" {
+  in_scene(() => {
+    write_file("run/index.jsonl", index_to_109)
+    write_file("run/000003.jsonl.open", complete_line(120))
+    expect_refusal("{streams} --out run --split 1M --resume --last 109", "doesn't account for")
+  })
+}
+
+test "a part that's named twice is refused before any file is made" {
+  in_scene(() => expect_refusal("{streams} -s calo=127.0.0.1:7004 --out run.jsonl", "same name"))
 }
 
 test "--last may differ from one resume to the next" {
