@@ -6,8 +6,12 @@ import ./jumps { MaxJump }
 // `:blind`, there's no room for more, or the connection has ended.
 pub type Outlook = partial | dry | blind
 
+// What the other parts' own fragments have decided. A doubt is `:confirmed` if a second part has
+// jumped too, and `:dismissed` if none is left that could. It's kept until its reader wakes.
+pub type Ruling = open | confirmed | dismissed
+
 // What's known of a fragment that's waiting as too far ahead. Its part had `passed` an earlier
-// trigger, and has since sent `followers` higher ones.
+// trigger, and has since sent `followers` higher ones. It `is_reached` once it has a witness.
 pub type Doubt {
   pub readonly trigger: Trigger,
   pub readonly passed: Int,
@@ -15,6 +19,7 @@ pub type Doubt {
   pub readonly has_fallen_back: Bool = false,
   pub readonly is_reached: Bool = false,
   pub readonly outlook: Outlook = :partial,
+  pub readonly ruling: Ruling = :open,
 }
 
 pub fn Doubt.new(trigger: Trigger, passed: Int) -> Doubt {
@@ -39,9 +44,14 @@ pub fn Doubt.needs_witness(self) -> Bool {
   @may_be_gap() and not @is_reached and (@followers > 0 or @outlook is :dry)
 }
 
-// Whether it's a gap, and nothing that has arrived could still show otherwise.
+// Whether it's been ruled on, or is a gap and nothing that has arrived could still show otherwise.
 pub fn Doubt.is_settled(self) -> Bool {
-  @is_gap() and (@outlook is not :partial or not @needs_followers())
+  @ruling is not :open or (@is_gap() and (@outlook is not :partial or not @needs_followers()))
+}
+
+// Only the first ruling counts.
+pub fn Doubt.rule(edit self, ruling: Ruling) {
+  if @ruling is :open { @ruling = ruling }
 }
 
 // Notes a later trigger of its own part's. A replay of an earlier one shows nothing.

@@ -1,5 +1,6 @@
 // Spots a stray trigger number. One that's far too high would otherwise pass the deadline of every
 // event still to come.
+import ./doubt { Doubt, Outlook, Ruling }
 import ./event { Trigger }
 
 pub type MaxJump = Int where it >= 1
@@ -19,24 +20,32 @@ fn stretch_after(latest: Stretch?, trigger: Trigger, max_jump: MaxJump) -> Stret
   Stretch { low: trigger, high: trigger }
 }
 
-// A part is `:waiting` while it has a fragment that's too far ahead, until a second part jumps too.
-// If that fragment is dropped, the part has `:strayed` there, until it sends one that's in time.
-pub type Standing = sound | waiting(Trigger) | strayed(Trigger)
-
-// `stretches` has each part's, stray or not, and `highest` is the highest trigger that's trusted.
 pub type JumpGuard {
   pub readonly max_jump: MaxJump?,
-  pub readonly standings: List<Standing>,
-  stretches: List<Stretch?>,
+
+  // The highest trigger that's trusted.
   highest: Trigger? = none,
+
+  // Each part's stretch, whether it's trusted or not.
+  stretches: List<Stretch?>,
+
+  // Each part's last trigger that waited in vain, until it sends one that's in time.
+  pub readonly strays: List<Trigger?>,
+
+  // The fragments that are waiting as too far ahead, by their parts.
+  pub readonly doubts: Map<Size, Doubt> = Map(),
+
+  // A new doubt knows nothing of the triggers that were foreseen before it. A reader tells by this
+  // count that it has to show them again.
+  pub readonly doubts_raised: Int = 0,
 }
 
 // With no `max_jump`, every number is trusted.
 pub fn JumpGuard.new(part_count: Size, max_jump: MaxJump?) -> JumpGuard {
   JumpGuard {
     max_jump,
-    standings: List.filled(part_count, Standing.sound),
     stretches: List<Stretch?>.filled(part_count, none),
+    strays: List<Trigger?>.filled(part_count, none),
   }
 }
 
@@ -56,7 +65,7 @@ pub fn JumpGuard.trust(edit self, part: Size, trigger: Trigger) -> Bool {
     @highest = max(highest, trigger)
 
     // A third part may have narrowed the gap since the first one jumped here.
-    if has_jumped { @confirm_waits(trigger, 0) }
+    if has_jumped { @confirm_doubts(trigger, 0) }
     return true
   }
 
@@ -73,47 +82,87 @@ pub fn JumpGuard.trust(edit self, part: Size, trigger: Trigger) -> Bool {
 
   highest = max(highest, trigger)
   @highest = highest
-  @confirm_waits(highest, max_jump)
+  @confirm_doubts(highest, max_jump)
   true
 }
 
 // Trusts the waiting fragments that are at most `margin` beyond `reached`.
-fn JumpGuard.confirm_waits(edit self, reached: Trigger, margin: Int) {
-  for edit standing in @standings {
-    if standing is :waiting(trigger) and trigger - reached <= margin {
-      @highest = max(@highest else trigger, trigger)
-      standing = :sound
+fn JumpGuard.confirm_doubts(edit self, reached: Trigger, margin: Int) {
+  for _, edit doubt in @doubts {
+    if doubt.ruling is :open and doubt.trigger - reached <= margin {
+      @highest = max(@highest else doubt.trigger, doubt.trigger)
+      doubt.rule(:confirmed)
     }
   }
 }
 
-// Call this for a fragment that isn't trusted. Returns whether it may wait. One that's below the
-// part's stray may have come after a gap.
-pub fn JumpGuard.begin_wait(edit self, part: Size, trigger: Trigger) -> Bool {
-  if @standings[part] is :strayed(stray) and trigger >= stray { return false }
-  @standings[part] = :waiting(trigger)
+// Call this for a fragment that isn't trusted, whose part had `passed` an earlier trigger. Returns
+// whether it may wait. One that's below the part's stray may have come after a gap.
+pub fn JumpGuard.raise_doubt(edit self, part: Size, trigger: Trigger, passed: Int) -> Bool {
+  if @strays[part] is some(stray) and trigger >= stray { return false }
+
+  @strays[part] = none
+  @doubts[part] = Doubt.new(trigger, passed)
+  @doubts_raised += 1
   true
 }
 
-// Makes the part's fragment a stray, if it has one that's still waiting.
-pub fn JumpGuard.end_wait(edit self, part: Size) {
-  if @standings[part] is :waiting(trigger) { @standings[part] = :strayed(trigger) }
+pub fn JumpGuard.is_in_doubt(self, part: Size) -> Bool { @doubts.get(part)?.ruling == Ruling.open }
+
+// Ends the wait of a part's fragment, and returns whether it may be used. Otherwise it's a stray.
+pub fn JumpGuard.end_doubt(edit self, part: Size) -> Bool {
+  doubt = @doubts.swap_remove(part) else panic("the part has a fragment waiting")
+  if doubt.ruling is :confirmed or doubt.is_gap() { return true }
+
+  @strays[part] = doubt.trigger
+  false
 }
 
-// Trusts a waiting fragment that has come after a gap.
-pub fn JumpGuard.confirm_gap(edit self, part: Size) { @standings[part] = :sound }
+// Gives up on the waiting fragments that only a second part's jump could save.
+pub fn JumpGuard.dismiss_doubts(edit self) {
+  for _, edit doubt in @doubts {
+    if not doubt.may_be_gap() { doubt.rule(:dismissed) }
+  }
+}
+
+// Shows a part's trigger to the other parts' doubts. Returns whether it's the first witness of one.
+pub fn JumpGuard.witness(edit self, part: Size, trigger: Trigger) -> Bool {
+  max_jump = @max_jump else return false
+  var is_first = false
+  for waiter, edit doubt in @doubts {
+    if waiter != part and not doubt.is_reached {
+      doubt.note_other(trigger, max_jump)
+      is_first = is_first or doubt.is_reached
+    }
+  }
+
+  is_first
+}
+
+// Shows a part's trigger to its own doubt. Returns false if it has none.
+pub fn JumpGuard.note_own(edit self, part: Size, trigger: Trigger) -> Bool {
+  edit doubt = @doubts.get(part) else return false
+  doubt.note_own(trigger)
+  true
+}
+
+pub fn JumpGuard.note_outlook(edit self, part: Size, outlook: Outlook) {
+  if edit @doubts.get(part) is some(doubt) { doubt.note_outlook(outlook) }
+}
+
+pub fn JumpGuard.recount(edit self, part: Size) {
+  if edit @doubts.get(part) is some(doubt) { doubt.recount() }
+}
 
 // The trigger after a gap is trusted for the other parts only now, when they've nearly reached it.
 pub fn JumpGuard.note_admitted(edit self, part: Size, trigger: Trigger, is_in_time: Bool) {
   @highest = max(@highest else trigger, trigger)
-  if is_in_time { @standings[part] = :sound }
+  if is_in_time { @strays[part] = none }
 }
 
 // Lets the parts that have strayed wait again.
 pub fn JumpGuard.forget_strays(edit self) {
-  for edit standing in @standings {
-    if standing is :strayed(_) { standing = :sound }
-  }
+  for edit stray in @strays { stray = none }
 }
 
 test "one part can't jump alone, but two can" {

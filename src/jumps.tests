@@ -74,7 +74,7 @@ test "a part whose counter has slipped isn't trusted when the others pass where 
 fn guard_with_part_waiting_at(trigger: Trigger) -> JumpGuard {
   var guard = JumpGuard.new(3, 10)
   for part in 0..3 { expect guard.trust(part, 0) }
-  expect not guard.trust(0, trigger) and guard.begin_wait(0, trigger)
+  expect not guard.trust(0, trigger) and guard.raise_doubt(0, trigger, passed: 0)
   guard
 }
 
@@ -82,17 +82,17 @@ test "a waiting fragment is trusted when a second part jumps near it" {
   var guard = guard_with_part_waiting_at(100)
   trigger = each(89, 90, 100, 110, 111)
   is_near = 90 <= trigger <= 110
-  expect guard.trust(1, trigger) == is_near and (guard.standings[0] is :sound) == is_near
+  expect guard.trust(1, trigger) == is_near and (guard.doubts[0].ruling is :confirmed) == is_near
 }
 
 test "a waiting fragment isn't trusted when another part creeps past it" {
   var guard = guard_with_part_waiting_at(11)
   for trigger in 1..30 { expect guard.trust(1, trigger) }
-  expect guard.standings[0] == :waiting(11)
+  expect guard.is_in_doubt(0) and guard.doubts[0].trigger == 11
 }
 
 test "a second part's jump counts, though a third has narrowed the gap" {
   var guard = guard_with_part_waiting_at(11)
   expect guard.trust(2, 1) and guard.trust(1, 11)
-  expect guard.standings[0] == :sound
+  expect guard.doubts[0].ruling == :confirmed
 }

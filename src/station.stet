@@ -2,7 +2,7 @@
 // events that close wait in the outbox until the writer has put them in the file.
 import tasks
 import ./assembler { Assembler, ClosedEvent, are_distinct, holds, is_faithful, is_in_run }
-import ./doubt { Doubt, Outlook }
+import ./doubt { Outlook }
 import ./event { Fragment, Trigger, Verdict, empty_cost, payload_cost }
 import ./jumps { JumpGuard }
 import ./memory
@@ -54,8 +54,6 @@ pub shared port Station = State {
 pub type State {
   assembler: Assembler,
   jumps: JumpGuard,
-  doubts: Map<Size, Doubt> = Map(),
-  doubts_raised: Int = 0,
   pacing: Pacing,
   connected: Set<Int> = Set(),
   connection_count: Int = 0,
@@ -176,7 +174,7 @@ spec fn has_kept_events(earlier: State, state: State) -> Bool {
 fn State.announce(edit self, part: Size, trigger: Trigger) -> Trust {
   claim result is :trusted or old @jumps.max_jump is not none
   claim @may_hold or result is not :must_wait
-  claim if result is :stray { not @may_hold or (old @jumps).standings[part] is :strayed(_) }
+  claim if result is :stray { not @may_hold or (old @jumps).strays[part] is not none }
   claim @totals.has_risen(old @totals, part, :stray, if result is :stray { 1 } else { 0 })
   claim if result is :trusted {
     has_announced(old self, self, part, trigger)
@@ -185,13 +183,11 @@ fn State.announce(edit self, part: Size, trigger: Trigger) -> Trust {
   }
 
   if @jumps.trust(part, trigger) {
-    _ = @witness(part, trigger)
+    _ = @jumps.witness(part, trigger)
     @pacing.announce(part, trigger)
     changed.wake_all()
     :trusted
-  } else if @may_hold and @jumps.begin_wait(part, trigger) {
-    @doubts[part] = Doubt.new(trigger, @pacing.parts[part].passed)
-    @doubts_raised += 1
+  } else if @may_hold and @jumps.raise_doubt(part, trigger, @pacing.parts[part].passed) {
     @pacing.begin_trial(part)
     changed.wake_all()
     :must_wait
@@ -204,7 +200,7 @@ fn State.announce(edit self, part: Size, trigger: Trigger) -> Trust {
 // Whether any part is left that could show a jump to be real.
 fn State.can_confirm_jump(self) -> Bool {
   for part, progress in @pacing.parts {
-    if not progress.is_lagging and @jumps.standings[part] is not :waiting(_) { return true }
+    if not progress.is_lagging and not @jumps.is_in_doubt(part) { return true }
   }
 
   false
@@ -235,7 +231,8 @@ pub table JumpWait | delay: Delay | is_counted: Bool {
 // Returns none once the wait of a part's fragment that's too far ahead is over.
 fn State.jump_wait(self, part: Size) -> JumpWait? {
   // A fragment is held for a part that's waiting only while that one may have had a gap.
-  claim if result is not none and not (@doubts.get(part) is some(doubt) and doubt.may_be_gap()) {
+  claim if result is not none
+      and not (@jumps.doubts.get(part) is some(doubt) and doubt.may_be_gap()) {
     every other in @pacing.parts {
       if other.waiting is some(trigger) and @obstacle(trigger) is :held {
         not @pacing.parts[part].still_owes(@newest_at_risk(trigger))
@@ -251,9 +248,7 @@ fn State.jump_wait(self, part: Size) -> JumpWait? {
     }
   }
 
-  if @jumps.standings[part] is not :waiting(_) { return none }
-
-  doubt = try @doubts.get(part)
+  doubt = try @jumps.doubts.get(part)
   if doubt.is_settled() or @assembler.window.is_closed(doubt.trigger) { return none }
 
   is_pressed = @is_pressed(part)
@@ -284,8 +279,8 @@ fn State.has_witness_for(self, part: Size) -> Bool {
 // it's a stray, and this returns false.
 fn State.end_jump_wait(edit self, part: Size, trigger: Trigger) -> Bool {
   claim result
-    == ((old @jumps).standings[part] is :sound
-      or ((old @doubts).get(part) is some(doubt) and doubt.is_gap()))
+    == ((old @jumps).doubts.get(part) is some(doubt)
+      and (doubt.ruling is :confirmed or doubt.is_gap()))
   claim @totals.has_risen(old @totals, part, :stray, if result { 0 } else { 1 })
   claim if result {
     has_announced(old self, self, part, trigger)
@@ -294,30 +289,24 @@ fn State.end_jump_wait(edit self, part: Size, trigger: Trigger) -> Bool {
   }
 
   changed.wake_all()
-  if @doubts.swap_remove(part) is some(doubt) and doubt.is_gap() { @jumps.confirm_gap(part) }
-  if @jumps.standings[part] is :sound {
+  could_confirm_jump = @can_confirm_jump()
+  if @jumps.end_doubt(part) {
     @pacing.announce(part, trigger)
     return true
   }
 
   // Parts that were all waiting give up together, or the rest would wait on for the first to go.
-  if not @can_confirm_jump() {
-    for other, doubt in @doubts {
-      if not doubt.may_be_gap() { @jumps.end_wait(other) }
-    }
-  }
-
-  @jumps.end_wait(part)
+  if not could_confirm_jump { @jumps.dismiss_doubts() }
   @totals.count(part, :stray)
   false
 }
 
 // How many fragments have waited as too far ahead.
-fn State.doubt_count(self) -> Int { @doubts_raised }
+fn State.doubt_count(self) -> Int { @jumps.doubts_raised }
 
 // Whether a part's next triggers could help to tell a gap from wrong numbers.
 fn State.needs_lookahead(self, part: Size) -> Bool {
-  @doubts.any((waiter, doubt) => {
+  @jumps.doubts.any((waiter, doubt) => {
     if waiter != part { return doubt.needs_witness() }
 
     doubt.needs_followers()
@@ -326,45 +315,28 @@ fn State.needs_lookahead(self, part: Size) -> Bool {
 }
 
 // Says that `foresee` will be given a part's next triggers from the first.
-fn State.begin_scan(edit self, part: Size) {
-  if edit @doubts.get(part) is some(doubt) { doubt.recount() }
-}
+fn State.begin_scan(edit self, part: Size) { @jumps.recount(part) }
 
 // Notes a trigger that a part has sent behind the fragment that it's waiting with.
 fn State.foresee(edit self, part: Size, trigger: Trigger) {
   claim has_moved_nothing(old self, self)
 
-  if edit @doubts.get(part) is some(doubt) {
-    doubt.note_own(trigger)
+  if @jumps.note_own(part, trigger) {
     @pacing.begin_trial(part)
     changed.wake_all()
   }
 
   // A part that's back is given a full hold for its next fragment.
-  if @witness(part, trigger) {
+  if @jumps.witness(part, trigger) {
     @hold_restart_count += 1
     changed.wake_all()
   }
 }
 
-// Returns whether this is the first sign that a part gets as far as one that's waiting.
-fn State.witness(edit self, part: Size, trigger: Trigger) -> Bool {
-  max_jump = @jumps.max_jump else return false
-  var is_first = false
-  for waiter, edit doubt in @doubts {
-    if waiter != part and not doubt.is_reached {
-      doubt.note_other(trigger, max_jump)
-      is_first = is_first or doubt.is_reached
-    }
-  }
-
-  is_first
-}
-
 // Says why a part's triggers can't be foreseen any further just now.
 fn State.note_outlook(edit self, part: Size, outlook: Outlook) {
-  edit doubt = @doubts.get(part) else return
-  doubt.note_outlook(outlook)
+  @jumps.note_outlook(part, outlook)
+  doubt = @jumps.doubts.get(part) else return
   if doubt.followers == 0 and doubt.may_be_gap() { @pacing.end_trial(part) }
   changed.wake_all()
 }
@@ -375,7 +347,7 @@ fn State.is_held_for_lookahead(self, trigger: Trigger) -> Bool {
   at_risk = @newest_at_risk(trigger)
   for part, progress in @pacing.parts {
     if progress.is_lagging or progress.passed >= at_risk { continue }
-    if @loans[part] > 0 or (@doubts.get(part)?.followers else 0) > 0 { return true }
+    if @loans[part] > 0 or (@jumps.doubts.get(part)?.followers else 0) > 0 { return true }
   }
 
   false
