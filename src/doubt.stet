@@ -1,4 +1,5 @@
 // Tells a gap in a part's triggers from wrong numbers, by what the parts send next.
+// far_ahead.stet says how this fits with the rest of a fragment's wait.
 import ./event { Trigger }
 import ./jumps { MaxJump }
 

@@ -1,5 +1,5 @@
 // Spots a stray trigger number. One that's far too high would otherwise pass the deadline of every
-// event still to come.
+// event still to come. far_ahead.stet says how this fits with the rest of a fragment's wait.
 import ./doubt { Doubt, Outlook, Ruling }
 import ./event { Trigger }
 

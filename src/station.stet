@@ -1,8 +1,10 @@
 // The state that the streams' readers and the writer share. A reader offers fragments, and the
 // events that close wait in the outbox until the writer has put them in the file.
+part far_ahead
+
 import tasks
 import ./assembler { Assembler, ClosedEvent, are_distinct, holds, is_faithful, is_in_run }
-import ./doubt { Outlook }
+import ./doubt { Doubt, Outlook }
 import ./event { Fragment, Trigger, Verdict, empty_cost, payload_cost }
 import ./jumps { JumpGuard }
 import ./memory
@@ -15,10 +17,21 @@ import ./tally { Counter, Delay, Tally }
 pub const changed = tasks.Notify.new()
 
 pub shared port Station = State {
+  // The run's start and end
   resume_after,
+  has_reached_last,
+  begin_stop,
+  is_stopping,
+  leave,
+  stop,
+  is_stopped,
+
+  // Connections
   connect,
   disconnect,
   connections_made,
+
+  // Fragments that are too far ahead, and reading ahead for them (far_ahead.stet)
   announce,
   jump_wait,
   end_jump_wait,
@@ -30,22 +43,24 @@ pub shared port Station = State {
   is_held_for_lookahead,
   is_on_trial,
   end_trial,
+
+  // A fragment's turn
   obstacle,
   expire_hold,
   hold_restarts,
+  admit,
+
+  // Memory for reading ahead
   raise_loan,
   lower_loan,
-  begin_stop,
-  is_stopping,
-  leave,
-  admit,
-  has_reached_last,
-  stop,
+
+  // The outbox
+  has_outbox,
   take_outbox,
   release,
   abandon_output,
-  has_outbox,
-  is_stopped,
+
+  // The totals
   count,
   add_delay,
   tally,
@@ -58,6 +73,9 @@ pub type State {
   connected: Set<Int> = Set(),
   connection_count: Int = 0,
   may_hold: Bool,
+
+  // Each reader times its own hold, and begins it again when this count has changed. That's when a
+  // hold expires, or a part is found to be back from a gap.
   hold_restart_count: Int = 0,
   memory_limit: Size,
   max_payload: Size,
@@ -142,225 +160,6 @@ fn State.disconnect(edit self, part: Size) { _ = @connected.swap_remove(part) }
 
 fn State.connections_made(self) -> Int { @connection_count }
 
-pub type Trust = trusted | must_wait | stray
-
-spec fn has_announced(earlier: State, state: State, part: Size, trigger: Trigger) -> Bool {
-  state.pacing.parts[part].waiting == trigger
-    and state.pacing.parts[part].passed == max(earlier.pacing.parts[part].passed, trigger - 1)
-}
-
-// Whether no event has closed, no deadline has moved, and no part has advanced or been given up.
-spec fn has_moved_nothing(earlier: State, state: State) -> Bool {
-  identical(state.assembler, earlier.assembler)
-    and identical(state.outbox, earlier.outbox)
-    and state.pacing.parts.size == earlier.pacing.parts.size
-    and every part, progress in state.pacing.parts {
-      was = earlier.pacing.parts[part]
-      progress.passed == was.passed
-        and progress.waiting == was.waiting
-        and (was.is_lagging or not progress.is_lagging)
-    }
-}
-
-// Whether no event has changed or closed, and no deadline has moved.
-spec fn has_kept_events(earlier: State, state: State) -> Bool {
-  identical(state.assembler.open, earlier.assembler.open)
-    and identical(state.assembler.window, earlier.assembler.window)
-    and identical(state.outbox, earlier.outbox)
-}
-
-// Says that a part has a fragment to admit. One that must wait is too far ahead, and goes to
-// `end_jump_wait` next.
-fn State.announce(edit self, part: Size, trigger: Trigger) -> Trust {
-  claim result is :trusted or old @jumps.max_jump is not none
-  claim @may_hold or result is not :must_wait
-  claim if result is :stray { not @may_hold or (old @jumps).strays[part] is not none }
-  claim @totals.has_risen(old @totals, part, :stray, if result is :stray { 1 } else { 0 })
-  claim if result is :trusted {
-    has_announced(old self, self, part, trigger)
-  } else {
-    has_moved_nothing(old self, self)
-  }
-
-  if @jumps.trust(part, trigger) {
-    _ = @jumps.witness(part, trigger)
-    @pacing.announce(part, trigger)
-    changed.wake_all()
-    :trusted
-  } else if @may_hold and @jumps.raise_doubt(part, trigger, @pacing.parts[part].passed) {
-    @pacing.begin_trial(part)
-    changed.wake_all()
-    :must_wait
-  } else {
-    @totals.count(part, :stray)
-    :stray
-  }
-}
-
-// Whether any part is left that could show a jump to be real.
-fn State.can_confirm_jump(self) -> Bool {
-  for part, progress in @pacing.parts {
-    if not progress.is_lagging and not @jumps.is_in_doubt(part) { return true }
-  }
-
-  false
-}
-
-// Whether another part has a fragment that would be held for this one.
-fn State.is_in_the_way(self, part: Size) -> Bool {
-  @pacing.parts.any(other => {
-    other.waiting is some(trigger)
-      and not @assembler.window.is_closed(trigger)
-      and @pacing.parts[part].passed < @newest_at_risk(trigger)
-  })
-}
-
-// Whether a part's far-ahead fragment can't just wait to see if a second part jumps.
-fn State.is_pressed(self, part: Size) -> Bool { @is_in_the_way(part) or not @can_confirm_jump() }
-
-// What a fragment that's too far ahead is waiting for. A part that the builder itself keeps waiting
-// can't show that it has jumped too, so that time isn't counted.
-pub table JumpWait | delay: Delay | is_counted: Bool {
-  second_part      | :held        | true
-  sign_of_gap      | :held        | true
-  next_fragment    | :held        | true
-  held_part        | :held        | false
-  output           | :output      | false
-}
-
-// Returns none once the wait of a part's fragment that's too far ahead is over.
-fn State.jump_wait(self, part: Size) -> JumpWait? {
-  // A fragment is held for a part that's waiting only while that one may have had a gap.
-  claim if result is not none
-      and not (@jumps.doubts.get(part) is some(doubt) and doubt.may_be_gap()) {
-    every other in @pacing.parts {
-      if other.waiting is some(trigger) and @obstacle(trigger) is :held {
-        not @pacing.parts[part].still_owes(@newest_at_risk(trigger))
-      }
-    }
-  }
-
-  // Even then the wait can't be part of a circle. It's either counted, or it's for the disk, or for
-  // a fragment that isn't held for this part.
-  claim if result is some(wait) and not wait.is_counted {
-    @outbox.cost() > memory.outbox_limit or any other in @pacing.parts {
-      other.waiting is some(trigger) and not @pacing.parts[part].still_owes(trigger)
-    }
-  }
-
-  doubt = try @jumps.doubts.get(part)
-  if doubt.is_settled() or @assembler.window.is_closed(doubt.trigger) { return none }
-
-  is_pressed = @is_pressed(part)
-  if is_pressed and not (doubt.may_be_gap() and (doubt.is_reached or @has_witness_for(part))) {
-    return none
-  }
-
-  if doubt.may_be_gap() and doubt.is_reached and doubt.followers == 0 { return :next_fragment }
-  if @outbox.cost() > memory.outbox_limit { return :output }
-
-  passed = @pacing.parts[part].passed
-  is_one_held_behind =
-    @pacing.parts.any(other => { other.waiting is some(trigger) and trigger <= passed })
-  if is_one_held_behind { return :held_part }
-  if is_pressed { :sign_of_gap } else { :second_part }
-}
-
-// Whether any other part is left that could reach this one's trigger.
-fn State.has_witness_for(self, part: Size) -> Bool {
-  for other, progress in @pacing.parts {
-    if other != part and not progress.is_lagging { return true }
-  }
-
-  false
-}
-
-// Announces the fragment if a second part has jumped too, or if it has come after a gap. Otherwise
-// it's a stray, and this returns false.
-fn State.end_jump_wait(edit self, part: Size, trigger: Trigger) -> Bool {
-  claim result
-    == ((old @jumps).doubts.get(part) is some(doubt)
-      and (doubt.ruling is :confirmed or doubt.is_gap()))
-  claim @totals.has_risen(old @totals, part, :stray, if result { 0 } else { 1 })
-  claim if result {
-    has_announced(old self, self, part, trigger)
-  } else {
-    has_moved_nothing(old self, self)
-  }
-
-  changed.wake_all()
-  could_confirm_jump = @can_confirm_jump()
-  if @jumps.end_doubt(part) {
-    @pacing.announce(part, trigger)
-    return true
-  }
-
-  // Parts that were all waiting give up together, or the rest would wait on for the first to go.
-  if not could_confirm_jump { @jumps.dismiss_doubts() }
-  @totals.count(part, :stray)
-  false
-}
-
-// How many fragments have waited as too far ahead.
-fn State.doubt_count(self) -> Int { @jumps.doubts_raised }
-
-// Whether a part's next triggers could help to tell a gap from wrong numbers.
-fn State.needs_lookahead(self, part: Size) -> Bool {
-  @jumps.doubts.any((waiter, doubt) => {
-    if waiter != part { return doubt.needs_witness() }
-
-    doubt.needs_followers()
-      and (doubt.is_reached or @pacing.parts[part].is_lagging or @is_pressed(part))
-  })
-}
-
-// Says that `foresee` will be given a part's next triggers from the first.
-fn State.begin_scan(edit self, part: Size) { @jumps.recount(part) }
-
-// Notes a trigger that a part has sent behind the fragment that it's waiting with.
-fn State.foresee(edit self, part: Size, trigger: Trigger) {
-  claim has_moved_nothing(old self, self)
-
-  if @jumps.note_own(part, trigger) {
-    @pacing.begin_trial(part)
-    changed.wake_all()
-  }
-
-  // A part that's back is given a full hold for its next fragment.
-  if @jumps.witness(part, trigger) {
-    @hold_restart_count += 1
-    changed.wake_all()
-  }
-}
-
-// Says why a part's triggers can't be foreseen any further just now.
-fn State.note_outlook(edit self, part: Size, outlook: Outlook) {
-  @jumps.note_outlook(part, outlook)
-  doubt = @jumps.doubts.get(part) else return
-  if doubt.followers == 0 and doubt.may_be_gap() { @pacing.end_trial(part) }
-  changed.wake_all()
-}
-
-// Whether a fragment for `trigger` is held for a part that has more input, which the builder has
-// read ahead. That part isn't to blame, so the time doesn't use up the hold.
-fn State.is_held_for_lookahead(self, trigger: Trigger) -> Bool {
-  at_risk = @newest_at_risk(trigger)
-  for part, progress in @pacing.parts {
-    if progress.is_lagging or progress.passed >= at_risk { continue }
-    if @loans[part] > 0 or (@jumps.doubts.get(part)?.followers else 0) > 0 { return true }
-  }
-
-  false
-}
-
-fn State.is_on_trial(self, part: Size) -> Bool { @pacing.parts[part].is_on_trial }
-
-// Says that a part on trial has nothing more to read.
-fn State.end_trial(edit self, part: Size) {
-  @pacing.end_trial(part)
-  changed.wake_all()
-}
-
 // Returns the newest trigger that a fragment for `trigger` could close while it's incomplete.
 fn State.newest_at_risk(self, trigger: Trigger) -> Int {
   // This leaves room for the fragment's own event, and for the oldest one to be completed.
@@ -404,6 +203,13 @@ fn State.expire_hold(edit self, trigger: Trigger) {
 }
 
 fn State.hold_restarts(self) -> Int { @hold_restart_count }
+
+// Whether no event has changed or closed, and no deadline has moved.
+spec fn has_kept_events(earlier: State, state: State) -> Bool {
+  identical(state.assembler.open, earlier.assembler.open)
+    and identical(state.assembler.window, earlier.assembler.window)
+    and identical(state.outbox, earlier.outbox)
+}
 
 // Returns whether the part may keep input that costs this much in all. The open events are left
 // room to double, so that it doesn't get them closed.
