@@ -6,62 +6,77 @@ import ./event { payload_cost }
 import ./memory
 import ./payload { Payload }
 import ./station { Station }
+import ./stream { Stream }
 import ./wire
 
 // How far the station has been shown, since it had this many doubts in all: what was left of the
 // chunk that's being delivered, and then this many of those that were read ahead.
 data Scan { scout: wire.Scout, doubt_count: Int, chunk_count: Size = 0 }
 
-// The chunks are kept in blocks, since they borrow the room of payloads. The newest has room in the
-// stream's own share, until another is read.
 pub type Inlet {
-  part: Size,
-  part_name: Text,
+  pub readonly stream: Stream,
   connection: net.Conn,
-  chunks: Deque<Payload> = Deque(),
+  decoder: wire.Decoder,
+
+  // The chunk that's being delivered, and how much of it has been decoded.
+  pub readonly chunk: List<u8> = [],
+  decoded: Size = 0,
+
+  // The chunks that follow it, and their cost. They're kept in blocks, since they borrow the room
+  // of payloads. The newest has room in the stream's own share, until another is read.
+  ahead: Deque<Payload> = Deque(),
   cost: Size = 0,
+
+  // What reading ahead has run into. It's reported when its turn comes.
   ending: Net.read? = none,
   has_bad_header: Bool = false,
   scan: Scan? = none,
 }
 
-pub fn Inlet.new(part: Size, part_name: Str, take connection: net.Conn) -> Inlet {
-  Inlet { part, part_name, connection }
+pub fn Inlet.new(take stream: Stream, take connection: net.Conn) -> Inlet {
+  decoder = wire.Decoder.new(stream.name, stream.max_payload)
+  Inlet { stream, connection, decoder }
 }
+
+// Returns none once the chunk is used up.
+pub fn Inlet.next_frame(edit self) -> wire.Frame? { @decoder.next(@chunk, edit @decoded) }
+
+pub fn Inlet.is_inside_frame(self) -> Bool { @decoder.is_inside_frame() }
 
 // It includes the chunk's place in a queue that may have just doubled.
 fn chunk_cost(chunk: Payload) -> Size { Size(payload_cost(chunk.size) + 96) }
 
-pub fn Inlet.size_ahead(self) -> Int { @chunks.map(chunk => chunk.size).sum() }
+pub fn Inlet.size_ahead(self) -> Int { @ahead.map(chunk => chunk.size).sum() }
 
 pub fn Inlet.is_quiet(self) -> Bool {
-  @chunks.is_empty() and @ending is none and Net.peek(@connection) is :quiet
+  @ahead.is_empty() and @ending is none and Net.peek(@connection) is :quiet
 }
 
 // Replaces `chunk` with the next bytes. A limit can run out while this process is busy or paused,
 // so it's only a timeout if nothing has arrived.
-pub fn Inlet.read(edit self, edit chunk: List<u8>, timeout: Duration) -> Net.read {
-  chunk.clear()
+pub fn Inlet.read(edit self, timeout: Duration) -> Net.read {
+  @chunk.clear()
+  @decoded = 0
   if tasks.is_canceled() { return :canceled }
-  if @take_chunk(edit chunk) { return :ok(chunk.size) }
+  if @take_chunk() { return :ok(@chunk.size) }
 
   @scan = none
   if @ending is some(ending) { return ending }
   loop {
-    result = tasks.limit_waits(timeout, () => Net.read(@connection, edit chunk, memory.chunk_size))
+    result = tasks.limit_waits(timeout, () => Net.read(@connection, edit @chunk, memory.chunk_size))
     if not (result is :timed_out and Net.peek(@connection) is :has_input) { return result }
   }
 }
 
 // Moves the oldest chunk that was read ahead to `chunk`, and returns whether there was one.
-fn Inlet.take_chunk(edit self, edit chunk: List<u8>) -> Bool {
-  oldest = @chunks.pop_front() else return false
-  for block in oldest.blocks { chunk.extend(block) }
+fn Inlet.take_chunk(edit self) -> Bool {
+  oldest = @ahead.pop_front() else return false
+  for block in oldest.blocks { @chunk.extend(block) }
 
   // This frees the queue's own room too.
-  if @chunks.is_empty() { @chunks = Deque() }
+  if @ahead.is_empty() { @ahead = Deque() }
   @cost -= chunk_cost(oldest)
-  Station.lower_loan(@part, @cost)
+  Station.lower_loan(@stream.part, @cost)
   if edit @scan is some(scan) and scan.chunk_count > 0 {
     scan.chunk_count -= 1
   } else {
@@ -82,21 +97,20 @@ fn Scan.show(edit self, part: Size, bytes: [u8]) -> Bool {
   true
 }
 
-// Shows the station the triggers that have been read, for as long as it needs them. `rest` is
-// what's left of the chunk that's being delivered.
-pub fn Inlet.show_what_is_read(edit self, rest: [u8]) {
+// Shows the station the triggers that have been read, for as long as it needs them.
+pub fn Inlet.show_what_is_read(edit self) {
   is_new = @scan?.doubt_count != Station.doubt_count()
   if is_new {
-    @scan = Scan { scout: wire.Scout.new(@part_name), doubt_count: Station.doubt_count() }
-    Station.begin_scan(@part)
+    @scan = Scan { scout: wire.Scout.new(@stream.name), doubt_count: Station.doubt_count() }
+    Station.begin_scan(@stream.part)
   }
 
   edit scan = @scan else panic("there's a scan")
   is_cut_short = {
-    var is_needed = not is_new or scan.show(@part, rest)
-    while is_needed and scan.chunk_count < @chunks.size {
-      for block in @chunks[scan.chunk_count].blocks {
-        is_needed = is_needed and scan.show(@part, block)
+    var is_needed = not is_new or scan.show(@stream.part, @chunk[@decoded..])
+    while is_needed and scan.chunk_count < @ahead.size {
+      for block in @ahead[scan.chunk_count].blocks {
+        is_needed = is_needed and scan.show(@stream.part, block)
       }
 
       scan.chunk_count += 1
@@ -104,8 +118,7 @@ pub fn Inlet.show_what_is_read(edit self, rest: [u8]) {
 
     not is_needed
   } catch wire.BadHeader(_) {
-    // It's reported when its turn comes.
-    (@has_bad_header, scan.chunk_count) = (true, @chunks.size)
+    (@has_bad_header, scan.chunk_count) = (true, @ahead.size)
     false
   }
 
@@ -113,14 +126,14 @@ pub fn Inlet.show_what_is_read(edit self, rest: [u8]) {
 }
 
 fn Inlet.read_ahead(edit self) {
-  if Net.peek(@connection) is :quiet { Station.note_outlook(@part, :dry) }
+  if Net.peek(@connection) is :quiet { Station.note_outlook(@stream.part, :dry) }
 
   var bytes = List<u8>()
   match Net.read(@connection, edit bytes, memory.chunk_size) {
     :ok(_) => {
       chunk = Payload.of(bytes)
       @cost += chunk_cost(chunk)
-      @chunks.push_back(chunk)
+      @ahead.push_back(chunk)
     }
     :closed => @ending = :closed
     :malformed => @ending = :malformed
@@ -129,16 +142,16 @@ fn Inlet.read_ahead(edit self) {
 }
 
 // Reads ahead until the station has seen enough, or the task is canceled.
-pub fn Inlet.look_ahead(edit self, rest: [u8]) {
+pub fn Inlet.look_ahead(edit self) {
   // It keeps no more than one chunk that it hasn't borrowed room for.
   claim before Inlet.read_ahead(inlet) { last Station.raise_loan(total: inlet.cost) returned true }
 
   loop {
-    @show_what_is_read(rest)
-    if not tasks.yield_now() or not Station.needs_lookahead(@part) { return }
+    @show_what_is_read()
+    if not tasks.yield_now() or not Station.needs_lookahead(@stream.part) { return }
 
-    if @ending is not none or @has_bad_header or not Station.raise_loan(@part, @cost) {
-      Station.note_outlook(@part, :blind)
+    if @ending is not none or @has_bad_header or not Station.raise_loan(@stream.part, @cost) {
+      Station.note_outlook(@stream.part, :blind)
       _ = tasks.sleep(forever)
       return
     }

@@ -17,6 +17,7 @@ import ./run_file { RunFile }
 import ./run_folder { RunFolder }
 import ./splitter
 import ./station { Station }
+import ./stream { Stream }
 import ./writer
 
 // A file gets its final name only by being finished.
@@ -27,7 +28,7 @@ const tool = "event-builder"
 fn read_each_stream(options: Options) {
   tasks.each_index(options.streams.size, part => {
     (name, peer) = options.streams[part]
-    stream = reader.Stream {
+    stream = Stream {
       part,
       part_count: options.streams.size,
       name,

@@ -2,13 +2,13 @@
 import backoff
 import net
 import settings
-import system
 import tasks
 import ./event { Fragment, Trigger }
 import ./inlet { Inlet }
 import ./memory
-import ./notes { Notes }
 import ./station { JumpWait, Station }
+import ./stream { Stream, quiet_time, remainder_size, remainder_time }
+import ./tally { Delay }
 import ./wire
 
 // A long wait is counted in slices, so that it's reported while it lasts.
@@ -21,63 +21,57 @@ const connect_interval = 50ms
 const first_retry_delay = 100ms
 const longest_retry_delay = 2s
 
-// After a stop, a stream is read until it has been quiet this long.
-const quiet_time = 50ms
-
-// One that keeps sending gets this much time. Its backlog may need longer, so it also gets a share
-// of these bytes. They're shared so that a stop doesn't take longer with more streams.
-const remainder_time = 1s
-const remainder_size = 64 << 20
-
-pub data Stream {
-  part: Size,
-  part_count: Size,
-  name: Text,
-  max_payload: Size,
-  timeout: Duration,
-  hold: Duration,
-}
-
-fn Stream.log(self, message: LogLine) { Notes.add("{system.unquoted_line(@name)}: {message}") }
-
-// Waits for up to `slice`, or until the station has changed so, and returns how long that took.
-// Meanwhile it looks ahead if the station needs that. `rest` follows the fragment in its chunk.
+// Waits for up to `slice`, or until the station has changed so. Meanwhile it looks ahead if the
+// station needs that.
 fn wait_for_change(
-  stream: Stream,
   edit inlet: Inlet,
-  rest: [u8],
   slice: Duration,
   has_changed: concurrent nonblocking fn() -> Bool,
-) -> Duration {
-  start = Clock.monotonic()
-  if Station.needs_lookahead(stream.part) {
-    doubt_count = Station.doubt_count()
-    tasks.cancel_when(
-      () => inlet.look_ahead(rest),
-      () => {
-        _ = station.changed.wait_until(
-          slice,
-          () => has_changed() or Station.doubt_count() != doubt_count,
-        )
-      },
-    )
-  } else {
-    _ = station.changed.wait_until(
-      slice,
-      () => has_changed() or Station.needs_lookahead(stream.part),
-    )
+) {
+  part = inlet.stream.part
+  if not Station.needs_lookahead(part) {
+    _ = station.changed.wait_until(slice, () => has_changed() or Station.needs_lookahead(part))
+    return
   }
 
-  Clock.monotonic() - start
+  doubt_count = Station.doubt_count()
+  tasks.cancel_when(
+    () => inlet.look_ahead(),
+    () => {
+      _ = station.changed.wait_until(
+        slice,
+        () => has_changed() or Station.doubt_count() != doubt_count,
+      )
+    },
+  )
+}
+
+// Waits for up to one slice, and reports the time as this delay. If it's counted, it also comes out
+// of `time_left`.
+fn wait_a_slice(
+  edit inlet: Inlet,
+  delay: Delay,
+  is_counted: Bool,
+  edit time_left: Duration,
+  has_changed: concurrent nonblocking fn() -> Bool,
+) {
+  slice = if is_counted { min(wait_slice, time_left) } else { wait_slice }
+  start = Clock.monotonic()
+  wait_for_change(edit inlet, slice, has_changed)
+  waited = Clock.monotonic() - start
+  Station.add_delay(inlet.stream.part, delay, waited)
+
+  // If this process was paused, the other parts had no chance to catch up in that time.
+  if is_counted { time_left -= min(waited, slice) }
 }
 
 // Waits until the station has no obstacle to a fragment for this trigger.
-fn wait_for_turn(stream: Stream, edit inlet: Inlet, rest: [u8], trigger: Trigger) {
-  var hold_left = stream.hold, restarts = Station.hold_restarts()
+fn wait_for_turn(edit inlet: Inlet, trigger: Trigger) {
+  var hold_left = inlet.stream.hold, restarts = Station.hold_restarts()
   while Station.obstacle(trigger) is some(delay) {
     // When any hold expires, the parts that it held up get a full hold's time to catch up.
     if Station.hold_restarts() != restarts {
-      (hold_left, restarts) = (stream.hold, Station.hold_restarts())
+      (hold_left, restarts) = (inlet.stream.hold, Station.hold_restarts())
     }
 
     uses_hold = delay is :held and not Station.is_held_for_lookahead(trigger)
@@ -86,13 +80,9 @@ fn wait_for_turn(stream: Stream, edit inlet: Inlet, rest: [u8], trigger: Trigger
       continue
     }
 
-    slice = if uses_hold { min(wait_slice, hold_left) } else { wait_slice }
-    waited =
-      wait_for_change(stream, edit inlet, rest, slice, () => Station.obstacle(trigger) != delay)
-    Station.add_delay(stream.part, delay, waited)
-
-    // If this process was paused, the slower parts had no chance to catch up in that time.
-    if uses_hold { hold_left -= min(waited, slice) }
+    wait_a_slice(edit inlet, delay, uses_hold, edit hold_left, () => {
+      Station.obstacle(trigger) != delay
+    })
   }
 }
 
@@ -103,33 +93,27 @@ table limit_at_stop(reason: JumpWait) -> Duration {
   :second_part or :held_part or :output => forever
 }
 
-// Gives a second part up to the hold to get as far as this one has. If one does, this part has
-// until its timeout to go on.
-fn wait_for_second_part(stream: Stream, edit inlet: Inlet, rest: [u8]) {
+// Gives a far-ahead fragment up to the hold to prove to be a jump or a gap. Once it lacks only its
+// part's next fragment, that has until the timeout to come.
+fn wait_while_in_doubt(edit inlet: Inlet) {
   claim Station.expire_hold never called
 
-  inlet.show_what_is_read(rest)
-  var hold_left = stream.hold, silence_left = stream.timeout
-  while Station.jump_wait(stream.part) is some(reason) {
+  inlet.show_what_is_read()
+  part = inlet.stream.part
+  var hold_left = inlet.stream.hold, silence_left = inlet.stream.timeout
+  while Station.jump_wait(part) is some(reason) {
     edit left = if reason is :next_fragment { silence_left } else { hold_left }
     if Station.is_stopping() { left = min(left, limit_at_stop(reason)) }
     if left <= 0s { return }
 
-    slice = if reason.is_counted { min(wait_slice, left) } else { wait_slice }
-    waited = wait_for_change(
-      stream,
-      edit inlet,
-      rest,
-      slice,
-      () => Station.jump_wait(stream.part) != reason,
-    )
-    Station.add_delay(stream.part, reason.delay, waited)
-    if reason.is_counted { left -= min(waited, slice) }
+    wait_a_slice(edit inlet, reason.delay, reason.is_counted, edit left, () => {
+      Station.jump_wait(part) != reason
+    })
   }
 }
 
 // Announces a fragment, and returns false if it's a stray.
-fn announce(stream: Stream, edit inlet: Inlet, rest: [u8], part: Size, trigger: Trigger) -> Bool {
+fn announce(edit inlet: Inlet, part: Size, trigger: Trigger) -> Bool {
   claim Station.announce.calls.size == 1
   claim before Station.announce(own, number) { own == part and number == trigger }
   claim before Station.end_jump_wait(own, number) { own == part and number == trigger }
@@ -140,16 +124,16 @@ fn announce(stream: Stream, edit inlet: Inlet, rest: [u8], part: Size, trigger: 
     :trusted => true
     :stray => false
     :must_wait => {
-      wait_for_second_part(stream, edit inlet, rest)
+      wait_while_in_doubt(edit inlet)
       Station.end_jump_wait(part, trigger)
     }
   }
 }
 
-fn deliver(stream: Stream, edit inlet: Inlet, rest: [u8], take fragment: Fragment) {
+fn deliver(edit inlet: Inlet, take fragment: Fragment) {
   // The station counts a fragment when it calls it a stray, or when it lets it in.
   claim announce.calls.size == 1 and Station.announce.calls.size == 1
-  claim before announce(_, _, _, part, trigger) {
+  claim before announce(_, part, trigger) {
     part == (old fragment).part and trigger == (old fragment).trigger
   }
 
@@ -157,42 +141,44 @@ fn deliver(stream: Stream, edit inlet: Inlet, rest: [u8], take fragment: Fragmen
   claim announce returned false or Station.admit returned none
   claim Station.count never called
 
-  if not announce(stream, edit inlet, rest, fragment.part, fragment.trigger) { return }
+  if not announce(edit inlet, fragment.part, fragment.trigger) { return }
 
   var pending = fragment
   while take Station.admit(pending) is some(returned) {
-    wait_for_turn(stream, edit inlet, rest, returned.trigger)
+    wait_for_turn(edit inlet, returned.trigger)
     pending = returned
   }
 }
 
-fn deliver_frame(stream: Stream, edit inlet: Inlet, rest: [u8], take frame: wire.Frame) {
+fn deliver_frame(edit inlet: Inlet, take frame: wire.Frame) {
   // Each frame is counted once, for its own part.
   claim deliver.calls.size + Station.count.calls.size == 1
-  claim before deliver(_, _, _, fragment) {
-    fragment.part == stream.part and old frame == :fragment(fragment.trigger, fragment.payload)
+  claim before deliver(_, fragment) {
+    fragment.part == (old inlet).stream.part
+      and old frame == :fragment(fragment.trigger, fragment.payload)
   }
 
   claim before Station.count(part, counter) {
-    part == stream.part and (old frame, counter) is (:damaged, :damaged) | (:oversized, :oversized)
+    part == (old inlet).stream.part
+      and (old frame, counter) is (:damaged, :damaged) | (:oversized, :oversized)
   }
 
+  part = inlet.stream.part
   match take frame {
-    :fragment(trigger, payload) =>
-      deliver(stream, edit inlet, rest, Fragment { part: stream.part, trigger, payload })
-    :damaged => Station.count(stream.part, :damaged)
-    :oversized => Station.count(stream.part, :oversized)
+    :fragment(trigger, payload) => deliver(edit inlet, Fragment { part, trigger, payload })
+    :damaged => Station.count(part, :damaged)
+    :oversized => Station.count(part, :oversized)
   }
 }
 
 // A chunk that has been begun is always delivered, even after a cancel.
-fn deliver_chunk(stream: Stream, edit inlet: Inlet, edit decoder: wire.Decoder, chunk: [u8]) {
+fn deliver_chunk(edit inlet: Inlet) {
   // Each frame is delivered before the next is decoded, until the chunk is used up.
   claim before wire.Decoder.next(_, _, _) {
     deliver_frame.calls.size == wire.Decoder.next.calls.size
   }
 
-  claim before deliver_frame(_, _, _, frame) {
+  claim before deliver_frame(_, frame) {
     last wire.Decoder.next returned some(decoded) and decoded == frame
   }
 
@@ -200,17 +186,13 @@ fn deliver_chunk(stream: Stream, edit inlet: Inlet, edit decoder: wire.Decoder, 
 
   start = Clock.monotonic()
   tasks.uncanceled(forever, () => {
-    var at: Size = 0
-    while take decoder.next(chunk, edit at) is some(frame) {
-      deliver_frame(stream, edit inlet, chunk[at..], frame)
-    }
-
+    while take inlet.next_frame() is some(frame) { deliver_frame(edit inlet, frame) }
     _ = tasks.yield_now()
   })
 
   // A full chunk means that input had piled up.
-  if chunk.size == memory.chunk_size {
-    Station.add_delay(stream.part, :backlog, Clock.monotonic() - start)
+  if inlet.chunk.size == memory.chunk_size {
+    Station.add_delay(inlet.stream.part, :backlog, Clock.monotonic() - start)
   }
 }
 
@@ -218,14 +200,14 @@ fn deliver_chunk(stream: Stream, edit inlet: Inlet, edit decoder: wire.Decoder, 
 type Ending = stopped | left_unread | closed | broken | silent | unreadable(wire.BadHeader)
 
 // After a stop, takes in what the part had already sent. It gives up on one that keeps sending.
-fn read_remainder(stream: Stream, edit inlet: Inlet, edit decoder: wire.Decoder) -> Ending {
+fn read_remainder(edit inlet: Inlet) -> Ending {
   deadline = Clock.monotonic() + remainder_time
 
   // What was read ahead before the stop doesn't count against its share.
-  var chunk = List<u8>(), size = -inlet.size_ahead(), time_awaited = 0s
+  var size = -inlet.size_ahead(), time_awaited = 0s
   loop {
     (start, is_caught_up) = (Clock.monotonic(), inlet.is_quiet())
-    match tasks.uncanceled(forever, () => inlet.read(edit chunk, quiet_time)) {
+    match tasks.uncanceled(forever, () => inlet.read(quiet_time)) {
       :ok(_) => {}
       :timed_out | :closed => return :stopped
       :malformed => return :broken
@@ -235,37 +217,32 @@ fn read_remainder(stream: Stream, edit inlet: Inlet, edit decoder: wire.Decoder)
     // Time spent waiting for the disk or for other parts isn't this part's doing.
     now = Clock.monotonic()
     if is_caught_up { time_awaited += min(now - start, quiet_time) }
-    size += chunk.size
-    deliver_chunk(stream, edit inlet, edit decoder, chunk)
-    has_had_share = now >= deadline and size >= remainder_size / stream.part_count
+    size += inlet.chunk.size
+    deliver_chunk(edit inlet)
+    has_had_share = now >= deadline and size >= remainder_size / inlet.stream.part_count
     if has_had_share or time_awaited >= remainder_time { return :left_unread }
   }
 }
 
-fn read_connection(
-  stream: Stream,
-  edit inlet: Inlet,
-  edit decoder: wire.Decoder,
-  edit retries: backoff.Backoff,
-) -> Ending {
+fn read_connection(edit inlet: Inlet, edit retries: backoff.Backoff) -> Ending {
   // A stop is clean only if the last read found nothing more to take.
   claim if succeeds and result is :stopped {
     last Inlet.read returned :timed_out or last Inlet.read returned :closed
   }
 
-  var chunk = List<u8>()
+  (part, timeout) = (inlet.stream.part, inlet.stream.timeout)
   loop {
-    match inlet.read(edit chunk, stream.timeout) {
-      :ok(_) => deliver_chunk(stream, edit inlet, edit decoder, chunk)
+    match inlet.read(timeout) {
+      :ok(_) => deliver_chunk(edit inlet)
       :closed => return :closed
       :malformed => return :broken
       :timed_out => return :silent
-      :canceled => return read_remainder(stream, edit inlet, edit decoder)
+      :canceled => return read_remainder(edit inlet)
     }
 
     is_idle_on_trial =
-      Station.is_on_trial(stream.part) and not decoder.is_inside_frame() and inlet.is_quiet()
-    if is_idle_on_trial { Station.end_trial(stream.part) }
+      Station.is_on_trial(part) and not inlet.is_inside_frame() and inlet.is_quiet()
+    if is_idle_on_trial { Station.end_trial(part) }
     retries.reset()
   }
 }
@@ -275,12 +252,10 @@ fn follow(stream: Stream, take connection: net.Conn, edit retries: backoff.Backo
   // Any other ending may have lost input, and so it's in the totals.
   claim read_connection returned :stopped or Station.count(part: stream.part) called
 
-  var decoder = wire.Decoder.new(stream.name, stream.max_payload)
-  var inlet = Inlet.new(stream.part, stream.name, connection)
-  ending = read_connection(stream, edit inlet, edit decoder, edit retries) catch problem {
-    Ending.unreadable(problem)
-  }
+  var inlet = Inlet.new(stream, connection)
+  ending = read_connection(edit inlet, edit retries) catch problem { Ending.unreadable(problem) }
 
+  is_cut_off = inlet.is_inside_frame()
   _ = take inlet
   Station.lower_loan(stream.part, 0)
   Station.end_trial(stream.part)
@@ -292,7 +267,7 @@ fn follow(stream: Stream, take connection: net.Conn, edit retries: backoff.Backo
 
   if ending is :unreadable(_) {
     Station.count(stream.part, :bad_headers)
-  } else if decoder.is_inside_frame() {
+  } else if is_cut_off {
     Station.count(stream.part, :cut_off)
   }
 
