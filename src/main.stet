@@ -7,10 +7,10 @@ import io
 import sockets
 import system
 import tasks
+import ./connector
 import ./event { Trigger }
 import ./notes { Notes }
 import ./options { Options }
-import ./reader
 import ./recovery
 import ./reporter
 import ./run_file { RunFile }
@@ -37,7 +37,7 @@ fn read_each_stream(options: Options) {
       hold: options.hold,
     }
 
-    reader.run(stream, peer)
+    connector.run(stream, peer)
     Station.leave(part)
   })
 }
