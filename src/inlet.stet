@@ -77,6 +77,8 @@ fn Inlet.take_chunk(edit self) -> Bool {
   if @ahead.is_empty() { @ahead = Deque() }
   @cost -= chunk_cost(oldest)
   Station.lower_loan(@stream.part, @cost)
+
+  // The scan can go on only if it has covered this chunk.
   if edit @scan is some(scan) and scan.chunk_count > 0 {
     scan.chunk_count -= 1
   } else {
@@ -86,43 +88,48 @@ fn Inlet.take_chunk(edit self) -> Bool {
   true
 }
 
-// Returns false once the station has seen enough.
-fn Scan.show(edit self, part: Size, bytes: [u8]) -> Bool {
+data SeenEnough {}
+
+// Fails once the station needs no more triggers.
+fn Scan.show(edit self, part: Size, bytes: [u8]) {
   var at: Size = 0
   while @scout.next(bytes, edit at) is some(trigger) {
     Station.foresee(part, trigger)
-    if not Station.needs_lookahead(part) { return false }
+    if not Station.needs_lookahead(part) { fail SeenEnough {} }
   }
+}
 
-  true
+// Begins a scan with what's left of the chunk that's being delivered.
+fn Inlet.begin_scan(edit self) {
+  Station.begin_scan(@stream.part)
+  @scan = Scan { scout: wire.Scout.new(@stream.name), doubt_count: Station.doubt_count() }
+  if edit @scan is some(scan) { scan.show(@stream.part, @chunk[@decoded..]) }
+}
+
+fn Inlet.finish_scan(edit self) {
+  edit scan = @scan else panic("a scan has begun")
+  while scan.chunk_count < @ahead.size {
+    for block in @ahead[scan.chunk_count].blocks { scan.show(@stream.part, block) }
+    scan.chunk_count += 1
+  }
 }
 
 // Shows the station the triggers that have been read, for as long as it needs them.
 pub fn Inlet.show_what_is_read(edit self) {
-  is_new = @scan?.doubt_count != Station.doubt_count()
-  if is_new {
-    @scan = Scan { scout: wire.Scout.new(@stream.name), doubt_count: Station.doubt_count() }
-    Station.begin_scan(@stream.part)
-  }
-
-  edit scan = @scan else panic("there's a scan")
-  is_cut_short = {
-    var is_needed = not is_new or scan.show(@stream.part, @chunk[@decoded..])
-    while is_needed and scan.chunk_count < @ahead.size {
-      for block in @ahead[scan.chunk_count].blocks {
-        is_needed = is_needed and scan.show(@stream.part, block)
+  {
+    // The station keeps no triggers, so a doubt that's newer than the scan has missed them all.
+    if @scan?.doubt_count != Station.doubt_count() { @begin_scan() }
+    @finish_scan()
+  } catch e {
+    match e {
+      // The scout has stopped inside a chunk, and a scan can only go on from the end of one.
+      SeenEnough(_) => @scan = none
+      wire.BadHeader(_) => {
+        @has_bad_header = true
+        if edit @scan is some(scan) { scan.chunk_count = @ahead.size }
       }
-
-      scan.chunk_count += 1
     }
-
-    not is_needed
-  } catch wire.BadHeader(_) {
-    (@has_bad_header, scan.chunk_count) = (true, @ahead.size)
-    false
   }
-
-  if is_cut_short { @scan = none }
 }
 
 fn Inlet.read_ahead(edit self) {

@@ -23,6 +23,7 @@ fn wait_for_change(
     return
   }
 
+  // A new doubt ends this wait, so that the next one shows the input again from its start.
   doubt_count = Station.doubt_count()
   tasks.cancel_when(
     () => inlet.look_ahead(),
