@@ -75,7 +75,7 @@ type Destination = file(RunFile) | folder(RunFolder, splitter.Limits)
 
 fn write_events(edit destination: Destination, part_names: [Text]) {
   match edit destination {
-    :file(file) => writer.run(file, part_names)
+    :file(file) => writer.run(edit file, part_names)
     :folder(folder, limits) => splitter.run(edit folder, limits, part_names)
   }
 }

@@ -4,13 +4,12 @@
 import cores
 import io
 import ./index { Contents, FileNumber }
-import ./run_file { RunFile, Tail, Interference }
+import ./run_file { RunFile, Interference }
 
 pub type RunFolder {
   path: Path,
   lock: io.Lock,
   index_file: RunFile,
-  index_tail: Tail,
 
   // The number of the file that's open, or that will be next.
   pub readonly number: FileNumber,
@@ -18,8 +17,7 @@ pub type RunFolder {
 
 // The index has to end with a whole line, and to list the files before this number.
 pub fn RunFolder.open(path: Path, take lock: io.Lock, number: FileNumber) -> RunFolder {
-  (index_file, index_tail) = run_file.reopen("{path}/{index.name}")
-  RunFolder { path, lock, index_file, index_tail, number }
+  RunFolder { path, lock, index_file: run_file.reopen("{path}/{index.name}"), number }
 }
 
 pub fn RunFolder.open_path(self) -> Path { "{@path}/{index.open_name(@number)}" }
@@ -36,7 +34,7 @@ pub IndexShortened is Shown {
 }
 
 pub fn RunFolder.check_index(self) {
-  @index_file.check_untouched(@index_tail, "{@path}/{index.name}") catch Interference.shortened {
+  @index_file.check_untouched("{@path}/{index.name}") catch Interference.shortened {
     fail IndexShortened {}
   }
 }
@@ -51,17 +49,17 @@ pub fn RunFolder.addition_to_index(self) -> Interference? {
 }
 
 // Checks that no other program has changed the open file or the index.
-pub fn RunFolder.check(self, file: RunFile, tail: Tail) {
-  file.check_untouched(tail, @open_path())
+pub fn RunFolder.check(self, file: RunFile) {
+  file.check_untouched(@open_path())
   @check_index()
 }
 
 fn RunFolder.add_to_index(edit self, contents: Contents) {
   line = index.line_for(@number, contents)
-  @index_file.append(edit @index_tail, line) catch e {
+  @index_file.append(line) catch e {
     interference: Interference = match e {
       Interference(found) => found
-      else => @index_file.cut_back(@index_tail, line, @index_tail.end) else fail e
+      else => @index_file.cut_back(line, @index_file.size()) else fail e
     }
 
     if interference is :shortened { fail IndexShortened {} }
@@ -89,18 +87,18 @@ pub fn RunFolder.list_again(edit self, contents: Contents) {
   @number += 1
 }
 
-pub fn RunFolder.finish(edit self, take file: RunFile, tail: Tail, contents: Contents) {
+pub fn RunFolder.finish(edit self, take file: RunFile, contents: Contents) {
   proved require contents.events > 0
 
   // The file is synced before its line is written, and that line before it gets its final name.
-  claim before RunFile.append(_, _, line) {
+  claim before RunFile.append(_, line) {
     line == index.line_for(old @number, contents).bytes
       and any io.File.sync(synced) returned _ { synced.name == (old file).name() }
   }
 
   claim before io.rename(_, _, _) {
     RunFile.append returned _
-      and after RunFile.append(index_file, _, _) returned _ {
+      and after RunFile.append(index_file, _) returned _ {
         any io.File.sync(synced) returned _ { synced.name == index_file.name() }
       }
   }
@@ -113,11 +111,11 @@ pub fn RunFolder.finish(edit self, take file: RunFile, tail: Tail, contents: Con
   claim if succeeds { io.rename returned _ and @number == old @number + 1 }
 
   file.sync()
-  @check(file, tail)
+  @check(file)
   @add_to_index(contents)
 
   // The index's sync may have taken a while.
-  @check(file, tail)
+  @check(file)
   _ = take file
   @give_final_name()
   @number += 1

@@ -1,5 +1,4 @@
 // Writes closed events to a series of files, in the order that they closed.
-import io
 import tasks
 import ./assembler { ClosedEvent }
 import ./index { Contents }
@@ -7,7 +6,7 @@ import ./output { Output }
 import ./run_file { RunFile, Interference }
 import ./run_folder { RunFolder }
 import ./station { Station }
-import ./writer { OutputFailed, check_interval, has_work, sync_interval }
+import ./writer { OutputFailed, check_interval, has_work }
 
 // A file is finished once it reaches either of these. Its age counts from its first event.
 pub data Limits { size: Size, age: Duration } where size >= 1
@@ -53,14 +52,7 @@ fn Batch.refill(edit self, timeout: Duration) -> Bool {
 }
 
 // Writes events until there are no more, or the file has reached `size`.
-fn Batch.write(
-  edit self,
-  edit output: Output,
-  edit contents: Contents,
-  file: RunFile,
-  size: Size,
-  part_names: [Text],
-) {
+fn Batch.write(edit self, edit output: Output, edit file: RunFile, size: Size, part_names: [Text]) {
   // Each event is formatted once, in order, and counted, and nothing is left in the buffer.
   claim before Output.add(_, _, closed, _) {
     (old @events).get(old @next + Output.add.calls.size) == closed
@@ -69,36 +61,23 @@ fn Batch.write(
   claim @events == old @events
   claim if succeeds {
     @next == old @next + Output.add.calls.size
-      and contents.events == old contents.events + Output.add.calls.size
+      and output.contents.events == old output.contents.events + Output.add.calls.size
       and output.pending.is_empty()
   }
 
   // No line is begun in a file that has reached the size, and no event is put off before then.
-  claim before Output.add(so_far, _, _, _) { so_far.size() < size }
-  claim if succeeds { @is_written() or contents.bytes >= size }
-  claim if succeeds and not (old self).is_written() and (old output).size() < size {
+  claim before Output.add(so_far, _, _, _) { so_far.contents.bytes < size }
+  claim if succeeds { @is_written() or output.contents.bytes >= size }
+  claim if succeeds and not (old self).is_written() and old output.contents.bytes < size {
     @next > old @next
   }
 
-  while not @is_written() and output.size() < size {
-    closed = @events[@next]
-    output.add(file, closed, part_names)
-    contents.count(closed.trigger, closed.event.is_complete())
+  while not @is_written() and output.contents.bytes < size {
+    output.add(edit file, @events[@next], part_names)
     @next += 1
   }
 
-  output.flush(file)
-  (contents.bytes, contents.crc32) = (output.size(), output.crc32)
-}
-
-// Returns only at a cancel, or with the failure of a sync.
-fn keep_syncing(file: RunFile) -> io.Error? {
-  while tasks.sleep(sync_interval) is :woke {
-    // A sync that was abandoned could take its failure with it.
-    tasks.uncanceled(forever, () => file.sync()) catch e { return e }
-  }
-
-  none
+  output.flush(edit file)
 }
 
 type Splitter {
@@ -111,62 +90,41 @@ type Splitter {
 }
 
 // Writes to the file until it's due to be finished. The batch has its first event.
-fn Splitter.fill(edit self, folder: RunFolder, file: RunFile) -> Contents {
-  proved require not @batch.is_written() and @output.size() == 0
-  claim if succeeds { result.events > 0 }
+fn Splitter.fill(edit self, folder: RunFolder, edit file: RunFile) {
+  proved require not @batch.is_written() and @output.contents == Contents {}
+  claim if succeeds { @output.contents.events > 0 }
 
-  var contents = Contents {}
-  @batch.write(edit @output, edit contents, file, @limits.size, @part_names)
+  @batch.write(edit @output, edit file, @limits.size, @part_names)
   due = Clock.monotonic() + @limits.age
   var next_check = Clock.monotonic() + check_interval
-  while contents.bytes < @limits.size and Clock.monotonic() < due {
+  while @output.contents.bytes < @limits.size and Clock.monotonic() < due {
     if Clock.monotonic() >= next_check {
-      folder.check(file, @output.tail)
+      folder.check(file)
       next_check = Clock.monotonic() + check_interval
     }
 
     if not @batch.refill(min(due, next_check) - Clock.monotonic()) { break }
     if not @batch.is_written() {
-      @batch.write(edit @output, edit contents, file, @limits.size, @part_names)
+      @batch.write(edit @output, edit file, @limits.size, @part_names)
     }
   }
-
-  contents
-}
-
-fn Splitter.fill_and_sync(edit self, folder: RunFolder, file: RunFile) -> Contents {
-  proved require not @batch.is_written() and @output.size() == 0
-  claim if succeeds { result.events > 0 }
-
-  var failed_sync: io.Error? = none
-  contents = tasks.cancel_when_with(
-    edit failed_sync,
-    () => @fill(folder, file),
-    failure => failure = keep_syncing(file),
-  ) catch e {
-    if failed_sync is some(cause) { fail cause }
-    fail e
-  }
-
-  if failed_sync is some(cause) { fail cause }
-  contents
 }
 
 fn Splitter.write_file(edit self, edit folder: RunFolder) {
   proved require not @batch.is_written()
 
-  file = folder.begin_file()
+  var file = folder.begin_file()
   @events_in_earlier_files += @output.written.events
   @output = Output.summing()
-  contents = @fill_and_sync(folder, file) catch cause {
+  file.while_syncing(synced => @fill(folder, edit synced)) catch cause {
     if cause is not Interference(_) {
-      @interference = @output.cut_back(file) else folder.addition_to_index()
+      @interference = @output.cut_back(edit file) else folder.addition_to_index()
     }
 
     fail cause
   }
 
-  folder.finish(file, @output.tail, contents)
+  folder.finish(file, @output.contents)
 }
 
 fn Splitter.write_until_stopped(edit self, edit folder: RunFolder) {

@@ -2,17 +2,15 @@
 import tasks
 import ./assembler { ClosedEvent }
 import ./output { Output }
-import ./run_file { RunFile, Tail, Interference }
+import ./run_file { RunFile, Interference }
 import ./station { Station }
-
-pub const sync_interval = 1s
 
 // How often the file is checked while there's nothing to write.
 pub const check_interval = 1s
 
 fn write_batch(
   edit output: Output,
-  file: RunFile,
+  edit file: RunFile,
   take batch: List<ClosedEvent>,
   part_names: [Text],
 ) {
@@ -22,23 +20,23 @@ fn write_batch(
     Output.add.calls.size == (old batch).size and output.pending.is_empty()
   }
 
-  for closed in take batch { output.add(file, closed, part_names) }
-  output.flush(file)
+  for closed in take batch { output.add(edit file, closed, part_names) }
+  output.flush(edit file)
 }
 
 pub fn has_work() -> Bool { Station.has_outbox() or Station.is_stopped() }
 
 // Returns false if the task is canceled.
-fn wait_for_work(file: RunFile, tail: Tail) -> Bool {
+fn wait_for_work(file: RunFile) -> Bool {
   while not station.changed.wait_until(check_interval, has_work) {
     if tasks.is_canceled() { return false }
-    file.check(tail)
+    file.check()
   }
 
   true
 }
 
-fn write_until_stopped(edit output: Output, file: RunFile, part_names: [Text]) {
+fn write_until_stopped(edit output: Output, edit file: RunFile, part_names: [Text]) {
   // Events count toward the memory until they've been written.
   claim before Station.release() { write_batch.calls.size == Station.take_outbox.calls.size }
 
@@ -52,26 +50,19 @@ fn write_until_stopped(edit output: Output, file: RunFile, part_names: [Text]) {
       or (last Station.take_outbox returned taken and taken.is_empty())
   }
 
-  while wait_for_work(file, output.tail) {
+  while wait_for_work(file) {
     batch = Station.take_outbox()
     if batch.is_empty() { return }
 
-    write_batch(edit output, file, batch, part_names)
+    write_batch(edit output, edit file, batch, part_names)
     Station.release()
-  }
-}
-
-fn sync_until_stopped(file: RunFile) {
-  while not station.changed.wait_until(sync_interval, () => Station.is_stopped()) {
-    if tasks.is_canceled() { return }
-    file.sync()
   }
 }
 
 pub data OutputFailed { cause: Text, events_written: Int, interference: Interference? }
 
 // Runs until the station has stopped and its last event is on the disk. A cancel doesn't end it.
-pub fn run(file: RunFile, part_names: [Text]) {
+pub fn run(edit file: RunFile, part_names: [Text]) {
   // It succeeds only if the file is found untouched once everything has been written.
   claim if succeeds { last RunFile.check returned _ }
   claim if succeeds {
@@ -80,17 +71,14 @@ pub fn run(file: RunFile, part_names: [Text]) {
 
   var output = Output.new()
   tasks.uncanceled(forever, () => {
-    tasks.all(
-      () => write_until_stopped(edit output, file, part_names),
-      () => sync_until_stopped(file),
-    )
+    file.while_syncing(synced => write_until_stopped(edit output, edit synced, part_names))
     file.sync()
-    file.check(output.tail)
+    file.check()
   }) catch cause {
     Station.abandon_output()
     interference: Interference? = match cause {
       Interference(found) => found
-      else => tasks.uncanceled(forever, () => output.cut_back(file))
+      else => tasks.uncanceled(forever, () => output.cut_back(edit file))
     }
 
     fail OutputFailed { cause: "{cause}", events_written: output.written.events, interference }
