@@ -13,12 +13,11 @@ import ./notes { Notes }
 import ./options { Options }
 import ./recovery
 import ./reporter
-import ./run_file { RunFile }
+import ./run_file
 import ./run_folder { RunFolder }
-import ./splitter
 import ./station { Station }
 import ./stream { Stream }
-import ./writer
+import ./writer { Destination }
 
 // A file gets its final name only by being finished.
 claim never uses io.rename except [RunFolder.finish]
@@ -70,16 +69,6 @@ fn read_until_stopped(options: Options) {
   Station.stop()
 }
 
-// Where the events go.
-type Destination = file(RunFile) | folder(RunFolder, splitter.Limits)
-
-fn write_events(edit destination: Destination, part_names: [Text]) {
-  match edit destination {
-    :file(file) => writer.run(edit file, part_names)
-    :folder(folder, limits) => splitter.run(edit folder, limits, part_names)
-  }
-}
-
 // The failure is returned as a value, or one that follows a signal would take the signal's exit
 // code.
 fn read_and_write(options: Options, edit destination: Destination) -> writer.OutputFailed? {
@@ -88,7 +77,7 @@ fn read_and_write(options: Options, edit destination: Destination) -> writer.Out
   claim never uses Stdout
 
   tasks.all(
-    () => write_events(edit destination, options.part_names()),
+    () => writer.run(edit destination, options.part_names()),
     () => read_until_stopped(options),
   ) catch failure {
     return failure
@@ -143,7 +132,7 @@ fn build_one_file(options: Options) -> u8 {
   until_stopped(() => build_events(options, edit destination))
 }
 
-fn build_split_run(options: Options, limits: splitter.Limits) -> u8 {
+fn build_split_run(options: Options, limits: writer.Limits) -> u8 {
   (folder, highest) = tasks.uncanceled(forever, () => {
     recovery.open(options.out.path(), options.part_names(), options.resume)
   }) catch e {
@@ -169,7 +158,7 @@ fn main() -> u8 {
 
   with Station = take state, Notes = notes.Backlog.new() {
     size = options.split else return build_one_file(options)
-    limits = splitter.Limits { size: size.bytes, age: options.split_every else forever }
+    limits = writer.Limits { size: size.bytes, age: options.split_every else forever }
     until_stopped(() => build_split_run(options, limits))
   }
 }

@@ -1,86 +1,75 @@
-// Writes closed events to the output file, in the order that they closed.
+// Writes closed events to one file or to a series of them, and ends the run if that fails.
+part splitter
+
 import tasks
-import ./assembler { ClosedEvent }
+import ./batch { Batch }
+import ./index { Contents }
 import ./output { Output }
-import ./run_file { RunFile, Interference }
+import ./run_file { Interference, RunFile }
+import ./run_folder { RunFolder }
 import ./station { Station }
 
-// How often the file is checked while there's nothing to write.
-pub const check_interval = 1s
+// How often the files are checked while there's nothing to write.
+const check_interval = 1s
 
-fn write_batch(
-  edit output: Output,
-  edit file: RunFile,
-  take batch: List<ClosedEvent>,
-  part_names: [Text],
-) {
-  // Each event is formatted once, in order, and nothing is left in the buffer.
-  claim before Output.add(_, _, closed, _) { (old batch).get(Output.add.calls.size) == closed }
-  claim if succeeds {
-    Output.add.calls.size == (old batch).size and output.pending.is_empty()
-  }
+pub type Destination = file(RunFile) | folder(RunFolder, Limits)
 
-  for closed in take batch { output.add(edit file, closed, part_names) }
-  output.flush(edit file)
+type Writer {
+  part_names: List<Text>,
+  batch: Batch = Batch.new(),
+  output: Output = Output.new(),
+  events_in_earlier_files: Int = 0,
+
+  // What was found as the file was cut back after a failure.
+  interference: Interference? = none,
 }
 
-pub fn has_work() -> Bool { Station.has_outbox() or Station.is_stopped() }
+fn Writer.write_until_stopped(edit self, edit file: RunFile) {
+  // It succeeds only when there's nothing left to write.
+  claim if succeeds { last Batch.refill returned false }
 
-// Returns false if the task is canceled.
-fn wait_for_work(file: RunFile) -> Bool {
-  while not station.changed.wait_until(check_interval, has_work) {
-    if tasks.is_canceled() { return false }
+  while @batch.refill(check_interval) {
+    if @batch.is_written() {
+      file.check()
+    } else {
+      @batch.write(edit @output, edit file, size: Int.max_value(), part_names: @part_names)
+    }
+  }
+}
+
+fn Writer.write_single_file(edit self, edit file: RunFile) {
+  {
+    file.while_syncing(synced => @write_until_stopped(edit synced))
+    file.sync()
     file.check()
-  }
-
-  true
-}
-
-fn write_until_stopped(edit output: Output, edit file: RunFile, part_names: [Text]) {
-  // Events count toward the memory until they've been written.
-  claim before Station.release() { write_batch.calls.size == Station.take_outbox.calls.size }
-
-  claim before write_batch(_, _, batch, _) {
-    last Station.take_outbox returned taken and taken == batch
-  }
-
-  // Unless it's canceled, it ends only when it has found nothing left to write.
-  claim if succeeds {
-    last wait_for_work returned false
-      or (last Station.take_outbox returned taken and taken.is_empty())
-  }
-
-  while wait_for_work(file) {
-    batch = Station.take_outbox()
-    if batch.is_empty() { return }
-
-    write_batch(edit output, edit file, batch, part_names)
-    Station.release()
+  } catch cause {
+    if cause is not Interference(_) { @interference = @output.cut_back(edit file) }
+    fail cause
   }
 }
 
 pub data OutputFailed { cause: Text, events_written: Int, interference: Interference? }
 
 // Runs until the station has stopped and its last event is on the disk. A cancel doesn't end it.
-pub fn run(edit file: RunFile, part_names: [Text]) {
-  // It succeeds only if the file is found untouched once everything has been written.
-  claim if succeeds { last RunFile.check returned _ }
+pub fn run(edit destination: Destination, part_names: [Text]) {
+  // A single file has to be found untouched once everything has been written.
+  claim if succeeds and old destination is :file(_) { last RunFile.check returned _ }
   claim if succeeds {
-    after write_until_stopped(_, _, _) returned _ { RunFile.check called }
+    after Writer.write_until_stopped(_, _) returned _ { RunFile.check called }
   }
 
-  var output = Output.new()
-  tasks.uncanceled(forever, () => {
-    file.while_syncing(synced => write_until_stopped(edit output, edit synced, part_names))
-    file.sync()
-    file.check()
+  var writer = Writer { part_names }
+  tasks.uncanceled(forever, () => match edit destination {
+    :file(file) => writer.write_single_file(edit file)
+    :folder(folder, limits) => writer.write_series(edit folder, limits)
   }) catch cause {
+    // The batch is about to stop counting toward the memory.
+    writer.batch = Batch.new()
     Station.abandon_output()
-    interference: Interference? = match cause {
-      Interference(found) => found
-      else => tasks.uncanceled(forever, () => output.cut_back(edit file))
+    fail OutputFailed {
+      cause: "{cause}",
+      events_written: writer.events_in_earlier_files + writer.output.written.events,
+      interference: if cause is Interference(found) { found } else { writer.interference },
     }
-
-    fail OutputFailed { cause: "{cause}", events_written: output.written.events, interference }
   }
 }
