@@ -94,10 +94,10 @@ fn report_lost_output(failure: writer.OutputFailed) -> u8 {
   ]
 
   match failure.interference {
-    some(:shortened) =>
+    some(:shortened(:events)) =>
       lines.push("{tool}: the file was shortened, so events may be missing, and a line may be torn")
     some(:added_to(path)) => lines.push("{tool}: {path} was added to, so a line may be torn")
-    none => {}
+    some(:shortened(:index)) | none => {}
   }
 
   reporter.log_at_exit(lines)

@@ -31,8 +31,7 @@ pub fn Output.flush(edit self, edit file: RunFile) {
   @written = Mark { size: @contents.bytes, events: @contents.events }
 }
 
-// Call this after a failure. It cuts the file back to a whole line, unless that's been tampered
-// with.
+// Call this after a failure. It cuts the file back to a whole line, as `RunFile.cut_back` says.
 pub fn Output.cut_back(self, edit file: RunFile) -> Interference? {
   file.cut_back(@pending, @written.size)
 }

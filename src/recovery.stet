@@ -190,7 +190,7 @@ pub fn open(path: Path, part_names: [Text], may_exist: Bool) -> (RunFolder, Trig
     if contents.events == 0 {
       io.remove(folder.open_path())
     } else {
-      folder.finish(run_file.reopen(folder.open_path()), contents)
+      folder.finish(run_file.reopen(folder.open_path(), :events), contents)
       highest = max(highest else 0, contents.highest)
     }
   }

@@ -1,10 +1,26 @@
-// The output file, which another program may shorten or add to at any moment.
+// An output file or the index, which another program may shorten or add to at any moment.
 import cores
 import io
 import system
 import tasks
 import unix
 import ./notes { Notes }
+
+// What a file holds.
+pub type Role = events | index
+
+// What another program has done to a file. Writing over its tail counts as shortening it.
+pub type Interference = shortened(Role) | added_to(path: Text)
+
+pub Interference is Shown {
+  fn text(self) -> LogLine {
+    match self {
+      :shortened(:events) => "another program has changed it"
+      :shortened(:index) => "another program has shortened the index"
+      :added_to(path) => "another program has added to {path}"
+    }
+  }
+}
 
 const tail_size = 4096
 
@@ -23,24 +39,28 @@ pub type RunFile {
   // This is the same file. A write through `file` finds the end first, and would pad a file that
   // was cut just then.
   appending: system.OpenFile,
+  role: Role,
   tail: Tail,
+
+  // What a check has found. It stands even if the file looks right again later.
+  interference: Interference? = none,
 }
 
-fn RunFile.of(take file: io.File, path: Path, take tail: Tail) -> RunFile {
+fn RunFile.of(take file: io.File, path: Path, role: Role, take tail: Tail) -> RunFile {
   again = match take FileControl.open_append(:path(path), 0o666) {
     :ok(handle) => io.File.of(handle, file.name)
     :failed(reason) => fail file.error(reason)
   }
 
   if not again.stat().is_same_file(file.stat()) { fail file.error(:changed) }
-  RunFile { file, appending: again.into_handle(), tail }
+  RunFile { file, appending: again.into_handle(), role, tail }
 }
 
 // The file has to be new. An earlier run's file may hold triggers that this run would write again.
 pub fn create(path: Path) -> RunFile {
   file = io.create_new(path, replacing: none)
   io.sync_parent(path)
-  RunFile.of(file, path, Tail {})
+  RunFile.of(file, path, :events, Tail {})
 }
 
 pub spec fn RunFile.name(self) -> Str { @file.name }
@@ -48,64 +68,69 @@ pub spec fn RunFile.name(self) -> Str { @file.name }
 // How much the builder has written.
 pub fn RunFile.size(self) -> Size { @tail.end }
 
-// What another program has done to a file. Writing over its tail counts as shortening it.
-pub type Interference = shortened | added_to(path: Text)
-
-pub Interference is Shown {
-  fn text(self) -> LogLine {
-    match self {
-      :shortened => "another program has changed it"
-      :added_to(path) => "another program has added to {path}"
-    }
-  }
-}
-
 // Opens a file that's already there, to go on from its end.
-pub fn reopen(path: Path) -> RunFile {
+pub fn reopen(path: Path, role: Role) -> RunFile {
   file = io.open_to_write(path, create: false)
   end = file.size()
   size = min(end, tail_size)
-  bytes = file.read_exact(end - size, size) else fail Interference.shortened
-  RunFile.of(file, path, Tail { bytes, end })
+  bytes = file.read_exact(end - size, size) else fail Interference.shortened(role)
+  RunFile.of(file, path, role, Tail { bytes, end })
 }
 
 // Checks that the file has its tail, and then `extra` bytes.
-fn check_end(file: io.File, tail: Tail, extra: Size = 0) {
+fn RunFile.check_end(self, extra: Size = 0) {
   // The size comes first, or a file that was cut and refilled just then would seem added to.
-  excess = file.size() - tail.end - extra
-  if excess < 0 or file.read_exact(tail.end - tail.bytes.size, tail.bytes.size) != tail.bytes {
-    fail Interference.shortened
+  excess = @file.size() - @tail.end - extra
+  Tail { bytes, end } = @tail
+  if excess < 0 or @file.read_exact(end - bytes.size, bytes.size) != bytes {
+    fail Interference.shortened(@role)
   }
 
-  if excess > 0 { fail Interference.added_to(file.name) }
+  if excess > 0 { fail Interference.added_to(@file.name) }
 }
 
-// Here and in `append`, another thread makes the calls, so that a slow disk doesn't hold up the
-// readers or the reports.
-pub fn RunFile.check(self) {
+// Has another thread make the calls, so that a slow disk doesn't hold up the readers or the
+// reports, and remembers any interference that they find.
+fn RunFile.access(edit self, calls: concurrent fn(RunFile) fails io.Error | Interference) {
+  cores.without_blocking(() => calls(self)) catch Interference(found) {
+    @interference = found
+    fail found
+  }
+}
+
+pub fn RunFile.check(edit self) {
   // It passes only if the file was found to be just as long as the builder has made it.
   claim if succeeds { last io.File.size returned size and size == @tail.end }
 
-  cores.without_blocking(() => check_end(@file, @tail))
+  @access(own => own.check_end())
 }
 
 // Like `check`, but the file also has to be at `path` still.
-pub fn RunFile.check_untouched(self, path: Path) {
-  cores.without_blocking(() => {
-    check_end(@file, @tail)
-    found = io.stat(path) else fail @file.error(:missing)
-    if not found.is_same_file(@file.stat()) { fail @file.error(:changed) }
+pub fn RunFile.check_untouched(edit self, path: Path) {
+  @access(own => {
+    own.check_end()
+    found = io.stat(path) else fail own.file.error(:missing)
+    if not found.is_same_file(own.file.stat()) { fail own.file.error(:changed) }
   })
 }
 
+// Checks the file once the run has failed for another reason, which an error here wouldn't add to.
+pub fn RunFile.find_interference(edit self) -> Interference? {
+  if @interference is none {
+    @check() catch _ {}
+  }
+
+  @interference
+}
+
 pub fn RunFile.append(edit self, bytes: [u8]) {
-  cores.without_blocking(() => {
-    check_end(@file, @tail)
-    if FileControl.append(@appending, bytes) is :failed(reason) { fail @file.error(reason) }
+  @access(own => {
+    own.check_end()
+    if FileControl.append(own.appending, bytes) is :failed(reason) { fail own.file.error(reason) }
 
     // A note that came just before these bytes has moved them, which would look like a cut once
     // they were the tail.
-    if @file.size() != @tail.end + bytes.size { check_end(@file, @tail, bytes.size) }
+    if own.file.size() != own.tail.end + bytes.size { own.check_end(extra: bytes.size) }
   })
 
   @tail = @tail.followed_by(bytes)
@@ -154,11 +179,13 @@ fn RunFile.tail_after_failure(self, attempted: [u8]) -> Tail {
   })
 }
 
-// A write of `attempted` that failed may have left part of a line. The ones before it should
-// outlast a power cut. If another program has changed the file, this leaves it alone, and says how.
-// Nothing more may be written afterward.
+// Call this after any failure, and write nothing more. A write of `attempted` may have left part of
+// a line, and the ones before it should outlast a power cut. So this cuts the file back to `size`,
+// unless another program has interfered with it. Then it leaves it alone, and says how.
 pub fn RunFile.cut_back(edit self, attempted: [u8], size: Size) -> Interference? {
   claim before RunFile.resize(_, _) { RunFile.check returned _ }
+
+  if @interference is some(found) { return found }
 
   {
     @tail = @tail_after_failure(attempted)
@@ -166,9 +193,8 @@ pub fn RunFile.cut_back(edit self, attempted: [u8], size: Size) -> Interference?
     @resize(size)
     @sync()
   } catch e {
-    if e is Interference(found) { return found }
-    Notes.add("the file's last line may be torn: {e}")
+    if e is not Interference(_) { Notes.add("the file's last line may be torn: {e}") }
   }
 
-  none
+  @interference
 }

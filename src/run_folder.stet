@@ -17,7 +17,7 @@ pub type RunFolder {
 
 // The index has to end with a whole line, and to list the files before this number.
 pub fn RunFolder.open(path: Path, take lock: io.Lock, number: FileNumber) -> RunFolder {
-  RunFolder { path, lock, index_file: run_file.reopen("{path}/{index.name}"), number }
+  RunFolder { path, lock, index_file: run_file.reopen("{path}/{index.name}", :index), number }
 }
 
 pub fn RunFolder.open_path(self) -> Path { "{@path}/{index.open_name(@number)}" }
@@ -27,29 +27,12 @@ pub fn RunFolder.begin_file(self) -> RunFile {
   cores.without_blocking(() => run_file.create(path))
 }
 
-pub data IndexShortened {}
+pub fn RunFolder.check_index(edit self) { @index_file.check_untouched("{@path}/{index.name}") }
 
-pub IndexShortened is Shown {
-  fn text(self) -> LogLine { "another program has shortened the index" }
-}
-
-pub fn RunFolder.check_index(self) {
-  @index_file.check_untouched("{@path}/{index.name}") catch Interference.shortened {
-    fail IndexShortened {}
-  }
-}
-
-// Call this once the run has failed for another reason, which an error here wouldn't add to.
-pub fn RunFolder.addition_to_index(self) -> Interference? {
-  @check_index() catch e {
-    if e is Interference(found) { return found }
-  }
-
-  none
-}
+pub fn RunFolder.find_interference(edit self) -> Interference? { @index_file.find_interference() }
 
 // Checks that no other program has changed the open file or the index.
-pub fn RunFolder.check(self, file: RunFile) {
+pub fn RunFolder.check(edit self, edit file: RunFile) {
   file.check_untouched(@open_path())
   @check_index()
 }
@@ -57,13 +40,8 @@ pub fn RunFolder.check(self, file: RunFile) {
 fn RunFolder.add_to_index(edit self, contents: Contents) {
   line = index.line_for(@number, contents)
   @index_file.append(line) catch e {
-    interference: Interference = match e {
-      Interference(found) => found
-      else => @index_file.cut_back(line, @index_file.size()) else fail e
-    }
-
-    if interference is :shortened { fail IndexShortened {} }
-    fail interference
+    if @index_file.cut_back(line, @index_file.size()) is some(found) { fail found }
+    fail e
   }
 
   @index_file.sync()
@@ -110,13 +88,14 @@ pub fn RunFolder.finish(edit self, take file: RunFile, contents: Contents) {
 
   claim if succeeds { io.rename returned _ and @number == old @number + 1 }
 
-  file.sync()
-  @check(file)
+  var open_file = file
+  open_file.sync()
+  @check(edit open_file)
   @add_to_index(contents)
 
   // The index's sync may have taken a while.
-  @check(file)
-  _ = take file
+  @check(edit open_file)
+  _ = take open_file
   @give_final_name()
   @number += 1
 }

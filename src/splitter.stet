@@ -5,7 +5,7 @@ part of writer
 pub data Limits { size: Size, age: Duration } where size >= 1
 
 // Writes to the file until it's due to be finished. The batch has its first event.
-fn Writer.fill(edit self, folder: RunFolder, edit file: RunFile, limits: Limits) {
+fn Writer.fill(edit self, edit folder: RunFolder, edit file: RunFile, limits: Limits) {
   proved require not @batch.is_written() and @output.contents == Contents {}
   claim if succeeds { @output.contents.events > 0 }
 
@@ -14,7 +14,7 @@ fn Writer.fill(edit self, folder: RunFolder, edit file: RunFile, limits: Limits)
   var next_check = Clock.monotonic() + check_interval
   while @output.contents.bytes < limits.size and Clock.monotonic() < due {
     if Clock.monotonic() >= next_check {
-      folder.check(file)
+      folder.check(edit file)
       next_check = Clock.monotonic() + check_interval
     }
 
@@ -31,9 +31,10 @@ fn Writer.write_file(edit self, edit folder: RunFolder, limits: Limits) {
   var file = folder.begin_file()
   @events_in_earlier_files += @output.written.events
   @output = Output.summing()
-  file.while_syncing(synced => @fill(folder, edit synced, limits)) catch cause {
-    if cause is not Interference(_) {
-      @interference = @output.cut_back(edit file) else folder.addition_to_index()
+  file.while_syncing(synced => @fill(edit folder, edit synced, limits)) catch cause {
+    // A note ends the run with nothing cut back, even if it's in the index.
+    if cause is not Interference(:added_to(_)) {
+      @interference = @output.cut_back(edit file) else folder.find_interference()
     }
 
     fail cause

@@ -43,7 +43,7 @@ fn Writer.write_single_file(edit self, edit file: RunFile) {
     file.sync()
     file.check()
   } catch cause {
-    if cause is not Interference(_) { @interference = @output.cut_back(edit file) }
+    @interference = @output.cut_back(edit file)
     fail cause
   }
 }
@@ -69,7 +69,8 @@ pub fn run(edit destination: Destination, part_names: [Text]) {
     fail OutputFailed {
       cause: "{cause}",
       events_written: writer.events_in_earlier_files + writer.output.written.events,
-      interference: if cause is Interference(found) { found } else { writer.interference },
+      interference: writer.interference
+        else if cause is Interference(found) { found } else { none },
     }
   }
 }
