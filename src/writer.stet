@@ -28,6 +28,10 @@ fn Writer.write_until_stopped(edit self, edit file: RunFile) {
   // It succeeds only when there's nothing left to write.
   claim if succeeds { last Batch.refill returned false }
 
+  // Only `refill` lets go of events, and it keeps any that aren't written.
+  claim never uses Station.release except [Batch.refill]
+  claim Batch.new never called
+
   while @batch.refill(check_interval) {
     if @batch.is_written() {
       file.check()
