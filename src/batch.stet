@@ -5,13 +5,13 @@ import ./output { Output }
 import ./run_file { RunFile }
 import ./station { Station }
 
-// The events that were last taken from the station. Those from `next` on aren't written yet, and
-// may belong in the next file.
-pub type Batch { events: List<ClosedEvent> = [], next: Size = 0 } where next <= events.size
+// The events that were taken from the station and aren't written yet. Some may belong in the next
+// file. They're in reverse, so that each is freed as it's written, while it's still in the cache.
+pub type Batch { events: List<ClosedEvent> = [] }
 
 pub fn Batch.new() -> Batch { Batch {} }
 
-pub fn Batch.is_written(self) -> Bool { @next == @events.size }
+pub fn Batch.is_written(self) -> Bool { @events.is_empty() }
 
 type Wait = found | timed_out | canceled
 
@@ -28,7 +28,7 @@ pub fn Batch.refill(edit self, timeout: Duration) -> Bool {
   claim (old self).is_written()
     or (self == old self and Station.release never called and Station.take_outbox never called)
   claim Station.take_outbox.calls.size <= 1
-  claim every Station.take_outbox() returned taken { @events == taken and @next == 0 }
+  claim every Station.take_outbox() returned taken { @events == taken.reversed() }
 
   // Unless it's canceled, it gives up only when it has found nothing left to write.
   claim result
@@ -44,6 +44,7 @@ pub fn Batch.refill(edit self, timeout: Duration) -> Bool {
     :canceled => false
     :found => {
       self = Batch { events: Station.take_outbox() }
+      @events.reverse()
       not @is_written()
     }
   }
@@ -59,13 +60,13 @@ pub fn Batch.write(
 ) {
   // Each event is formatted once, in order, and counted, and nothing is left in the buffer.
   claim before Output.add(_, _, closed, _) {
-    (old @events).get(old @next + Output.add.calls.size) == closed
+    (old @events).get(old @events.size - 1 - Output.add.calls.size) == closed
   }
 
-  claim @events == old @events
+  claim @events == (old @events).first_items(@events.size)
   claim if succeeds {
-    @next == old @next + Output.add.calls.size
-      and output.contents.events == old output.contents.events + Output.add.calls.size
+    old @events.size == @events.size + Output.add.calls.size
+      and output.contents.events == old output.contents.events + old @events.size - @events.size
       and output.pending.is_empty()
   }
 
@@ -73,12 +74,15 @@ pub fn Batch.write(
   claim before Output.add(so_far, _, _, _) { so_far.contents.bytes < size }
   claim if succeeds { @is_written() or output.contents.bytes >= size }
   claim if succeeds and not (old self).is_written() and old output.contents.bytes < size {
-    @next > old @next
+    @events.size < old @events.size
   }
 
-  while not @is_written() and output.contents.bytes < size {
-    output.add(edit file, @events[@next], part_names)
-    @next += 1
+  while output.contents.bytes < size {
+    invariant @events == (old @events).first_items(@events.size)
+    invariant old @events.size == @events.size + Output.add.calls.size
+
+    closed = @events.pop() else break
+    output.add(edit file, closed, part_names)
   }
 
   output.flush(edit file)

@@ -13,6 +13,8 @@ fn Writer.fill(edit self, edit folder: RunFolder, edit file: RunFile, limits: Li
   due = Clock.monotonic() + limits.age
   var next_check = Clock.monotonic() + check_interval
   while @output.contents.bytes < limits.size and Clock.monotonic() < due {
+    invariant @output.contents.events > 0
+
     if Clock.monotonic() >= next_check {
       folder.check(edit file)
       next_check = Clock.monotonic() + check_interval
