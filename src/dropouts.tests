@@ -1,25 +1,13 @@
 // These tests run the real main against a part that leaves triggers out, or sends wrong numbers.
-import json
 import random
-import server/scenarios { HostProcess, close, read_file, wait, write_bytes }
-import ./detector { frame }
+import server/scenarios { HostProcess, close, wait, write_bytes }
 import ./memory
-import ./live_scenes {
-  Numbers, all_play, at_once, complete, each_of, lacking, launch, listen_together, play, play_part,
-  totals,
-}
-import ./split_scenes { in_scene, part_names, stop }
+import ./test_helpers/builder { stop, totals, with_builder }
+import ./test_helpers/events { complete_count, lacking, lines }
+import ./test_helpers/frames { frame }
+import ./test_helpers/parts { Numbers, all_play, at_once, each_of, part_names, play, play_part }
 
 with scenarios
-
-fn with_detector(options: Str, scene: fn(HostProcess)) {
-  in_scene(() => {
-    listen_together()
-    builder = launch(options)
-    wait(100ms)
-    scene(builder)
-  })
-}
 
 fn silence(count: Size) -> Numbers { List<Int?>.filled(count, none) }
 
@@ -28,22 +16,22 @@ fn expect_nothing_dropped(builder: HostProcess) {
 }
 
 test "a part that drops out for 300 ms loses nothing once it's back" {
-  with_detector(each("", "--hold 3s"), builder => {
+  with_builder(part_names, each("", "--hold 3s"), builder => {
     all = each_of(0, 29_999)
     play([all, all, all[..10_000] + silence(3000) + all[13_000..]], 10_000)
-    expect complete() == 27_000
+    expect complete_count() == 27_000
     stop(builder)
-    expect complete() == 27_000 and lacking(["muon"]) == 3000
+    expect complete_count() == 27_000 and lacking(["muon"]) == 3000
     expect_nothing_dropped(builder)
   })
 }
 
 test "a gap in a backlog costs nothing more than itself" {
-  with_detector("", builder => {
+  with_builder(part_names, "", builder => {
     all_play(0, 99, at_once)
     play([each_of(100, 19_999), each_of(100, 19_999), each_of(2200, 19_999)], at_once)
     stop(builder)
-    expect complete() == 17_900 and lacking(["muon"]) == 2100
+    expect complete_count() == 17_900 and lacking(["muon"]) == 2100
     expect_nothing_dropped(builder)
   })
 }
@@ -51,20 +39,20 @@ test "a gap in a backlog costs nothing more than itself" {
 test "wrong numbers are strays, and make nothing late" {
   set_time_limit(120s)
   (excess, count) = each((4096, 1), (1 << 40, 50), (100_000, 15_000))
-  with_detector("", builder => {
+  with_builder(part_names, "", builder => {
     all = each_of(0, 19_999)
     muon = all[..5000] + each_of(5000 + excess, 4999 + excess + count) + all[5000 + count..]
     play([all, all, muon], each(10_000, at_once))
     wait(2s)
     stop(builder)
-    expect complete() == 20_000 - count and lacking(["muon"]) == count
+    expect complete_count() == 20_000 - count and lacking(["muon"]) == count
     expect totals(builder, "stray") == [0, 0, count] and totals(builder, "late") == [0, 0, 0]
   })
 }
 
 // All have sent 0 to 9, and a gap of more than 10 triggers is too far ahead.
 fn with_short_run(options: Str, scene: fn(HostProcess)) {
-  with_detector("--distance 5 --max-jump 10 {options}", builder => {
+  with_builder(part_names, "--distance 5 --max-jump 10 {options}", builder => {
     all_play(0, 9, at_once)
     scene(builder)
   })
@@ -83,7 +71,7 @@ test "the first fragment after a gap is kept, however long its part then pauses"
     muon_sends(each_of(101, 109))
     others_send(101, 109)
     stop(builder)
-    expect complete() == 20
+    expect complete_count() == 20
     expect_nothing_dropped(builder)
   })
 }
@@ -96,7 +84,7 @@ test "a part that's back late in the hold gets a full one to go on" {
     wait(400ms)
     muon_sends(each_of(101, 199))
     stop(builder)
-    expect complete() == 110 and totals(builder, "fell_behind") == [0, 0, 0]
+    expect complete_count() == 110 and totals(builder, "fell_behind") == [0, 0, 0]
   })
 }
 
@@ -110,7 +98,7 @@ test "a part that was given up loses nothing when it's back ahead of the others"
     muon_sends(each_of(100 + split, 199))
     others_send(100, 199)
     stop(builder)
-    expect complete() == 110 and totals(builder, "fell_behind") == [0, 0, 1]
+    expect complete_count() == 110 and totals(builder, "fell_behind") == [0, 0, 1]
     expect_nothing_dropped(builder)
   })
 }
@@ -122,7 +110,7 @@ test "a run of wrong numbers that the others reach is told from a gap if its par
     muon_sends(each_of(30, 199))
     others_send(10, 199)
     stop(builder)
-    expect complete() == 180 and totals(builder, "stray") == [0, 0, 20]
+    expect complete_count() == 180 and totals(builder, "stray") == [0, 0, 20]
   })
 }
 
@@ -133,7 +121,7 @@ test "a counter that has slipped is taken for a gap if the others reach it withi
     wait(delay)
     others_send(10, 199)
     stop(builder)
-    expect totals(builder, "stray") == [0, 0, strays] and complete() == 100 - strays
+    expect totals(builder, "stray") == [0, 0, strays] and complete_count() == 100 - strays
   })
 }
 
@@ -144,7 +132,7 @@ test "wild numbers make nothing late, though their part pauses before it falls b
     wait(400ms)
     muon_sends(each_of(10, 199))
     stop(builder)
-    expect complete() == 200 and totals(builder, "late") == [0, 0, 0]
+    expect complete_count() == 200 and totals(builder, "late") == [0, 0, 0]
   })
 }
 
@@ -157,7 +145,7 @@ test "a gap that there's no room to tell is dropped, and costs the other parts n
     play([all, all, all[200..]], at_once, "x".repeat(1000))
     wait(2s)
     stop(builder)
-    expect totals(builder, "stray") == [0, 0, strays] and complete() == 110 - strays
+    expect totals(builder, "stray") == [0, 0, strays] and complete_count() == 110 - strays
     expect totals(builder, "accepted") == [310, 310, 110 - strays]
   })
 }
@@ -204,7 +192,7 @@ test "in any order of its tasks, the builder tells a gap from a wrong number" {
     })
 
     stop(builder)
-    expect complete() == 60 and totals(builder, "stray") == [0, 1, 0]
+    expect complete_count() == 60 and totals(builder, "stray") == [0, 1, 0]
   })
 }
 
@@ -226,12 +214,9 @@ fn draw_numbers(edit rng: random.Rng, part: Size, longest_gap: Int, longest_run:
   numbers
 }
 
-data Line is json.Json { trigger: Int, missing: List<Text> }
-
 // Every right number is in its event, and every wrong one is a stray.
 fn expect_just_the_right_ones(builder: HostProcess, sent: [Numbers]) {
-  text = read_file("run.jsonl") else panic("the builder made its file")
-  written = text.lines().map(line => json.decode<Line>(line)).sorted_by(line => line.trigger)
+  written = lines().sorted_by(line => line.trigger)
   for part, numbers in sent {
     right = List.filled_by(numbers.size, at => at).filter(at => numbers[at] == at)
     expect written.filter(line => not line.missing.has(part_names[part])).map(line => line.trigger)
@@ -261,7 +246,7 @@ test "parts lose nothing to gaps or wild numbers, while one has no gap" (seed: u
   // The steady part steps by 2 past a wild number, and the others may both have left that stretch
   // out.
   options = "--distance {1 + rng.below(40)} --max-jump {2 + rng.below(40)}"
-  with_detector("{options} --hold {500 + rng.below(2) * 2500}ms", builder => {
+  with_builder(part_names, "{options} --hold {500 + rng.below(2) * 2500}ms", builder => {
     play(sent, rate, payload)
     if rng.below(2) == 0 { wait(5s) }
     stop(builder)
@@ -277,7 +262,7 @@ test "however little memory there is, wild numbers make nothing late" (seed: u32
   least = memory.event_budget(0, 3, 300, distance) catch e { Size(e.needed) }
   limit = least + rng.below(1 << (10 + rng.below(10)))
   options = "--distance {distance} --max-jump 100 --max-fragment 300 --memory {limit}"
-  with_detector(options, builder => {
+  with_builder(part_names, options, builder => {
     play(sent, rate, "x".repeat(300))
     stop(builder)
     expect_just_the_right_ones(builder, sent)
@@ -289,7 +274,7 @@ test "one wrong number is a stray, though the others reach it" (seed: u32) {
   (part, trigger, rate) = (rng.below(3), 1 + rng.below(500), draw_rate(edit rng))
   sent[part][trigger] = trigger + 50 + rng.below(400)
   if rng.below(3) == 0 { sent[part].truncate(trigger + 1) }
-  with_detector("--distance {1 + rng.below(20)} --max-jump 10", builder => {
+  with_builder(part_names, "--distance {1 + rng.below(20)} --max-jump 10", builder => {
     play(sent, rate)
     if rng.below(2) == 0 { wait(5s) }
     stop(builder)

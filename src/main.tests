@@ -8,7 +8,7 @@ import server/scenarios {
   start_command, wait, write_bytes, write_file,
 }
 import sim
-import ./detector { frame }
+import ./test_helpers/frames { frame }
 import ./memory
 
 const part_names: List<Text> = ["calo", "muon"]

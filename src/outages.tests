@@ -1,11 +1,11 @@
 // These tests bring a detector up after the builder, and take it down and up again.
 import random
 import server/scenarios { wait }
-import ./live_scenes {
-  all_play, at_once, complete, each_of, go_down, lacking, launch, listen, listen_together, play,
-  play_part, totals,
+import ./test_helpers/builder { in_scene, launch, stop, totals }
+import ./test_helpers/events { complete_count, lacking }
+import ./test_helpers/parts {
+  all_play, at_once, each_of, go_down, listen, part_names, play, play_part,
 }
-import ./split_scenes { in_scene, part_names, stop }
 
 with scenarios
 
@@ -13,10 +13,10 @@ test "a detector that comes up six seconds late loses nothing" {
   in_scene(() => {
     builder = launch()
     wait(6s)
-    listen_together()
+    listen(part_names)
     all_play(0, 19_999, 5000)
     stop(builder)
-    expect complete() == 20_000
+    expect complete_count() == 20_000
   })
 }
 
@@ -24,7 +24,7 @@ test "a part that never listens is given up after the hold, and its outage is lo
   in_scene(() => {
     builder = launch()
     wait(6s)
-    for part in 0..2 { listen(part) }
+    listen(["tracker", "calo"])
     play(List.filled(2, each_of(0, 19_999)), 5000)
     expect lacking(["muon"]) == 19_000
     stop(builder)
@@ -35,15 +35,15 @@ test "a part that never listens is given up after the hold, and its outage is lo
 
 test "a detector that comes back from a six-second outage with a jump loses nothing" {
   in_scene(() => {
-    listen_together()
+    listen(part_names)
     builder = launch()
     all_play(0, 999, at_once)
     go_down(part_names)
     wait(6s)
-    listen_together()
+    listen(part_names)
     all_play(30_000, 30_499, at_once)
     stop(builder)
-    expect complete() == 1500
+    expect complete_count() == 1500
     for part in part_names { expect builder.stderr().count("{part}: can't connect") == 1 }
   })
 }
@@ -71,44 +71,44 @@ test "parts that begin to listen together lose nothing, whatever came before" (s
   in_scene(() => {
     builder = launch("--distance 5 --hold {hold}ms")
     if rng.below(3) > 0 {
-      listen_together()
+      listen(part_names)
       fall_apart(edit rng)
     }
 
     wait(Duration.from_ms(outage))
-    complete_before = complete()
-    listen_together()
+    complete_before = complete_count()
+    listen(part_names)
     all_play(first, first + 99, rate)
     stop(builder)
-    expect complete() == complete_before + 100
+    expect complete_count() == complete_before + 100
   })
 }
 
 test "a part that's back within the hold loses nothing, though the others never left" {
   outage = 50ms * each(0..8)
   in_scene(() => {
-    listen_together()
+    listen(part_names)
     builder = launch("--distance 1")
     all_play(0, 9, at_once)
     go_down(["muon"])
     play(List.filled(2, each_of(10, 19)), at_once)
     wait(outage)
-    listen(2)
+    listen(["muon"])
     play_part("muon", each_of(10, 19), at_once)
     stop(builder)
-    expect complete() == 20
+    expect complete_count() == 20
   })
 }
 
 test "an absent part isn't waited for again when another comes back to a run that's going on" {
   in_scene(() => {
-    for part in 0..2 { listen(part) }
+    listen(["tracker", "calo"])
     builder = launch("--distance 1")
     play(List.filled(2, each_of(0, 9)), at_once)
     wait(1s)
     go_down(["calo"])
     wait(1s)
-    listen(1)
+    listen(["calo"])
     play(List.filled(2, each_of(10, 19)), at_once)
     expect lacking(["muon"]) == 19
     stop(builder)

@@ -1,7 +1,10 @@
+import io
 import server/scenarios { main_host, power_loss, run_command, set_disk_fault, wait, write_file }
-import ./split_scenes {
-  kill, move_away, file_name, index_line, all_send, finished_triggers, header, in_scene, names,
-  part_names, remove, send, span, start, start_with, stop, streams, text_of, total, triggers_in,
+import ./test_helpers/builder { expect_refusal, in_scene, kill, start, stop, total }
+import ./test_helpers/events { triggers_in }
+import ./test_helpers/parts { all_send, part_names, send, span, streams, streams_of }
+import ./test_helpers/split_run {
+  file_name, finished_triggers, header, index_line, move_away, names, remove, start_split, text_of,
 }
 
 with scenarios
@@ -9,7 +12,7 @@ with scenarios
 const resuming = "--split 1420 --resume"
 
 fn finish_three_files() {
-  builder = start("--split 1420")
+  builder = start_split("--split 1420")
   all_send(100, 124)
   stop(builder)
 }
@@ -20,8 +23,7 @@ test "a run goes on after its files are gone, with its streams in another order"
     for name in names()[..3] { remove(name) }
     listed = text_of("index.jsonl")
 
-    reordered = "-s muon=127.0.0.1:7003 -s tracker=127.0.0.1:7001 -s calo=127.0.0.1:7002"
-    builder = start_with("{reordered} --out run {resuming}")
+    builder = start(["muon", "tracker", "calo"], "--out run {resuming}")
     send("muon", [5_000_000])
     wait(1s)
     all_send(120, 129)
@@ -38,12 +40,12 @@ test "a run goes on after its files are gone, with its streams in another order"
 
 test "the highest trigger needn't be in the last file" {
   in_scene(() => {
-    first = start("--split 1")
+    first = start_split("--split 1")
     all_send(200, 200)
     all_send(100, 100)
     stop(first)
 
-    second = start(resuming)
+    second = start_split(resuming)
     all_send(199, 201)
     stop(second)
     expect finished_triggers() == [[200], [100], [201]]
@@ -60,7 +62,7 @@ test "a folder that holds no run yet starts a new one, with nothing closed" {
       else => write_file("run/index.jsonl", header)
     }
 
-    builder = start(resuming)
+    builder = start_split(resuming)
     all_send(0, 1)
     stop(builder)
     expect finished_triggers() == [[0, 1]]
@@ -72,7 +74,7 @@ test "the folder may be the current one, or below one that's missing" {
   in_scene(() => {
     // A scene's current folder isn't empty, so it has to have a run already.
     if folder == "." { write_file("index.jsonl", header) }
-    stop(start_with("{streams} --out {folder} {resuming}"))
+    stop(start(part_names, "--out {folder} {resuming}"))
     expect scenarios.read_file("{folder}/index.jsonl".trim_prefix("./")) == header
   })
 }
@@ -83,7 +85,7 @@ test "a torn last line of the index is dropped" {
   in_scene(() => {
     finish_three_files()
     write_file("run/index.jsonl", text_of("index.jsonl") + torn)
-    builder = start(resuming)
+    builder = start_split(resuming)
     all_send(124, 125)
     stop(builder)
     expect finished_triggers()[3..] == [[125]]
@@ -94,15 +96,8 @@ test "finished files aren't reread" {
   in_scene(() => {
     finish_three_files()
     main_host().edit_disk(disk => disk.denied = span(1, 3).map(number => "run/{file_name(number)}"))
-    stop(start(resuming))
+    stop(start_split(resuming))
   })
-}
-
-fn expect_refusal(arguments: Str, message: Str) {
-  before = main_host().edit_disk(disk => copy disk.files)
-  result = run_command(arguments)
-  expect result.exit_code == 2 and result.stdout == "" and result.stderr.contains(message)
-  expect main_host().edit_disk(disk => disk.files == before)
 }
 
 fn expect_no_resume(message: Str) { expect_refusal("{streams} --out run {resuming}", message) }
@@ -114,7 +109,7 @@ test "--resume needs --split" {
 test "other parts than the run's are refused" {
   others = each("", "-s veto=host:3", "-s muon=host:3 -s veto=host:4")
   in_scene(() => {
-    if each(false, true) { finish_three_files() } else { stop(start("--split 1")) }
+    if each(false, true) { finish_three_files() } else { stop(start_split("--split 1")) }
     write_file("run/index.jsonl", text_of("index.jsonl") + "torn")
     expect_refusal("-s tracker=host:1 -s calo=host:2 {others} --out run {resuming}", "parts")
   })
@@ -150,7 +145,7 @@ test "an index that's damaged before its last line is refused" {
 
 test "a folder that's in use is refused, and its builder goes on" {
   in_scene(() => {
-    builder = start(each("--split 1420", resuming))
+    builder = start_split(each("--split 1420", resuming))
     all_send(100, 114)
     wait(100ms)
     expect_no_resume("in use")
@@ -183,7 +178,7 @@ test "of two builders that start at once, one gets the folder" {
 
 // Leaves two finished files, and an open one with triggers 120 to 124.
 fn kill_in_third_file() {
-  builder = start("--split 1420")
+  builder = start_split("--split 1420")
   all_send(100, 124)
   wait(2s)
   kill(builder)
@@ -196,7 +191,7 @@ test "an open file keeps its whole events, and the rest can be sent again" {
     left = text_of("000003.jsonl.open")[..710 - 42]
     write_file("run/000003.jsonl.open", left)
 
-    builder = start(resuming)
+    builder = start_split(resuming)
     wait(100ms)
     expect triggers_in(text_of("000003.jsonl")) == span(120, 123)
     expect text_of("000003.torn") == left[568..]
@@ -221,12 +216,12 @@ test "an open file with no whole event gives up its number, and its torn bytes a
     damaged = "\u{0}" + text_of("000003.jsonl.open")
     for left in [damaged, "", "more"] {
       write_file("run/000003.jsonl.open", left)
-      stop(start(resuming))
+      stop(start_split(resuming))
     }
 
     expect text_of("000003.torn") == damaged + "more"
     remove("000003.torn")
-    builder = start(resuming)
+    builder = start_split(resuming)
     all_send(119, 121)
     stop(builder)
     expect finished_triggers()[2..] == [[120, 121]]
@@ -239,7 +234,7 @@ test "a file that's listed but still open is finished once, as it now is" {
     finish_three_files()
     write_file("run/000003.jsonl.open", text_of("000003.jsonl")[..(last - 119) * 142])
     remove("000003.jsonl")
-    builder = start(resuming)
+    builder = start_split(resuming)
     all_send(120, 125)
     stop(builder)
     expect finished_triggers()[2..] == [span(120, last), span(last + 1, 125)]
@@ -251,7 +246,7 @@ test "a final name that a power cut took back is given again" {
     kill_in_third_file()
     write_file("run/000002.jsonl.open", text_of("000002.jsonl"))
     remove("000002.jsonl")
-    stop(start(resuming))
+    stop(start_split(resuming))
     expect finished_triggers() == [span(100, 109), span(110, 119), span(120, 124)]
   })
 }
@@ -269,7 +264,7 @@ test "a file that's resumed after a failed sync is whole after a power cut" {
   // The file's sync fails, or the index's, or the folder's.
   good_syncs = each(0..3)
   in_scene(() => {
-    builder = start("--split 14200")
+    builder = start_split("--split 14200")
     all_send(100, 149)
     set_disk_fault(:error_after(good_syncs))
     all_send(150, 199)
@@ -277,7 +272,7 @@ test "a file that's resumed after a failed sync is whole after a power cut" {
     set_disk_fault(:ok)
     main_host().edit_disk(disk => disk.lose_added_bytes())
 
-    stop(start(resuming))
+    stop(start_split(resuming))
     power_loss()
     expect finished_triggers() == [span(100, 199)]
   })
@@ -287,7 +282,7 @@ test "an open file is finished even if there's no room to copy it" {
   in_scene(() => {
     kill_in_third_file()
     main_host().edit_disk(disk => disk.free_bytes = 300)
-    builder = start(resuming)
+    builder = start_split(resuming)
     stop(builder)
     expect builder.stderr().contains("no room")
     expect finished_triggers()[2..] == [span(120, 124)]
@@ -302,7 +297,7 @@ test "the last finished file gets its line back, if another program has cut that
     last_line = listed.lines().last() else panic("the index has lines")
     write_file("run/index.jsonl", listed[..listed.size - each(1, 40, last_line.size + 1)])
 
-    builder = start(resuming)
+    builder = start_split(resuming)
     all_send(120, 125)
     stop(builder)
     expect finished_triggers() == [span(100, 109), span(110, 119), span(120, 124), [125]]
@@ -326,7 +321,7 @@ test "a stop during a resume lets it finish" {
   in_scene(() => {
     kill_in_third_file()
     set_disk_fault(:slow(1s))
-    builder = start("{resuming} {each("", "--last 124")}")
+    builder = start_split("{resuming} {each("", "--last 124")}")
     expect names().has("000003.jsonl.open")
     stop(builder)
     expect not builder.stderr().contains("reached the last trigger")
@@ -423,7 +418,7 @@ test "a note among the index's lines is refused, and so is a single file that ha
 test "a resume's totals name the parts in its own order, and the index keeps the run's" {
   in_scene(() => {
     write_file("run/index.jsonl", index_to_109)
-    reordered = "-s muon=127.0.0.1:7003 -s tracker=127.0.0.1:7001 -s calo=127.0.0.1:7002"
+    reordered = streams_of(["muon", "tracker", "calo"])
     result = run_command("{reordered} --out run --split 1M --resume --last 105")
     expect result.exit_code == 0 and result.stdout == no_totals(["muon", "tracker", "calo"])
     expect result.stderr.contains("every trigger up to 109 is closed")
@@ -492,13 +487,13 @@ test "a part that's named twice is refused before any file is made" {
 test "--last may differ from one resume to the next" {
   in_scene(() => {
     for trigger in [104, 105, 109] {
-      builder = start("{resuming} --last {trigger}")
+      builder = start_split("{resuming} --last {trigger}")
       all_send(100, 114)
       expect builder.wait_for_exit(2s) == 0
       for part in part_names { expect total(builder, part, "beyond") == 114 - trigger }
     }
 
-    endless = start(resuming)
+    endless = start_split(resuming)
     all_send(100, 114)
     expect endless.wait_for_exit(2s) is none
     stop(endless)

@@ -1,10 +1,12 @@
 // These tests crash a split run, and resume it, while another program moves finished files away.
 import random
 import sim
-import server/scenarios { HostProcess, main_host, power_loss, read_file, start_command, wait }
-import ./split_scenes {
-  all_send, file_name, header, in_scene, index_line, kill, move_away, names, span, start, stop,
-  streams, text_of, triggers_in,
+import server/scenarios { HostProcess, main_host, power_loss, wait }
+import ./test_helpers/builder { in_scene, kill, stop }
+import ./test_helpers/events { triggers_in }
+import ./test_helpers/parts { all_send, span }
+import ./test_helpers/split_run {
+  file_name, header, index_line, move_away, names, start_split, text_of,
 }
 
 with scenarios
@@ -27,7 +29,7 @@ fn collect(edit seen: Map<Text, Text>) {
 // Resumes the run with nothing sent, and returns the triggers in all of its files.
 fn wind_up(edit seen: Map<Text, Text>) -> List<Int> {
   collect(edit seen)
-  stop(start(options))
+  stop(start_split(options))
   power_loss()
   collect(edit seen)
 
@@ -43,7 +45,7 @@ fn expect_resumable(edit seen: Map<Text, Text>, synced: Int) {
   kept = wind_up(edit seen)
   expect kept == span(100, 99 + kept.size) and 99 + kept.size >= synced
 
-  builder = start(options)
+  builder = start_split(options)
   all_send(100, 130)
   stop(builder)
   expect wind_up(edit seen) == span(100, 130)
@@ -58,7 +60,7 @@ fn end(builder: HostProcess) {
 test "whatever fails as a run starts, splits and stops, it can be resumed" {
   in_scene(() => {
     simulate(() => {
-      builder = start(options)
+      builder = start_split(options)
       all_send(100, 106)
       end(builder)
     })
@@ -70,7 +72,7 @@ test "whatever fails as a run starts, splits and stops, it can be resumed" {
 
 test "whatever fails as a run is resumed, nothing that was synced is lost" {
   in_scene(() => {
-    builder = start(options)
+    builder = start_split(options)
     all_send(100, 108)
     wait(1100ms)
     kill(builder)
@@ -80,7 +82,7 @@ test "whatever fails as a run is resumed, nothing that was synced is lost" {
 
     var seen = Map<Text, Text>()
     collect(edit seen)
-    simulate(() => end(start(options)))
+    simulate(() => end(start_split(options)))
     expect_resumable(edit seen, 108)
 
     // A resume that's interrupted may add them again, or the zeros that a power cut made of them.
@@ -97,7 +99,7 @@ fn crash(edit rng: random.Rng, edit seen: Map<Text, Text>) -> Int {
     operation,
     1m,
     () => {
-      builder = start(options)
+      builder = start_split(options)
       wait(100ms)
       all_send(100, first_burst)
       wait(1200ms)

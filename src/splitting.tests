@@ -1,18 +1,19 @@
 import random
 import sim
-import server/scenarios {
-  main_host, set_disk_fault, power_loss, read_file, run_command, wait, write_file,
-}
-import ./split_scenes {
-  remove, index_line, move_away, all_send, finished_files, finished_triggers, header, in_scene,
-  names, part_names, send, span, start, start_with, stop, streams, text_of, triggers_in,
+import server/scenarios { main_host, power_loss, read_file, set_disk_fault, wait, write_file }
+import ./test_helpers/builder { expect_refusal, in_scene, start, stop }
+import ./test_helpers/events { triggers_in }
+import ./test_helpers/parts { all_send, part_names, send, span, streams }
+import ./test_helpers/split_run {
+  finished_files, finished_triggers, header, index_line, move_away, names, remove, start_split,
+  text_of,
 }
 
 with scenarios
 
 test "a run is split into files that the index lists" {
   in_scene(() => {
-    builder = start("--split 1420")
+    builder = start_split("--split 1420")
     all_send(100, 124)
     wait(100ms)
     expect names() == ["000001.jsonl", "000002.jsonl", "000003.jsonl.open", "index.jsonl"]
@@ -37,7 +38,7 @@ test "a file ends with the line that takes it to the size, and none is empty" {
   )
 
   in_scene(() => {
-    builder = start("--split {size}")
+    builder = start_split("--split {size}")
     all_send(100, last)
     stop(builder)
     expect finished_files().map(text => Int(text.size)) == counts.map(count => 142 * count)
@@ -46,7 +47,7 @@ test "a file ends with the line that takes it to the size, and none is empty" {
 
 test "the index gives a file's extreme triggers, though its events closed out of order" {
   in_scene(() => {
-    builder = start("--split 1420 --distance 5")
+    builder = start_split("--split 1420 --distance 5")
     for trigger in 100..=124 {
       for part in part_names {
         if part != "muon" or trigger != 107 { send(part, [trigger]) }
@@ -63,7 +64,7 @@ test "the index gives a file's extreme triggers, though its events closed out of
 
 test "a file is finished on time with no more input, and that closes no event" {
   in_scene(() => {
-    builder = start("--split 1G --split-every 1s --timeout 1h")
+    builder = start_split("--split 1G --split-every 1s --timeout 1h")
     all_send(100, 102)
     send("tracker", [103])
     wait(1s)
@@ -82,7 +83,7 @@ test "a file is finished on time with no more input, and that closes no event" {
 test "a file's time counts from its first event, and later ones don't put it off" {
   age = each(300ms, 2500ms)
   in_scene(() => {
-    builder = start("--split 1G --split-every {age}")
+    builder = start_split("--split 1G --split-every {age}")
     for first in [100, 110] {
       wait(1700ms)
       all_send(first, first)
@@ -100,7 +101,7 @@ test "a file's time counts from its first event, and later ones don't put it off
 // Parts send bursts with gaps and repeats. A few payloads are larger than the write buffer.
 fn play_drawn_run(seed: u32, options: Str) {
   var rng = random.new(seed), reached = List.filled(3, 0)
-  builder = start_with("{streams} --distance 4 --hold 0s {options}")
+  builder = start(part_names, "--distance 4 --hold 0s {options}")
   for _ in 0..rng.below(16) {
     (at, count) = (rng.below(3), rng.below(5))
     first = max(reached[at] + rng.below(3) - 1, 0)
@@ -129,8 +130,7 @@ test "joined in order, the files hold just what one file would have held" (seed:
 test "a folder that exists is refused, and left alone" {
   in_scene(() => {
     write_file("run/index.jsonl", header)
-    result = run_command("{streams} --out run --split 1M")
-    expect result.exit_code == 2 and result.stderr.contains("exists")
+    expect_refusal("{streams} --out run --split 1M", "exists")
     expect finished_files() == []
   })
 }
@@ -144,8 +144,7 @@ test "options that can't split a run are refused" {
   )
 
   in_scene(() => {
-    result = run_command("{streams} --out run {options}")
-    expect result.exit_code == 2 and result.stderr.contains(message) and result.stdout == ""
+    expect_refusal("{streams} --out run {options}", message)
     expect not scenarios.main_host().edit_disk(disk => disk.is_folder("run"))
   })
 }
@@ -171,7 +170,7 @@ test "the run ends if the open file or the index is tampered with, and that file
   (name, tampering) = (each("000002.jsonl.open", "index.jsonl"), each(Tampering.all))
   activity = each(Activity.all)
   in_scene(() => {
-    builder = start("--split 4260")
+    builder = start_split("--split 4260")
     all_send(100, 134)
     wait(100ms)
     first = text_of("000001.jsonl")
@@ -196,7 +195,7 @@ test "the run ends if the open file or the index is tampered with, and that file
 test "the index is watched while no file is open" {
   tampering = each(Tampering.all)
   in_scene(() => {
-    builder = start("--split 1420")
+    builder = start_split("--split 1420")
     all_send(100, 109)
     wait(100ms)
     tamper_with("index.jsonl", tampering)
@@ -209,7 +208,7 @@ test "the index is watched while no file is open" {
 test "an index that's cut at any moment of a file's finishing is noticed" {
   operation = each(1..=60)
   in_scene(() => {
-    builder = start("--split 1420")
+    builder = start_split("--split 1420")
     (_, cut) = sim.pause_at_file_operation(
       operation,
       1m,
@@ -233,7 +232,7 @@ test "a note at any moment of a write to the open file or the index is noticed, 
   (name, size) = each(("000001.jsonl.open", "1M"), ("index.jsonl", "284"))
   (operation, is_disk_full) = (each(1..=60), each(false, true))
   in_scene(() => {
-    builder = start("--split {size}")
+    builder = start_split("--split {size}")
     all_send(100, 100)
     (_, left) = sim.pause_at_file_operation(
       operation,
@@ -266,7 +265,7 @@ test "a note at any moment of a write to the open file or the index is noticed, 
 
 test "a full disk ends the run, and leaves the open file with whole lines" {
   in_scene(() => {
-    builder = start("--split 1420")
+    builder = start_split("--split 1420")
     all_send(100, 112)
     wait(100ms)
     main_host().edit_disk(disk => disk.max_file_size = 500)
@@ -280,7 +279,7 @@ test "a full disk ends the run, and leaves the open file with whole lines" {
 
 test "a file whose index line doesn't fit keeps its open name" {
   in_scene(() => {
-    builder = start("--split 1")
+    builder = start_split("--split 1")
     main_host().edit_disk(disk => disk.max_file_size = 200)
     all_send(100, 101)
     expect builder.wait_for_exit(1s) == 1
@@ -291,7 +290,7 @@ test "a file whose index line doesn't fit keeps its open name" {
 
 test "the open file is synced each second, and a sync that fails ends the run" {
   in_scene(() => {
-    builder = start("--split 1M")
+    builder = start_split("--split 1M")
     all_send(100, 102)
     wait(1100ms)
     if each(false, true) {
@@ -306,7 +305,7 @@ test "the open file is synced each second, and a sync that fails ends the run" {
 
 test "a file that has taken a final name isn't replaced" {
   in_scene(() => {
-    builder = start("--split 1420")
+    builder = start_split("--split 1420")
     write_file("run/000001.jsonl", "another program's")
     all_send(100, 109)
     expect builder.wait_for_exit(1s) == 1
@@ -317,7 +316,7 @@ test "a file that has taken a final name isn't replaced" {
 test "a stalled disk doesn't hold up the log while a file is begun or finished" {
   stalled = each("run", "run/index.jsonl")
   in_scene(() => {
-    builder = start("--split 1420")
+    builder = start_split("--split 1420")
     set_disk_fault(:stalled(stalled))
     all_send(100, 114)
     send("calo", [100])
@@ -333,7 +332,7 @@ test "a stalled disk doesn't hold up the log while a file is begun or finished" 
 test "a finished file may be moved or deleted at any moment" {
   (operation, is_moved) = (each(1..=90), each(false, true))
   in_scene(() => {
-    builder = start("--split 1420")
+    builder = start_split("--split 1420")
     (_, paused) = sim.pause_at_file_operation(
       operation,
       1m,
@@ -357,7 +356,7 @@ test "a finished file may be moved or deleted at any moment" {
 
 test "a run that ends at --last finishes its open file" {
   in_scene(() => {
-    builder = start("--split 710 --last 106")
+    builder = start_split("--split 710 --last 106")
     all_send(100, 114)
     expect builder.wait_for_exit(2s) == 0
     expect finished_triggers() == [span(100, 104), span(105, 106)]

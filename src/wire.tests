@@ -1,4 +1,4 @@
-import ./detector { frame }
+import ./test_helpers/frames { frame }
 
 const max_payload = 8
 
