@@ -1,73 +1,24 @@
-// These tests run the real main on a simulated machine, and play a detector with two parts.
+// These tests run the real main on a simulated machine.
 import codec
-import json
-import net
 import random
-import server/scenarios {
-  HostProcess, listen_at, main_host, power_loss, read_file, run_command, set_disk_fault,
-  start_command, wait, write_bytes, write_file,
-}
 import sim
-import ./test_helpers/frames { frame }
+import tasks
+import server/scenarios {
+  HostProcess, main_host, power_loss, set_disk_fault, start_command, wait, write_bytes, write_file,
+}
 import ./memory
-
-const part_names: List<Text> = ["calo", "muon"]
-const two_parts = "-s calo=127.0.0.1:7001 -s muon=127.0.0.1:7002 --out run.jsonl"
-
-fn with_builder(arguments: Str, scene: fn(HostProcess)) {
-  scenarios.run(main, autostart: false, () => {
-    listen_at("calo", 7001)
-    listen_at("muon", 7002)
-    builder = start_command("{two_parts} {arguments}")
-    for part in part_names { send_bytes(part, []) }
-    scene(builder)
-  })
+import ./test_helpers/builder { expect_refusal, in_scene, logged, stop, total, with_builder }
+import ./test_helpers/events { complete_count, completed, events, lines, lines_in, output }
+import ./test_helpers/frames { frame }
+import ./test_helpers/parts {
+  accept_again, all_send, draw_timings, go_down, part_names, send, send_at_times, send_bytes, span,
+  streams_of, two_parts,
 }
 
-fn send_bytes(part: Str, bytes: [u8]) { _ = write_bytes(part, bytes, 20ms) }
+with scenarios
 
-// Waits for the builder to connect again, in place of the part's last connection.
-fn accept_again(part: Str, at: net.Port) {
-  listen_at(part, at)
-  _ = write_bytes(part, [], 3s)
-}
-
-fn send(part: Str, triggers: [Int], payload: Str = "hit") {
-  send_bytes(part, triggers.flat_map(trigger => frame(part, u64(trigger), payload)))
-}
-
-fn stop(builder: HostProcess) {
-  builder.signal(:term)
-  expect builder.wait_for_exit(1m) == 0
-}
-
-data Line is json.Json {
-  trigger: Int,
-  complete: Bool,
-  closed_by: Text,
-  missing: List<Text>,
-  conflicts: List<Text>,
-  fragments: Map<Text, Text>,
-}
-
-fn output() -> Text {
-  read_file("run.jsonl") else panic("the builder made its file")
-}
-
-fn lines() -> List<Line> { output().lines().map(line => json.decode<Line>(line)) }
-
-// Each event in the file, as its trigger, why it closed, and its missing parts.
-fn events() -> List<Text> {
-  lines().map(line => (["{line.trigger}", line.closed_by] + line.missing).join(" "))
-}
-
-// Reads a total from the summary that the builder printed as it stopped.
-fn total(builder: HostProcess, part: Str, name: Str) -> Int {
-  json.parse(builder.stdout()).at("parts").at(part).at(name).decode<Int>()
-}
-
-test "fragments that share a trigger make one event, which is written at once" with scenarios {
-  with_builder("", builder => {
+test "fragments that share a trigger make one event, which is written at once" {
+  with_builder(two_parts, "", builder => {
     send("calo", [1], "energy")
     expect output() == ""
     send("muon", [1], "track")
@@ -79,8 +30,8 @@ test "fragments that share a trigger make one event, which is written at once" w
   })
 }
 
-test "an event closes on its deadline, and a late fragment changes nothing" with scenarios {
-  with_builder("--distance 3", builder => {
+test "an event closes on its deadline, and a late fragment changes nothing" {
+  with_builder(two_parts, "--distance 3", builder => {
     send("calo", [1, 2, 3])
     wait(2s)
     expect events() == []
@@ -98,8 +49,8 @@ test "an event closes on its deadline, and a late fragment changes nothing" with
   })
 }
 
-test "each stop signal writes every open event" with scenarios {
-  with_builder("", builder => {
+test "each stop signal writes every open event" {
+  with_builder(two_parts, "", builder => {
     send("calo", [2, 1])
     send("muon", [3])
     builder.signal(each(:term, :int, :hup))
@@ -108,8 +59,8 @@ test "each stop signal writes every open event" with scenarios {
   })
 }
 
-test "each kind of dropped fragment is logged and counted" with scenarios {
-  with_builder("--max-fragment 5", builder => {
+test "each kind of dropped fragment is logged and counted" {
+  with_builder(two_parts, "--max-fragment 5", builder => {
     var damaged = frame("calo", 2, "hit")
     damaged[41] ^= 1
     sent = [
@@ -136,11 +87,11 @@ test "each kind of dropped fragment is logged and counted" with scenarios {
   })
 }
 
-test "a stream that drops inside a frame is reconnected, and may replay" with scenarios {
-  with_builder("", builder => {
+test "a stream that drops inside a frame is reconnected, and may replay" {
+  with_builder(two_parts, "", builder => {
     send("calo", [1, 2])
     send_bytes("muon", frame("muon", 1, "hit") + frame("muon", 2, "hit")[..41])
-    accept_again("muon", 7002)
+    accept_again("muon")
     send("muon", [1, 2])
     stop(builder)
     expect events() == ["1 complete", "2 complete"]
@@ -148,34 +99,34 @@ test "a stream that drops inside a frame is reconnected, and may replay" with sc
   })
 }
 
-test "a silent stream times out and is reconnected" with scenarios {
-  with_builder("--timeout 5s", builder => {
+test "a silent stream times out and is reconnected" {
+  with_builder(two_parts, "--timeout 5s", builder => {
     wait(3s)
     send("calo", [1])
     expect not builder.stderr().contains("silent")
     wait(2s)
     expect builder.stderr().contains("muon: silent for 5s")
-    accept_again("muon", 7002)
+    accept_again("muon")
     send("muon", [1])
     stop(builder)
     expect events() == ["1 complete"]
   })
 }
 
-test "a part that starts late is picked up, and its outage is logged once" with scenarios {
-  scenarios.run(main, autostart: false, () => {
-    builder = start_command(two_parts)
+test "a part that starts late is picked up, and its outage is logged once" {
+  in_scene(() => {
+    builder = start_command("{streams_of(two_parts)} --out run.jsonl")
     wait(1m)
     expect builder.stderr().count("muon: can't connect") == 1
-    accept_again("muon", 7002)
+    accept_again("muon")
     send("muon", [1])
     stop(builder)
     expect events() == ["1 stop calo"]
   })
 }
 
-test "a stream that's wired to the wrong part can't complete an event" with scenarios {
-  with_builder("", builder => {
+test "a stream that's wired to the wrong part can't complete an event" {
+  with_builder(two_parts, "", builder => {
     send("calo", [1])
     send_bytes("muon", frame("calo", 1, "hit"))
     stop(builder)
@@ -185,8 +136,8 @@ test "a stream that's wired to the wrong part can't complete an event" with scen
   })
 }
 
-test "a stop takes in what's on its way, and gives up on a part that keeps sending" with scenarios {
-  with_builder("", builder => {
+test "a stop takes in what's on its way, and gives up on a part that keeps sending" {
+  with_builder(two_parts, "", builder => {
     builder.signal(:term)
     for trigger in 0..200 {
       _ = write_bytes("calo", frame("calo", u64(trigger), ""), 10ms)
@@ -199,12 +150,10 @@ test "a stop takes in what's on its way, and gives up on a part that keeps sendi
   })
 }
 
-fn numbers(from: Int, to: Int) -> List<Int> { List.filled_by(to - from, i => from + i) }
-
-test "a burst that's read first doesn't make the other part's fragments late" with scenarios {
-  with_builder("--distance {each(1, 5)}", builder => {
+test "a burst that's read first doesn't make the other part's fragments late" {
+  with_builder(two_parts, "--distance {each(1, 5)}", builder => {
     step = each(1, 1000)
-    triggers = numbers(1, 50).map(n => n * step)
+    triggers = span(1, 49).map(n => n * step)
     send("calo", triggers)
     send("muon", triggers)
     stop(builder)
@@ -213,14 +162,14 @@ test "a burst that's read first doesn't make the other part's fragments late" wi
   })
 }
 
-test "a silent part is waited for once, and can rejoin" with scenarios {
-  with_builder("--distance 2 --hold 1s", builder => {
-    send("calo", numbers(0, 20))
+test "a silent part is waited for once, and can rejoin" {
+  with_builder(two_parts, "--distance 2 --hold 1s", builder => {
+    send("calo", span(0, 19))
     expect events() == []
     wait(1s)
-    expect events() == numbers(0, 18).map(trigger => "{trigger} deadline muon")
+    expect events() == span(0, 17).map(trigger => "{trigger} deadline muon")
 
-    send("muon", numbers(0, 20))
+    send("muon", span(0, 19))
     stop(builder)
     expect events()[18..] == ["18 complete", "19 complete"]
     expect total(builder, "muon", "fell_behind") == 1 and total(builder, "muon", "late") == 18
@@ -228,8 +177,8 @@ test "a silent part is waited for once, and can rejoin" with scenarios {
   })
 }
 
-test "a part that's only held itself isn't given up along with a silent one" with scenarios {
-  with_builder("-s veto=127.0.0.1:7003 --distance 2 --hold 1s", builder => {
+test "a part that's only held itself isn't given up along with a silent one" {
+  with_builder(two_parts, "{streams_of(["veto"])} --distance 2 --hold 1s", builder => {
     send("calo", [100])
     send("muon", [50, 100])
     wait(3s)
@@ -239,16 +188,16 @@ test "a part that's only held itself isn't given up along with a silent one" wit
   })
 }
 
-test "a stop doesn't wait out the hold, and writes what was held" with scenarios {
-  with_builder("--distance 1 --hold 1h", builder => {
+test "a stop doesn't wait out the hold, and writes what was held" {
+  with_builder(two_parts, "--distance 1 --hold 1h", builder => {
     send("calo", [1, 2])
     stop(builder)
     expect events() == ["1 deadline muon", "2 stop muon"]
   })
 }
 
-test "with no hold, a deadline passes at once" with scenarios {
-  with_builder("--distance 2 --hold 0s", builder => {
+test "with no hold, a deadline passes at once" {
+  with_builder(two_parts, "--distance 2 --hold 0s", builder => {
     send("calo", [1, 3])
     expect events() == ["1 deadline muon"]
     stop(builder)
@@ -258,27 +207,27 @@ test "with no hold, a deadline passes at once" with scenarios {
 // These options leave room for four events that each have one fragment of the largest size.
 const tight_memory = "--max-fragment 2000 --memory 18383886"
 
-test "with a silent part, events close early to stay within the memory limit" with scenarios {
-  with_builder(tight_memory, builder => {
-    send("calo", numbers(0, 10), "x".repeat(2000))
+test "with a silent part, events close early to stay within the memory limit" {
+  with_builder(two_parts, tight_memory, builder => {
+    send("calo", span(0, 9), "x".repeat(2000))
     wait(2s)
-    expect events() == numbers(0, 6).map(trigger => "{trigger} memory muon")
+    expect events() == span(0, 5).map(trigger => "{trigger} memory muon")
     expect builder.stderr().contains("6 incomplete events closed to stay within the memory limit")
     stop(builder)
     expect events().size == 10
   })
 }
 
-test "a burst that would fill the memory waits for the other part" with scenarios {
-  with_builder(tight_memory, builder => {
-    for part in part_names { send(part, numbers(0, 10), "x".repeat(2000)) }
+test "a burst that would fill the memory waits for the other part" {
+  with_builder(two_parts, tight_memory, builder => {
+    for part in two_parts { send(part, span(0, 9), "x".repeat(2000)) }
     stop(builder)
-    expect events() == numbers(0, 10).map(trigger => "{trigger} complete")
+    expect events() == span(0, 9).map(trigger => "{trigger} complete")
   })
 }
 
-test "with --max-jump, one stray trigger number doesn't end the run's events" with scenarios {
-  with_builder("--distance 5 --max-jump 100", builder => {
+test "with --max-jump, one stray trigger number doesn't end the run's events" {
+  with_builder(two_parts, "--distance 5 --max-jump 100", builder => {
     send("calo", [1, 1 << 40, 2])
     send("muon", [1, 2])
     stop(builder)
@@ -287,30 +236,28 @@ test "with --max-jump, one stray trigger number doesn't end the run's events" wi
   })
 }
 
-test "the run goes on after a real jump, though one part leads by more than the hold"
-    with scenarios {
-  with_builder("--max-jump 10 --hold {each("0s", "5ms")}", builder => {
-    for part in part_names { send(part, [1]) }
-    send("calo", numbers(1000, 1030))
+test "the run goes on after a real jump, though one part leads by more than the hold" {
+  with_builder(two_parts, "--max-jump 10 --hold {each("0s", "5ms")}", builder => {
+    for part in two_parts { send(part, [1]) }
+    send("calo", span(1000, 1029))
     for from in 1000..1060 by 10 {
-      send("muon", numbers(from, from + 10))
-      send("calo", numbers(from + 30, from + 40))
+      send("muon", span(from, from + 9))
+      send("calo", span(from + 30, from + 39))
     }
 
     stop(builder)
     expect total(builder, "muon", "stray") == 0 and total(builder, "calo", "stray") == 30
-    expect lines().filter(line => line.complete).map(line => line.trigger)
-      == [1] + numbers(1030, 1060)
+    expect lines().filter(line => line.complete).map(line => line.trigger) == [1] + span(1030, 1059)
   })
 }
 
-test "a pause of the builder isn't taken for a silent stream" with scenarios {
-  with_builder("--timeout 5s", builder => {
+test "a pause of the builder isn't taken for a silent stream" {
+  with_builder(two_parts, "--timeout 5s", builder => {
     tasks.all(
       () => main_host().pause(7s),
       () => {
         wait(6s)
-        for part in part_names { send(part, [1]) }
+        for part in two_parts { send(part, [1]) }
       },
     )
 
@@ -320,11 +267,10 @@ test "a pause of the builder isn't taken for a silent stream" with scenarios {
   })
 }
 
-test "a stalled disk slows the input, which is reported meanwhile, and loses nothing"
-    with scenarios {
-  with_builder("--distance 1 --hold 0s", builder => {
+test "a stalled disk slows the input, which is reported meanwhile, and loses nothing" {
+  with_builder(two_parts, "--distance 1 --hold 0s", builder => {
     set_disk_fault(:stalled("run.jsonl"))
-    for round in 0..3 { send("calo", numbers(round * 1000, round * 1000 + 1000), "") }
+    for round in 0..3 { send("calo", span(round * 1000, round * 1000 + 999), "") }
     wait(2s)
     expect builder.stderr().contains("calo: slowed by the output")
 
@@ -336,7 +282,7 @@ test "a stalled disk slows the input, which is reported meanwhile, and loses not
 }
 
 // Sends without a pause, as fast as the builder reads.
-fn send_backlog(part: Str, count: Int) { send(part, numbers(0, count), "x".repeat(50_000)) }
+fn send_backlog(part: Str, count: Int) { send(part, span(0, count - 1), "x".repeat(50_000)) }
 
 fn stall_disk(time: Duration) {
   set_disk_fault(:stalled("run.jsonl"), optional: true)
@@ -344,8 +290,8 @@ fn stall_disk(time: Duration) {
   set_disk_fault(:ok)
 }
 
-test "a disk that stalls during a stop doesn't cost what was already sent" with scenarios {
-  with_builder("--distance 1 --hold 0s", builder => {
+test "a disk that stalls during a stop doesn't cost what was already sent" {
+  with_builder(two_parts, "--distance 1 --hold 0s", builder => {
     builder.signal(:term)
     tasks.all(() => stall_disk(2s), () => send_backlog("calo", 30))
     expect builder.wait_for_exit(1m) == 0
@@ -354,13 +300,12 @@ test "a disk that stalls during a stop doesn't cost what was already sent" with 
   })
 }
 
-test "however long the builder keeps a part waiting, a stop takes in its backlog" (seed: u32)
-    with scenarios {
+test "however long the builder keeps a part waiting, a stop takes in its backlog" (seed: u32) {
   var rng = random.new(seed)
   (backlog, trickle) = (1 + rng.below(30), rng.below(2) * rng.below(60))
   var stalls = List.filled_by(rng.below(4), _ => rng.below(1500))
   if rng.below(2) == 0 { stalls = [stalls.sum()] }
-  with_builder("--distance {1 + rng.below(3)} --hold {rng.below(3)}s", builder => {
+  with_builder(two_parts, "--distance {1 + rng.below(3)} --hold {rng.below(3)}s", builder => {
     builder.signal(:term)
     tasks.all(
       () => {
@@ -385,10 +330,10 @@ test "however long the builder keeps a part waiting, a stop takes in its backlog
   })
 }
 
-test "time spent waiting for the disk doesn't use up the hold" with scenarios {
-  with_builder("--distance 1 --hold 1s", builder => {
+test "time spent waiting for the disk doesn't use up the hold" {
+  with_builder(two_parts, "--distance 1 --hold 1s", builder => {
     set_disk_fault(:stalled("run.jsonl"))
-    for part in part_names { send(part, [1], "x".repeat(500_000)) }
+    for part in two_parts { send(part, [1], "x".repeat(500_000)) }
     send("calo", [3])
     wait(3s)
     set_disk_fault(:ok)
@@ -400,8 +345,8 @@ test "time spent waiting for the disk doesn't use up the hold" with scenarios {
   })
 }
 
-test "a full disk ends the run, and says how many events were lost" with scenarios {
-  with_builder("", builder => {
+test "a full disk ends the run, and says how many events were lost" {
+  with_builder(two_parts, "", builder => {
     send("calo", [1, 2, 3])
     send("muon", [1])
     set_disk_fault(:full)
@@ -413,19 +358,19 @@ test "a full disk ends the run, and says how many events were lost" with scenari
   })
 }
 
-test "a failed sync ends the run, with a warning that the file couldn't be mended" with scenarios {
-  with_builder("", builder => {
+test "a failed sync ends the run, with a warning that the file couldn't be mended" {
+  with_builder(two_parts, "", builder => {
     set_disk_fault(:error_after(0), checks_next_run: false)
-    for part in part_names { send(part, [1]) }
+    for part in two_parts { send(part, [1]) }
     expect builder.wait_for_exit(5s) == 1
     expect builder.stderr().contains("the file's last line may be torn")
     expect builder.stderr().contains("1 of 1 events were written, and may not be on the disk")
   })
 }
 
-test "events outlast a power cut after a second, and at once after a stop" with scenarios {
-  with_builder("", builder => {
-    for part in part_names { send(part, [1]) }
+test "events outlast a power cut after a second, and at once after a stop" {
+  with_builder(two_parts, "", builder => {
+    for part in two_parts { send(part, [1]) }
     if each(true, false) { stop(builder) } else { wait(1100ms) }
     power_loss()
     expect events() == ["1 complete"]
@@ -433,9 +378,8 @@ test "events outlast a power cut after a second, and at once after a stop" with 
 }
 
 // The parts send at the same time, with repeats, in every order and with every fault.
-test "whatever fails, no event is written twice or wrongly, and a clean stop loses none"
-    with scenarios {
-  with_builder("--distance 2", builder => {
+test "whatever fails, no event is written twice or wrongly, and a clean stop loses none" {
+  with_builder(two_parts, "--distance 2", builder => {
     exit_code = simulate(() => {
       tasks.all(() => send("calo", [1, 2, 2, 4, 5], "c"), () => send("muon", [2, 1, 3, 5, 1], "m"))
       builder.signal(:term)
@@ -452,55 +396,51 @@ test "whatever fails, no event is written twice or wrongly, and a clean stop los
       text.truncate((text.find_last('\n') else -1) + 1)
     }
 
-    written = text.lines().map(line => json.decode<Line>(line))
+    written = lines_in(text)
     expect Set.of(written.map(line => line.trigger)).size == written.size
     for line in written {
-      expect line.missing == part_names.filter(part => not line.fragments.has(part))
+      expect line.missing == two_parts.filter(part => not line.fragments.has(part))
       expect line.complete == line.missing.is_empty()
       expect line.fragments.all((part, payload) => payload == codec.base64(part[..1]))
     }
 
     if exit_code == 0 {
-      for part in part_names {
+      for part in two_parts {
         expect lines().count(line => line.fragments.has(part)) == total(builder, part, "accepted")
       }
     }
   })
 }
 
-test "an earlier run's file is left alone" with scenarios {
-  scenarios.run(main, autostart: false, files: [("run.jsonl", "earlier")], () => {
-    streams = each(two_parts, "-s tracker=127.0.0.1:7001 --out run.jsonl")
-    result = run_command("{streams} {each("", "--max-jump off", "--max-jump 1", "--last 0")}")
-    expect result.exit_code == 2 and result.stderr.contains("exists")
+test "an earlier run's file is left alone" {
+  parts = each<List<Text>>(two_parts, ["tracker"])
+  option = each("", "--max-jump off", "--max-jump 1", "--last 0")
+  in_scene(() => {
+    write_file("run.jsonl", "earlier")
+    expect_refusal("{streams_of(parts)} --out run.jsonl {option}", "exists")
     expect output() == "earlier"
   })
 }
 
-fn expect_refusal(arguments: Str, message: Str) {
-  result = run_command("--out run.jsonl {arguments}")
-  expect result.exit_code == 2 and result.stderr.contains(message)
-}
-
-test "options that can't work are refused" with scenarios {
-  scenarios.run(main, autostart: false, () => {
-    expect_refusal("", "at least one --stream")
-    expect_refusal("-s a.b=host:1", "a part's name")
-    expect_refusal("-s a=host:1 -s a=host:2", "the same name")
-    expect_refusal("-s a=host", "HOST:PORT")
-    expect_refusal("-s a=host:1 --distance 0", "--distance")
-    expect_refusal("-s a=host:1 --memory lots", "must be a size")
-    expect_refusal("-s a=host:1 --memory 1M", "a --memory of at least 22M")
-    expect_refusal("-s a=host:1 --max-fragment 4G", "less than 4G")
-    expect_refusal("-s a=host:1 --timeout 0s", "above 0s")
-    expect_refusal("-s a=host:1 --hold=-1s", "has to be a length of time")
-    expect_refusal("-s a=host:1 -s b=host:2 --max-jump off --memory 1M", "--memory")
+test "options that can't work are refused" {
+  in_scene(() => {
+    expect_refusal("--out run.jsonl", "at least one --stream")
+    expect_refusal("--out run.jsonl -s a.b=host:1", "a part's name")
+    expect_refusal("--out run.jsonl -s a=host:1 -s a=host:2", "the same name")
+    expect_refusal("--out run.jsonl -s a=host", "HOST:PORT")
+    expect_refusal("--out run.jsonl -s a=host:1 --distance 0", "--distance")
+    expect_refusal("--out run.jsonl -s a=host:1 --memory lots", "must be a size")
+    expect_refusal("--out run.jsonl -s a=host:1 --memory 1M", "a --memory of at least 22M")
+    expect_refusal("--out run.jsonl -s a=host:1 --max-fragment 4G", "less than 4G")
+    expect_refusal("--out run.jsonl -s a=host:1 --timeout 0s", "above 0s")
+    expect_refusal("--out run.jsonl -s a=host:1 --hold=-1s", "has to be a length of time")
+    expect_refusal("--out run.jsonl -s a=host:1 -s b=host:2 --max-jump off --memory 1M", "--memory")
     for value in ["0", "-1", "never", "OFF", "1.5", "9223372036854775808"] {
-      expect_refusal("-s a=host:1 -s b=host:2 --max-jump {value}", "--max-jump")
+      expect_refusal("--out run.jsonl -s a=host:1 -s b=host:2 --max-jump {value}", "--max-jump")
     }
 
     for value in ["-1", "9223372036854775808", "1.5", "1K", "0x10", "off"] {
-      expect_refusal("-s a=host:1 -s b=host:2 -s c=host:3 --last {value}", "--last")
+      expect_refusal("--out run.jsonl -s a=host:1 -s b=host:2 -s c=host:3 --last {value}", "--last")
     }
   })
 }
@@ -512,7 +452,7 @@ type FewTriggers = Int where 0 <= it < 4
 type Deeds = List<Deed> where it.size <= 20
 
 fn act(deed: Deed) {
-  (part, at) = if deed.is_muon { ("muon", net.Port(7002)) } else { ("calo", net.Port(7001)) }
+  part = if deed.is_muon { "muon" } else { "calo" }
   var bytes = match deed.mishap {
     :differing => frame(part, u64(deed.trigger), "miss")
     :oversized => frame(part, u64(deed.trigger), "too long")
@@ -529,84 +469,53 @@ fn act(deed: Deed) {
   }
 
   send_bytes(part, bytes)
-  if deed.mishap is :cut_off | :garbled { accept_again(part, at) }
+  if deed.mishap is :cut_off | :garbled { accept_again(part) }
 }
 
-// Adds up the numbers that the log's reports give for a part, before these words.
-fn logged(builder: HostProcess, part: Str, words: Str) -> Int {
-  builder.stderr().lines().sum(line => {
-    news = line.strip_prefix("{part}: ") else return 0
-    news.split(',').list().sum(item => item.trim().strip_suffix(" {words}")?.to_int() else 0)
-  })
-}
+test "each frame is counted once, and each one that's dropped is logged once" (deeds: Deeds) {
+  with_builder(
+    two_parts,
+    "--distance 2 --hold 0s --max-fragment 5 --max-jump 10 --timeout 1h",
+    builder => {
+      // The first fragment is trusted whatever its number.
+      all_deeds = [Deed { is_muon: false, mishap: :sound, trigger: 0 }] + deeds
+      for deed in all_deeds { act(deed) }
+      stop(builder)
 
-test "each frame is counted once, and each one that's dropped is logged once" (deeds: Deeds)
-    with scenarios {
-  with_builder("--distance 2 --hold 0s --max-fragment 5 --max-jump 10 --timeout 1h", builder => {
-    // The first fragment is trusted whatever its number.
-    all_deeds = [Deed { is_muon: false, mishap: :sound, trigger: 0 }] + deeds
-    for deed in all_deeds { act(deed) }
-    stop(builder)
+      for part in two_parts {
+        sent = all_deeds.filter(deed => deed.is_muon == (part == "muon")).map(deed => deed.mishap)
+        for (mishap, name, words) in [
+          (Mishap.damaged, "damaged", "dropped as damaged"),
+          (:oversized, "oversized", "dropped as oversized"),
+          (:stray, "stray", "dropped as too far ahead"),
+          (:cut_off, "cut_off", "dropped as unfinished"),
+          (:garbled, "bad_headers", "dropped for a bad header"),
+        ] {
+          count = sent.count(one => one == mishap)
+          expect total(builder, part, name) == count and logged(builder, part, words) == count
+        }
 
-    for part in part_names {
-      sent = all_deeds.filter(deed => deed.is_muon == (part == "muon")).map(deed => deed.mishap)
-      for (mishap, name, words) in [
-        (Mishap.damaged, "damaged", "dropped as damaged"),
-        (:oversized, "oversized", "dropped as oversized"),
-        (:stray, "stray", "dropped as too far ahead"),
-        (:cut_off, "cut_off", "dropped as unfinished"),
-        (:garbled, "bad_headers", "dropped for a bad header"),
-      ] {
-        count = sent.count(one => one == mishap)
-        expect total(builder, part, name) == count and logged(builder, part, words) == count
+        var whole = lines().count(line => line.fragments.has(part))
+        expect total(builder, part, "accepted") == whole
+        for (name, words) in [
+          ("repeated", "dropped as repeats"),
+          ("conflicting", "dropped as conflicting duplicates"),
+          ("late", "dropped as late"),
+        ] {
+          expect logged(builder, part, words) == total(builder, part, name)
+          whole += total(builder, part, name)
+        }
+
+        expect whole == sent.count(one => one is :sound | :differing)
       }
-
-      var whole = lines().count(line => line.fragments.has(part))
-      expect total(builder, part, "accepted") == whole
-      for (name, words) in [
-        ("repeated", "dropped as repeats"),
-        ("conflicting", "dropped as conflicting duplicates"),
-        ("late", "dropped as late"),
-      ] {
-        expect logged(builder, part, words) == total(builder, part, name)
-        whole += total(builder, part, name)
-      }
-
-      expect whole == sent.count(one => one is :sound | :differing)
-    }
-  })
-}
-
-// When a part sends each of its triggers, in milliseconds. Triggers come in bursts, with gaps that
-// may be far longer than the hold, but no part is ever as much as the hold behind another.
-fn draw_timings(edit rng: random.Rng, part_count: Size, trigger_count: Size) -> List<List<Int>> {
-  var timings = List.filled(part_count, List<Int>()), fired = 0
-  for _ in 0..trigger_count {
-    if rng.below(3) == 0 {
-      fired += rng.below(if rng.below(3) == 0 { 3000 } else { 400 })
-    }
-
-    for edit times in timings { times.push(max(times.last() else 0, fired + rng.below(700))) }
-  }
-
-  timings
-}
-
-// What falls due while it's sending goes out together.
-fn play(part: Str, times: [Int], triggers: [Int], payload: Str) {
-  start = Clock.monotonic()
-  var next = 0
-  while next < times.size {
-    _ = tasks.sleep(start + Duration.from_ms(times[next]) - Clock.monotonic())
-    due = times.count(time => time <= (Clock.monotonic() - start).ms())
-    send(part, triggers[next..due], payload)
-    next = due
-  }
+    },
+  )
 }
 
 // The parts all send these triggers, with drawn timings, distance and memory.
 fn check_nothing_is_lost(edit rng: random.Rng, triggers: [Int], options: Str) {
-  names = ["calo", "muon", "veto", "time"][..3 + rng.below(2)]
+  var names: List<Text> = ["calo", "muon", "veto", "time"]
+  names.truncate(3 + rng.below(2))
   trigger_count = triggers.size
   var timings = draw_timings(edit rng, names.size, trigger_count)
 
@@ -617,12 +526,12 @@ fn check_nothing_is_lost(edit rng: random.Rng, triggers: [Int], options: Str) {
   distance = if rng.below(3) == 0 { 1000 } else { 1 + rng.below(4) }
   least = memory.event_budget(0, names.size, 300, distance) catch e { Size(e.needed) }
   limit = least + rng.below(if rng.below(2) == 0 { 10_000 } else { 1 << 20 })
-  var arguments = "--hold 1s --timeout 1h --distance {distance} --max-fragment 300 --memory {limit}"
-  for at in 2..names.size { arguments.add(" -s {names[at]}=127.0.0.1:{7001 + at}") }
-
-  with_builder("{arguments} {options}", builder => {
-    for at in 2..names.size { accept_again(names[at], net.Port(7001 + at)) }
-    tasks.each_index(names.size, at => play(names[at], timings[at], triggers, "x".repeat(300)))
+  arguments = "--hold 1s --timeout 1h --distance {distance} --max-fragment 300 --memory {limit}"
+  with_builder(names, "{arguments} {options}", builder => {
+    tasks.each_index(
+      names.size,
+      at => send_at_times(names[at], timings[at], triggers, "x".repeat(300)),
+    )
 
     // Each silent part may cost one hold, and then nothing is left waiting.
     wait(2500ms)
@@ -634,22 +543,20 @@ fn check_nothing_is_lost(edit rng: random.Rng, triggers: [Int], options: Str) {
     expect written.map(line => line.trigger) == triggers
     for at, name in names {
       expect written.map(line => line.fragments.has(name))
-        == numbers(0, trigger_count).map(number => number < timings[at].size)
+        == span(0, trigger_count - 1).map(number => number < timings[at].size)
       expect total(builder, name, "fell_behind")
         <= if timings[at].size < trigger_count { 1 } else { 0 }
     }
   })
 }
 
-test "parts that keep within the hold lose nothing, even as others go silent" (seed: u32)
-    with scenarios {
+test "parts that keep within the hold lose nothing, even as others go silent" (seed: u32) {
   var rng = random.new(seed)
   step = if rng.below(2) == 0 { 1 } else { 50 }
-  check_nothing_is_lost(edit rng, numbers(0, 16).map(number => number * step), "")
+  check_nothing_is_lost(edit rng, span(0, 15).map(number => number * step), "")
 }
 
-test "parts that keep within the hold lose nothing to jumps, wherever they come" (seed: u32)
-    with scenarios {
+test "parts that keep within the hold lose nothing to jumps, wherever they come" (seed: u32) {
   var rng = random.new(seed), triggers: List<Int> = [0]
   (max_jump, jump_one_in) = (1 + rng.below(10), 1 + rng.below(6))
   for at in 0..15 {
@@ -660,43 +567,32 @@ test "parts that keep within the hold lose nothing to jumps, wherever they come"
   check_nothing_is_lost(edit rng, triggers, "--max-jump {max_jump}")
 }
 
-test "a part that disconnects is waited for like a silent one" with scenarios {
-  with_builder("--distance 1 --hold 5s", builder => {
-    scenarios.close("muon")
+test "a part that disconnects is waited for like a silent one" {
+  with_builder(two_parts, "--distance 1 --hold 5s", builder => {
+    go_down(["muon"])
     send("calo", [1, 2, 3])
-    accept_again("muon", 7002)
+    accept_again("muon")
     send("muon", [1, 2, 3])
     stop(builder)
     expect events() == ["1 complete", "2 complete", "3 complete"]
   })
 }
 
-const three_names: List<Text> = ["tracker", "calo", "muon"]
-
-fn with_three_parts(arguments: Str, scene: fn(HostProcess)) {
-  with_builder("-s tracker=127.0.0.1:7003 {arguments}", builder => {
-    accept_again("tracker", 7003)
-    scene(builder)
-  })
-}
-
-fn complete_count() -> Int { output().count(`"complete":true`) }
-
-test "a real jump costs nothing, though each part sends it in one burst" with scenarios {
-  with_three_parts(each("--max-jump 1000", ""), builder => {
+test "a real jump costs nothing, though each part sends it in one burst" {
+  with_builder(part_names, each("--max-jump 1000", ""), builder => {
     tasks.each_index(3, at => {
       _ = tasks.sleep(50ms * at)
-      send(three_names[at], numbers(0, 100) + numbers(1_000_000, 1_002_900))
+      send(part_names[at], span(0, 99) + span(1_000_000, 1_002_899))
     })
 
     stop(builder)
     expect complete_count() == 3000
-    for part in three_names { expect total(builder, part, "stray") == 0 }
+    for part in part_names { expect total(builder, part, "stray") == 0 }
   })
 }
 
-test "a far-ahead fragment waits out the hold, and gets nobody given up" with scenarios {
-  with_builder("--distance 2 --max-jump 10 --hold 1s", builder => {
+test "a far-ahead fragment waits out the hold, and gets nobody given up" {
+  with_builder(two_parts, "--distance 2 --max-jump 10 --hold 1s", builder => {
     send("calo", [1, 1000, 2])
     send("muon", [1, 2])
     wait(900ms)
@@ -711,8 +607,8 @@ test "a far-ahead fragment waits out the hold, and gets nobody given up" with sc
   })
 }
 
-test "a far-ahead fragment stops waiting once another part would be held for it" with scenarios {
-  with_builder("--distance 2 --max-jump 10 --hold 1h", builder => {
+test "a far-ahead fragment stops waiting once another part would be held for it" {
+  with_builder(two_parts, "--distance 2 --max-jump 10 --hold 1h", builder => {
     send("calo", [1, 1000, 2, 3, 4])
     send("muon", [1, 2, 3])
     expect events() == ["1 complete"]
@@ -722,17 +618,17 @@ test "a far-ahead fragment stops waiting once another part would be held for it"
   })
 }
 
-test "a far-ahead fragment stops waiting before the others fill the memory" with scenarios {
-  with_builder("{tight_memory} --max-jump 10 --hold 1h", builder => {
-    send("calo", [0, 1000] + numbers(1, 10), "x".repeat(2000))
-    send("muon", numbers(0, 10), "x".repeat(2000))
+test "a far-ahead fragment stops waiting before the others fill the memory" {
+  with_builder(two_parts, "{tight_memory} --max-jump 10 --hold 1h", builder => {
+    send("calo", [0, 1000] + span(1, 9), "x".repeat(2000))
+    send("muon", span(0, 9), "x".repeat(2000))
     expect complete_count() == 10
     stop(builder)
   })
 }
 
-test "a far-ahead fragment doesn't wait for a part that was given up" with scenarios {
-  with_builder("--distance 1 --max-jump 10 --hold 1s", builder => {
+test "a far-ahead fragment doesn't wait for a part that was given up" {
+  with_builder(two_parts, "--distance 1 --max-jump 10 --hold 1s", builder => {
     send("calo", [0, 1])
     wait(2s)
     send("calo", [1000, 2])
@@ -741,8 +637,8 @@ test "a far-ahead fragment doesn't wait for a part that was given up" with scena
   })
 }
 
-test "a stop ends the wait of a far-ahead fragment, unless a second part jumps" with scenarios {
-  with_builder("--max-jump 10 --hold 1h", builder => {
+test "a stop ends the wait of a far-ahead fragment, unless a second part jumps" {
+  with_builder(two_parts, "--max-jump 10 --hold 1h", builder => {
     is_real = each(false, true)
     send("calo", [1, 100])
     builder.signal(:term)
@@ -753,17 +649,17 @@ test "a stop ends the wait of a far-ahead fragment, unless a second part jumps" 
   })
 }
 
-test "parts that are all far ahead, in different places, all stop waiting" with scenarios {
-  with_three_parts("--max-jump 10 --hold 1h", builder => {
-    for at, part in three_names { send(part, [1, 1000 * (at + 1), 2]) }
+test "parts that are all far ahead, in different places, all stop waiting" {
+  with_builder(part_names, "--max-jump 10 --hold 1h", builder => {
+    for at, part in part_names { send(part, [1, 1000 * (at + 1), 2]) }
     expect events() == ["1 complete", "2 complete"]
     stop(builder)
-    for part in three_names { expect total(builder, part, "stray") == 1 }
+    for part in part_names { expect total(builder, part, "stray") == 1 }
   })
 }
 
-test "after a stray, a part doesn't wait again until a fragment of its is accepted" with scenarios {
-  with_builder("--max-jump 10 --hold 1s", builder => {
+test "after a stray, a part doesn't wait again until a fragment of its is accepted" {
+  with_builder(two_parts, "--max-jump 10 --hold 1s", builder => {
     // A repeat isn't accepted.
     (between, holds) = each((1, 1), (2, 2))
     send("calo", [1, 1000, 2000, between, 3000, 4000])
@@ -774,8 +670,8 @@ test "after a stray, a part doesn't wait again until a fragment of its is accept
   })
 }
 
-test "a stray that doesn't wait doesn't end another part's wait" with scenarios {
-  with_builder("--max-jump 10 --hold 1s", builder => {
+test "a stray that doesn't wait doesn't end another part's wait" {
+  with_builder(two_parts, "--max-jump 10 --hold 1s", builder => {
     send("muon", [1, 5000])
     wait(2s)
     send("calo", [1, 100])
@@ -786,8 +682,8 @@ test "a stray that doesn't wait doesn't end another part's wait" with scenarios 
   })
 }
 
-test "a jump costs nothing while a stalled disk keeps the second part from it" with scenarios {
-  with_builder("--max-jump 10 --hold 1s", builder => {
+test "a jump costs nothing while a stalled disk keeps the second part from it" {
+  with_builder(two_parts, "--max-jump 10 --hold 1s", builder => {
     set_disk_fault(:stalled("run.jsonl"))
     send("calo", [1], "x".repeat(500_000))
     send("calo", [2, 100])
@@ -800,67 +696,71 @@ test "a jump costs nothing while a stalled disk keeps the second part from it" w
   })
 }
 
-test "a jump costs nothing while the second part is held for a silent one" with scenarios {
+test "a jump costs nothing while the second part is held for a silent one" {
   // There's room for calo's small fragments, but muon's large ones have to wait for tracker.
   least = memory.event_budget(0, 3, 2000, 1000) catch e { Size(e.needed) }
   limit = least + 4 * memory.largest_event_cost(3, 2000)
-  with_three_parts("--max-jump 10 --hold 1s --max-fragment 2000 --memory {limit}", builder => {
-    triggers = numbers(0, 8) + [100]
-    send("calo", triggers, "")
-    wait(500ms)
-    send("muon", triggers, "x".repeat(2000))
-    wait(3s)
-    stop(builder)
-    expect total(builder, "muon", "held_ms") >= 1000
-    for part in part_names { expect total(builder, part, "accepted") == triggers.size }
-  })
+  with_builder(
+    part_names,
+    "--max-jump 10 --hold 1s --max-fragment 2000 --memory {limit}",
+    builder => {
+      triggers = span(0, 7) + [100]
+      send("calo", triggers, "")
+      wait(500ms)
+      send("muon", triggers, "x".repeat(2000))
+      wait(3s)
+      stop(builder)
+      expect total(builder, "muon", "held_ms") >= 1000
+      for part in two_parts { expect total(builder, part, "accepted") == triggers.size }
+    },
+  )
 }
 
 // Leaves muon given up, and triggers 8 and 9 open.
 fn with_muon_given_up(scene: fn(HostProcess)) {
-  with_builder("--distance 2 --max-jump 100 --hold 1s", builder => {
-    send("calo", numbers(0, 10))
+  with_builder(two_parts, "--distance 2 --max-jump 100 --hold 1s", builder => {
+    send("calo", span(0, 9))
     wait(2s)
     scene(builder)
   })
 }
 
-test "a part that comes back with a stray loses nothing behind it" with scenarios {
+test "a part that comes back with a stray loses nothing behind it" {
   with_muon_given_up(builder => {
-    (triggers, split) = ([5000] + numbers(10, 30), each(0, 1))
+    (triggers, split) = ([5000] + span(10, 29), each(0, 1))
     send("muon", triggers[..split])
     send("muon", triggers[split..])
-    send("calo", numbers(10, 30))
+    send("calo", span(10, 29))
     stop(builder)
     expect total(builder, "muon", "stray") == 1 and total(builder, "muon", "late") == 0
     expect complete_count() == 20
   })
 }
 
-test "a part that comes back with only a stray stays given up" with scenarios {
+test "a part that comes back with only a stray stays given up" {
   with_muon_given_up(builder => {
     send("muon", [5000])
     wait(each(0s, 2s))
-    send("calo", numbers(10, 30))
+    send("calo", span(10, 29))
     expect events().size == 28
     stop(builder)
     expect total(builder, "muon", "fell_behind") == 1
   })
 }
 
-test "a part that comes back may be the first to a real jump" with scenarios {
+test "a part that comes back may be the first to a real jump" {
   with_muon_given_up(builder => {
-    for part in ["muon", "calo"] { send(part, numbers(5000, 5020)) }
+    for part in ["muon", "calo"] { send(part, span(5000, 5019)) }
     stop(builder)
     expect complete_count() == 20
   })
 }
 
-test "one flipped bit costs one fragment, unless --max-jump is off" with scenarios {
+test "one flipped bit costs one fragment, unless --max-jump is off" {
   is_off = each(false, true)
-  with_three_parts(if is_off { "--max-jump off" } else { "" }, builder => {
+  with_builder(part_names, if is_off { "--max-jump off" } else { "" }, builder => {
     for from in 0..3000 by 100 {
-      triggers = numbers(from, from + 100)
+      triggers = span(from, from + 99)
       for part in ["tracker", "calo"] { send(part, triggers) }
       send("muon", triggers.map(trigger => if trigger == 100 { 2_147_483_748 } else { trigger }))
     }
@@ -873,17 +773,17 @@ test "one flipped bit costs one fragment, unless --max-jump is off" with scenari
 
     expect complete_count() == 2999 and total(builder, "muon", "stray") == 1
     expect events().filter(event => not event.ends_with("complete")) == ["100 deadline muon"]
-    for part in three_names {
+    for part in part_names {
       expect total(builder, part, "late") == 0 and total(builder, part, "fell_behind") == 0
     }
   })
 }
 
-test "by default, a part may be ahead by the distance or 1000, whichever is larger" with scenarios {
+test "by default, a part may be ahead by the distance or 1000, whichever is larger" {
   (distance, limit) = each((20, 1000), (5000, 5000))
   excess = each(0, 1)
-  with_three_parts("--distance {distance}", builder => {
-    for part in three_names { send(part, [0]) }
+  with_builder(part_names, "--distance {distance}", builder => {
+    for part in part_names { send(part, [0]) }
     send("tracker", [limit + excess])
     stop(builder)
     expect total(builder, "tracker", "stray") == excess
@@ -891,12 +791,10 @@ test "by default, a part may be ahead by the distance or 1000, whichever is larg
   })
 }
 
-test "a single stream may jump, unless --max-jump is given" with scenarios {
+test "a single stream may jump, unless --max-jump is given" {
   (option, strays) = each(("", 0), ("--max-jump 1000", 2900))
-  scenarios.run(main, autostart: false, () => {
-    listen_at("tracker", 7001)
-    builder = start_command("-s tracker=127.0.0.1:7001 --out run.jsonl {option}")
-    send("tracker", numbers(0, 100) + numbers(1_000_000, 1_002_900))
+  with_builder(["tracker"], option, builder => {
+    send("tracker", span(0, 99) + span(1_000_000, 1_002_899))
     stop(builder)
     expect complete_count() == 3000 - strays and total(builder, "tracker", "stray") == strays
     expect total(builder, "tracker", "held_ms") == 0
@@ -910,15 +808,13 @@ fn expect_shortened(builder: HostProcess) {
   }
 }
 
-test "an emptied or shortened file ends the run, and is left as it was found" with scenarios {
-  with_three_parts("", builder => {
-    for part in three_names { send(part, numbers(0, 100)) }
+test "an emptied or shortened file ends the run, and is left as it was found" {
+  with_builder(part_names, "", builder => {
+    all_send(0, 99)
     left = output()[..each(0, output().size - 1)]
     write_file("run.jsonl", left)
     if each(false, true) { main_host().edit_disk(disk => disk.max_file_size = 5000) }
-    if each(true, false) {
-      for part in three_names { send(part, numbers(100, 400)) }
-    }
+    if each(true, false) { all_send(100, 399) }
 
     if each(true, false) { builder.signal(:term) }
     expect_shortened(builder)
@@ -942,17 +838,16 @@ fn cut_output(cut: Cut) -> Text {
   left
 }
 
-test "a cut at any moment is noticed, and the builder neither cuts nor pads what's left"
-    with scenarios {
-  with_builder("", builder => {
-    for part in part_names { send(part, [1]) }
+test "a cut at any moment is noticed, and the builder neither cuts nor pads what's left" {
+  with_builder(two_parts, "", builder => {
+    for part in two_parts { send(part, [1]) }
     (operation, cut, is_disk_full) = (each(1..=20), each(Cut.all), each(false, true))
     payload = "x".repeat(each(1, 2000))
     (_, left) = sim.pause_at_file_operation(
       operation,
       1m,
       () => {
-        for part in part_names { send(part, numbers(2, 6), payload) }
+        for part in two_parts { send(part, span(2, 5), payload) }
         wait(1100ms)
       },
       _ => {
@@ -991,16 +886,16 @@ fn expect_added_to(builder: HostProcess) {
 // What follows a note that's added to the file.
 type Aftermath = nothing | signal | too_many_events
 
-test "a file that's added to ends the run, and is left as it was found" with scenarios {
-  with_three_parts("", builder => {
-    for part in three_names { send(part, numbers(100, 110), "x") }
+test "a file that's added to ends the run, and is left as it was found" {
+  with_builder(part_names, "", builder => {
+    all_send(100, 109)
     left = add_note()
     match each(Aftermath.all) {
       :nothing => {}
       :signal => builder.signal(:term)
       :too_many_events => {
         main_host().edit_disk(disk => disk.max_file_size = 8192)
-        for part in three_names { send(part, numbers(110, 200), "x") }
+        all_send(110, 199)
       }
     }
 
@@ -1009,11 +904,10 @@ test "a file that's added to ends the run, and is left as it was found" with sce
   })
 }
 
-test "a note at any moment is noticed, and the builder neither cuts nor pads the file"
-    with scenarios {
-  with_builder("", builder => {
+test "a note at any moment is noticed, and the builder neither cuts nor pads the file" {
+  with_builder(two_parts, "", builder => {
     if each(false, true) {
-      for part in part_names { send(part, [1]) }
+      for part in two_parts { send(part, [1]) }
     }
 
     // The largest payload makes a line that takes more than one write.
@@ -1022,7 +916,7 @@ test "a note at any moment is noticed, and the builder neither cuts nor pads the
       operation,
       1m,
       () => {
-        for part in part_names { send(part, [2, 3], "x".repeat(size)) }
+        for part in two_parts { send(part, [2, 3], "x".repeat(size)) }
         wait(1100ms)
       },
       _ => {
@@ -1045,9 +939,8 @@ test "a note at any moment is noticed, and the builder neither cuts nor pads the
   })
 }
 
-test "a fragment above --last is counted as beyond, unless it's dropped for another reason"
-    with scenarios {
-  with_builder("--last 10 --max-jump 100 --max-fragment 5", builder => {
+test "a fragment above --last is counted as beyond, unless it's dropped for another reason" {
+  with_builder(two_parts, "--last 10 --max-jump 100 --max-fragment 5", builder => {
     var damaged = frame("calo", 12, "hit")
     damaged[41] ^= 1
     send("calo", [10, 11, 11, 5000])
@@ -1072,45 +965,42 @@ fn expect_end_at(builder: HostProcess, trigger: Int) {
   expect builder.stderr().count("reached the last trigger, {trigger}\n") == 1
 }
 
-fn completed(triggers: [Int]) -> List<Text> { triggers.map(trigger => "{trigger} complete") }
-
-test "a run ends by itself at --last" with scenarios {
-  with_three_parts("--last 109", builder => {
-    for part in three_names { send(part, numbers(100, 115), "x") }
+test "a run ends by itself at --last" {
+  with_builder(part_names, "--last 109", builder => {
+    all_send(100, 114)
     expect_end_at(builder, 109)
-    expect events() == completed(numbers(100, 110))
-    for part in three_names {
+    expect events() == completed(span(100, 109))
+    for part in part_names {
       expect ["accepted", "beyond", "late"].map(name => total(builder, part, name)) == [10, 5, 0]
     }
   })
 }
 
-test "--last may be the lowest trigger or the highest" with scenarios {
+test "--last may be the lowest trigger or the highest" {
   trigger = each(0, Int.max_value())
-  with_builder("--last {trigger}", builder => {
+  with_builder(two_parts, "--last {trigger}", builder => {
     expect builder.wait_for_exit(2s) is none
-    for part in part_names { send(part, [trigger]) }
+    for part in two_parts { send(part, [trigger]) }
     expect_end_at(builder, trigger)
     expect events() == completed([trigger])
   })
 }
 
-test "a run whose last trigger has closed waits for an earlier event" with scenarios {
-  with_three_parts("--last 109", builder => {
-    all_but_one = numbers(100, 110).filter(trigger => trigger != 105)
-    for part in ["tracker", "calo"] { send(part, numbers(100, 115), "x") }
-    send("muon", all_but_one, "x")
+test "a run whose last trigger has closed waits for an earlier event" {
+  with_builder(part_names, "--last 109", builder => {
+    all_but_one = span(100, 109).filter(trigger => trigger != 105)
+    for part in ["tracker", "calo"] { send(part, span(100, 114)) }
+    send("muon", all_but_one)
     expect builder.wait_for_exit(2s) is none
 
-    send("muon", [105], "x")
+    send("muon", [105])
     expect_end_at(builder, 109)
     expect events() == completed(all_but_one + [105]) and total(builder, "muon", "beyond") == 0
   })
 }
 
-test "a run waits for an event that's opened by the write that closes its last trigger"
-    with scenarios {
-  with_builder("--last 9", builder => {
+test "a run waits for an event that's opened by the write that closes its last trigger" {
+  with_builder(two_parts, "--last 9", builder => {
     send("calo", [9])
     send("muon", [9, 8])
     expect builder.wait_for_exit(2s) is none
@@ -1121,21 +1011,20 @@ test "a run waits for an event that's opened by the write that closes its last t
   })
 }
 
-test "a signal stops a run that's short of its last trigger" with scenarios {
-  with_three_parts("--last {each(109, 105)}", builder => {
-    send("tracker", numbers(100, 106), "x")
-    for part in ["calo", "muon"] { send(part, numbers(100, 105), "x") }
+test "a signal stops a run that's short of its last trigger" {
+  with_builder(part_names, "--last {each(109, 105)}", builder => {
+    send("tracker", span(100, 105))
+    for part in ["calo", "muon"] { send(part, span(100, 104)) }
     expect builder.wait_for_exit(2s) is none
 
     stop(builder)
-    expect events() == completed(numbers(100, 105)) + ["105 stop calo muon"]
+    expect events() == completed(span(100, 104)) + ["105 stop calo muon"]
     expect not builder.stderr().contains("reached the last trigger")
   })
 }
 
-test "with a silent part, a run ends on the last trigger's deadline, even if that was skipped"
-    with scenarios {
-  with_builder("--last 9 --distance 3", builder => {
+test "with a silent part, a run ends on the last trigger's deadline, even if that was skipped" {
+  with_builder(two_parts, "--last 9 --distance 3", builder => {
     highest = each(8, 9)
     send("calo", [highest, 10, 11])
     expect builder.wait_for_exit(2s) is none
@@ -1146,22 +1035,21 @@ test "with a silent part, a run ends on the last trigger's deadline, even if tha
   })
 }
 
-test "a stray doesn't end a run" with scenarios {
-  with_builder("--last 9", builder => {
+test "a stray doesn't end a run" {
+  with_builder(two_parts, "--last 9", builder => {
     send("calo", [8, 1_000_000])
     send("muon", [8])
     expect builder.wait_for_exit(2s) is none
 
-    for part in part_names { send(part, [9]) }
+    for part in two_parts { send(part, [9]) }
     expect_end_at(builder, 9)
     expect events() == completed([8, 9]) and total(builder, "calo", "stray") == 1
   })
 }
 
-test "the stop at the last trigger takes in what's on its way, and a signal doesn't disturb it"
-    with scenarios {
-  with_builder("--last 9", builder => {
-    for part in part_names { send(part, [9]) }
+test "the stop at the last trigger takes in what's on its way, and a signal doesn't disturb it" {
+  with_builder(two_parts, "--last 9", builder => {
+    for part in two_parts { send(part, [9]) }
     if each(false, true) { builder.signal(:term) }
     send("calo", [8, 10])
     expect_end_at(builder, 9)
@@ -1169,35 +1057,37 @@ test "the stop at the last trigger takes in what's on its way, and a signal does
   })
 }
 
-test "parts that keep within the hold lose nothing up to the last trigger" (seed: u32)
-    with scenarios {
+test "parts that keep within the hold lose nothing up to the last trigger" (seed: u32) {
   var rng = random.new(seed)
-  triggers = numbers(0, 16)
-  timings = draw_timings(edit rng, three_names.size, triggers.size)
+  triggers = span(0, 15)
+  timings = draw_timings(edit rng, part_names.size, triggers.size)
   (last_trigger, distance) = (rng.below(triggers.size), 1 + rng.below(4))
-  with_three_parts(
+  with_builder(
+    part_names,
     "--hold 1s --timeout 1h --distance {distance} --last {last_trigger}",
     builder => {
-      tasks.each_index(three_names.size, at => play(three_names[at], timings[at], triggers, "x"))
+      tasks.each_index(
+        part_names.size,
+        at => send_at_times(part_names[at], timings[at], triggers, "x"),
+      )
       expect_end_at(builder, last_trigger)
       expect events() == completed(triggers[..last_trigger + 1])
     },
   )
 }
 
-test "a full disk is a failure, at the last trigger or before it" with scenarios {
-  with_builder("--last {each(1, 2)}", builder => {
+test "a full disk is a failure, at the last trigger or before it" {
+  with_builder(two_parts, "--last {each(1, 2)}", builder => {
     set_disk_fault(:full)
-    for part in part_names { send(part, [1]) }
+    for part in two_parts { send(part, [1]) }
     expect builder.wait_for_exit(5s) == 1 and builder.stdout() == ""
   })
 }
 
-test "whatever fails, a run that ends by itself has written each event up to its last"
-    with scenarios {
-  with_builder("--last 3", builder => {
+test "whatever fails, a run that ends by itself has written each event up to its last" {
+  with_builder(two_parts, "--last 3", builder => {
     exit_code = simulate(() => {
-      tasks.each_index(part_names.size, at => send(part_names[at], numbers(1, 6)))
+      tasks.each_index(two_parts.size, at => send(two_parts[at], span(1, 5)))
       builder.wait_for_exit(1m)
     })
 

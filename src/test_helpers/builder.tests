@@ -52,3 +52,11 @@ pub fn expect_refusal(arguments: Str, message: Str) {
   expect result.exit_code == 2 and result.stdout == "" and result.stderr.contains(message)
   expect main_host().edit_disk(disk => disk.files == before)
 }
+
+// Adds up the numbers that the log's reports give for a part, before these words.
+pub fn logged(builder: HostProcess, part: Str, words: Str) -> Int {
+  builder.stderr().lines().sum(line => {
+    news = line.strip_prefix("{part}: ") else return 0
+    news.split(',').list().sum(item => item.trim().strip_suffix(" {words}")?.to_int() else 0)
+  })
+}

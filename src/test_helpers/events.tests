@@ -32,3 +32,11 @@ pub fn complete_count() -> Int {
   expect count == lacking([])
   count
 }
+
+// Each event in the file, as its trigger, why it closed, and its missing parts.
+pub fn events() -> List<Text> {
+  lines().map(line => (["{line.trigger}", line.closed_by] + line.missing).join(" "))
+}
+
+// What `events` gives if these triggers are all complete.
+pub fn completed(triggers: [Int]) -> List<Text> { triggers.map(trigger => "{trigger} complete") }

@@ -1,11 +1,13 @@
 // Plays the detector's parts on the simulated network.
 import net
+import random
 import tasks
 import server/scenarios { close, listen_at, write_bytes }
 import ./frames { frame }
 
-// Most scenes have these parts.
+// Most scenes have these three parts, or else these two.
 pub const part_names: List<Text> = ["tracker", "calo", "muon"]
+pub const two_parts: List<Text> = ["calo", "muon"]
 
 // Each part has the same port in every scene.
 fn port_of(part: Str) -> net.Port {
@@ -22,6 +24,12 @@ pub const streams = streams_of(part_names)
 
 pub fn listen(parts: [Text]) {
   for part in parts { listen_at(part, port_of(part)) }
+}
+
+// Waits for the builder to connect again, in place of the part's last connection.
+pub fn accept_again(part: Str) {
+  listen([part])
+  _ = write_bytes(part, [], 3s)
 }
 
 pub fn go_down(parts: [Text]) {
@@ -70,4 +78,35 @@ pub fn play(sent: [Numbers], rate: Int, payload: Str = "x") {
 
 pub fn all_play(first: Int, last: Int, rate: Int) {
   play(List.filled(part_names.size, each_of(first, last)), rate)
+}
+
+// When a part sends each of its triggers, in milliseconds. Triggers come in bursts, with gaps that
+// may be far longer than the hold, but no part is ever as much as the hold behind another.
+pub fn draw_timings(
+  edit rng: random.Rng,
+  part_count: Size,
+  trigger_count: Size,
+) -> List<List<Int>> {
+  var timings = List.filled(part_count, List<Int>()), fired = 0
+  for _ in 0..trigger_count {
+    if rng.below(3) == 0 {
+      fired += rng.below(if rng.below(3) == 0 { 3000 } else { 400 })
+    }
+
+    for edit times in timings { times.push(max(times.last() else 0, fired + rng.below(700))) }
+  }
+
+  timings
+}
+
+// What falls due while it's sending goes out together.
+pub fn send_at_times(part: Str, times: [Int], triggers: [Int], payload: Str) {
+  start = Clock.monotonic()
+  var next = 0
+  while next < times.size {
+    _ = tasks.sleep(start + Duration.from_ms(times[next]) - Clock.monotonic())
+    due = times.count(time => time <= (Clock.monotonic() - start).ms())
+    send(part, triggers[next..due], payload)
+    next = due
+  }
 }
