@@ -1,10 +1,10 @@
 // These tests run the real main against a part that leaves triggers out, or sends wrong numbers.
 import random
 import server/scenarios { HostProcess, close, wait, write_bytes }
-import ./memory
 import ./test_helpers/builder { stop, totals, with_builder }
 import ./test_helpers/events { complete_count, lacking, lines }
 import ./test_helpers/frames { frame }
+import ./test_helpers/memory_limits { least_memory }
 import ./test_helpers/parts { Numbers, all_play, at_once, each_of, part_names, play, play_part }
 
 with scenarios
@@ -139,7 +139,7 @@ test "wild numbers make nothing late, though their part pauses before it falls b
 test "a gap that there's no room to tell is dropped, and costs the other parts nothing" {
   // Each of the others sends about 200 KB during the gap.
   (room, strays) = each((1 << 20, 0), (100_000, 100))
-  least = memory.event_budget(0, 3, 1000, 5) catch e { Size(e.needed) }
+  least = least_memory(3, 1000, 5)
   with_short_run("--max-fragment 1000 --memory {least + room}", builder => {
     all = each_of(10, 309)
     play([all, all, all[200..]], at_once, "x".repeat(1000))
@@ -259,7 +259,7 @@ test "however little memory there is, wild numbers make nothing late" (seed: u32
   var rng = random.new(seed)
   sent = List.filled_by(3, part => draw_numbers(edit rng, part, longest_gap: 0, longest_run: 60))
   (rate, distance) = (draw_rate(edit rng), 1 + rng.below(40))
-  least = memory.event_budget(0, 3, 300, distance) catch e { Size(e.needed) }
+  least = least_memory(3, 300, distance)
   limit = least + rng.below(1 << (10 + rng.below(10)))
   options = "--distance {distance} --max-jump 100 --max-fragment 300 --memory {limit}"
   with_builder(part_names, options, builder => {

@@ -1,7 +1,6 @@
 // These tests run the real main on a simulated machine.
 import codec
 import random
-import sim
 import tasks
 import server/scenarios {
   HostProcess, main_host, power_loss, set_disk_fault, start_command, wait, write_bytes, write_file,
@@ -10,6 +9,8 @@ import ./memory
 import ./test_helpers/builder { expect_refusal, in_scene, logged, stop, total, with_builder }
 import ./test_helpers/events { complete_count, completed, events, lines, lines_in, output }
 import ./test_helpers/frames { frame }
+import ./test_helpers/meddling { at_each_file_operation, limit_file_size }
+import ./test_helpers/memory_limits { least_memory, tight_memory }
 import ./test_helpers/parts {
   accept_again, all_send, draw_timings, go_down, part_names, send, send_at_times, send_bytes, span,
   streams_of, two_parts,
@@ -203,9 +204,6 @@ test "with no hold, a deadline passes at once" {
     stop(builder)
   })
 }
-
-// These options leave room for four events that each have one fragment of the largest size.
-const tight_memory = "--max-fragment 2000 --memory 18383886"
 
 test "with a silent part, events close early to stay within the memory limit" {
   with_builder(two_parts, tight_memory, builder => {
@@ -524,7 +522,7 @@ fn check_nothing_is_lost(edit rng: random.Rng, triggers: [Int], options: Str) {
   rng.shuffle(edit timings)
 
   distance = if rng.below(3) == 0 { 1000 } else { 1 + rng.below(4) }
-  least = memory.event_budget(0, names.size, 300, distance) catch e { Size(e.needed) }
+  least = least_memory(names.size, 300, distance)
   limit = least + rng.below(if rng.below(2) == 0 { 10_000 } else { 1 << 20 })
   arguments = "--hold 1s --timeout 1h --distance {distance} --max-fragment 300 --memory {limit}"
   with_builder(names, "{arguments} {options}", builder => {
@@ -698,7 +696,7 @@ test "a jump costs nothing while a stalled disk keeps the second part from it" {
 
 test "a jump costs nothing while the second part is held for a silent one" {
   // There's room for calo's small fragments, but muon's large ones have to wait for tracker.
-  least = memory.event_budget(0, 3, 2000, 1000) catch e { Size(e.needed) }
+  least = least_memory(3, 2000, 1000)
   limit = least + 4 * memory.largest_event_cost(3, 2000)
   with_builder(
     part_names,
@@ -813,7 +811,7 @@ test "an emptied or shortened file ends the run, and is left as it was found" {
     all_send(0, 99)
     left = output()[..each(0, output().size - 1)]
     write_file("run.jsonl", left)
-    if each(false, true) { main_host().edit_disk(disk => disk.max_file_size = 5000) }
+    if each(false, true) { limit_file_size(5000) }
     if each(true, false) { all_send(100, 399) }
 
     if each(true, false) { builder.signal(:term) }
@@ -841,29 +839,22 @@ fn cut_output(cut: Cut) -> Text {
 test "a cut at any moment is noticed, and the builder neither cuts nor pads what's left" {
   with_builder(two_parts, "", builder => {
     for part in two_parts { send(part, [1]) }
-    (operation, cut, is_disk_full) = (each(1..=20), each(Cut.all), each(false, true))
+    (cut, is_disk_full) = (each(Cut.all), each(false, true))
     payload = "x".repeat(each(1, 2000))
-    (_, left) = sim.pause_at_file_operation(
-      operation,
-      1m,
+    left = at_each_file_operation(
+      fewer_than: 20,
       () => {
         for part in two_parts { send(part, span(2, 5), payload) }
         wait(1100ms)
       },
-      _ => {
+      () => {
         text = cut_output(cut)
-        if is_disk_full {
-          main_host().edit_disk(disk => disk.max_file_size = text.size + 10)
-        }
-
+        if is_disk_full { limit_file_size(text.size + 10) }
         text
       },
     )
 
-    // The last choice shows that no operation was left out.
     kept = left else return stop(builder)
-    expect operation < 20
-
     builder.signal(:term)
     expect_shortened(builder)
     expect output().starts_with(kept) and not output().has(0)
@@ -894,7 +885,7 @@ test "a file that's added to ends the run, and is left as it was found" {
       :nothing => {}
       :signal => builder.signal(:term)
       :too_many_events => {
-        main_host().edit_disk(disk => disk.max_file_size = 8192)
+        limit_file_size(8192)
         all_send(110, 199)
       }
     }
@@ -911,28 +902,21 @@ test "a note at any moment is noticed, and the builder neither cuts nor pads the
     }
 
     // The largest payload makes a line that takes more than one write.
-    (operation, is_disk_full, size) = (each(1..=30), each(false, true), each(1, 60_000))
-    (_, left) = sim.pause_at_file_operation(
-      operation,
-      1m,
+    (is_disk_full, size) = (each(false, true), each(1, 60_000))
+    left = at_each_file_operation(
+      fewer_than: 30,
       () => {
         for part in two_parts { send(part, [2, 3], "x".repeat(size)) }
         wait(1100ms)
       },
-      _ => {
+      () => {
         text = add_note()
-        if is_disk_full {
-          main_host().edit_disk(disk => disk.max_file_size = text.size + 10)
-        }
-
+        if is_disk_full { limit_file_size(text.size + 10) }
         text
       },
     )
 
-    // The last choice shows that no operation was left out.
     kept = left else return stop(builder)
-    expect operation < 30
-
     builder.signal(:term)
     expect_added_to(builder)
     expect output().starts_with(kept) and not output().has(0)

@@ -1,8 +1,8 @@
 import random
-import sim
-import server/scenarios { main_host, power_loss, read_file, set_disk_fault, wait, write_file }
+import server/scenarios { power_loss, read_file, set_disk_fault, wait, write_file }
 import ./test_helpers/builder { expect_refusal, in_scene, start, stop }
 import ./test_helpers/events { triggers_in }
+import ./test_helpers/meddling { at_each_file_operation, limit_file_size }
 import ./test_helpers/parts { all_send, part_names, send, span, streams }
 import ./test_helpers/split_run {
   finished_files, finished_triggers, header, index_line, move_away, names, remove, start_split,
@@ -206,23 +206,18 @@ test "the index is watched while no file is open" {
 }
 
 test "an index that's cut at any moment of a file's finishing is noticed" {
-  operation = each(1..=60)
   in_scene(() => {
     builder = start_split("--split 1420")
-    (_, cut) = sim.pause_at_file_operation(
-      operation,
-      1m,
+    cut = at_each_file_operation(
+      fewer_than: 60,
       () => {
         all_send(100, 109)
         wait(100ms)
       },
-      _ => tamper_with("index.jsonl", :emptied),
+      () => tamper_with("index.jsonl", :emptied),
     )
 
-    // The last choice shows that no operation was left out.
     if cut is none { return stop(builder) }
-    expect operation < 60
-
     builder.signal(:term)
     expect builder.wait_for_exit(1s) == 1 and builder.stderr().contains("shortened")
   })
@@ -230,32 +225,25 @@ test "an index that's cut at any moment of a file's finishing is noticed" {
 
 test "a note at any moment of a write to the open file or the index is noticed, and isn't cut off" {
   (name, size) = each(("000001.jsonl.open", "1M"), ("index.jsonl", "284"))
-  (operation, is_disk_full) = (each(1..=60), each(false, true))
+  is_disk_full = each(false, true)
   in_scene(() => {
     builder = start_split("--split {size}")
     all_send(100, 100)
-    (_, left) = sim.pause_at_file_operation(
-      operation,
-      1m,
+    left = at_each_file_operation(
+      fewer_than: 60,
       () => {
         all_send(101, 101)
         wait(100ms)
       },
-      _ => {
+      () => {
         tamper_with(name, :added_to)
         text = text_of(name)
-        if is_disk_full {
-          main_host().edit_disk(disk => disk.max_file_size = text.size + 10)
-        }
-
+        if is_disk_full { limit_file_size(text.size + 10) }
         text
       },
     )
 
-    // The last choice shows that no operation was left out.
     kept = left else return stop(builder)
-    expect operation < 60
-
     builder.signal(:term)
     expect builder.wait_for_exit(2s) == 1 and not builder.stderr().contains("shortened")
     for words in ["added to", name, "may be torn"] { expect builder.stderr().contains(words) }
@@ -268,7 +256,7 @@ test "a full disk ends the run, and leaves the open file with whole lines" {
     builder = start_split("--split 1420")
     all_send(100, 112)
     wait(100ms)
-    main_host().edit_disk(disk => disk.max_file_size = 500)
+    limit_file_size(500)
     all_send(113, 114)
     expect builder.wait_for_exit(1s) == 1
     expect builder.stderr().contains("13 of 15 events were written")
@@ -280,7 +268,7 @@ test "a full disk ends the run, and leaves the open file with whole lines" {
 test "a file whose index line doesn't fit keeps its open name" {
   in_scene(() => {
     builder = start_split("--split 1")
-    main_host().edit_disk(disk => disk.max_file_size = 200)
+    limit_file_size(200)
     all_send(100, 101)
     expect builder.wait_for_exit(1s) == 1
     expect names() == ["000001.jsonl", "000002.jsonl.open", "index.jsonl"]
@@ -330,17 +318,16 @@ test "a stalled disk doesn't hold up the log while a file is begun or finished" 
 }
 
 test "a finished file may be moved or deleted at any moment" {
-  (operation, is_moved) = (each(1..=90), each(false, true))
+  is_moved = each(false, true)
   in_scene(() => {
     builder = start_split("--split 1420")
-    (_, paused) = sim.pause_at_file_operation(
-      operation,
-      1m,
+    _ = at_each_file_operation(
+      fewer_than: 90,
       () => {
         all_send(100, 112)
         stop(builder)
       },
-      _ => {
+      () => {
         for name in names().filter(name => name.starts_with("0") and name.ends_with(".jsonl")) {
           expect text_of("index.jsonl").contains(index_line(name, text_of(name)))
           if is_moved { move_away(name) } else { remove(name) }
@@ -348,8 +335,6 @@ test "a finished file may be moved or deleted at any moment" {
       },
     )
 
-    // The last choice shows that no operation was left out.
-    expect paused is none or operation < 90
     expect text_of("index.jsonl").lines().size == 3
   })
 }

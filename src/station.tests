@@ -2,6 +2,7 @@ import cli
 import random
 import system { FakeEnv }
 import ./payload { Payload }
+import ./test_helpers/memory_limits { least_memory }
 
 fn state_for(arguments: Str) -> State {
   words: List<Text> = "--out run.jsonl {arguments}".words().map(word => "{word}")
@@ -54,7 +55,7 @@ const largest_payload = 2000
 fn cramped_state(edit rng: random.Rng, part_count: Size) -> State {
   streams = List.filled_by(part_count, part => "-s part{part}=host:1").join(" ")
   distance = 1 + rng.below(12)
-  least = memory.event_budget(0, part_count, largest_payload, distance) catch e { Size(e.needed) }
+  least = least_memory(part_count, largest_payload, distance)
   limit = least + rng.below(5 * memory.largest_event_cost(part_count, largest_payload))
   state_for("{streams} --distance {distance} --max-fragment {largest_payload} --memory {limit}")
 }
@@ -106,7 +107,7 @@ test "in any order of reading, parts lose nothing and never all wait" (seed: u32
 }
 
 test "a part that runs ahead leaves room for an event that the others have yet to begin" {
-  least = memory.event_budget(0, 3, largest_payload, 100) catch e { Size(e.needed) }
+  least = least_memory(3, largest_payload, 100)
   limit = least + 200 * each(0..60)
   var state = state_for(
     "-s a=host:1 -s b=host:1 -s c=host:1 --distance 100 --max-fragment {largest_payload} --memory {limit}"
@@ -119,7 +120,7 @@ test "a part that runs ahead leaves room for an event that the others have yet t
 }
 
 test "a fragment beyond the last trigger is held for the deadline, but not for memory" {
-  least = memory.event_budget(0, 2, largest_payload, 5) catch e { Size(e.needed) }
+  least = least_memory(2, largest_payload, 5)
   var state = state_for(
     "-s a=host:1 -s b=host:1 --distance 5 --max-fragment {largest_payload} --memory {least} --last 0"
   )
