@@ -1,0 +1,132 @@
+// Another program shortens the builder's files, adds to them or takes them away.
+import server/scenarios { HostProcess, wait, write_file }
+import ../test_helpers/builder { stop, with_builder }
+import ../test_helpers/events { output }
+import ../test_helpers/meddling { at_each_file_operation, limit_file_size }
+import ../test_helpers/parts { all_send, part_names, send, span, two_parts }
+
+with scenarios
+
+fn expect_shortened(builder: HostProcess) {
+  expect builder.wait_for_exit(3s) == 1 and builder.stdout() == ""
+  for words in ["shortened", "events may be missing", "may be torn"] {
+    expect builder.stderr().contains(words)
+  }
+}
+
+test "an emptied or shortened file ends the run, and is left as it was found" {
+  with_builder(part_names, "", builder => {
+    all_send(0, 99)
+    left = output()[..each(0, output().size - 1)]
+    write_file("run.jsonl", left)
+    if each(false, true) { limit_file_size(5000) }
+    if each(true, false) { all_send(100, 399) }
+
+    if each(true, false) { builder.signal(:term) }
+    expect_shortened(builder)
+    expect output() == left
+  })
+}
+
+// What another program leaves of the file.
+type Cut = emptied | halved | last_byte | refilled
+
+fn cut_output(cut: Cut) -> Text {
+  text = output()
+  left: Text = match cut {
+    :emptied => ""
+    :halved => text[..text.size / 2]
+    :last_byte => text[..text.size - 1]
+    :refilled => text.upper_ascii().repeat(2)
+  }
+
+  write_file("run.jsonl", left)
+  left
+}
+
+test "a cut at any moment is noticed, and the builder neither cuts nor pads what's left" {
+  with_builder(two_parts, "", builder => {
+    for part in two_parts { send(part, [1]) }
+    (cut, is_disk_full) = (each(Cut.all), each(false, true))
+    payload = "x".repeat(each(1, 2000))
+    left = at_each_file_operation(
+      fewer_than: 20,
+      () => {
+        for part in two_parts { send(part, span(2, 5), payload) }
+        wait(1100ms)
+      },
+      () => {
+        text = cut_output(cut)
+        if is_disk_full { limit_file_size(text.size + 10) }
+        text
+      },
+    )
+
+    kept = left else return stop(builder)
+    builder.signal(:term)
+    expect_shortened(builder)
+    expect output().starts_with(kept) and not output().has(0)
+  })
+}
+
+// Returns what the file then holds.
+fn add_note() -> Text {
+  text = output() + "# note\n"
+  write_file("run.jsonl", text)
+  text
+}
+
+fn expect_added_to(builder: HostProcess) {
+  expect builder.wait_for_exit(3s) == 1 and builder.stdout() == ""
+  for words in ["added to", "run.jsonl", "may be torn"] { expect builder.stderr().contains(words) }
+  expect not builder.stderr().contains("shortened")
+}
+
+// What follows a note that's added to the file.
+type Aftermath = nothing | signal | too_many_events
+
+test "a file that's added to ends the run, and is left as it was found" {
+  with_builder(part_names, "", builder => {
+    all_send(100, 109)
+    left = add_note()
+    match each(Aftermath.all) {
+      :nothing => {}
+      :signal => builder.signal(:term)
+      :too_many_events => {
+        limit_file_size(8192)
+        all_send(110, 199)
+      }
+    }
+
+    expect_added_to(builder)
+    expect output() == left and left.lines().size == 11
+  })
+}
+
+test "a note at any moment is noticed, and the builder neither cuts nor pads the file" {
+  with_builder(two_parts, "", builder => {
+    if each(false, true) {
+      for part in two_parts { send(part, [1]) }
+    }
+
+    // The largest payload makes a line that takes more than one write.
+    (is_disk_full, size) = (each(false, true), each(1, 60_000))
+    left = at_each_file_operation(
+      fewer_than: 30,
+      () => {
+        for part in two_parts { send(part, [2, 3], "x".repeat(size)) }
+        wait(1100ms)
+      },
+      () => {
+        text = add_note()
+        if is_disk_full { limit_file_size(text.size + 10) }
+        text
+      },
+    )
+
+    kept = left else return stop(builder)
+    builder.signal(:term)
+    expect_added_to(builder)
+    expect output().starts_with(kept) and not output().has(0)
+  })
+}
