@@ -2,12 +2,13 @@
 import random
 import tasks
 import server/scenarios { HostProcess, set_disk_fault }
-import ../test_helpers/builder { logged, stop, total, with_builder }
+import ../test_helpers/builder { in_scene, logged, stop, total, with_builder }
 import ../test_helpers/events { complete_count, completed, events, output }
 import ../test_helpers/frames { frame }
 import ../test_helpers/parts {
   all_send, draw_timings, part_names, send, send_at_times, send_bytes, span, two_parts,
 }
+import ../test_helpers/split_run { finished_triggers, start_split }
 
 with scenarios
 
@@ -168,5 +169,14 @@ test "whatever fails, a run that ends by itself has written each event up to its
     expect not output().contains(`"trigger":4`) and not output().contains(`"trigger":5`)
     if exit_code == 0 { expect events() == completed([1, 2, 3]) }
     if exit_code is none { expect complete_count() < 3 }
+  })
+}
+
+test "a run that ends at --last finishes its open file" {
+  in_scene(() => {
+    builder = start_split("--split 710 --last 106")
+    all_send(100, 114)
+    expect builder.wait_for_exit(2s) == 0
+    expect finished_triggers() == [span(100, 104), span(105, 106)]
   })
 }

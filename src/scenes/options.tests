@@ -2,7 +2,8 @@
 import server/scenarios { write_file }
 import ../test_helpers/builder { expect_refusal, in_scene }
 import ../test_helpers/events { output }
-import ../test_helpers/parts { streams_of, two_parts }
+import ../test_helpers/parts { streams, streams_of, two_parts }
+import ../test_helpers/split_run { finished_files, header }
 
 with scenarios
 
@@ -37,4 +38,34 @@ test "options that can't work are refused" {
       expect_refusal("--out run.jsonl -s a=host:1 -s b=host:2 -s c=host:3 --last {value}", "--last")
     }
   })
+}
+
+test "a folder that exists is refused, and left alone" {
+  in_scene(() => {
+    write_file("run/index.jsonl", header)
+    expect_refusal("{streams} --out run --split 1M", "exists")
+    expect finished_files() == []
+  })
+}
+
+test "options that can't split a run are refused" {
+  (options, message) = each(
+    ("--split 0", "--split must"),
+    ("--split-every 10s", "needs --split"),
+    ("--split 1M --split-every 0s", "--split-every must"),
+    ("--split 1M --memory 1M", "--memory"),
+  )
+
+  in_scene(() => {
+    expect_refusal("{streams} --out run {options}", message)
+    expect not scenarios.main_host().edit_disk(disk => disk.is_folder("run"))
+  })
+}
+
+test "--resume needs --split" {
+  in_scene(() => expect_refusal("{streams} --out run --resume", "needs --split"))
+}
+
+test "a part that's named twice is refused before any file is made" {
+  in_scene(() => expect_refusal("{streams} -s calo=127.0.0.1:7004 --out run.jsonl", "same name"))
 }

@@ -1,9 +1,10 @@
+// What --resume makes of the folder that it finds, and when it refuses.
 import io
 import server/scenarios { main_host, power_loss, run_command, set_disk_fault, wait, write_file }
-import ./test_helpers/builder { expect_refusal, in_scene, kill, start, stop, total }
-import ./test_helpers/events { triggers_in }
-import ./test_helpers/parts { all_send, part_names, send, span, streams, streams_of }
-import ./test_helpers/split_run {
+import ../test_helpers/builder { expect_refusal, in_scene, kill, start, stop, total }
+import ../test_helpers/events { triggers_in }
+import ../test_helpers/parts { all_send, part_names, send, span, streams, streams_of }
+import ../test_helpers/split_run {
   file_name, finished_triggers, header, index_line, move_away, names, remove, start_split, text_of,
 }
 
@@ -101,10 +102,6 @@ test "finished files aren't reread" {
 }
 
 fn expect_no_resume(message: Str) { expect_refusal("{streams} --out run {resuming}", message) }
-
-test "--resume needs --split" {
-  in_scene(() => expect_refusal("{streams} --out run --resume", "needs --split"))
-}
 
 test "other parts than the run's are refused" {
   others = each("", "-s veto=host:3", "-s muon=host:3 -s veto=host:4")
@@ -478,10 +475,6 @@ test "an open file that skips a number is refused, though the index reaches --la
     write_file("run/000003.jsonl.open", complete_line(120))
     expect_refusal("{streams} --out run --split 1M --resume --last 109", "doesn't account for")
   })
-}
-
-test "a part that's named twice is refused before any file is made" {
-  in_scene(() => expect_refusal("{streams} -s calo=127.0.0.1:7004 --out run.jsonl", "same name"))
 }
 
 test "--last may differ from one resume to the next" {

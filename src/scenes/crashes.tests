@@ -2,10 +2,10 @@
 import random
 import sim
 import server/scenarios { HostProcess, main_host, power_loss, wait }
-import ./test_helpers/builder { in_scene, kill, stop }
-import ./test_helpers/events { triggers_in }
-import ./test_helpers/parts { all_send, span }
-import ./test_helpers/split_run {
+import ../test_helpers/builder { in_scene, kill, stop }
+import ../test_helpers/events { triggers_in }
+import ../test_helpers/parts { all_send, span }
+import ../test_helpers/split_run {
   file_name, header, index_line, move_away, names, start_split, text_of,
 }
 

@@ -1,9 +1,9 @@
 // These tests bring a detector up after the builder, and take it down and up again.
 import random
 import server/scenarios { wait }
-import ./test_helpers/builder { in_scene, launch, stop, totals }
-import ./test_helpers/events { complete_count, lacking }
-import ./test_helpers/parts {
+import ../test_helpers/builder { in_scene, launch, stop, totals }
+import ../test_helpers/events { complete_count, lacking }
+import ../test_helpers/parts {
   all_play, at_once, each_of, go_down, listen, part_names, play, play_part,
 }
 

@@ -1,11 +1,11 @@
 // These tests run the real main against a part that leaves triggers out, or sends wrong numbers.
 import random
 import server/scenarios { HostProcess, close, wait, write_bytes }
-import ./test_helpers/builder { stop, totals, with_builder }
-import ./test_helpers/events { complete_count, lacking, lines }
-import ./test_helpers/frames { frame }
-import ./test_helpers/memory_limits { least_memory }
-import ./test_helpers/parts { Numbers, all_play, at_once, each_of, part_names, play, play_part }
+import ../test_helpers/builder { stop, totals, with_builder }
+import ../test_helpers/events { complete_count, lacking, lines }
+import ../test_helpers/frames { frame }
+import ../test_helpers/memory_limits { least_memory }
+import ../test_helpers/parts { Numbers, all_play, at_once, each_of, part_names, play, play_part }
 
 with scenarios
 
