@@ -1,9 +1,8 @@
 #!/usr/bin/env python3
 """Adds notes to the built program's real file, while it's busy and just before its disk is full."""
-import threading
 import time
 
-from detector_kit import Run, output, wait_until
+from kit import Builder, Detector, in_background, output, wait_until
 
 
 def add(note):
@@ -11,37 +10,36 @@ def add(note):
         file.write(note)
 
 
-def check_ending(run):
-    assert run.stop() == 1, run.log
-    assert "added to" in run.log and "run.jsonl" in run.log and "may be torn" in run.log, run.log
-    assert "shortened" not in run.log, run.log
+def check_ending(builder):
+    assert builder.stop() == 1, builder.log
+    assert "added to" in builder.log and "run.jsonl" in builder.log and "may be torn" in builder.log, builder.log
+    assert "shortened" not in builder.log, builder.log
 
 
 def add_while_busy(triggers, rate, body, interval):
-    with Run() as run:
-        run.play([])
-        player = threading.Thread(target=run.play, args=(triggers, rate, body))
-        player.start()
+    with Detector(listening=False) as detector, Builder(detector) as builder:
+        detector.play([])
+        player = in_background(detector.play, triggers, rate, body)
         notes = 0
-        while player.is_alive() and run.builder.poll() is None:
+        while player.is_alive() and builder.poll() is None:
             time.sleep(interval)
             add(b"# note\n")
             notes += 1
         player.join()
-        check_ending(run)
+        check_ending(builder)
         assert output().count(b"# note\n") == notes and b"\0" not in output()
 
 
 def add_before_the_disk_fills():
-    with Run(file_size_limit=8192) as run:
-        run.play(range(100, 110))
+    with Detector(listening=False) as detector, Builder(detector, file_size_limit=8192) as builder:
+        detector.play(range(100, 110))
         wait_until(lambda: output().count(b"\n") == 10)
         kept = output() + b"#" * 499 + b"\n"
         add(kept[-500:])
-        run.play(range(110, 120))
+        detector.play(range(110, 120))
         time.sleep(1.5)
-        run.play(range(120, 200))
-        check_ending(run)
+        detector.play(range(120, 200))
+        check_ending(builder)
         assert output().startswith(kept) and output().endswith(b"\n")
 
 

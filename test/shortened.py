@@ -2,36 +2,27 @@
 """Empties the built program's real file, while it's idle and while it's writing flat out."""
 import contextlib
 import os
-import subprocess
-import threading
-import time
-from resource import RLIMIT_FSIZE
 
-from log_kit import PATIENCE, connected, frame, set_limit
+from kit import Builder, Detector, frame, in_background, limit_file_size, output, wait_until
 
 
 def send(connection, triggers):
     with contextlib.suppress(ConnectionError):
         for trigger in triggers:
-            connection.sendall(frame(trigger))
+            connection.sendall(frame("calo", trigger))
 
 
 def empty_during(triggers, size_limit=None):
-    with connected(subprocess.PIPE) as (builder, connection):
-        sender = threading.Thread(target=send, args=(connection, triggers), daemon=True)
-        sender.start()
-        deadline = time.monotonic() + PATIENCE
-        while os.path.getsize("run.jsonl") < 5000:
-            assert time.monotonic() < deadline
-            time.sleep(0.01)
+    with Detector(["calo"]) as detector, Builder(detector, ["--timeout", "1h"], patience=20) as builder:
+        sender = in_background(send, detector.accept("calo"), triggers)
+        wait_until(lambda: os.path.getsize("run.jsonl") >= 5000, builder.patience)
 
         os.truncate("run.jsonl", 0)
         if size_limit:
-            set_limit(builder.pid, RLIMIT_FSIZE, size_limit)
-        assert builder.wait(PATIENCE) == 1 and b"shortened" in builder.stderr.read()
+            limit_file_size(builder.pid, size_limit)
+        assert builder.finish() == 1 and "shortened" in builder.log
         sender.join()
-        with open("run.jsonl", "rb") as file:
-            assert b"\0" not in file.read()
+        assert b"\0" not in output()
 
 
 empty_during(range(100))

@@ -6,9 +6,9 @@ import os
 import re
 import signal
 import time
-from resource import RLIMIT_FSIZE
 
-from log_kit import check_clean_stop, full_pipe, full_socket, late_in, running, set_limit, stop
+from kit import limit_file_size
+from log_kit import check_clean_stop, full_pipe, full_socket, late_in, running
 
 for make in (full_pipe, full_socket):
     print(f"a {make.__name__} that's never read")
@@ -41,14 +41,14 @@ with running(writing) as builder:
 
 print("a full pipe for both streams, so that the totals are lost")
 reading, writing = full_pipe()
-with running(writing, writing) as builder:
-    assert stop(builder) == 1
+with running(writing, stdout=writing) as builder:
+    assert builder.stop() == 1
 
 print("a file for both streams, which already has a line")
 with open("log", "w") as log:
     print("earlier", file=log, flush=True)
-    with running(log, log) as builder:
-        assert stop(builder) == 0
+    with running(log, stdout=log) as builder:
+        assert builder.stop() == 0
 with open("log") as log:
     lines = log.read().splitlines()
 assert lines[:2] == ["earlier", "calo: connected"] and late_in("\n".join(lines)) == 30
@@ -62,9 +62,9 @@ def log_on_full_disk(amounts_freed):
     """Returns the log, without the lines that are marked as cut short."""
     with open("log", "w") as log:
         print("\n" * FULL, end="", file=log, flush=True)
-        with running(log, limit=(RLIMIT_FSIZE, FULL)) as builder:
+        with running(log, file_size_limit=FULL) as builder:
             for freed in amounts_freed:
-                set_limit(builder.pid, RLIMIT_FSIZE, FULL + freed)
+                limit_file_size(builder.pid, FULL + freed)
                 time.sleep(0.15)
             check_clean_stop(builder)
     with open("log") as log:

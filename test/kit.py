@@ -1,4 +1,4 @@
-"""Helpers for the scripts that play tracker, calo and muon on real sockets."""
+"""Helpers for every script: a detector on real sockets, and the built program."""
 import contextlib
 import json
 import os
@@ -7,6 +7,7 @@ import signal
 import socket
 import struct
 import subprocess
+import threading
 import time
 import zlib
 from concurrent.futures import ThreadPoolExecutor
@@ -16,7 +17,8 @@ PATIENCE = 60
 PARTS = ["tracker", "calo", "muon"]
 
 
-def frame(part, trigger, body):
+def frame(part, trigger, body=b""):
+    """It's written from README.md's table."""
     header = struct.pack(">4s16sQII", b"FRAG", part.encode(), trigger, len(body), zlib.crc32(body))
     return header + struct.pack(">I", zlib.crc32(header)) + body
 
@@ -30,11 +32,22 @@ def reserve(port=0):
     return holder
 
 
-def wait_until(condition):
-    deadline = time.monotonic() + PATIENCE
+def wait_until(condition, patience=PATIENCE):
+    deadline = time.monotonic() + patience
     while not condition():
         assert time.monotonic() < deadline
-        time.sleep(0.01)
+        time.sleep(0.001)
+
+
+def in_background(work, *arguments):
+    thread = threading.Thread(target=work, args=arguments, daemon=True)
+    thread.start()
+    return thread
+
+
+def limit_file_size(pid, size):
+    """Stands in for a full disk."""
+    resource.prlimit(pid, resource.RLIMIT_FSIZE, (size, resource.getrlimit(resource.RLIMIT_FSIZE)[1]))
 
 
 def output():
@@ -46,12 +59,16 @@ def events():
     return [json.loads(line) for line in output().splitlines()]
 
 
-class Run:
-    """A builder, and the detector's end of its streams."""
+class Detector:
+    """The parts' end of the streams. Unless they're `listening`, they refuse connections until they
+    play. Those that are `unanswering` ignore them instead."""
 
-    def __init__(self, options=(), file_size_limit=None, unanswering=()):
-        self.listeners = {part: reserve() for part in PARTS}
+    def __init__(self, parts=PARTS, listening=True, unanswering=()):
+        self.listeners = {part: reserve() for part in parts}
         self.connections = {}
+        if listening:
+            for listener in self.listeners.values():
+                listener.listen()
 
         # A listener whose queue is full ignores connections, like a host that's switched off.
         self.plugs = {}
@@ -59,22 +76,18 @@ class Run:
             self.listeners[part].listen(0)
             self.plugs[part] = socket.create_connection(self.listeners[part].getsockname())
 
-        command = [os.environ["PROGRAM"], "--out", "run.jsonl", *options]
-        for part, listener in self.listeners.items():
-            command += ["--stream", f"{part}=127.0.0.1:{listener.getsockname()[1]}"]
-        self.builder = subprocess.Popen(command, stdout=subprocess.PIPE, stderr=subprocess.PIPE, text=True)
-        if file_size_limit:
-            resource.prlimit(self.builder.pid, resource.RLIMIT_FSIZE, (file_size_limit,) * 2)
-
     def __enter__(self):
         return self
 
     def __exit__(self, *_):
-        self.builder.kill()
-        self.builder.wait()
         for end in [*self.connections.values(), *self.listeners.values()]:
             end.close()
-        os.remove("run.jsonl")
+
+    def accept(self, part):
+        """Returns the builder's next connection to this part."""
+        connection = self.connections[part] = self.listeners[part].accept()[0]
+        connection.settimeout(PATIENCE)
+        return connection
 
     def play(self, triggers, rate=None, body=b"x", parts=PARTS, number=lambda part, trigger: trigger):
         """The parts listen, and make `rate` triggers a second, or all at once. Each sends what it has
@@ -95,8 +108,7 @@ class Run:
 
         def send(part):
             if part not in self.connections:
-                self.connections[part] = self.listeners[part].accept()[0]
-                self.connections[part].settimeout(PATIENCE)
+                self.accept(part)
             with contextlib.suppress(ConnectionError):
                 if not rate:
                     return self.connections[part].sendall(backlogs[part])
@@ -110,11 +122,38 @@ class Run:
         with ThreadPoolExecutor(len(parts)) as senders:
             list(senders.map(send, parts))
 
+
+class Builder(subprocess.Popen):
+    """The built program, reading the detector's streams. At the end of a `with`, it's killed, and
+    run.jsonl is removed if that's its output."""
+
+    def __init__(
+        self, detector, options=(), out="run.jsonl",
+        stdout=subprocess.PIPE, stderr=subprocess.PIPE, file_size_limit=None, patience=PATIENCE,
+    ):
+        self.out, self.patience = out, patience
+        command = [os.environ["PROGRAM"], "--out", out, *options]
+        for part, listener in detector.listeners.items():
+            command += ["--stream", f"{part}=127.0.0.1:{listener.getsockname()[1]}"]
+        restrict = file_size_limit and (lambda: limit_file_size(0, file_size_limit))
+        super().__init__(command, stdout=stdout, stderr=stderr, text=True, preexec_fn=restrict)
+
+    def __exit__(self, *failure):
+        self.kill()
+        super().__exit__(*failure)
+        if self.out == "run.jsonl":
+            os.remove(self.out)
+
     def finish(self):
-        """Waits for the builder to exit, and returns its exit code."""
-        self.totals, self.log = self.builder.communicate(timeout=PATIENCE)
-        return self.builder.returncode
+        """Waits for it to exit, keeps its `totals` and its `log`, and returns its exit code."""
+        printed, self.log = self.communicate(timeout=self.patience)
+        self.totals = json.loads(printed) if printed else None
+        return self.returncode
 
     def stop(self):
-        self.builder.send_signal(signal.SIGTERM)
+        self.send_signal(signal.SIGTERM)
         return self.finish()
+
+    def peak_memory(self):
+        with open(f"/proc/{self.pid}/status") as status:
+            return next(int(line.split()[1]) << 10 for line in status if line.startswith("VmHWM"))
