@@ -2,50 +2,31 @@
 """Checks that the built program ends at --last, though a busy detector never stops sending."""
 import contextlib
 import itertools
-import json
-import os
-import socket
-import struct
-import subprocess
-import threading
-import zlib
 
-# Nothing here takes more than a few seconds unless the builder is stuck.
-PATIENCE = 60
+from kit import PARTS, Builder, Detector, events, frame, in_background
+
 LAST = 99_999
-PARTS = ["tracker", "calo", "muon"]
 
 
-def frame(part, trigger):
-    header = struct.pack(">4s16sQII", b"FRAG", part.encode(), trigger, 0, zlib.crc32(b""))
-    return header + struct.pack(">I", zlib.crc32(header))
-
-
-def play(listener, part):
+def play(detector, part):
     """Sends as fast as the builder reads, until it hangs up."""
-    with listener.accept()[0] as connection, contextlib.suppress(ConnectionError):
+    with detector.accept(part) as connection, contextlib.suppress(ConnectionError):
         for first in itertools.count(0, 1000):
             connection.sendall(b"".join(frame(part, first + n) for n in range(1000)))
 
 
 def run(silent, hold):
-    command = [os.environ["PROGRAM"], "--out", "run.jsonl", "--last", str(LAST), "--hold", hold]
-    listeners = {part: socket.create_server(("127.0.0.1", 0)) for part in PARTS}
-    for part, listener in listeners.items():
-        command += ["--stream", f"{part}=127.0.0.1:{listener.getsockname()[1]}"]
-        if part not in silent:
-            threading.Thread(target=play, args=(listener, part), daemon=True).start()
+    with Detector() as detector, Builder(detector, ["--last", str(LAST), "--hold", hold]) as builder:
+        senders = [in_background(play, detector, part) for part in PARTS if part not in silent]
+        assert builder.finish() == 0 and f"reached the last trigger, {LAST}\n" in builder.log
+        for sender in senders:
+            sender.join()
+        written = events()
 
-    builder = subprocess.run(command, capture_output=True, text=True, timeout=PATIENCE)
-    assert builder.returncode == 0 and f"reached the last trigger, {LAST}\n" in builder.stderr
-    with open("run.jsonl") as lines:
-        events = [json.loads(line) for line in lines]
-    os.remove("run.jsonl")
-
-    assert [event["trigger"] for event in events] == list(range(LAST + 1))
+    assert [event["trigger"] for event in written] == list(range(LAST + 1))
     reason = "deadline" if silent else "complete"
-    assert all(event["missing"] == silent and event["closed_by"] == reason for event in events)
-    for part, totals in json.loads(builder.stdout)["parts"].items():
+    assert all(event["missing"] == silent and event["closed_by"] == reason for event in written)
+    for part, totals in builder.totals["parts"].items():
         assert part in silent or (totals["accepted"] == LAST + 1 and totals["beyond"] > 0)
 
 

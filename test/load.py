@@ -4,15 +4,12 @@ import base64
 import fileinput
 import glob
 import json
-import os
 import shutil
 import signal
 import socket
-import struct
-import subprocess
-import threading
 import time
-import zlib
+
+from kit import Builder, Detector, frame, in_background
 
 MIB = 1 << 20
 
@@ -22,16 +19,9 @@ def payload(part, trigger, size):
     return (stamp * (size // len(stamp) + 1))[:size]
 
 
-def frame(part, trigger, body):
-    header = struct.pack(">4s16sQII", b"FRAG", part.encode(), trigger, len(body), zlib.crc32(body))
-    return header + struct.pack(">I", zlib.crc32(header)) + body
-
-
-def play(listener, part, triggers, size_of):
+def play(detector, part, triggers, size_of):
     """Sends as fast as the builder reads, and returns once it has read everything."""
-    connection, _ = listener.accept()
-    connection.settimeout(60)
-    with connection:
+    with detector.accept(part) as connection:
         with connection.makefile("wb", 1 << 16) as stream:
             for trigger in triggers:
                 stream.write(frame(part, trigger, payload(part, trigger, size_of(trigger))))
@@ -39,55 +29,38 @@ def play(listener, part, triggers, size_of):
         connection.recv(1)
 
 
-def peak_memory(process):
-    with open(f"/proc/{process.pid}/status") as status:
-        return next(int(line.split()[1]) << 10 for line in status if line.startswith("VmHWM"))
-
-
 def run(title, sent, size_of, limit, options, kept=None):
     """`sent` has each part's triggers. Every one of them has to reach the file, or just those in
     `kept` if it's given. Returns the totals."""
-    listeners = {part: socket.create_server(("127.0.0.1", 0)) for part in sent}
     is_split = "--split" in options
     out = "run" if is_split else "run.jsonl"
-    command = [os.environ["PROGRAM"], "--out", out, "--memory", str(limit), *options]
-    for part, listener in listeners.items():
-        listener.settimeout(60)
-        command += ["--stream", f"{part}=127.0.0.1:{listener.getsockname()[1]}"]
-
+    options = ["--memory", str(limit), *options]
     start = time.monotonic()
-    builder = subprocess.Popen(command, stdout=subprocess.PIPE)
-    try:
-        senders = [
-            threading.Thread(target=play, args=(listeners[part], part, triggers, size_of))
-            for part, triggers in sent.items()
-            if triggers
-        ]
-        for sender in senders:
-            sender.start()
+    with Detector(sent) as detector, Builder(detector, options, out, stderr=None) as builder:
+        senders = [in_background(play, detector, part, sent[part], size_of) for part in sent if sent[part]]
         for sender in senders:
             sender.join()
 
         # The last reading covers the stop, which writes all that was still open.
-        peak = peak_memory(builder)
+        peak = builder.peak_memory()
         builder.send_signal(signal.SIGTERM)
-        deadline = time.monotonic() + 60
-        while builder.poll() is None and time.monotonic() < deadline:
+        deadline = time.monotonic() + builder.patience
+        while builder.poll() is None:
+            assert time.monotonic() < deadline
             try:
-                peak = peak_memory(builder)
+                peak = builder.peak_memory()
             except (StopIteration, OSError):
                 pass  # It has just exited.
             time.sleep(0.002)
-        totals = json.loads(builder.communicate(timeout=1)[0])
-    finally:
-        builder.kill()
 
-    print(f"{title}: {time.monotonic() - start:.1f} s, {peak / MIB:.1f} of {limit / MIB:.0f} MiB")
-    assert builder.returncode == 0
-    assert peak <= limit
-    check_files(sorted(glob.glob("run/0*.jsonl")) if is_split else [out], kept or sent, size_of)
-    (shutil.rmtree if is_split else os.remove)(out)
-    return totals
+        print(f"{title}: {time.monotonic() - start:.1f} s, {peak / MIB:.1f} of {limit / MIB:.0f} MiB")
+        assert builder.finish() == 0
+        assert peak <= limit
+        check_files(sorted(glob.glob("run/0*.jsonl")) if is_split else [out], kept or sent, size_of)
+
+    if is_split:
+        shutil.rmtree(out)
+    return builder.totals
 
 
 def check_files(paths, sent, size_of):

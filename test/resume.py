@@ -5,27 +5,15 @@ import json
 import os
 import random
 import re
-import socket
-import struct
 import subprocess
 import threading
 import time
 import zlib
 
-PARTS = ["tracker", "calo", "muon"]
+from kit import PARTS, Builder, Detector, frame, in_background, wait_until
+
 COUNT = 100_000
 MIB = 1 << 20
-
-
-def frame(part, trigger):
-    header = struct.pack(">4s16sQII", b"FRAG", part.encode(), trigger, 1, zlib.crc32(b"x"))
-    return header + struct.pack(">I", zlib.crc32(header)) + b"x"
-
-
-def in_background(work, *arguments):
-    thread = threading.Thread(target=work, args=arguments, daemon=True)
-    thread.start()
-    return thread
 
 
 def replay(listener, frames):
@@ -49,13 +37,6 @@ def keep_moving(is_over):
             move_finished()
 
 
-def wait_until(is_true):
-    deadline = time.monotonic() + 120
-    while not is_true():
-        assert time.monotonic() < deadline
-        time.sleep(0.001)
-
-
 def has_last_event():
     for folder in ["run", "store"]:
         for name in sorted(name for name in os.listdir(folder) if re.match(r"\d+\.jsonl", name))[-1:]:
@@ -63,16 +44,6 @@ def has_last_event():
                 if f'"trigger":{COUNT - 1},' in file.read():
                     return True
     return False
-
-
-@contextlib.contextmanager
-def started(command, **options):
-    builder = subprocess.Popen(command, stdout=subprocess.DEVNULL, **options)
-    try:
-        yield builder
-    finally:
-        builder.kill()
-        builder.wait()
 
 
 def check_store():
@@ -97,31 +68,30 @@ def check_store():
 
 
 def kill_twenty_times():
-    command = [os.environ["PROGRAM"], "--out", "run", "--split", "64K", "--resume", "--hold", "10s"]
-    for part in PARTS:
-        listener = socket.create_server(("127.0.0.1", 0))
-        command += ["--stream", f"{part}=127.0.0.1:{listener.getsockname()[1]}"]
-        in_background(replay, listener, b"".join(frame(part, trigger) for trigger in range(COUNT)))
+    detector = Detector()
+    for part, listener in detector.listeners.items():
+        listener.settimeout(None)
+        in_background(replay, listener, b"".join(frame(part, trigger, b"x") for trigger in range(COUNT)))
 
+    options = ["--split", "64K", "--resume", "--hold", "10s"]
     os.mkdir("store")
     is_over = threading.Event()
     mover = in_background(keep_moving, is_over)
     rng = random.Random(1)
     for _ in range(20):
-        with started(command, stderr=subprocess.DEVNULL) as builder:
+        with Builder(detector, options, "run", stderr=subprocess.DEVNULL) as builder:
             # Some kills come as it starts or resumes, and the others once it's writing again.
             goal = min(len(os.listdir("store")) + rng.choice([0, rng.randrange(1, 15)]), 200)
-            wait_until(lambda: len(os.listdir("store")) >= goal)
+            wait_until(lambda: len(os.listdir("store")) >= goal, patience=120)
             time.sleep(rng.random() * 0.008)
             assert builder.poll() is None
 
-    with started(command, stderr=subprocess.PIPE) as builder:
+    with Builder(detector, options, "run") as builder:
         builder.stderr.readline()
-        second = subprocess.run(command, capture_output=True, timeout=60)
-        assert second.returncode == 2 and b"in use" in second.stderr
-        wait_until(has_last_event)
-        builder.terminate()
-        assert builder.wait(60) == 0
+        with Builder(detector, options, "run") as second:
+            assert second.finish() == 2 and "in use" in second.log
+        wait_until(has_last_event, patience=120)
+        assert builder.stop() == 0
 
     is_over.set()
     mover.join()
@@ -151,14 +121,12 @@ def resume_within_memory():
     with open(f"large/{files + 1}.jsonl.open", "w") as file:
         file.write(line + line[:-1])
 
-    command = [os.environ["PROGRAM"], "--out", "large", "--split", "1G", "--resume", "-s", "calo=127.0.0.1:1"]
-    with started([*command, "--memory", str(limit), "--max-fragment", "1K"], stderr=subprocess.PIPE) as builder:
-        assert f"{len(line) - 1} bytes".encode() in builder.stderr.readline()
-        assert b"up to 9 " in builder.stderr.readline()
-        with open(f"/proc/{builder.pid}/status") as status:
-            assert int(re.search(r"VmHWM:\s*(\d+)", status.read())[1]) << 10 <= limit
-        builder.terminate()
-        assert builder.wait(60) == 0
+    options = ["--split", "1G", "--resume", "--memory", str(limit), "--max-fragment", "1K"]
+    with Detector(["calo"], listening=False) as detector, Builder(detector, options, "large") as builder:
+        assert f"{len(line) - 1} bytes" in builder.stderr.readline()
+        assert "up to 9 " in builder.stderr.readline()
+        assert builder.peak_memory() <= limit
+        assert builder.stop() == 0
     assert os.path.getsize(f"large/{files + 1}.jsonl") == len(line)
 
 
