@@ -66,7 +66,7 @@ pub fn Batch.write(
   claim @events == (old @events).first_items(@events.size)
   claim if succeeds {
     old @events.size == @events.size + Output.add.calls.size
-      and output.contents.events == old output.contents.events + old @events.size - @events.size
+      and output.contents.events == old output.contents.events + Output.add.calls.size
       and output.pending.is_empty()
   }
 
@@ -74,8 +74,10 @@ pub fn Batch.write(
   claim before Output.add(so_far, _, _, _) { so_far.contents.bytes < size }
   claim if succeeds { @is_written() or output.contents.bytes >= size }
   claim if succeeds and not (old self).is_written() and old output.contents.bytes < size {
-    @events.size < old @events.size
+    @events.size < old @events.size and output.contents.events > old output.contents.events
   }
+
+  claim output.contents.events >= old output.contents.events
 
   while output.contents.bytes < size {
     invariant @events == (old @events).first_items(@events.size)
