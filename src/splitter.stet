@@ -13,6 +13,7 @@ fn Writer.fill(edit self, edit folder: RunFolder, edit file: RunFile, limits: Li
   due = Clock.monotonic() + limits.age
   var next_check = Clock.monotonic() + check_interval
   while @output.contents.bytes < limits.size and Clock.monotonic() < due {
+    // The first write gave the file an event, and later ones only add to the count.
     invariant @output.contents.events > 0
 
     if Clock.monotonic() >= next_check {
